@@ -1,0 +1,68 @@
+// Who would like to live with whom, and what it means for a pairing to be stable.
+//
+// In this folder, students are numbered from 0. A pairing is a list of everyone's partner, in which
+// a student who is unpaired is their own partner.
+
+// Each student's list has the classmates that they could live with, best first.
+pub type Preferences { pub readonly lists: List<List<Size>> }
+  claim are_well_formed(@lists)
+
+// Returns none unless each list has only other students, and has each of them once.
+pub fn Preferences.of(take lists: List<List<Size>>) -> Preferences? {
+  if are_well_formed(lists) { Preferences { lists } } else { none }
+}
+
+fn are_well_formed(lists: [List<Size>]) -> Bool {
+  every student, list in lists {
+    every place, other in list {
+      other < lists.size and other != student and list.find(other) == place
+    }
+  }
+}
+
+pub fn Preferences.size(self) -> Size { @lists.size }
+
+pub fn Preferences.has_listed(self, student: Size, other: Size) -> Bool {
+  require student < @size()
+
+  @lists[student].has(other)
+}
+
+// Where `student` puts `other`, from 0 for their first choice. Being unpaired comes after everyone
+// that they listed, and before anyone that they didn't.
+pub fn Preferences.rank(self, student: Size, other: Size) -> Int {
+  require student < @size()
+
+  list = @lists[student]
+  if other == student { list.size } else { list.find(other) else (list.size + 1) }
+}
+
+// Whom `student` puts at this rank. At the end of their list, that's themselves.
+pub fn Preferences.choice(self, student: Size, rank: Int) -> Size {
+  require student < @size()
+
+  @lists[student].get(rank) else student
+}
+
+// Everyone has one roommate or is unpaired, and roommates have both listed each other.
+pub fn Preferences.is_pairing(self, partners: [Size]) -> Bool {
+  partners.size == @size() and every student, partner in partners {
+    partner < @size()
+      and partners[partner] == student
+      and (partner == student or @has_listed(student, partner))
+  }
+}
+
+// Whether these two would both rather be with each other than where they are.
+pub fn Preferences.are_tempted(self, partners: [Size], one: Size, other: Size) -> Bool {
+  require partners.size == @size() and one < @size() and other < @size()
+
+  @rank(one, other) < @rank(one, partners[one])
+    and @rank(other, one) < @rank(other, partners[other])
+}
+
+pub fn Preferences.is_stable(self, partners: [Size]) -> Bool {
+  @is_pairing(partners) and every one in 0..@size() {
+    every other in 0..@size() { not @are_tempted(partners, one, other) }
+  }
+}
