@@ -4,23 +4,43 @@ import ./preferences { Preferences }
 import ./rotations
 import ./shortlists { Shortlists }
 
-// Returns a stable pairing, or none if there isn't one.
 pub fn stable_pairing(wishes: Preferences) -> List<Size>? {
+  // What it finds is stable, and it gives up only if no pairing at all is stable.
+  claim if result is some(partners) { wishes.is_stable(partners) }
+  claim if result is none {
+    every partners: List<Size> { not wishes.is_stable(partners) }
+  }
+
+  claim never panics
+  claim terminates
+
   everyone = List.filled_by(wishes.size(), student => Size(student))
 
   // In the first phase, everyone proposes.
   var table = Shortlists(wishes)
+  prove every partners: List<Size> {
+    if wishes.is_stable(partners) { table.keeps(wishes, partners) }
+  }
+
   if not table.settle(wishes, everyone) { return none }
 
-  // The second phase removes rotations. Once one member has been turned down, the proposals that
-  // follow move each of the others on too.
+  // The second phase removes rotations, until each shortlist has just one student on it.
   while everyone.first_where(student => table.best[student] < table.worst[student])
       is some(undecided) {
-    member = rotations.find(wishes, table, undecided)[0]
-    favorite = table.first(wishes, member)
-    table.worst[favorite] -= 1
+    invariant table.is_settled(wishes)
+    invariant table.keeps_any(wishes)
+      or every partners: List<Size> { not wishes.is_stable(partners) }
+    decreases table.worst.sum()
+
+    member = rotations.break_up(wishes, edit table, undecided)
     if not table.settle(wishes, [member]) { return none }
   }
 
-  everyone.map(student => table.first(wishes, student))
+  partners = everyone.map(student => table.first(wishes, student))
+  prove every student in 0..wishes.size() {
+    everyone[student] == student and table.best[student] == table.worst[student]
+  }
+
+  proof shortlists.decided_is_stable(wishes, table, partners)
+  partners
 }

@@ -32,6 +32,8 @@ pub fn Preferences.has_listed(self, student: Size, other: Size) -> Bool {
 // that they listed, and before anyone that they didn't.
 pub fn Preferences.rank(self, student: Size, other: Size) -> Int {
   require student < @size()
+  claim result >= 0 and (result < @lists[student].size) == @has_listed(student, other)
+  claim if result <= @lists[student].size { (@lists[student].get(result) else student) == other }
 
   list = @lists[student]
   if other == student { list.size } else { list.find(other) else (list.size + 1) }
@@ -40,6 +42,8 @@ pub fn Preferences.rank(self, student: Size, other: Size) -> Int {
 // Whom `student` puts at this rank. At the end of their list, that's themselves.
 pub fn Preferences.choice(self, student: Size, rank: Int) -> Size {
   require student < @size()
+  claim result < @size()
+  claim if 0 <= rank <= @lists[student].size { @rank(student, result) == rank }
 
   @lists[student].get(rank) else student
 }
