@@ -28,6 +28,36 @@ pub fn Preferences.has_listed(self, student: Size, other: Size) -> Bool {
   @lists[student].has(other)
 }
 
+pub fn Preferences.are_mutual(self, one: Size, other: Size) -> Bool {
+  require one < @size() and other < @size()
+
+  @has_listed(one, other) and @has_listed(other, one)
+}
+
+// Each two students who have listed each other, with the lower number first.
+pub fn Preferences.mutual_pairs(self) -> List<(Size, Size)> {
+  claim every pair in result { pair.0 < pair.1 < @size() and @are_mutual(pair.0, pair.1) }
+  claim every other in 0..@size() {
+    every one in 0..other {
+      if @are_mutual(one, other) { result.has((one, other)) }
+    }
+  }
+
+  var pairs = List<(Size, Size)>()
+  for one, list in @lists {
+    invariant every done in 0..one {
+      every other in done + 1..@size() {
+        if @are_mutual(done, other) { pairs.has((done, other)) }
+      }
+    }
+
+    others = list.filter(other => one < other and @has_listed(other, one))
+    pairs.append(others.map(other => (Size(one), other)))
+  }
+
+  pairs
+}
+
 // Where `student` puts `other`, from 0 for their first choice. Being unpaired comes after everyone
 // that they listed, and before anyone that they didn't.
 pub fn Preferences.rank(self, student: Size, other: Size) -> Int {
@@ -68,5 +98,16 @@ pub fn Preferences.are_tempted(self, partners: [Size], one: Size, other: Size) -
 pub fn Preferences.is_stable(self, partners: [Size]) -> Bool {
   @is_pairing(partners) and every one in 0..@size() {
     every other in 0..@size() { not @are_tempted(partners, one, other) }
+  }
+}
+
+// No two students who have listed each other are both unpaired.
+pub spec fn Preferences.wastes_no_pair(self, partners: [Size]) -> Bool {
+  require partners.size == @size()
+
+  every other in 0..@size() {
+    every one in 0..other {
+      if @are_mutual(one, other) { partners[one] != one or partners[other] != other }
+    }
   }
 }

@@ -1,0 +1,44 @@
+// Chooses the pairing to publish.
+import ./greedy
+import ./irving
+import ./preferences { Preferences }
+
+// `tempted` has each two students who would rather be together, with the lower number first.
+pub data Matching { partners: List<Size>, tempted: Set<(Size, Size)> }
+
+pub fn find(wishes: Preferences) -> Matching {
+  // Whenever a stable pairing exists, this one is stable.
+  claim if any partners: List<Size> { wishes.is_stable(partners) } {
+    wishes.is_stable(result.partners)
+  }
+
+  // Nobody has to live with someone they didn't list, or is left out needlessly.
+  claim wishes.is_pairing(result.partners) and wishes.wastes_no_pair(result.partners)
+
+  // The temptations that it reports are just those that remain.
+  claim are_all_tempted(wishes, result.partners, result.tempted)
+  claim result.tempted.is_empty() == wishes.is_stable(result.partners)
+
+  partners = irving.stable_pairing(wishes) else greedy.pairing(wishes)
+  tempted = tempted_pairs(wishes, partners)
+  Matching { partners, tempted }
+}
+
+spec fn are_all_tempted(wishes: Preferences, partners: [Size], pairs: Set<(Size, Size)>) -> Bool {
+  require partners.size == wishes.size()
+
+  every one: Size {
+    every other: Size {
+      pairs.has((one, other))
+        == (one < other < wishes.size() and wishes.are_tempted(partners, one, other))
+    }
+  }
+}
+
+fn tempted_pairs(wishes: Preferences, partners: [Size]) -> Set<(Size, Size)> {
+  require partners.size == wishes.size()
+  proved require wishes.is_pairing(partners)
+  claim are_all_tempted(wishes, partners, result)
+
+  Set.of(wishes.mutual_pairs().filter(((one, other)) => wishes.are_tempted(partners, one, other)))
+}
