@@ -16,3 +16,8 @@
 .sign-in-again > .row { order: -1 }
 .sign-in-again::backdrop { background: var(--background) }
 fieldset[name=code] { display: contents }
+
+.narrow > form { max-width: none }
+
+.name-tag { display: inline-flex; align-items: center; gap: .6rem; min-width: 0 }
+.name-tag .name { font-weight: 500; overflow-wrap: anywhere }

@@ -6,7 +6,7 @@ import ./roles { Role }
 import ./state { Profile, State }
 
 pub fn check_is_student(user: User) {
-  if user.role >= Role.staff.rank() {
+  if user.role >= Role.officer.rank() {
     fail calls.forbidden("That's for students. Housing officers can't take part in a round.")
   }
 }

@@ -21,7 +21,7 @@ pub view Layout(children: view()) {
 // Goes around the screens that need an account.
 pub view Shell(children: view()) in Layout {
   live name = await Server.account.my_name()
-  live is_staff = await Server.account.is_staff()
+  live is_officer = await Server.account.is_officer()
 
   task live { await Server.follow_changes() }
 
@@ -30,7 +30,7 @@ pub view Shell(children: view()) in Layout {
       <a class="brand" href="/"><Icon name={icons.door_open}/>"Roommates"</a>
       <nav>
         <NavLink section="" icon={icons.house} label="Home"/>
-        if @is_staff {
+        if @is_officer {
           <NavLink section="people" icon={icons.users} label="People"/>
         } else {
           <NavLink section="profile" icon={icons.id_card} label="Profile"/>
@@ -60,3 +60,7 @@ view NavLink(section: Str, icon: icons.Drawing, label: Str) {
 // An input and its label. If what's typed is refused, Stet puts the reason after the label, inside
 // the div.
 pub view Field(label: Str, ...input) {<div><label>{label} <input .../></label></div>}
+
+pub view NameTag(name: Str) {
+  <span class="name-tag"><Avatar name={name}/><span class="name">{name}</span></span>
+}
