@@ -17,6 +17,7 @@
 .sign-in-again::backdrop { background: var(--background) }
 fieldset[name=code] { display: contents }
 
+h1, h2, h3 { overflow-wrap: anywhere }
 .narrow > form { max-width: none }
 
 .name-tag { display: inline-flex; align-items: center; gap: .6rem; min-width: 0 }

@@ -1,5 +1,6 @@
 // What the server saves, and the rules that it follows. Rows are held in memory, and each change is
 // synced to a log on disk before the reply is sent.
+import time
 import server/members
 import server/saved_state
 import server/store
@@ -22,13 +23,32 @@ pub data Profile { subject: Subject, about: About, habits: Habits }
 // `email` is only for their roommate and the office.
 pub data Student { email: Text, profile: Profile }
 
+pub type Title = Text
+  where not it.is_blank() and it.char_count() <= 80, "Enter a name of up to 80 characters."
+
+// A round is open until it has an outcome. `due` is only advice to the students.
+pub data Round { title: Title, due: time.Date, join_code: Text, outcome: Outcome? = none }
+
+// `temptations` is how many pairs of students would both rather be together.
+pub data Outcome { closed_at: Moment, temptations: Size }
+
 pub type State {
   // By user id. Show these to others, and not email addresses.
   pub names: store.Table<Text, UserName> = store.Table(),
   pub students: store.Table<Text, Student> = store.Table(),  // by user id
+  pub rounds: store.Table<Int, Round> = store.Table(),       // numbered from 1
 }
 
 pub State is store.Tables
+
+pub fn State.is_open(self, number: Int) -> Bool {
+  @rounds.get(number) is some(round) and round.outcome is none
+}
+
+// Only the newest round can be open.
+pub fn State.open_round(self) -> Int? {
+  if @is_open(@rounds.size()) { @rounds.size() } else { none }
+}
 
 pub const database = saved_state.Database<State>.new()
 
@@ -52,16 +72,28 @@ pub State is saved_state.Stored {
   // nothing is saved. To add a rule, copy one of these, and test it in state.tests.
   fn rules(before: State, after: State, edit tx: saved_state.Tx) {
     // A new table won't compile until it's listed here. Give it a rule, or write `name: _`.
-    State { names, students } = after
+    State { names, students, rounds } = after
+    is_officer = tx.role >= Role.officer.rank()
 
     only_own_name = names.all_changes(before.names, (member_id, _, _) => member_id == tx.user_id)
-    tx.guard_rule(
-      "only staff can set someone else's name",
-      only_own_name or tx.role >= Role.officer.rank(),
-    )
+    tx.guard_rule("only staff can set someone else's name", only_own_name or is_officer)
 
     only_own_profile = students.all_changes(before.students, (id, _, _) => id == tx.user_id)
     kept_profiles = tx.keeps_rule("a student writes only their own profile", only_own_profile)
     proved require kept_profiles
+
+    only_officers = rounds.all_changes(before.rounds, (_, _, _) => is_officer)
+    kept_officers = tx.keeps_rule("only an officer opens, edits or closes a round", only_officers)
+    proved require kept_officers
+
+    stays_closed = rounds.all_old_rows(before.rounds, round => round.outcome is none)
+    kept_closed = tx.keeps_rule("a closed round never changes", stays_closed)
+    proved require kept_closed
+
+    one_at_a_time = rounds.all_changes(before.rounds, (number, _, _) => {
+      number == rounds.size() and not after.is_open(number - 1)
+    })
+
+    tx.guard_rule("only the newest round can be open", one_at_a_time)
   }
 }

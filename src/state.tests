@@ -2,10 +2,31 @@
 // would notice if a rule were weakened or removed. The same works for a rule that you add.
 
 import ./profiles { sample_profile }
+import ./rounds { due_in_march }
+
+const officer = Role.officer.rank()
+
+fn sample_round(is_closed: Bool = false) -> Round {
+  outcome = if is_closed {
+    some(Outcome { closed_at: Moment.epoch(), temptations: 0 })
+  } else {
+    none
+  }
+
+  Round { title: "Fall", due: due_in_march(15).due, join_code: "ABCD-EFGH", outcome }
+}
+
+// Round 1 has closed, and round 2 is open.
+fn sample_state() -> State {
+  var sample = State {}
+  sample.rounds.put(1, sample_round(is_closed: true))
+  sample.rounds.put(2, sample_round())
+  sample
+}
 
 // Returns whether the rules let `user_id` make this edit.
 fn is_allowed(user_id: Str, role: Int = 0, make_edit: fn(edit State)) -> Bool {
-  before = State {}
+  before = sample_state()
   var after = copy before, tx = saved_state.fake_tx(user_id, Moment.epoch(), role)
   make_edit(edit after)
   saved_state.run_rules(before, after, edit tx)
@@ -15,11 +36,34 @@ fn is_allowed(user_id: Str, role: Int = 0, make_edit: fn(edit State)) -> Bool {
 test "only staff can set someone else's name" {
   expect is_allowed("ann", current => current.names.put("ann", "Ann"))
   expect not is_allowed("bo", current => current.names.put("ann", "Ann"))
-  expect is_allowed("bo", Role.officer.rank(), current => current.names.put("ann", "Ann"))
+  expect is_allowed("bo", officer, current => current.names.put("ann", "Ann"))
 }
 
 test "a student writes only their own profile" {
   ann = Student { email: "ann@example.com", profile: sample_profile("I bake.") }
   expect is_allowed("ann", current => current.students.put("ann", ann))
-  expect not is_allowed("bo", each(0, 1, 5), current => current.students.put("ann", ann))
+  expect not is_allowed("bo", each(0, officer), current => current.students.put("ann", ann))
+}
+
+test "only an officer opens, edits or closes a round" {
+  renamed = Round { ..sample_round(), title: "Spring" }
+  expect is_allowed("olga", officer, current => current.rounds.put(2, renamed))
+  expect not is_allowed("ann", current => current.rounds.put(2, renamed))
+}
+
+test "a closed round never changes" {
+  var before = sample_state()
+  before.rounds.remove(2)
+  var after = copy before, tx = saved_state.fake_tx("olga", Moment.epoch(), officer)
+  after.rounds.put(1, sample_round())
+  saved_state.run_rules(before, after, edit tx)
+  expect tx.broken_rule is not none
+}
+
+test "only the newest round can be open" {
+  expect not is_allowed(
+    "olga",
+    officer,
+    current => current.rounds.put(each(0, 3, 4), sample_round()),
+  )
 }

@@ -8,6 +8,8 @@ import ./home_screen
 import ./people_screen
 import ./profile_screen
 import ./reset_screens
+import ./round_screen
+import ./rounds_screen
 import ./sign_in { SignInForm }
 
 // The page's settings, which an ordinary app leaves as they are.

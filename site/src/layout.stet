@@ -2,6 +2,7 @@
 import avatar { Avatar }
 import icons { Icon }
 import router
+import widgets/dialog
 import widgets/toasts
 import ../../src/account
 import ./sign_in { SignInAgain }
@@ -29,10 +30,11 @@ pub view Shell(children: view()) in Layout {
     <header>
       <a class="brand" href="/"><Icon name={icons.door_open}/>"Roommates"</a>
       <nav>
-        <NavLink section="" icon={icons.house} label="Home"/>
         if @is_officer {
+          <NavLink section="rounds" icon={icons.calendar_check} label="Rounds"/>
           <NavLink section="people" icon={icons.users} label="People"/>
         } else {
+          <NavLink section="" icon={icons.house} label="Home"/>
           <NavLink section="profile" icon={icons.id_card} label="Profile"/>
         }
       </nav>
@@ -46,6 +48,7 @@ pub view Shell(children: view()) in Layout {
     </header>
     children()
   </div>
+  <dialog.ConfirmDialog/>
   <toasts.ToastList/>
 }
 
