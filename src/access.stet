@@ -3,6 +3,7 @@
 import calls
 import server/backend { User }
 import ./roles { Role }
+import ./rounds
 import ./state { Profile, State }
 
 pub fn check_is_student(user: User) {
@@ -12,3 +13,24 @@ pub fn check_is_student(user: User) {
 }
 
 pub fn own_profile(db: State, user: User) -> Profile? { db.students.get(user.id)?.profile }
+
+// A user who is in the open round. Only this module can make one, so an export can't skip the
+// check, or ask as someone else.
+pub check Entrant { pub readonly round: Int, pub readonly id: Text }
+
+pub fn find_entrant(db: State, user: User) -> Entrant? {
+  round = try db.open_round()
+  if db.entries.has((round, user.id)) { Entrant { round, id: user.id } } else { none }
+}
+
+// A change names its round, so that one from an old screen can't land in a later round.
+pub fn entrant(db: State, user: User, round: Int) -> Entrant {
+  _ = rounds.still_open(db, round)
+  if not db.entries.has((round, user.id)) { fail calls.forbidden("You aren't in this round.") }
+  Entrant { round, id: user.id }
+}
+
+// The ids of the others in the round.
+pub fn classmates(db: State, viewer: Entrant) -> List<Text> {
+  db.students_in(viewer.round).filter(id => id != viewer.id)
+}

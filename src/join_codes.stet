@@ -12,3 +12,13 @@ pub fn random() -> Text {
 
   code
 }
+
+// Case, spaces and dashes make no difference.
+pub fn matches(typed: Str, code: Str) -> Bool { significant(typed) == significant(code) }
+
+fn significant(code: Str) -> List<u8> {
+  code.upper_ascii().bytes.filter(byte => byte is 'A'..='Z' | '0'..='9')
+}
+
+expect matches(" abcd efg2 ", "ABCD-EFG2")
+expect not matches("ABCD-EFG3", "ABCD-EFG2") and not matches("", "ABCD-EFG2")

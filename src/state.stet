@@ -32,11 +32,16 @@ pub data Round { title: Title, due: time.Date, join_code: Text, outcome: Outcome
 // `temptations` is how many pairs of students would both rather be together.
 pub data Outcome { closed_at: Moment, temptations: Size }
 
+pub data Entry { joined_at: Moment }
+
 pub type State {
   // By user id. Show these to others, and not email addresses.
   pub names: store.Table<Text, UserName> = store.Table(),
   pub students: store.Table<Text, Student> = store.Table(),  // by user id
   pub rounds: store.Table<Int, Round> = store.Table(),       // numbered from 1
+
+  // These are by round and student.
+  pub entries: store.Table<(Int, Text), Entry> = store.Table(),
 }
 
 pub State is store.Tables
@@ -48,6 +53,14 @@ pub fn State.is_open(self, number: Int) -> Bool {
 // Only the newest round can be open.
 pub fn State.open_round(self) -> Int? {
   if @is_open(@rounds.size()) { @rounds.size() } else { none }
+}
+
+pub fn State.students_in(self, number: Int) -> List<Text> {
+  @entries.all().under(number).keys().map(key => key.1)
+}
+
+pub fn State.remove_entry(edit self, number: Int, student: Str) {
+  @entries.remove((number, student))
 }
 
 pub const database = saved_state.Database<State>.new()
@@ -72,7 +85,7 @@ pub State is saved_state.Stored {
   // nothing is saved. To add a rule, copy one of these, and test it in state.tests.
   fn rules(before: State, after: State, edit tx: saved_state.Tx) {
     // A new table won't compile until it's listed here. Give it a rule, or write `name: _`.
-    State { names, students, rounds } = after
+    State { names, students, rounds, entries } = after
     is_officer = tx.role >= Role.officer.rank()
 
     only_own_name = names.all_changes(before.names, (member_id, _, _) => member_id == tx.user_id)
@@ -95,5 +108,17 @@ pub State is saved_state.Stored {
     })
 
     tx.guard_rule("only the newest round can be open", one_at_a_time)
+
+    own_entry = entries.all_changes(before.entries, ((_, student), _, entry) => {
+      student == tx.user_id or (is_officer and entry is none)
+    })
+
+    kept_entries =
+      tx.keeps_rule("students enter themselves, and an officer can only take them out", own_entry)
+    proved require kept_entries
+
+    while_open = entries.all_changes(before.entries, ((number, _), _, _) => after.is_open(number))
+    kept_frozen = tx.keeps_rule("a closed round's students never change", while_open)
+    proved require kept_frozen
   }
 }

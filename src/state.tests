@@ -16,11 +16,14 @@ fn sample_round(is_closed: Bool = false) -> Round {
   Round { title: "Fall", due: due_in_march(15).due, join_code: "ABCD-EFGH", outcome }
 }
 
-// Round 1 has closed, and round 2 is open.
+const entry = Entry { joined_at: Moment.epoch() }
+
+// Round 1 has closed. Round 2 is open, and has Ann, Bo and Cy in it.
 fn sample_state() -> State {
   var sample = State {}
   sample.rounds.put(1, sample_round(is_closed: true))
   sample.rounds.put(2, sample_round())
+  for student in ["ann", "bo", "cy"] { sample.entries.put((2, student), entry) }
   sample
 }
 
@@ -66,4 +69,15 @@ test "only the newest round can be open" {
     officer,
     current => current.rounds.put(each(0, 3, 4), sample_round()),
   )
+}
+
+test "students enter themselves, and an officer can only take them out" {
+  expect is_allowed("di", current => current.entries.put((2, "di"), entry))
+  expect not is_allowed("olga", each(0, officer), current => current.entries.put((2, "di"), entry))
+  expect is_allowed("olga", officer, current => current.remove_entry(2, "ann"))
+  expect not is_allowed("bo", current => current.remove_entry(2, "ann"))
+}
+
+test "a closed round's students never change" {
+  expect not is_allowed("di", current => current.entries.put((1, "di"), entry))
 }

@@ -1,0 +1,90 @@
+// What a student has done so far, and what comes next.
+import icons { Icon }
+import widgets/dialog
+import ../../src/entries { OpenRound, Progress }
+import ./due_date { DueDate }
+
+type Stage = done | current | later
+
+pub view Steps(progress: Progress) {
+  <ol class="steps card">
+    <ProfileStep has_profile={progress.has_profile}/>
+    <JoinStep progress={progress}/>
+  </ol>
+}
+
+view Step(title: Str, stage: Stage, children: view()) {
+  <li class={stage.name} aria-current={if stage is :current { "step" }}>
+    <span class="marker">
+      if stage is :done { <Icon name={icons.check} aria-label="Done"/> }
+    </span>
+    <div><h2>{title}</h2>children()</div>
+  </li>
+}
+
+view ProfileStep(has_profile: Bool) {
+  <Step title="Say how you live" stage={if has_profile { :done } else { :current }}>
+    if has_profile {
+      <a href="/profile">"Edit your profile"</a>
+    } else {
+      <p>"Six quick questions about your habits, and a few words about you."</p>
+      <a class="button primary" href="/profile">"Write your profile"</a>
+    }
+  </Step>
+}
+
+view JoinStep(progress: Progress) {
+  match progress.round {
+    none => {
+      <Step title="Join your class" stage={:later}>
+        <p>"No round is open right now. The housing office will give you a code when one is."</p>
+      </Step>
+    }
+    some(round) if round.has_joined => {
+      <Step title="Join your class" stage={:done}><Membership round={round}/></Step>
+    }
+    some(round) => {
+      <Step title="Join your class" stage={if progress.has_profile { :current } else { :later }}>
+        <p>"“{round.details.title}” is open. " <DueDate due={round.details.due}/></p>
+        if progress.has_profile { <JoinForm number={round.number}/> }
+      </Step>
+    }
+  }
+}
+
+view JoinForm(number: Int) {
+  <form class="row" on.submit={await Server.entries.join(number, form)}>
+    <div>
+      <input
+        name="code"
+        aria-label="Join code"
+        placeholder="Code from the housing office"
+        autocomplete="off"
+        required
+      />
+    </div>
+    <button class="primary">"Join the round"</button>
+  </form>
+}
+
+view Membership(round: OpenRound) {
+  action leave(number: Int) {
+    skip if running
+
+    detail =
+      "You won't be paired, and your ranking will be deleted. You can join again until it closes."
+    if await dialog.confirm(
+      "Leave this round?",
+      detail: detail,
+      accept: "Leave",
+      is_destructive: true,
+    ) {
+      await Server.entries.leave(number)
+    }
+  }
+
+  <p>
+    "You're in “{round.details.title}” with {round.classmates.with_noun("classmate", "classmates")} so far."
+  </p>
+  <button class="link" on.click={leave(round.number)}>"Leave the round"</button>
+}

@@ -1,0 +1,48 @@
+// How a student joins the open round, and leaves it.
+import calls
+import server/backend { Tx, User }
+import ./access
+import ./join_codes
+import ./rounds { Details }
+import ./state { Entry, State }
+
+// The open round as a student sees it. `classmates` is 0 until they've joined.
+pub data OpenRound { number: Int, details: Details, has_joined: Bool = false, classmates: Int = 0 }
+
+// How far a student has got.
+pub data Progress { has_profile: Bool, round: OpenRound? }
+
+export query progress(user: User, db: State) -> Progress {
+  Progress { has_profile: access.own_profile(db, user) is not none, round: open_round(db, user) }
+}
+
+fn open_round(db: State, user: User) -> OpenRound? {
+  number = try db.open_round()
+  details = rounds.details_of(try db.rounds.get(number))
+  entrant = access.find_entrant(db, user) else return OpenRound { number, details }
+  OpenRound { number, details, has_joined: true, classmates: access.classmates(db, entrant).size }
+}
+
+export mutation join(user: User, edit db: State, edit tx: Tx, number: Int, code: Text) {
+  access.check_is_student(user)
+  round = rounds.still_open(db, number)
+  if access.own_profile(db, user) is none {
+    fail calls.invalid("Write your profile first, so that classmates know who you are.")
+  }
+
+  if not join_codes.matches(code, round.join_code) {
+    fail calls.invalid(
+      "That isn't this round's code. Check it with the housing office.",
+      field: "code",
+    )
+  }
+
+  if not db.entries.has((number, user.id)) {
+    db.entries.insert((number, user.id), Entry { joined_at: tx.now })
+  }
+}
+
+export mutation leave(user: User, edit db: State, number: Int) {
+  entrant = access.entrant(db, user, number)
+  db.remove_entry(entrant.round, entrant.id)
+}
