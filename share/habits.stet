@@ -20,6 +20,21 @@ pub data Habits {
   smoking: Level,
 }
 
+pub fn Habits.level(self, habit: Habit) -> Level {
+  match habit {
+    :sleep => @sleep
+    :tidiness => @tidiness
+    :noise => @noise
+    :guests => @guests
+    :warmth => @warmth
+    :smoking => @smoking
+  }
+}
+
+pub fn Habits.in_common(self, others: Habits) -> List<Habit> {
+  Habit.all.filter(habit => @level(habit) == others.level(habit))
+}
+
 // Each answer has to make sense without its question, since that's how a classmate's card shows it.
 pub table Habit.answer(self, level: Level) -> Str {
   :sleep    | :low    => "Early to bed"

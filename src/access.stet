@@ -2,6 +2,7 @@
 // test the user themselves.
 import calls
 import server/backend { User }
+import server/private_rows
 import ./roles { Role }
 import ./rounds
 import ./state { Profile, State }
@@ -23,6 +24,10 @@ pub fn find_entrant(db: State, user: User) -> Entrant? {
   if db.entries.has((round, user.id)) { Entrant { round, id: user.id } } else { none }
 }
 
+pub fn viewer(db: State, user: User) -> Entrant {
+  find_entrant(db, user) else fail calls.forbidden("You aren't in a round that's open for ranking.")
+}
+
 // A change names its round, so that one from an old screen can't land in a later round.
 pub fn entrant(db: State, user: User, round: Int) -> Entrant {
   _ = rounds.still_open(db, round)
@@ -33,4 +38,19 @@ pub fn entrant(db: State, user: User, round: Int) -> Entrant {
 // The ids of the others in the round.
 pub fn classmates(db: State, viewer: Entrant) -> List<Text> {
   db.students_in(viewer.round).filter(id => id != viewer.id)
+}
+
+pub fn profile_in_round(db: State, viewer: Entrant, id: Str) -> Profile {
+  if not db.entries.has((viewer.round, id)) { fail calls.not_found() }
+  db.students.get(id)?.profile else panic("nobody joins a round without a profile")
+}
+
+// ## Rankings
+// main.stet lists the functions that may look inside one.
+
+pub fn own_ranking(db: State, viewer: Entrant) -> List<Text> {
+  claim before private_rows.read_as(owner) { owner == viewer.id }
+
+  stored = db.rankings.get((viewer.round, viewer.id)) else return []
+  stored.read(private_rows.read_as(viewer.id))?.best_first else panic("a ranking is its student's")
 }

@@ -1,18 +1,25 @@
 import server/access_test { Customer }
-import server/scenarios { anonymous }
+import server/scenarios { Reply, TestClient, anonymous }
 import server/two_worlds
 import ./account { joined, signed_in }
+import ./entries { entered }
 import ./main { play }
 import ./people { invited }
+import ./rankings { Trio, classmate_id, rank, trio }
+import ./rounds { open_a_round }
 
 // This fails if a user can see or change what's another's, or use what's only for staff. It finds
 // each export by itself, so keep it when you replace the example. If the app is meant to share
 // something, list that here.
 test "each route keeps users apart" with scenarios {
   set_time_limit(5m)
-  access_test.run(play, set_up_users, [
+  access_test.run(play_in_a_round, set_up_users, [
     :shared("/_calls/account/join"),
     :shared("/_calls/reset/*"),
+    // Classmates are meant to count, see and rank each other.
+    :shared_reply("POST /_calls/entries/progress"),
+    :shared_reply("POST /_calls/classmates/browse"),
+    :shared_input("POST /_calls/rankings/add", "classmate"),
   ])
 }
 
@@ -32,16 +39,47 @@ test "only staff can tell what a member's email address is" with scenarios {
   })
 }
 
+test "nobody can tell whether or where Ann ranked them" with scenarios {
+  set_time_limit(5m)
+  two_worlds.run(play, worlds => {
+    Trio { officer, ann, bo, cy } = trio()
+    _ = entered("di", officer.send(Server.rounds.one(1)))
+    _ = worlds.secretly_either(
+      owner: ann,
+      outsiders: [copy bo, copy cy, copy officer, anonymous()],
+      () => ranked(ann, ["bo", "cy"]),
+      () => ranked(ann, ["di", "bo"]),
+    )
+  })
+}
+
+fn ranked(student: TestClient, names: [Str]) -> Reply {
+  rank(student, names)
+  student.post_call(Server.rankings.mine())
+}
+
 // List what a lower role may use after `except`, so that a route that's added later is refused too.
 const only_for_admins = """
   /_calls/people/* except /_calls/people/list /_calls/people/invite /_calls/people/withdraw
   /_calls/people/set_disabled
   """
 
+fn play_in_a_round(scene: fn()) {
+  play(() => {
+    _ = open_a_round(signed_in("admin"))
+    scene()
+  })
+}
+
 // This is called for each of two users, on one server. If the test can't make an export work, it
 // prints a line to add here, and a release waits for that.
 fn set_up_users(name: Str) -> Customer {
-  (user, signed_out, admin) = (joined(name), joined("old-{name}"), signed_in("admin"))
+  (signed_out, admin) = (joined("old-{name}"), signed_in("admin"))
+  round = admin.send(Server.rounds.one(1))
+  (user, _) = (entered(name, round), entered("friend-{name}", round))
+  friend = classmate_id(user, "friend-{name}")
+  user.send(Server.rankings.add(round.number, friend))
+  user.send(Server.rankings.move(round.number, friend, none))
   expect signed_out.post("/_calls/sign_out", "").status() == 204
   ((clerk, _), (leaver, leaver_id)) =
     (invited("clerk-{name}", :officer), invited("left-{name}", :officer))

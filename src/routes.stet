@@ -3,9 +3,11 @@ import server/backend
 import server/http
 import ./account
 import ./account_mail
+import ./classmates
 import ./entries
 import ./people
 import ./profiles
+import ./rankings
 import ./reset
 import ./rounds
 import ./state { database }
@@ -20,9 +22,11 @@ pub fn config() -> http.Config {
 // A file's add_routes serves its queries and mutations.
 pub fn add(edit router: backend.Router) {
   account.add_routes(edit router)
+  classmates.add_routes(edit router)
   entries.add_routes(edit router)
   people.add_routes(edit router)
   profiles.add_routes(edit router)
+  rankings.add_routes(edit router)
   reset.add_routes(edit router)
   rounds.add_routes(edit router)
   backend.add_sign_out(edit router, database)

@@ -2,6 +2,7 @@
 // synced to a log on disk before the reply is sent.
 import time
 import server/members
+import server/private_rows { Private }
 import server/saved_state
 import server/store
 import ../share/habits { Habits }
@@ -34,6 +35,10 @@ pub data Outcome { closed_at: Moment, temptations: Size }
 
 pub data Entry { joined_at: Moment }
 
+// The ids of the classmates that a student could live with. Any who leave the round stay here, but
+// don't count unless they come back.
+pub data Ranking { best_first: List<Text> }
+
 pub type State {
   // By user id. Show these to others, and not email addresses.
   pub names: store.Table<Text, UserName> = store.Table(),
@@ -42,6 +47,7 @@ pub type State {
 
   // These are by round and student.
   pub entries: store.Table<(Int, Text), Entry> = store.Table(),
+  pub rankings: store.Table<(Int, Text), Private<Ranking>> = store.Table(),
 }
 
 pub State is store.Tables
@@ -59,8 +65,13 @@ pub fn State.students_in(self, number: Int) -> List<Text> {
   @entries.all().under(number).keys().map(key => key.1)
 }
 
+pub fn State.still_in(self, number: Int, ids: [Text]) -> List<Text> {
+  ids.filter(id => @entries.has((number, id)))
+}
+
 pub fn State.remove_entry(edit self, number: Int, student: Str) {
   @entries.remove((number, student))
+  @rankings.remove((number, student))
 }
 
 pub const database = saved_state.Database<State>.new()
@@ -85,7 +96,7 @@ pub State is saved_state.Stored {
   // nothing is saved. To add a rule, copy one of these, and test it in state.tests.
   fn rules(before: State, after: State, edit tx: saved_state.Tx) {
     // A new table won't compile until it's listed here. Give it a rule, or write `name: _`.
-    State { names, students, rounds, entries } = after
+    State { names, students, rounds, entries, rankings } = after
     is_officer = tx.role >= Role.officer.rank()
 
     only_own_name = names.all_changes(before.names, (member_id, _, _) => member_id == tx.user_id)
@@ -117,8 +128,18 @@ pub State is saved_state.Stored {
       tx.keeps_rule("students enter themselves, and an officer can only take them out", own_entry)
     proved require kept_entries
 
+    own_ranking = rankings.all_changes(before.rankings, (key, _, ranking) => match ranking {
+      some(saved) => key.1 == tx.user_id and saved.owner == tx.user_id and entries.has(key)
+      none => not entries.has(key)
+    })
+
+    kept_rankings =
+      tx.keeps_rule("while a student is in a round, only they change their ranking", own_ranking)
+    proved require kept_rankings
+
     while_open = entries.all_changes(before.entries, ((number, _), _, _) => after.is_open(number))
-    kept_frozen = tx.keeps_rule("a closed round's students never change", while_open)
+      and rankings.all_changes(before.rankings, ((number, _), _, _) => after.is_open(number))
+    kept_frozen = tx.keeps_rule("a closed round's students and rankings never change", while_open)
     proved require kept_frozen
   }
 }

@@ -18,12 +18,20 @@ fn sample_round(is_closed: Bool = false) -> Round {
 
 const entry = Entry { joined_at: Moment.epoch() }
 
-// Round 1 has closed. Round 2 is open, and has Ann, Bo and Cy in it.
+fn set_ranking(edit current: State, number: Int, student: Str, best_first: List<Text>) {
+  current.rankings.put((number, student), Private(student, Ranking { best_first }))
+}
+
+// Round 1 has closed, with only Ann in it. Round 2 is open, and there Ann has listed Bo and Cy, and
+// Bo has listed Ann.
 fn sample_state() -> State {
   var sample = State {}
   sample.rounds.put(1, sample_round(is_closed: true))
+  sample.entries.put((1, "ann"), entry)
   sample.rounds.put(2, sample_round())
   for student in ["ann", "bo", "cy"] { sample.entries.put((2, student), entry) }
+  set_ranking(edit sample, 2, "ann", ["bo", "cy"])
+  set_ranking(edit sample, 2, "bo", ["ann"])
   sample
 }
 
@@ -78,6 +86,17 @@ test "students enter themselves, and an officer can only take them out" {
   expect not is_allowed("bo", current => current.remove_entry(2, "ann"))
 }
 
-test "a closed round's students never change" {
+test "a closed round's students and rankings never change" {
+  expect not is_allowed("ann", current => set_ranking(edit current, 1, "ann", ["bo"]))
+  expect not is_allowed("ann", current => current.remove_entry(1, "ann"))
   expect not is_allowed("di", current => current.entries.put((1, "di"), entry))
+}
+
+test "while a student is in a round, only they change their ranking" {
+  expect is_allowed("ann", current => set_ranking(edit current, 2, "ann", ["cy"]))
+  expect not is_allowed("bo", each(0, officer), current => set_ranking(edit current, 2, "ann", [
+    "bo",
+  ]))
+  expect not is_allowed("olga", officer, current => current.rankings.remove((2, "ann")))
+  expect not is_allowed("di", current => set_ranking(edit current, 2, "di", ["ann"]))
 }

@@ -1,0 +1,42 @@
+// The profiles that a student browses.
+import text_search
+import extra/text_order
+import server/backend { User }
+import ../share/habits { Habit }
+import ./access { Entrant }
+import ./account
+import ./profiles { Profile }
+import ./state { State }
+
+pub data Classmate { key id: Text, name: Text, profile: Profile, in_common: List<Habit> }
+
+// One page of the `total` classmates that match.
+pub data Found { classmates: List<Classmate>, total: Size, page: Size, page_count: Size }
+
+const page_size = 24
+
+pub fn describe(db: State, viewer: Entrant, id: Str) -> Classmate {
+  profile = access.profile_in_round(db, viewer, id)
+  in_common = profile.habits.in_common(access.profile_in_round(db, viewer, viewer.id).habits)
+  Classmate { id, name: account.name_of(db, id), profile, in_common }
+}
+
+// Those who have the most in common with the user come first. Rankings play no part in the order.
+export query browse(user: User, db: State, search: Text, must_share: Habit?, page: Int) -> Found {
+  viewer = access.viewer(db, user)
+  var found = access.classmates(db, viewer).map(id => describe(db, viewer, id))
+  found.retain(classmate => is_match(classmate, search.trim(), must_share))
+  text_order.sort_by(edit found, classmate => classmate.name)
+  found.sort_by(classmate => -classmate.in_common.size)
+
+  page_count = max(1, found.size.ceil_div(page_size))
+  shown = page.clamp(1, page_count)
+  classmates = found[(shown - 1) * page_size..min(shown * page_size, found.size)]
+  Found { classmates, total: found.size, page: shown, page_count }
+}
+
+fn is_match(classmate: Classmate, search: Str, must_share: Habit?) -> Bool {
+  if must_share is some(habit) and not classmate.in_common.has(habit) { return false }
+  Classmate { name, profile, .. } = classmate
+  search.is_empty() or text_search.contains("{name}\n{profile.subject}\n{profile.about}", search)
+}

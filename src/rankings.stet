@@ -1,0 +1,60 @@
+// A student's own ranking. Each change is about one classmate, so changes from two devices add up
+// and don't overwrite each other.
+import calls
+import server/backend { User }
+import server/private_rows { Private }
+import ../share/ordering
+import ./access { Entrant }
+import ./classmates { Classmate }
+import ./rounds { Details }
+import ./state { Ranking, State }
+
+pub data MyRanking { round: Int, details: Details, classmates: List<Classmate> }
+
+export query mine(user: User, db: State) -> MyRanking {
+  viewer = access.viewer(db, user)
+  MyRanking {
+    round: viewer.round,
+    details: rounds.details_of(rounds.still_open(db, viewer.round)),
+    classmates: still_ranked(db, viewer).map(id => classmates.describe(db, viewer, id)),
+  }
+}
+
+pub fn still_ranked(db: State, viewer: Entrant) -> List<Text> {
+  db.still_in(viewer.round, access.own_ranking(db, viewer))
+}
+
+// Adds a classmate at the end.
+export mutation add(user: User, edit db: State, round: Int, classmate: Text) {
+  entrant = access.entrant(db, user, round)
+  if classmate == entrant.id { fail calls.invalid("You can't rank yourself.") }
+  if not db.entries.has((round, classmate)) {
+    fail calls.invalid("That classmate isn't in this round anymore.")
+  }
+
+  var ids = access.own_ranking(db, entrant)
+  if not ids.has(classmate) { ids.push(classmate) }
+  save(edit db, entrant, ids)
+}
+
+export mutation remove(user: User, edit db: State, round: Int, classmate: Text) {
+  entrant = access.entrant(db, user, round)
+  ids = access.own_ranking(db, entrant).filter(id => id != classmate)
+  save(edit db, entrant, ids)
+}
+
+// Puts a classmate just ahead of `before`, or last if that's none.
+export mutation move(user: User, edit db: State, round: Int, classmate: Text, before: Text?) {
+  entrant = access.entrant(db, user, round)
+  var ids = access.own_ranking(db, entrant)
+  if not ids.has(classmate) or (before is some(next) and not ids.has(next)) {
+    fail calls.invalid("Your ranking was changed somewhere else. Check it, and try again.")
+  }
+
+  ordering.move(edit ids, classmate, before)
+  save(edit db, entrant, ids)
+}
+
+fn save(edit db: State, entrant: Entrant, take best_first: List<Text>) {
+  db.rankings.put((entrant.round, entrant.id), Private(entrant.id, Ranking { best_first }))
+}

@@ -1,0 +1,90 @@
+import tasks
+import server/scenarios { TestClient, anonymous, kill, start }
+import ./account { joined, signed_in }
+import ./entries { entered }
+import ./main { play }
+import ./rounds { open_a_round }
+
+// An open round with three students in it.
+pub data Trio { officer: TestClient, ann: TestClient, bo: TestClient, cy: TestClient }
+
+pub fn trio() -> Trio {
+  officer = signed_in("admin")
+  round = open_a_round(officer)
+  Trio {
+    officer,
+    ann: entered("ann", round),
+    bo: entered("bo", round),
+    cy: entered("cy", round, :high),
+  }
+}
+
+pub fn classmate_id(student: TestClient, name: Str) -> Text {
+  copy student.send(Server.classmates.browse("I'm {name}.", none, 1)).classmates[0].id
+}
+
+// Adds these classmates to the end of a student's ranking.
+pub fn rank(student: TestClient, names: [Str]) {
+  round = student.send(Server.rankings.mine()).round
+  for name in names {
+    student.send(Server.rankings.add(round, classmate_id(student, name)))
+  }
+}
+
+pub fn ranked_names(student: TestClient) -> List<Text> {
+  student.send(Server.rankings.mine()).classmates.map(classmate => classmate.name)
+}
+
+test "a ranking is added to, reordered and cut, and lasts through a crash" with scenarios {
+  play(() => {
+    Trio { ann, bo, .. } = trio()
+    rank(ann, ["bo", "cy", "bo"])
+    moving = Server.rankings.move(1, classmate_id(ann, "cy"), classmate_id(ann, "bo"))
+    ann.send(moving)
+    kill()
+    start([])
+    expect ranked_names(ann) == ["cy", "bo"] and ranked_names(bo).is_empty()
+
+    // A move from a screen that's behind mustn't bring back someone who was taken off.
+    ann.send(Server.rankings.remove(1, classmate_id(ann, "cy")))
+    expect ann.send(moving) fails e and e.message.contains("changed somewhere else")
+    expect ranked_names(ann) == ["bo"]
+  })
+}
+
+test "changes from two devices at once are both kept" with scenarios {
+  play(() => {
+    Trio { ann, .. } = trio()
+    names = ["bo", "cy"]
+    _ = simulate(only: [], () => tasks.map_index(2, i => rank(ann, [names[i]])))
+    expect ranked_names(ann).sorted() == ["bo", "cy"]
+  })
+}
+
+test "only those in the round can browse, rank or be ranked" with scenarios {
+  play(() => {
+    Trio { officer, ann, bo, .. } = trio()
+    adding_ann = Server.rankings.add(1, classmate_id(bo, "ann"))
+    for outsider in [joined("mal"), copy officer] {
+      expect outsider.send(Server.classmates.browse("", none, 1)) fails e and e.kind is :forbidden
+      expect outsider.send(adding_ann) fails e and e.kind is :forbidden
+    }
+
+    expect anonymous().send(adding_ann) fails e and e.kind is :signed_out
+    expect ann.send(adding_ann) fails e and e.message == "You can't rank yourself."
+    expect ann.send(Server.rankings.add(1, "nobody")) fails e
+      and e.message.contains("isn't in this round")
+  })
+}
+
+test "someone who leaves loses their ranking, but not their place in the others'" with scenarios {
+  play(() => {
+    Trio { officer, ann, bo, .. } = trio()
+    rank(ann, ["bo", "cy"])
+    rank(bo, ["ann"])
+    bo.send(Server.entries.leave(1))
+    expect ranked_names(ann) == ["cy"]
+    bo.send(Server.entries.join(1, officer.send(Server.rounds.one(1)).join_code))
+    expect ranked_names(ann) == ["bo", "cy"] and ranked_names(bo).is_empty()
+  })
+}
