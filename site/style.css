@@ -22,3 +22,5 @@ h1, h2, h3 { overflow-wrap: anywhere }
 
 .name-tag { display: inline-flex; align-items: center; gap: .6rem; min-width: 0 }
 .name-tag .name { font-weight: 500; overflow-wrap: anywhere }
+
+.about { white-space: pre-line; overflow-wrap: anywhere }

@@ -3,11 +3,18 @@ import calls
 import server/backend { Tx, User }
 import ./access
 import ./join_codes
+import ./rankings
 import ./rounds { Details }
 import ./state { Entry, State }
 
-// The open round as a student sees it. `classmates` is 0 until they've joined.
-pub data OpenRound { number: Int, details: Details, has_joined: Bool = false, classmates: Int = 0 }
+// The open round as a student sees it. The counts are 0 until they've joined.
+pub data OpenRound {
+  number: Int,
+  details: Details,
+  has_joined: Bool = false,
+  classmates: Int = 0,
+  ranked: Int = 0,
+}
 
 // How far a student has got.
 pub data Progress { has_profile: Bool, round: OpenRound? }
@@ -20,7 +27,13 @@ fn open_round(db: State, user: User) -> OpenRound? {
   number = try db.open_round()
   details = rounds.details_of(try db.rounds.get(number))
   entrant = access.find_entrant(db, user) else return OpenRound { number, details }
-  OpenRound { number, details, has_joined: true, classmates: access.classmates(db, entrant).size }
+  OpenRound {
+    number,
+    details,
+    has_joined: true,
+    classmates: access.classmates(db, entrant).size,
+    ranked: rankings.still_ranked(db, entrant).size,
+  }
 }
 
 export mutation join(user: User, edit db: State, edit tx: Tx, number: Int, code: Text) {

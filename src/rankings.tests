@@ -1,5 +1,6 @@
 import tasks
-import server/scenarios { TestClient, anonymous, kill, start }
+import test_tabs { css }
+import server/scenarios { TestClient, anonymous, kill, start, wait }
 import ./account { joined, signed_in }
 import ./entries { entered }
 import ./main { play }
@@ -86,5 +87,53 @@ test "someone who leaves loses their ranking, but not their place in the others'
     expect ranked_names(ann) == ["cy"]
     bo.send(Server.entries.join(1, officer.send(Server.rounds.one(1)).join_code))
     expect ranked_names(ann) == ["bo", "cy"] and ranked_names(bo).is_empty()
+  })
+}
+
+// ## Through the page
+
+test "a student builds a ranking, reorders it, and takes someone off" with scenarios, test_tabs {
+  play(() => {
+    Trio { ann, .. } = trio()
+    tab = ann.open_tab("/")
+    tab.click("Rank your classmates")
+    tab.click("Add bo")
+    tab.click("Add cy")
+    tab.press_in("Move cy", "enter")
+    tab.press("arrowup")
+    tab.press("enter")
+    expect tab.texts(css(".ranking .name")) == ["cy", "bo"] and ranked_names(ann) == ["cy", "bo"]
+    expect tab.texts(css(".ranking .place")) == ["1", "2"]
+    expect tab.texts(css(".verdict strong")) == ["Your #2", "Your #1"]
+
+    tab.click("Remove cy")
+    tab.click("Home")
+    expect tab.has_text(css("main"), "You've ranked 1 of 2.") and ranked_names(ann) == ["bo"]
+  })
+}
+
+test "a classmate is added once, whatever the network does" with scenarios, test_tabs {
+  play(() => {
+    Trio { ann, .. } = trio()
+    tab = ann.open_tab("/ranking")
+    tab.set_network(each(:lost_request(1), :lost_reply(1), :repeat(5s)))
+    tab.click("Add bo")
+    wait(45s)
+    expect ranked_names(ann) == ["bo"] and tab.texts(css(".ranking .name")) == ["bo"]
+  })
+}
+
+test "a move shows at once, and goes back if it can't be saved" with scenarios, test_tabs {
+  play(() => {
+    Trio { ann, .. } = trio()
+    rank(ann, ["bo", "cy"])
+    tab = ann.open_tab("/ranking")
+    tab.set_network(:offline)
+    tab.press_in("Move cy", "enter")
+    tab.press("arrowup")
+    tab.press("enter")
+    expect tab.texts(css(".ranking .name")) == ["cy", "bo"]
+    wait(1m)
+    expect tab.texts(css(".ranking .name")) == ["bo", "cy"]
   })
 }

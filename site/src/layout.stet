@@ -5,6 +5,7 @@ import router
 import widgets/dialog
 import widgets/toasts
 import ../../src/account
+import ../../src/entries
 import ./sign_in { SignInAgain }
 
 // Goes around every screen.
@@ -23,6 +24,7 @@ pub view Layout(children: view()) {
 pub view Shell(children: view()) in Layout {
   live name = await Server.account.my_name()
   live is_officer = await Server.account.is_officer()
+  live progress = await Server.entries.progress()
 
   task live { await Server.follow_changes() }
 
@@ -36,6 +38,9 @@ pub view Shell(children: view()) in Layout {
         } else {
           <NavLink section="" icon={icons.house} label="Home"/>
           <NavLink section="profile" icon={icons.id_card} label="Profile"/>
+          if @progress.round?.has_joined == true {
+            <NavLink section="ranking" icon={icons.list_ordered} label="Ranking"/>
+          }
         }
       </nav>
       <div class="row">
@@ -54,8 +59,9 @@ pub view Shell(children: view()) in Layout {
 
 view NavLink(section: Str, icon: icons.Drawing, label: Str) {
   live is_current = (router.segments().first() else "") == section
+  live address: Href = if section.is_empty() { "/" } else { "/{section}" }
 
-  <a href="/{section}" aria-current={if @is_current { "page" }}>
+  <a href={@address} aria-current={if @is_current { "page" }}>
     <Icon name={icon}/>{label}
   </a>
 }

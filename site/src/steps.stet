@@ -10,6 +10,10 @@ pub view Steps(progress: Progress) {
   <ol class="steps card">
     <ProfileStep has_profile={progress.has_profile}/>
     <JoinStep progress={progress}/>
+    <RankStep round={progress.round}/>
+    <Step title="Meet your roommate" stage={:later}>
+      <p>"When the housing office closes the round, your result appears here."</p>
+    </Step>
   </ol>
 }
 
@@ -87,4 +91,21 @@ view Membership(round: OpenRound) {
     "You're in “{round.details.title}” with {round.classmates.with_noun("classmate", "classmates")} so far."
   </p>
   <button class="link" on.click={leave(round.number)}>"Leave the round"</button>
+}
+
+view RankStep(round: OpenRound?) {
+  title = "Rank who you could live with"
+
+  if round is some(joined) and joined.has_joined {
+    <Step title={title} stage={:current}>
+      <p>
+        "You've ranked {joined.ranked} of {joined.classmates}. " <DueDate due={joined.details.due}/>
+      </p>
+      <a class="button primary" href="/ranking">"Rank your classmates"</a>
+    </Step>
+  } else {
+    <Step title={title} stage={:later}>
+      <p>"Read your classmates' profiles, and put the ones that you like in order."</p>
+    </Step>
+  }
 }

@@ -1,0 +1,13 @@
+.place {
+  display: grid;
+  flex: none;
+  place-items: center;
+  min-width: 1.6rem;
+  height: 1.6rem;
+  border-radius: 1rem;
+  background: var(--tint);
+  color: var(--primary-text);
+  font-weight: 600;
+}
+
+.name { flex: 1; padding-inline-start: .25rem; overflow-wrap: anywhere }

@@ -1,0 +1,52 @@
+// A student's own ranking, which they put in order by dragging.
+import icons { Icon }
+import extra/sortable { Sortable }
+import ../../share/ordering
+import ../../src/rankings { MyRanking }
+
+pub view RankingList(ranking: MyRanking) {
+  // A move shows at once, and goes back if the server refuses it.
+  live ids = {
+    var order = ranking.classmates.map(classmate => classmate.id)
+    for call in Server.rankings.move.pending {
+      ordering.move(edit order, call.args.classmate, call.args.before)
+    }
+
+    order
+  }
+
+  live shown = @ids.filter_map(id => copy ranking.classmates.first_where(it => it.id == id))
+
+  <div class="row">
+    <h2>"Your ranking"</h2>
+    <span class="badge end"><Icon name={icons.lock}/>"Only you see this"</span>
+  </div>
+  if @shown.is_empty() {
+    <p class="empty">"Nobody yet. With an empty ranking, you won't be paired."</p>
+  } else {
+    <p class="muted">"Drag your favorite to the top."</p>
+    <Sortable
+      items={@shown}
+      id={classmate => classmate.id}
+      name={classmate => classmate.name}
+      label="Your ranking"
+      class="ranking"
+      on.move={Server.rankings.move(ranking.round, value.id, value.before)}
+    >
+      view row(classmate) {
+        <span class="place">"{(@ids.find(classmate.id) else 0) + 1}"</span>
+        <span class="name">{classmate.name}</span>
+        <button
+          class="ghost icon small"
+          aria-label="Remove {classmate.name}"
+          on.click={await Server.rankings.remove(ranking.round, classmate.id)}
+        >
+          <Icon name={icons.x}/>
+        </button>
+      }
+    </Sortable>
+  }
+  <small class="muted">
+    "You can only be paired with someone who lists you too, so add everyone that you could live with."
+  </small>
+}

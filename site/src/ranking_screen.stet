@@ -1,0 +1,98 @@
+// Where a student browses their classmates, and ranks the ones that they could live with.
+import icons { Icon }
+import extra/data_table/pagination { Pagination }
+import ../../share/habits { Habit }
+import ../../src/classmates { Classmate }
+import ../../src/rankings { MyRanking }
+import ./due_date { DueDate }
+import ./layout { Shell }
+import ./profile_card { ProfileSummary }
+import ./ranking_list { RankingList }
+
+view RankingScreen(
+  edit search: Text = "",
+  edit same: Text = "",
+  edit page: Int = 1,
+) at "/ranking" in Shell {
+  live ranking = await Server.rankings.mine()
+  live found = await Server.classmates.browse(@search, Habit.from_name(@same), @page)
+
+  <title>"Rank your classmates"</title>
+  <main class="flow">
+    <hgroup>
+      <h1>"Who could you live with?"</h1>
+      <p><DueDate due={@ranking.details.due}/>" Each change is saved as you make it."</p>
+    </hgroup>
+    <div class="desk">
+      <aside class="card stack"><RankingList ranking={@ranking}/></aside>
+      <div class="stack">
+        <div class="row filters" id="filters" tabindex="-1">
+          <input
+            type="search"
+            aria-label="Search"
+            placeholder="Name, subject or interest"
+            value={edit @search}
+            on.input={@page = 1}
+          />
+          <select aria-label="Habit in common" value={edit @same} on.change={@page = 1}>
+            <option value="">"Any habits"</option>
+            for habit in Habit.all {
+              <option value={habit.name}>"{habit.label}: like me"</option>
+            }
+          </select>
+          <p class="muted end" role="status">{@found.total.with_noun("classmate", "classmates")}</p>
+        </div>
+        if @found.total == 0 {
+          <p class="empty">
+            if @search.is_blank() and @same.is_empty() {
+              "You're the first one here. Classmates will appear as they join."
+            } else {
+              "Nobody matches that."
+            }
+          </p>
+        }
+        <div class="classmates">
+          for classmate in @found.classmates {
+            <ClassmateCard classmate={classmate} ranking={@ranking}/>
+          }
+        </div>
+        if @found.page_count > 1 {
+          <Pagination
+            page={@found.page}
+            page_count={@found.page_count}
+            on.change={
+              @page = value
+              Window.focus("filters")
+            }
+          />
+        }
+      </div>
+    </div>
+  </main>
+}
+
+view ClassmateCard(classmate: Classmate, ranking: MyRanking) {
+  live place = ranking.classmates.find_where(ranked => ranked.id == classmate.id)
+
+  <article class="card stack" class.ranked={@place is not none} tabindex="-1">
+    <ProfileSummary
+      name={classmate.name}
+      profile={classmate.profile}
+      in_common={classmate.in_common}
+    />
+    <div class="row verdict">
+      <small class="muted">"{classmate.in_common.size} of {Habit.all.size} habits in common"</small>
+      if @place is some(place) {
+        <strong class="end">"Your #{place + 1}"</strong>
+      } else {
+        <button
+          class="small end"
+          aria-label="Add {classmate.name}"
+          on.click={await Server.rankings.add(ranking.round, classmate.id)}
+        >
+          <Icon name={icons.plus}/>"Add"
+        </button>
+      }
+    </div>
+  </article>
+}

@@ -1,0 +1,59 @@
+import test_tabs { css }
+import server/scenarios { wait }
+import ../share/habits { Habits }
+import ./account { signed_in }
+import ./entries { entered }
+import ./main { play }
+import ./profiles { write_profile }
+import ./rankings { Trio, trio }
+import ./rounds { open_a_round }
+
+test "classmates are shown with what they share, the most alike first" with scenarios, test_tabs {
+  play(() => {
+    Trio { officer, ann, .. } = trio()
+    habits = Habits {
+      sleep: :high,
+      tidiness: :middle,
+      noise: :low,
+      guests: :high,
+      warmth: :middle,
+      smoking: :low,
+    }
+
+    di = entered("di", officer.send(Server.rounds.one(1)))
+    write_profile(di, Profile { subject: "Geology", about: "I climb.", habits })
+
+    tab = ann.open_tab("/ranking")
+    expect tab.texts(css("article h3")) == ["bo", "di", "cy"] and tab.is_visible("3 classmates")
+    expect tab.texts(css(".verdict small"))
+      == [6, 2, 0].map(count => "{count} of 6 habits in common")
+
+    tab.type("Habit in common", "tidiness")
+    expect tab.texts(css("article h3")) == ["bo", "di"]
+    tab.type("Search", "geo")
+    wait(1s)
+    expect tab.texts(css("article .badge"))
+      == ["Night owl", "Mostly tidy", "Needs quiet", "Open door", "Mild room", "Never smokes"]
+    expect tab.texts(css("article .badge.primary")) == ["Mostly tidy", "Mild room"]
+    tab.type("Habit in common", "sleep")
+    expect tab.is_visible("Nobody matches that.")
+  })
+}
+
+test "a large class comes in pages, which leave nobody out" with scenarios, test_tabs {
+  set_time_limit(2m)
+  play(() => {
+    round = open_a_round(signed_in("admin"))
+    ann = entered("ann", round)
+    first_tab = ann.open_tab("/ranking")
+    expect first_tab.has_text(css("main"), "You're the first one here.")
+    first_tab.close()
+
+    for number in 10..36 { _ = entered("s{number}", round) }
+    tab = ann.open_tab("/ranking")
+    expect tab.texts(css("article h3")) == List.filled_by(24, i => "s{i + 10}")
+    tab.click("Page 2")
+    expect tab.texts(css("article h3")) == ["s34", "s35"] and tab.is_visible("26 classmates")
+    expect ann.send(Server.classmates.browse("", none, Int.max_value())).page == 2
+  })
+}
