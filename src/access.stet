@@ -1,11 +1,11 @@
 // Who may see and do what. Queries and mutations get their rows from these functions, and don't
 // test the user themselves.
 import calls
-import server/backend { User }
+import server/backend { Staff, User }
 import server/private_rows
 import ./roles { Role }
 import ./rounds
-import ./state { Profile, State }
+import ./state { Profile, State, Student }
 
 pub fn check_is_student(user: User) {
   if user.role >= Role.officer.rank() {
@@ -42,7 +42,13 @@ pub fn classmates(db: State, viewer: Entrant) -> List<Text> {
 
 pub fn profile_in_round(db: State, viewer: Entrant, id: Str) -> Profile {
   if not db.entries.has((viewer.round, id)) { fail calls.not_found() }
-  db.students.get(id)?.profile else panic("nobody joins a round without a profile")
+  student(db, id).profile
+}
+
+pub fn student_for_office(db: State, _: Staff, id: Str) -> Student { student(db, id) }
+
+fn student(db: State, id: Str) -> Student {
+  db.students.get(id) else panic("nobody joins a round without a profile")
 }
 
 // ## Rankings
@@ -53,4 +59,11 @@ pub fn own_ranking(db: State, viewer: Entrant) -> List<Text> {
 
   stored = db.rankings.get((viewer.round, viewer.id)) else return []
   stored.read(private_rows.read_as(viewer.id))?.best_first else panic("a ranking is its student's")
+}
+
+// This counts classmates who have left too. Otherwise an officer could take one out, and see whose
+// count went down.
+pub fn ranking_size(db: State, _: Staff, round: Int, id: Str) -> Size {
+  stored = db.rankings.get((round, id)) else return 0
+  stored.read(private_rows.read_as(id))?.best_first.size else panic("a ranking is its student's")
 }

@@ -2,6 +2,7 @@
 import calls { Edit }
 import time
 import server/backend { After, Now, Staff, Tx }
+import ./access
 import ./join_codes
 import ./state { State }
 
@@ -9,22 +10,32 @@ pub type Title = state.Title
 
 pub data Details { title: Title, due: time.Date }
 
-// A round as officers see it.
-pub data Summary { key number: Int, details: Details, join_code: Text }
+// How many students are in a round, and how many of them have ranked someone.
+pub data Turnout { students: Size, ranked: Size }
 
-pub fn summary(db: State, number: Int) -> Summary {
+// A round as officers see it.
+pub data Summary { key number: Int, details: Details, join_code: Text, turnout: Turnout }
+
+pub fn summary(db: State, staff: Staff, number: Int) -> Summary {
   round = db.rounds.get(number) else fail calls.not_found("There's no such round.")
-  Summary { number, details: details_of(round), join_code: round.join_code }
+  students = db.students_in(number)
+  ranked = students.count(id => access.ranking_size(db, staff, number, id) > 0)
+  Summary {
+    number,
+    details: details_of(round),
+    join_code: round.join_code,
+    turnout: Turnout { students: students.size, ranked },
+  }
 }
 
 pub fn details_of(round: state.Round) -> Details { Details { title: round.title, due: round.due } }
 
 // Gives the newest first.
-export query list(_: Staff, db: State) -> List<Summary> {
-  db.rounds.all().reversed().keys().map(number => summary(db, number))
+export query list(staff: Staff, db: State) -> List<Summary> {
+  db.rounds.all().reversed().keys().map(number => summary(db, staff, number))
 }
 
-export query one(_: Staff, db: State, number: Int) -> Summary { summary(db, number) }
+export query one(staff: Staff, db: State, number: Int) -> Summary { summary(db, staff, number) }
 
 export mutation open(_: Staff, details: Details) -> After<Opening, Int> {
   After(Opening { details, join_code: join_codes.random() })

@@ -9,6 +9,7 @@ import ./people
 import ./profiles
 import ./rankings
 import ./reset
+import ./roster
 import ./rounds
 import ./state { database }
 
@@ -28,6 +29,7 @@ pub fn add(edit router: backend.Router) {
   profiles.add_routes(edit router)
   rankings.add_routes(edit router)
   reset.add_routes(edit router)
+  roster.add_routes(edit router)
   rounds.add_routes(edit router)
   backend.add_sign_out(edit router, database)
   router.background(() => account_mail.send_codes(database))

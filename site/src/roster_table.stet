@@ -1,0 +1,61 @@
+// The students in a round.
+import icons { Icon }
+import extra/data_table { DataTable }
+import widgets/dialog
+import ../../src/roster { Row }
+import ./layout { NameTag }
+import ./profile_card { ProfileSummary }
+
+pub view OpenRoster(number: Int, students: List<Row>) {
+  live columns = [
+    data_table.column("name", "Student"),
+    data_table.column("email", "Email"),
+    data_table.column("ranked", "Classmates ranked"),
+    data_table.actions_column("Actions"),
+  ]
+  live table = data_table.table(students, student => student.id, @columns, default_sort: "name")
+
+  <DataTable table={@table} label="Students" empty="Nobody has joined yet.">
+    view cell(student, field) {
+      match field {
+        "name" => <StudentName student={student}/>
+        "ranked" if student.ranked == 0 => <span class="badge warning">"None yet"</span>
+        "actions" => <TakeOutButton number={number} student={student}/>
+        else => "{@table.cell_text(student, field)}"
+      }
+    }
+  </DataTable>
+}
+
+// A name that opens the student's profile.
+view StudentName(student: Row) {
+  var is_open = false
+
+  <button class="plain" aria-label="{student.name}'s profile" on.click={@is_open = true}>
+    <NameTag name={student.name}/>
+  </button>
+  if @is_open {
+    <dialog.Dialog aria-label="Profile" on.close={@is_open = false}>
+      <div class="stack" style.white-space="normal">
+        <ProfileSummary name={student.name} profile={student.profile}/>
+        <button on.click={@is_open = false}>"Done"</button>
+      </div>
+    </dialog.Dialog>
+  }
+}
+
+view TakeOutButton(number: Int, student: Row) {
+  action take_out() {
+    skip if running
+
+    title = "Take {student.name} out of this round?"
+    detail = "Their ranking will be deleted. They can join again, unless you replace the code."
+    if await dialog.confirm(title, detail: detail, accept: "Take out", is_destructive: true) {
+      await Server.roster.take_out(number, student.id)
+    }
+  }
+
+  <button class="ghost icon" aria-label="Take out {student.name}" on.click={take_out()}>
+    <Icon name={icons.user_minus}/>
+  </button>
+}

@@ -1,0 +1,31 @@
+// The students in a round, as officers see them.
+import calls
+import fields
+import server/backend { Staff }
+import ./access
+import ./account
+import ./profiles { Profile }
+import ./rounds
+import ./state { State }
+
+pub data Row { key id: Text, name: Text, email: Text, profile: Profile, ranked: Int }
+
+pub Row is fields.Fields
+
+export query students(staff: Staff, db: State, number: Int) -> List<Row> {
+  db.students_in(number).map(id => {
+    student = access.student_for_office(db, staff, id)
+    Row {
+      id,
+      name: account.name_of(db, id),
+      email: student.email,
+      profile: student.profile,
+      ranked: access.ranking_size(db, staff, number, id),
+    }
+  })
+}
+
+export mutation take_out(_: Staff, edit db: State, number: Int, student: Text) {
+  _ = rounds.still_open(db, number)
+  db.remove_entry(number, student)
+}

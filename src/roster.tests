@@ -1,0 +1,49 @@
+import test_tabs { css }
+import server/scenarios
+import ./main { play }
+import ./people
+import ./rankings { Trio, classmate_id, rank, ranked_names, trio }
+
+test "an officer sees who has ranked, reads a profile, and takes someone out"
+    with scenarios, test_tabs {
+  play(() => {
+    Trio { officer, ann, bo, .. } = trio()
+    rank(ann, ["cy", "bo"])
+    rank(bo, ["ann"])
+    tab = officer.open_tab("/rounds/1")
+    expect tab.texts(css(".stats dt")) == ["Students", "Have ranked someone", "Haven't yet"]
+    expect tab.texts(css(".stats dd")) == ["3", "2", "1"]
+    expect tab.texts(css("tbody .name")) == ["ann", "bo", "cy"]
+    expect tab.texts(css("tbody tr > :nth-child(3)")) == ["2", "1", "None yet"]
+
+    tab.click("cy's profile")
+    expect tab.is_visible("I'm cy.") and tab.is_visible("Night owl")
+    tab.click("Done")
+    tab.click("Take out cy")
+    tab.click("Take out")
+    expect tab.texts(css(".stats dd")) == ["2", "2", "0"] and ranked_names(ann) == ["bo"]
+
+    // If Ann's count went down, the officer would learn that she had listed Cy.
+    expect tab.texts(css("tbody tr > :nth-child(3)")) == ["2", "1"]
+  })
+}
+
+test "a student who is disabled, or becomes an officer, is taken out of the round" with scenarios {
+  play(() => {
+    Trio { officer, ann, bo, .. } = trio()
+    ann_id = classmate_id(bo, "ann")
+    officer.send(Server.people.set_disabled(classmate_id(ann, "bo"), true))
+    officer.send(Server.people.set_role(classmate_id(ann, "cy"), :officer))
+    officer.send(Server.people.set_role(ann_id, :student))
+    expect officer.send(Server.roster.students(1)).map(row => row.name) == ["ann"]
+  })
+}
+
+test "a student can't read the roster, or take a classmate out" with scenarios {
+  play(() => {
+    Trio { ann, .. } = trio()
+    expect ann.send(Server.roster.students(1)) fails e and e.kind is :forbidden
+    expect ann.send(Server.roster.take_out(1, classmate_id(ann, "bo"))) fails e
+      and e.kind is :forbidden
+  })
+}
