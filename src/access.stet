@@ -2,7 +2,7 @@
 // test the user themselves.
 import calls
 import server/backend { Staff, User }
-import server/private_rows
+import ./pairing/roommates { Pairing }
 import ./roles { Role }
 import ./rounds
 import ./state { Profile, State, Student }
@@ -52,18 +52,21 @@ fn student(db: State, id: Str) -> Student {
 }
 
 // ## Rankings
-// main.stet lists the functions that may look inside one.
+// main.stet claims that only these functions and the rules look inside one.
 
 pub fn own_ranking(db: State, viewer: Entrant) -> List<Text> {
-  claim before private_rows.read_as(owner) { owner == viewer.id }
+  claim before State.read_ranking(_, _, owner) { owner == viewer.id }
 
-  stored = db.rankings.get((viewer.round, viewer.id)) else return []
-  stored.read(private_rows.read_as(viewer.id))?.best_first else panic("a ranking is its student's")
+  db.read_ranking(viewer.round, viewer.id)
 }
 
 // This counts classmates who have left too. Otherwise an officer could take one out, and see whose
 // count went down.
 pub fn ranking_size(db: State, _: Staff, round: Int, id: Str) -> Size {
-  stored = db.rankings.get((round, id)) else return 0
-  stored.read(private_rows.read_as(id))?.best_first.size else panic("a ranking is its student's")
+  db.read_ranking(round, id).size
+}
+
+// The rankings go straight to the algorithm, and only its answer comes back.
+pub fn pair_students(db: State, _: Staff, round: Int, ids: [Text]) -> Pairing {
+  roommates.pair(ids, ids.map(id => db.still_in(round, db.read_ranking(round, id))))
 }

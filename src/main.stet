@@ -18,7 +18,12 @@ import ./routes
 import ./state { database }
 
 // Nothing else can look inside a saved ranking.
-claim never uses private_rows.read_as except [access.own_ranking, access.ranking_size]
+claim never uses private_rows.read_as except [
+  access.own_ranking,
+  access.ranking_size,
+  access.pair_students,
+  state.State.rules,
+]
 
 fn main() {
   system.private_file_modes()  // so that this machine's other users can't read what it saves

@@ -8,7 +8,14 @@ import ./profiles { Profile }
 import ./rounds
 import ./state { State }
 
-pub data Row { key id: Text, name: Text, email: Text, profile: Profile, ranked: Int }
+pub data Row {
+  key id: Text,
+  name: Text,
+  email: Text,
+  profile: Profile,
+  ranked: Int,
+  roommate: Text?,
+}
 
 pub Row is fields.Fields
 
@@ -21,6 +28,9 @@ export query students(staff: Staff, db: State, number: Int) -> List<Row> {
       email: student.email,
       profile: student.profile,
       ranked: access.ranking_size(db, staff, number, id),
+      roommate: (db.placements.get((number, id))?.roommate).map(
+        other => account.name_of(db, other)
+      ),
     }
   })
 }

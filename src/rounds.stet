@@ -13,8 +13,17 @@ pub data Details { title: Title, due: time.Date }
 // How many students are in a round, and how many of them have ranked someone.
 pub data Turnout { students: Size, ranked: Size }
 
-// A round as officers see it.
-pub data Summary { key number: Int, details: Details, join_code: Text, turnout: Turnout }
+// How a round ended. Its pairing is stable if there are no temptations.
+pub data Report { closed_at: Moment, pairs: Int, unpaired: Int, temptations: Size }
+
+// A round as officers see it. It has a report once it has closed.
+pub data Summary {
+  key number: Int,
+  details: Details,
+  join_code: Text,
+  turnout: Turnout,
+  report: Report?,
+}
 
 pub fn summary(db: State, staff: Staff, number: Int) -> Summary {
   round = db.rounds.get(number) else fail calls.not_found("There's no such round.")
@@ -25,6 +34,18 @@ pub fn summary(db: State, staff: Staff, number: Int) -> Summary {
     details: details_of(round),
     join_code: round.join_code,
     turnout: Turnout { students: students.size, ranked },
+    report: round.outcome.map(outcome => report(db, number, outcome)),
+  }
+}
+
+fn report(db: State, number: Int, outcome: state.Outcome) -> Report {
+  placements = db.placements.all().under(number).values()
+  unpaired = placements.count(placement => placement.roommate is none)
+  Report {
+    closed_at: outcome.closed_at,
+    pairs: (placements.size - unpaired) / 2,
+    unpaired,
+    temptations: outcome.temptations,
   }
 }
 

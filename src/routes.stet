@@ -4,6 +4,7 @@ import server/http
 import ./account
 import ./account_mail
 import ./classmates
+import ./closing
 import ./entries
 import ./people
 import ./profiles
@@ -24,6 +25,7 @@ pub fn config() -> http.Config {
 pub fn add(edit router: backend.Router) {
   account.add_routes(edit router)
   classmates.add_routes(edit router)
+  closing.add_routes(edit router)
   entries.add_routes(edit router)
   people.add_routes(edit router)
   profiles.add_routes(edit router)

@@ -6,6 +6,7 @@ import server/private_rows { Private }
 import server/saved_state
 import server/store
 import ../share/habits { Habits }
+import ./audit
 import ./roles { Role }
 
 // A form shows the message that follows each `where`.
@@ -39,6 +40,18 @@ pub data Entry { joined_at: Moment }
 // don't count unless they come back.
 pub data Ranking { best_first: List<Text> }
 
+// What a student got when their round closed. With no roommate, they're unpaired.
+pub data Placement { roommate: Text? }
+
+pub data PlacementIndexes { paired: store.Index<Text> }
+
+pub PlacementIndexes is store.Indexes<(Int, Text), Placement> {
+  // The key is unique, so the store refuses to give anyone a roommate in a second round.
+  fn add_keys(edit self, key: (Int, Text), placement: Placement) {
+    if placement.roommate is not none { @paired.add_unique(key.1) }
+  }
+}
+
 pub type State {
   // By user id. Show these to others, and not email addresses.
   pub names: store.Table<Text, UserName> = store.Table(),
@@ -48,6 +61,8 @@ pub type State {
   // These are by round and student.
   pub entries: store.Table<(Int, Text), Entry> = store.Table(),
   pub rankings: store.Table<(Int, Text), Private<Ranking>> = store.Table(),
+  pub placements: store.Table<(Int, Text), Placement, store.InMemory, PlacementIndexes> =
+    store.Table(),
 }
 
 pub State is store.Tables
@@ -67,6 +82,16 @@ pub fn State.students_in(self, number: Int) -> List<Text> {
 
 pub fn State.still_in(self, number: Int, ids: [Text]) -> List<Text> {
   ids.filter(id => @entries.has((number, id)))
+}
+
+pub fn State.has_roommate(self, student: Str) -> Bool {
+  @placements.count_by(it => it.paired, student) > 0
+}
+
+// main.stet lists who may call this.
+pub fn State.read_ranking(self, number: Int, student: Str) -> List<Text> {
+  stored = @rankings.get((number, student)) else return []
+  stored.read(private_rows.read_as(student))?.best_first else panic("a ranking is its student's")
 }
 
 pub fn State.remove_entry(edit self, number: Int, student: Str) {
@@ -96,7 +121,7 @@ pub State is saved_state.Stored {
   // nothing is saved. To add a rule, copy one of these, and test it in state.tests.
   fn rules(before: State, after: State, edit tx: saved_state.Tx) {
     // A new table won't compile until it's listed here. Give it a rule, or write `name: _`.
-    State { names, students, rounds, entries, rankings } = after
+    State { names, students, rounds, entries, rankings, placements } = after
     is_officer = tx.role >= Role.officer.rank()
 
     only_own_name = names.all_changes(before.names, (member_id, _, _) => member_id == tx.user_id)
@@ -141,5 +166,37 @@ pub State is saved_state.Stored {
       and rankings.all_changes(before.rankings, ((number, _), _, _) => after.is_open(number))
     kept_frozen = tx.keeps_rule("a closed round's students and rankings never change", while_open)
     proved require kept_frozen
+
+    only_at_closing = placements.all_changes(before.placements, ((number, _), _, _) => {
+      before.is_open(number) and not after.is_open(number)
+    })
+
+    kept_results = tx.keeps_rule("a result is only written as its round closes", only_at_closing)
+    proved require kept_results
+
+    if before.open_round() is some(number) and rounds.get(number)?.outcome is some(outcome) {
+      after.audit_result(number, outcome, edit tx)
+    }
   }
+}
+
+fn State.audit_result(self, number: Int, outcome: Outcome, edit tx: saved_state.Tx) {
+  var cases = Map<Text, audit.Case>()
+  for row in @placements.all().under(number) {
+    (_, student) = row.key()
+    cases[student] = audit.Case {
+      best_first: @read_ranking(number, student),
+      roommate: row.value().roommate,
+    }
+  }
+
+  tx.guard_rule("every student has a roommate or is unpaired", cases.keys() == @students_in(number))
+  tx.guard_rule(
+    "roommates have each other, and listed each other",
+    audit.roommates_are_mutual(cases),
+  )
+  tx.guard_rule(
+    "the count of temptations is right",
+    audit.count_temptations(cases) == outcome.temptations,
+  )
 }

@@ -100,3 +100,41 @@ test "while a student is in a round, only they change their ranking" {
   expect not is_allowed("olga", officer, current => current.rankings.remove((2, "ann")))
   expect not is_allowed("di", current => set_ranking(edit current, 2, "di", ["ann"]))
 }
+
+test "a result is only written as its round closes" {
+  unpaired = Placement { roommate: none }
+  expect not is_allowed(
+    "olga",
+    officer,
+    current => current.placements.put((each(1, 2), "ann"), unpaired),
+  )
+}
+
+// Whether round 2 may close with these roommates for Ann, Bo and Cy.
+fn may_publish(roommates: [Text?], temptations: Size) -> Bool {
+  is_allowed("olga", officer, current => {
+    for at, roommate in roommates {
+      current.placements.put((2, ["ann", "bo", "cy"][at]), Placement { roommate })
+    }
+
+    outcome = Outcome { closed_at: Moment.epoch(), temptations }
+    current.rounds.put(2, Round { ..sample_round(), outcome })
+  })
+}
+
+test "every student has a roommate or is unpaired" {
+  expect may_publish(["bo", "ann", none], 0)
+  expect not may_publish(["bo", "ann"], 0)
+}
+
+test "roommates have each other, and listed each other" {
+  temptations = Size(each(0, 1))
+  expect not may_publish(["cy", none, "ann"], temptations)
+  expect not may_publish(["bo", none, none], temptations)
+}
+
+test "the count of temptations is right" {
+  expect may_publish([none, none, none], 1)
+  expect not may_publish([none, none, none], 0)
+  expect not may_publish(["bo", "ann", none], 1)
+}

@@ -1,6 +1,6 @@
 // Who would like to live with whom, and what it means for a pairing to be stable.
 //
-// In this folder, students are numbered from 0. A pairing is a list of everyone's partner, in which
+// Here students are numbered from 0. A pairing is a list of everyone's partner, in which
 // a student who is unpaired is their own partner.
 
 // Each student's list has the classmates that they could live with, best first.

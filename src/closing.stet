@@ -1,0 +1,24 @@
+// Closing a round pairs its students and publishes the result, in one change.
+import calls { Seen }
+import server/backend { Staff, Tx }
+import ./access
+import ./rounds { Turnout }
+import ./state { Outcome, Placement, Round, State }
+
+// `seen` is the turnout that the officer was shown, since closing can't be undone.
+export mutation close(staff: Staff, edit db: State, edit tx: Tx, number: Int, seen: Seen<Turnout>) {
+  round = rounds.still_open(db, number)
+  seen.check_unchanged(
+    rounds.summary(db, staff, number).turnout,
+    message: "Students have joined, left or begun ranking since you looked. Check the numbers, and try again.",
+  )
+
+  students = db.students_in(number)
+  pairing = access.pair_students(db, staff, number, students)
+  for at, student in students {
+    db.placements.put((number, student), Placement { roommate: pairing.roommates[at] })
+  }
+
+  outcome = Outcome { closed_at: tx.now, temptations: pairing.temptations }
+  db.rounds.put(number, Round { ..round, outcome })
+}

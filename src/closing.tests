@@ -1,0 +1,149 @@
+import tasks
+import server/scenarios { TestClient, kill, start }
+import ./entries { entered }
+import ./main { play }
+import ./rankings { Trio, classmate_id, rank, trio }
+import ./roster
+import ./rounds { due_in_march, open_a_round }
+import ./classmates
+
+pub fn closing_call(officer: TestClient, number: Int = 1) -> calls.ExportCall<()> {
+  Server.closing.close(number, Seen.of(officer.send(Server.rounds.one(number)).turnout))
+}
+
+pub fn close_round(officer: TestClient, number: Int = 1) {
+  officer.send(closing_call(officer, number))
+}
+
+// Ann and Cy like each other best, and Bo would live with either.
+pub fn stable_trio() -> Trio {
+  class = trio()
+  rank(class.ann, ["cy", "bo"])
+  rank(class.bo, ["ann", "cy"])
+  rank(class.cy, ["ann", "bo"])
+  class
+}
+
+// Each likes the next one best, so whoever is left out tempts one of the other two.
+pub fn unstable_trio() -> Trio {
+  class = trio()
+  rank(class.ann, ["bo", "cy"])
+  rank(class.bo, ["cy", "ann"])
+  rank(class.cy, ["ann", "bo"])
+  class
+}
+
+fn published(officer: TestClient, number: Int = 1) -> List<Text> {
+  rows = officer.send(Server.roster.students(number))
+  rows.map(row => "{row.name}: {row.roommate else "nobody"}").sorted()
+}
+
+fn temptations(officer: TestClient) -> Size? {
+  officer.send(Server.rounds.one(1)).report?.temptations
+}
+
+test "the stable pairing is published, and lasts through a restart" with scenarios {
+  play(() => {
+    Trio { officer, .. } = stable_trio()
+    close_round(officer)
+    kill()
+    start([])
+    expect published(officer) == ["ann: cy", "bo: nobody", "cy: ann"] and temptations(officer) == 0
+  })
+}
+
+test "with no stable pairing, the officer is told how many temptations remain" with scenarios {
+  play(() => {
+    Trio { officer, .. } = unstable_trio()
+    close_round(officer)
+    expect published(officer).count(line => line.ends_with("nobody")) == 1
+    expect temptations(officer) == 1
+  })
+}
+
+test "nobody is paired with someone who didn't list them, or who has left" with scenarios {
+  play(() => {
+    Trio { officer, ann, bo, cy } = stable_trio()
+    bo.send(Server.rankings.remove(1, classmate_id(bo, "ann")))
+    cy.send(Server.entries.leave(1))
+    expect rankings.ranked_names(ann) == ["bo"]
+    close_round(officer)
+    expect published(officer) == ["ann: nobody", "bo: nobody"] and temptations(officer) == 0
+  })
+}
+
+test "only an officer who has seen the current turnout can close a round" with scenarios {
+  play(() => {
+    Trio { officer, ann, .. } = trio()
+    closing = closing_call(officer)
+    expect ann.send(closing) fails e and e.kind is :forbidden
+    rank(ann, ["bo"])
+    expect officer.send(closing) fails e and e.message.contains("since you looked")
+  })
+}
+
+test "nothing in a closed round can change, even once the next is open" with scenarios {
+  play(() => {
+    Trio { officer, bo, .. } = stable_trio()
+    (ann_id, code) = (classmate_id(bo, "ann"), officer.send(Server.rounds.one(1)).join_code)
+    close_round(officer)
+    bo.send(Server.entries.join(2, open_a_round(officer).join_code))
+    replies = [
+      bo.post_call(Server.rankings.add(1, ann_id)),
+      bo.post_call(Server.rankings.move(1, ann_id, none)),
+      bo.post_call(Server.rankings.remove(1, ann_id)),
+      bo.post_call(Server.entries.leave(1)),
+      bo.post_call(Server.entries.join(1, code)),
+      officer.post_call(Server.roster.take_out(1, ann_id)),
+      officer.post_call(Server.rounds.update(1, calls.Edit.of(due_in_march(15), due_in_march(20)))),
+      officer.post_call(Server.rounds.replace_code(1)),
+      officer.post_call(closing_call(officer)),
+    ]
+
+    for reply in replies { expect reply.contains("This round has closed") }
+  })
+}
+
+test "a later round takes the unpaired and latecomers, but nobody who has a roommate"
+    with scenarios {
+  play(() => {
+    Trio { officer, ann, bo, .. } = stable_trio()
+    close_round(officer)
+    second = open_a_round(officer)
+    joining = Server.entries.join(2, second.join_code)
+    expect ann.send(joining) fails e and e.message == "You already have a roommate."
+    expect ann.send(Server.classmates.browse("", none, 1)) fails e and e.kind is :forbidden
+    bo.send(joining)
+    rank(entered("di", second), ["bo"])
+    rank(bo, ["di"])
+    close_round(officer, 2)
+    expect published(officer, 2) == ["bo: di", "di: bo"]
+    expect published(officer, 1) == ["ann: cy", "bo: nobody", "cy: ann"]
+  })
+}
+
+test "a change that races two officers' closing either counts or is refused" with scenarios {
+  play(() => {
+    Trio { officer, ann, .. } = stable_trio()
+    closing = officer.new_call(closing_call(officer))
+    racing = [
+      ann.new_call(Server.rankings.remove(1, classmate_id(ann, "cy"))),
+      copy closing,
+      closing,
+    ]
+    worked = simulate(only: [], () => tasks.map_index(3, i => racing[i].send().status() == 200))
+    expect worked[1] != worked[2]
+    expect published(officer)[0] == if worked[0] { "ann: bo" } else { "ann: cy" }
+  })
+}
+
+test "a round closes once and whole, even if the server crashes or its disk fails" with scenarios {
+  set_time_limit(5m)
+  play(() => {
+    Trio { officer, .. } = stable_trio()
+    (same_call, closing) = (officer.with_header("idempotency-key", "close"), closing_call(officer))
+    _ = simulate(() => same_call.post_call(closing))
+    same_call.send(closing)
+    expect published(officer) == ["ann: cy", "bo: nobody", "cy: ann"]
+  })
+}
