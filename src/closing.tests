@@ -1,5 +1,7 @@
 import tasks
+import test_tabs { css }
 import server/scenarios { TestClient, kill, start }
+import ./account { signed_in }
 import ./entries { entered }
 import ./main { play }
 import ./rankings { Trio, classmate_id, rank, trio }
@@ -35,7 +37,7 @@ pub fn unstable_trio() -> Trio {
 
 fn published(officer: TestClient, number: Int = 1) -> List<Text> {
   rows = officer.send(Server.roster.students(number))
-  rows.map(row => "{row.name}: {row.roommate else "nobody"}").sorted()
+  rows.map(row => "{row.name}: {row.roommate?.name else "nobody"}").sorted()
 }
 
 fn temptations(officer: TestClient) -> Size? {
@@ -145,5 +147,59 @@ test "a round closes once and whole, even if the server crashes or its disk fail
     _ = simulate(() => same_call.post_call(closing))
     same_call.send(closing)
     expect published(officer) == ["ann: cy", "bo: nobody", "cy: ann"]
+  })
+}
+
+// ## Through the page
+
+test "an officer is warned, closes the round, and reads the stable result"
+    with scenarios, test_tabs {
+  play(() => {
+    Trio { officer, .. } = stable_trio()
+    _ = entered("di", officer.send(Server.rounds.one(1)))
+    tab = officer.open_tab("/rounds/1")
+    tab.click("Close the round")
+    expect tab.has_text(css("dialog"), "1 student hasn't ranked anyone, and will be unpaired.")
+    tab.click("Close and pair")
+    expect tab.is_visible("This pairing is stable.")
+    expect tab.texts(css(".stats dt")) == ["Students", "Pairs", "Unpaired", "Temptations"]
+    expect tab.texts(css(".stats dd")) == ["4", "1", "2", "0"]
+    expect tab.texts(css("#unpaired .name")) == ["bo", "di"]
+    expect tab.texts(css("#paired .name")) == ["ann", "cy", "cy", "ann"]
+
+    tab.click("Rounds")
+    expect tab.texts(css(".round > *")) == ["Fall", "Stable", "1 pair, 2 unpaired"]
+    expect tab.is_visible("Open another round")
+  })
+}
+
+test "the page says plainly that no stable pairing exists" with scenarios, test_tabs {
+  play(() => {
+    // A second ring of three leaves a second temptation.
+    Trio { officer, .. } = unstable_trio()
+    round = officer.send(Server.rounds.one(1))
+    (di, ed, flo, _) =
+      (entered("di", round), entered("ed", round), entered("flo", round), entered("gus", round))
+    rank(di, ["ed", "flo"])
+    rank(ed, ["flo", "di"])
+    rank(flo, ["di", "ed"])
+    close_round(officer)
+
+    tab = officer.open_tab("/rounds")
+    expect tab.texts(css(".round > *")) == ["Fall", "No stable pairing", "2 pairs, 3 unpaired"]
+    tab.click("Fall")
+    expect tab.is_visible("No stable pairing exists for these rankings.")
+    expect tab.has_text(css(".alert"), "2 temptations remain.")
+    expect tab.texts(css(".stats dd")) == ["7", "2", "3", "2"]
+  })
+}
+
+test "a round that nobody joined can be closed" with scenarios, test_tabs {
+  play(() => {
+    officer = signed_in("admin")
+    close_round(officer, open_a_round(officer).number)
+    tab = officer.open_tab("/rounds/1")
+    expect tab.texts(css(".stats dd")) == ["0", "0", "0", "0"]
+      and tab.is_visible("Nobody was paired.")
   })
 }

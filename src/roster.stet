@@ -1,5 +1,4 @@
 // The students in a round, as officers see them.
-import calls
 import fields
 import server/backend { Staff }
 import ./access
@@ -8,29 +7,35 @@ import ./profiles { Profile }
 import ./rounds
 import ./state { State }
 
+pub data Contact { name: Text, email: Text }
+
 pub data Row {
   key id: Text,
   name: Text,
   email: Text,
   profile: Profile,
   ranked: Int,
-  roommate: Text?,
+  roommate: Contact?,
 }
 
 pub Row is fields.Fields
 
-export query students(staff: Staff, db: State, number: Int) -> List<Row> {
+export query students(staff: Staff, db: State, number: Int) -> List<Row> { rows(db, staff, number) }
+
+pub fn rows(db: State, staff: Staff, number: Int) -> List<Row> {
   db.students_in(number).map(id => {
     student = access.student_for_office(db, staff, id)
+    roommate_id = db.placements.get((number, id))?.roommate
     Row {
       id,
       name: account.name_of(db, id),
       email: student.email,
       profile: student.profile,
       ranked: access.ranking_size(db, staff, number, id),
-      roommate: (db.placements.get((number, id))?.roommate).map(
-        other => account.name_of(db, other)
-      ),
+      roommate: roommate_id.map(other => Contact {
+        name: account.name_of(db, other),
+        email: access.student_for_office(db, staff, other).email,
+      }),
     }
   })
 }

@@ -27,6 +27,47 @@ pub view OpenRoster(number: Int, students: List<Row>) {
   </DataTable>
 }
 
+pub view PairedRoster(students: List<Row>) {
+  live columns = [
+    data_table.column("name", "Student"),
+    data_table.column("email", "Email"),
+    data_table.column("roommate.name", "Roommate"),
+    data_table.column("roommate.email", "Roommate's email"),
+  ]
+  live table = data_table.table(students, student => student.id, @columns, default_sort: "name")
+
+  <DataTable table={@table} label="Roommates" empty="Nobody was paired.">
+    view cell(student, field) {
+      match field {
+        "name" => <StudentName student={student}/>
+        "roommate.name" => <NameTag name={@table.cell_text(student, field)}/>
+        else => "{@table.cell_text(student, field)}"
+      }
+    }
+  </DataTable>
+}
+
+pub view UnpairedRoster(students: List<Row>) {
+  live columns = [
+    data_table.column("name", "Student"),
+    data_table.column("email", "Email"),
+    data_table.column("ranked", "Classmates ranked"),
+  ]
+  live table = data_table.table(students, student => student.id, @columns, default_sort: "name")
+
+  <data_table.Table table={@table} label="Unpaired students">
+    view cell(student, field) {
+      match field {
+        "name" => <StudentName student={student}/>
+        else => "{@table.cell_text(student, field)}"
+      }
+    }
+  </data_table.Table>
+  if students.size > 10 {
+    <data_table.Footer table={@table} label="Pages of unpaired students"/>
+  }
+}
+
 // A name that opens the student's profile.
 view StudentName(student: Row) {
   var is_open = false

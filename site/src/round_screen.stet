@@ -1,9 +1,13 @@
 // One round, as an officer sees it.
-import ../../src/roster
-import ../../src/rounds
+import calls
+import widgets/dialog
+import ../../src/closing
+import ../../src/roster { Row }
+import ../../src/rounds { Summary, Turnout }
 import ./due_date { DueDate }
 import ./layout { Shell }
 import ./roster_table { OpenRoster }
+import ./round_report { RoundReport }
 import ./round_settings { EditRoundButton, JoinCode }
 
 view RoundScreen(number: Int) at "/rounds/{number}" in Shell {
@@ -12,16 +16,46 @@ view RoundScreen(number: Int) at "/rounds/{number}" in Shell {
 
   <title>{@round.details.title}</title>
   <main class="flow">
-    <header>
-      <hgroup><h1>{@round.details.title}</h1><p><DueDate due={@round.details.due}/></p></hgroup>
-      <EditRoundButton round={@round}/>
-    </header>
-    <JoinCode round={@round}/>
-    <dl class="stats">
-      <div><dt>"Students"</dt><dd>"{@round.turnout.students}"</dd></div>
-      <div><dt>"Have ranked someone"</dt><dd>"{@round.turnout.ranked}"</dd></div>
-      <div><dt>"Haven't yet"</dt><dd>"{@round.turnout.students - @round.turnout.ranked}"</dd></div>
-    </dl>
-    <OpenRoster number={number} students={@students}/>
+    if @round.report is some(report) {
+      <RoundReport round={@round} report={report} students={@students}/>
+    } else {
+      <OpenRound round={@round} students={@students}/>
+    }
   </main>
+}
+
+view OpenRound(round: Summary, students: List<Row>) {
+  live decision = calls.deciding_on(round.turnout)
+
+  action close() {
+    skip if running
+
+    if await dialog.confirm(
+      "Close the round?",
+      detail: warning(round.turnout),
+      accept: "Close and pair",
+    ) {
+      await Server.closing.close(round.number, @decision.seen)
+    }
+  }
+
+  <header>
+    <hgroup><h1>{round.details.title}</h1><p><DueDate due={round.details.due}/></p></hgroup>
+    <EditRoundButton round={round}/>
+    <button class="primary" on.click={close()}>"Close the round"</button>
+  </header>
+  <JoinCode round={round}/>
+  <dl class="stats">
+    <div><dt>"Students"</dt><dd>"{round.turnout.students}"</dd></div>
+    <div><dt>"Have ranked someone"</dt><dd>"{round.turnout.ranked}"</dd></div>
+    <div><dt>"Haven't yet"</dt><dd>"{round.turnout.students - round.turnout.ranked}"</dd></div>
+  </dl>
+  <OpenRoster number={round.number} students={students}/>
+}
+
+fn warning(turnout: Turnout) -> Text {
+  finality = "Students see their results at once, and this can't be undone."
+  idle = turnout.students - turnout.ranked
+  if idle == 0 { return finality }
+  "{idle.with_noun("student hasn't", "students haven't")} ranked anyone, and will be unpaired. {finality}"
 }

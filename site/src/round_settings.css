@@ -9,4 +9,4 @@
   user-select: all;
 }
 
-.card p { display: grid; flex: 1 1 16rem }
+.card p { display: grid; flex: 1 1 16rem; max-width: none }

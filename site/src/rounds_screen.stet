@@ -14,15 +14,29 @@ view RoundsScreen() at "/rounds" in Shell {
       <p>"Students join a round with its code, and rank each other. Closing it pairs them."</p>
     </hgroup>
     for round in @all_rounds { <RoundCard round={round}/> }
-    if @all_rounds.is_empty() { <NewRoundForm is_first={@all_rounds.is_empty()}/> }
+    if @all_rounds.all(round => round.report is not none) {
+      <NewRoundForm is_first={@all_rounds.is_empty()}/>
+    }
   </main>
 }
 
 view RoundCard(round: Summary) {
   <a class="card round" href="/rounds/{round.number}" aria-label={round.details.title}>
     <h2>{round.details.title}</h2>
-    <span class="badge primary">"Open"</span>
-    <p class="muted"><DueDate due={round.details.due}/></p>
+    if round.report is some(report) {
+      if report.temptations == 0 {
+        <span class="badge success">"Stable"</span>
+      } else {
+        <span class="badge warning">"No stable pairing"</span>
+      }
+      <p class="muted">"{report.pairs.with_noun("pair", "pairs")}, {report.unpaired} unpaired"</p>
+    } else {
+      <span class="badge primary">"Open"</span>
+      <p class="muted">
+        "{round.turnout.students.with_noun("student", "students")} so far. "
+        <DueDate due={round.details.due}/>
+      </p>
+    }
   </a>
 }
 

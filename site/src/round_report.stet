@@ -1,0 +1,63 @@
+// What an officer sees of a round that has closed.
+import icons { Icon }
+import locale
+import ../../src/roster { Row }
+import ../../src/rounds { Report, Summary }
+import ./roster_table { PairedRoster, UnpairedRoster }
+
+pub view RoundReport(round: Summary, report: Report, students: List<Row>) {
+  <header>
+    <hgroup>
+      <h1>{round.details.title}</h1><p>"Closed on {locale.date_time(report.closed_at)}."</p>
+    </hgroup>
+    <a class="button" href="/rounds/{round.number}/roommates.csv" download="roommates.csv">
+      <Icon name={icons.download}/>"Download spreadsheet"
+    </a>
+  </header>
+  <Verdict temptations={report.temptations}/>
+  <dl class="stats">
+    <div><dt>"Students"</dt><dd>"{round.turnout.students}"</dd></div>
+    <div><dt>"Pairs"</dt><dd>"{report.pairs}"</dd></div>
+    <div><dt>"Unpaired"</dt><dd>"{report.unpaired}"</dd></div>
+    <div><dt>"Temptations"</dt><dd>"{report.temptations}"</dd></div>
+  </dl>
+  if report.unpaired > 0 {
+    <section id="unpaired">
+      <hgroup>
+        <h2>"Unpaired"</h2>
+        <p>
+          "Nobody that they listed was both free and had listed them. They can join another round."
+        </p>
+      </hgroup>
+      <UnpairedRoster students={students.filter(student => student.roommate is none)}/>
+    </section>
+  }
+  <section id="paired">
+    <h2>"Roommates"</h2>
+    <PairedRoster students={students.filter(student => student.roommate is not none)}/>
+  </section>
+}
+
+view Verdict(temptations: Int) {
+  if temptations == 0 {
+    <div class="alert success">
+      <Icon name={icons.circle_check}/>
+      <div>
+        <strong>"This pairing is stable."</strong>
+        <p>"No two students would both rather be with each other than where they are."</p>
+      </div>
+    </div>
+  } else {
+    <div class="alert warning">
+      <Icon name={icons.triangle_alert}/>
+      <div>
+        <strong>"No stable pairing exists for these rankings."</strong>
+        <p>
+          "Students who listed each other were paired instead, keenest first. "
+          "{temptations.with_noun("temptation remains", "temptations remain")}. "
+          "A temptation is two students who would both rather be with each other than where they are."
+        </p>
+      </div>
+    </div>
+  }
+}
