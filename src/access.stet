@@ -25,7 +25,9 @@ pub fn find_entrant(db: State, user: User) -> Entrant? {
 }
 
 pub fn viewer(db: State, user: User) -> Entrant {
-  find_entrant(db, user) else fail calls.forbidden("You aren't in a round that's open for ranking.")
+  find_entrant(db, user) else fail calls.forbidden(
+    "You aren't in an open round. If yours has closed, your result is on the home page."
+  )
 }
 
 // A change names its round, so that one from an old screen can't land in a later round.
@@ -49,6 +51,18 @@ pub fn student_for_office(db: State, _: Staff, id: Str) -> Student { student(db,
 
 fn student(db: State, id: Str) -> Student {
   db.students.get(id) else panic("nobody joins a round without a profile")
+}
+
+// ## Results
+
+pub fn last_closed_round(db: State, user: User) -> Int? {
+  db.rounds.all().keys().last_where(round => db.placements.has((round, user.id)))
+}
+
+// The id and the details of the user's roommate from this round.
+pub fn own_roommate(db: State, user: User, round: Int) -> (Text, Student)? {
+  id = try db.placements.get((round, user.id))?.roommate
+  (id, student(db, id))
 }
 
 // ## Rankings

@@ -2,6 +2,7 @@ import server/access_test { Customer }
 import server/scenarios { Reply, TestClient, anonymous }
 import server/two_worlds
 import ./account { joined, signed_in }
+import ./closing { close_round }
 import ./entries { entered }
 import ./main { play }
 import ./people { invited }
@@ -20,6 +21,7 @@ test "each route keeps users apart" with scenarios {
     :shared_reply("POST /_calls/entries/progress"),
     :shared_reply("POST /_calls/classmates/browse"),
     :shared_input("POST /_calls/rankings/add", "classmate"),
+    :untested("/_calls/results/mine"),  // It needs a closed round, which a test below has.
   ])
 }
 
@@ -50,6 +52,25 @@ test "nobody can tell whether or where Ann ranked them" with scenarios {
       () => ranked(ann, ["bo", "cy"]),
       () => ranked(ann, ["di", "bo"]),
     )
+  })
+}
+
+// Ann and Bo are paired either way, but only the second pairing is stable.
+test "once the round has closed, students can tell no more than their own result" with scenarios {
+  set_time_limit(5m)
+  two_worlds.run(play, worlds => {
+    Trio { officer, ann, bo, cy } = trio()
+    _ = entered("di", officer.send(Server.rounds.one(1)))
+    rank(ann, ["bo", "cy"])
+    rank(cy, ["di", "ann", "bo"])
+    _ = worlds.secretly_either(
+      owner: officer,
+      outsiders: [copy ann, copy cy, anonymous()],
+      () => ranked(bo, ["cy", "ann"]),
+      () => ranked(bo, ["ann", "di"]),
+    )
+
+    close_round(officer)
   })
 }
 

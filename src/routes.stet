@@ -10,6 +10,7 @@ import ./people
 import ./profiles
 import ./rankings
 import ./reset
+import ./results
 import ./roster
 import ./rounds
 import ./spreadsheet
@@ -32,6 +33,7 @@ pub fn add(edit router: backend.Router) {
   profiles.add_routes(edit router)
   rankings.add_routes(edit router)
   reset.add_routes(edit router)
+  results.add_routes(edit router)
   roster.add_routes(edit router)
   rounds.add_routes(edit router)
   spreadsheet.add_route(edit router)

@@ -2,13 +2,17 @@
 import router
 import ../../src/account
 import ../../src/entries
+import ../../src/results
 import ./layout { Shell }
+import ./promises { Promises }
+import ./roommate { Introduction }
 import ./steps { Steps }
 
 view HomeScreen() at "/" in Shell {
   live name = await Server.account.my_name()
   live is_officer = await Server.account.is_officer()
   live progress = await Server.entries.progress()
+  live outcome = await Server.results.mine()
 
   task send_officers_on {
     run while @is_officer
@@ -18,7 +22,30 @@ view HomeScreen() at "/" in Shell {
 
   if @is_officer { return }
   <main class="flow">
-    <h1>"Welcome, {@name}"</h1>
-    <Steps progress={@progress}/>
+    if @outcome is some(outcome) and outcome.roommate is some(theirs) {
+      <Introduction my_name={@name} outcome={outcome} roommate={theirs}/>
+    } else {
+      <hgroup>
+        <h1>"Welcome, {@name}"</h1><p>"Let's find someone that you'd like to live with."</p>
+      </hgroup>
+      if @outcome is some(outcome) and @progress.round?.has_joined != true {
+        <UnpairedNotice round_title={outcome.round_title}/>
+      }
+      <div class="overview">
+        <Steps progress={@progress}/>
+        <Promises/>
+      </div>
+    }
   </main>
+}
+
+view UnpairedNotice(round_title: Str) {
+  <div class="alert warning">
+    <div>
+      <strong>"You weren't paired in “{round_title}”."</strong>
+      <p>
+        "That can happen to anyone, even just from an odd number. The housing office has you on its list of unpaired students, and you can join its next round."
+      </p>
+    </div>
+  </div>
 }

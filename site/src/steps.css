@@ -1,6 +1,7 @@
 .steps { margin: 0; list-style: none; counter-reset: step }
 .steps li { position: relative; display: grid; grid-template-columns: 2rem minmax(0, 1fr); gap: 1rem; margin: 0; counter-increment: step }
 .steps li > div { display: grid; justify-items: start; gap: .5rem; overflow-wrap: anywhere }
+.steps li > div > * { margin: 0 }
 .steps h2 { line-height: 2rem }
 .steps p, .later h2 { color: var(--muted-foreground) }
 .steps form { width: 100% }
