@@ -2,6 +2,7 @@
 import calls { Seen }
 import server/backend { Staff, Tx }
 import ./access
+import ./result_mail
 import ./rounds { Turnout }
 import ./state { Outcome, Placement, Round, State }
 
@@ -21,4 +22,5 @@ export mutation close(staff: Staff, edit db: State, edit tx: Tx, number: Int, se
 
   outcome = Outcome { closed_at: tx.now, temptations: pairing.temptations }
   db.rounds.put(number, Round { ..round, outcome })
+  result_mail.queue(edit tx, students.map(id => access.student_for_office(db, staff, id).email))
 }

@@ -10,6 +10,7 @@ import ./people
 import ./profiles
 import ./rankings
 import ./reset
+import ./result_mail
 import ./results
 import ./roster
 import ./rounds
@@ -40,6 +41,7 @@ pub fn add(edit router: backend.Router) {
   backend.add_sign_out(edit router, database)
   router.background(() => account_mail.send_codes(database))
   router.background(() => account_mail.send_links(database))
+  router.background(() => result_mail.send_queued())
 }
 
 // Says who sent each request.

@@ -1,0 +1,17 @@
+import server/scenarios { checkpoint, wait }
+import ./account { joined }
+import ./closing { close_round, stable_trio }
+import ./main { play }
+
+test "everyone in the round is mailed once as it closes, paired or not" with scenarios {
+  play(() => {
+    (class, _) = (stable_trio(), joined("di"))
+    since = checkpoint()
+    close_round(class.officer)
+    wait(1m)
+    counts =
+      ["ann", "bo", "cy", "di"].map(name => since.outgoing_calls("MAIL {name}@example.com").size)
+    expect counts == [1, 1, 1, 0]
+    expect since.outgoing_calls("MAIL bo@example.com")[0].body.contains("https://app.example")
+  })
+}
