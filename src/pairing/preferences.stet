@@ -9,6 +9,8 @@ pub type Preferences { pub readonly lists: List<List<Size>> }
 
 // Returns none unless each list has only other students, and has each of them once.
 pub fn Preferences.of(take lists: List<List<Size>>) -> Preferences? {
+  claim if result is some(wishes) { identical(wishes.lists, lists) }
+
   if are_well_formed(lists) { Preferences { lists } } else { none }
 }
 

@@ -20,11 +20,20 @@ pub fn pair(ids: [Text], rankings: [List<Text>]) -> Pairing {
 }
 
 fn numbered(ids: [Text], rankings: [List<Text>]) -> Preferences {
+  // The algorithm is given the same rankings, in the same order.
+  claim result.size() == rankings.size and every student, ranking in rankings {
+    result.lists[student].size == ranking.size
+      and every place, id in ranking { ids.get(result.lists[student][place]) == id }
+  }
+
   var numbers = Map<Text, Size>()
-  for number, id in ids { numbers[id] = number }
-  lists = rankings.map(
-    ranking => ranking.map(id => numbers.get(id) else panic("a ranking has only classmates"))
-  )
+  for number, id in ids {
+    invariant every known, at in numbers { ids.get(at) == known }
+
+    numbers[id] = number
+  }
+
+  lists = rankings.map(ranking => ranking.map(id => numbers[id]))
   Preferences.of(lists) else panic("nobody ranks themselves, or anyone twice")
 }
 
