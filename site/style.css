@@ -10,6 +10,7 @@
 }
 
 .sign-in { width: 100%; max-width: 24rem; margin-inline: auto }
+.sign-in button { width: 100% }
 .signed-out { visibility: hidden }
 .sign-in-again { width: 26rem; border: 0; background: none; box-shadow: none }
 .sign-in-again[open] { display: grid; gap: 1rem }
@@ -24,3 +25,6 @@ h1, h2, h3 { overflow-wrap: anywhere }
 .name-tag .name { font-weight: 500; overflow-wrap: anywhere }
 
 .about { white-space: pre-line; overflow-wrap: anywhere }
+
+.dead-end { width: min(28rem, 100% - 2rem); margin: 20dvh auto; text-align: center }
+.dead-end h1 { font-size: 1.35rem }

@@ -63,9 +63,7 @@ pub view UnpairedRoster(students: List<Row>) {
       }
     }
   </data_table.Table>
-  if students.size > 10 {
-    <data_table.Footer table={@table} label="Pages of unpaired students"/>
-  }
+  <data_table.Footer table={@table} label="Pages of unpaired students"/>
 }
 
 // A name that opens the student's profile.

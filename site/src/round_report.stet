@@ -25,9 +25,7 @@ pub view RoundReport(round: Summary, report: Report, students: List<Row>) {
     <section id="unpaired">
       <hgroup>
         <h2>"Unpaired"</h2>
-        <p>
-          "Nobody that they listed was both free and had listed them. They can join another round."
-        </p>
+        <p>"No two of these students both listed each other. They can join another round."</p>
       </hgroup>
       <UnpairedRoster students={students.filter(student => student.roommate is none)}/>
     </section>

@@ -50,7 +50,9 @@ view OpenRound(round: Summary, students: List<Row>) {
     <div><dt>"Have ranked someone"</dt><dd>"{round.turnout.ranked}"</dd></div>
     <div><dt>"Haven't yet"</dt><dd>"{round.turnout.students - round.turnout.ranked}"</dd></div>
   </dl>
-  <OpenRoster number={round.number} students={students}/>
+  <section>
+    <h2>"Who has joined"</h2><OpenRoster number={round.number} students={students}/>
+  </section>
 }
 
 fn warning(turnout: Turnout) -> Text {

@@ -49,7 +49,10 @@ view JoinStep(progress: Progress) {
     }
     some(round) => {
       <Step title="Join your class" stage={if progress.has_profile { :current } else { :later }}>
-        <p>"“{round.details.title}” is open. " <DueDate due={round.details.due}/></p>
+        <p>
+          "“{round.details.title}” is open, and the housing office has its code. "
+          <DueDate due={round.details.due}/>
+        </p>
         if progress.has_profile { <JoinForm number={round.number}/> }
       </Step>
     }
@@ -62,7 +65,7 @@ view JoinForm(number: Int) {
       <input
         name="code"
         aria-label="Join code"
-        placeholder="Code from the housing office"
+        placeholder="Join code"
         autocomplete="off"
         required
       />
