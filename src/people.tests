@@ -1,4 +1,4 @@
-import test_tabs { open_tab }
+import test_tabs { css, open_tab }
 import server/scenarios { TestClient, anonymous, checkpoint }
 import ./account { mailed_code, signed_in }
 import ./main { play }
@@ -38,6 +38,8 @@ test "an admin invites someone as an officer, demotes them, and disables them"
     expect ann.send(Server.people.list()) fails e and e.kind is :forbidden
     office.click("Change ann@example.com")
     office.click("Disable")
+    expect office.has_text(css("dialog"), "their ranking will be deleted")
+    office.click("Go ahead")
     expect ann.send(Server.people.list()) fails e and e.kind is :signed_out
   })
 }

@@ -59,14 +59,36 @@ view RoleCell(person: Person) {
 }
 
 view PersonMenu(person: Person, is_admin: Bool) {
+  // Undoing a change to a student's account wouldn't bring their ranking back, so this asks first.
+  fn is_sure(question: Str) -> Bool {
+    if person.role is not :student or person.is_disabled { return true }
+    detail =
+      "If they're in the open round, they'll be taken out of it, and their ranking will be deleted."
+    await dialog.confirm(question, detail: detail, accept: "Go ahead", is_destructive: true)
+  }
+
+  action set_role(role: Role) {
+    skip if running
+
+    if await is_sure("Make {person.name} an {role.name}?") {
+      await Server.people.set_role(person.id, role)
+    }
+  }
+
+  action set_disabled(is_disabled: Bool) {
+    skip if running
+
+    if await is_sure("Disable {person.name}?") {
+      await Server.people.set_disabled(person.id, is_disabled)
+    }
+  }
+
   <menus.Menu class="ghost icon" aria-label="Change {person.email}">
     view label() { <Icon name={icons.ellipsis}/> }
     for role in Role.all.filter(it => is_admin and it != person.role) key role {
-      <menus.MenuItem on.click={await Server.people.set_role(person.id, role)}>
-        "Make {role.name}"
-      </menus.MenuItem>
+      <menus.MenuItem on.click={set_role(role)}>"Make {role.name}"</menus.MenuItem>
     }
-    <menus.MenuItem on.click={await Server.people.set_disabled(person.id, not person.is_disabled)}>
+    <menus.MenuItem on.click={set_disabled(not person.is_disabled)}>
       if person.is_disabled { "Enable" } else { "Disable" }
     </menus.MenuItem>
     if person.is_invited {
