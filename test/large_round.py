@@ -1,0 +1,117 @@
+#!/usr/bin/env python3
+"""Takes a large class through a round on the built server, and checks what each student is told."""
+import http.client
+import json
+import os
+import random
+import re
+import subprocess
+import time
+from concurrent.futures import ThreadPoolExecutor
+
+CLASS_SIZE = 500
+FRIENDSHIPS = 4000
+PASSWORD = "a-password"
+HABITS = ["sleep", "tidiness", "noise", "guests", "warmth", "smoking"]
+
+
+class Client:
+    cookie = ""
+
+    def call(self, export, /, **arguments):
+        connection = http.client.HTTPConnection("127.0.0.1", os.environ["PORT"], timeout=60)
+        headers = {"content-type": "application/json", "cookie": self.cookie}
+        connection.request("POST", f"/_calls/{export}", json.dumps(arguments), headers)
+        reply = connection.getresponse()
+        body = reply.read()
+        connection.close()
+        assert reply.status == 200, (export, reply.status, body)
+        self.cookie = reply.getheader("set-cookie", self.cookie).split(";")[0]
+        return json.loads(body)
+
+
+def wait_for_log(pattern):
+    for _ in range(1200):
+        with open("server.log") as log:
+            if found := re.search(pattern, log.read()):
+                return found
+        time.sleep(0.05)
+    raise TimeoutError(pattern)
+
+
+def enter(name, join_code):
+    student = Client()
+    account = {"name": name, "email": f"{name}@example.com", "password": PASSWORD}
+    student.call("account/join", **account)
+    code = wait_for_log(rf'to "{name}@example.com".*\n.*mail: +(\S+)\n')[1]
+    student.call("account/join", **account, code=code)
+    profile = {"subject": "", "about": "Hello.", "habits": dict.fromkeys(HABITS, "middle")}
+    student.call("profiles/save", change={"was": None, "now": profile})
+    student.call("entries/join", number=1, code=join_code)
+    return student
+
+
+def make_rankings(names):
+    """Most of the interest is returned, but not all."""
+    rng = random.Random(1)
+    liked = {name: set() for name in names}
+    for _ in range(FRIENDSHIPS):
+        one, other = rng.sample(names, 2)
+        liked[one].add(other)
+        if rng.random() < 0.8:
+            liked[other].add(one)
+    return {name: rng.sample(sorted(others), len(others)) for name, others in liked.items()}
+
+
+def count_temptations(rankings, roommates):
+    better = {}
+    for name, ranking in rankings.items():
+        better[name] = ranking[: ranking.index(roommates[name])] if roommates[name] else ranking
+    return sum(one < other and one in better[other] for one in better for other in better[one])
+
+
+def play_round(pool):
+    officer = Client()
+    officer.call("account/sign_in", email="admin@example.com", password=PASSWORD)
+    officer.call("rounds/open", details={"title": "Fall", "due": "2999-01-01"})
+    join_code = officer.call("rounds/one", number=1)["join_code"]
+    names = [f"student{number}" for number in range(CLASS_SIZE)]
+    students = dict(zip(names, pool.map(lambda name: enter(name, join_code), names)))
+    ids = {row["name"]: row["id"] for row in officer.call("roster/students", number=1)}
+    rankings = make_rankings(names)
+
+    def rank(name):
+        for other in rankings[name]:
+            students[name].call("rankings/add", round=1, classmate=ids[other])
+
+    list(pool.map(rank, names))
+    started = time.monotonic()
+    officer.call("closing/close", number=1, seen=officer.call("rounds/one", number=1)["turnout"])
+    report = officer.call("rounds/one", number=1)["report"]
+    print(f"closed in {time.monotonic() - started:.2f} s: {report}")
+
+    results = {name: student.call("results/mine") for name, student in students.items()}
+    roommates = {name: result.get("roommate", {}).get("name") for name, result in results.items()}
+    for name, roommate in roommates.items():
+        assert roommate is None or (roommates[roommate] == name and roommate in rankings[name])
+    assert report["unpaired"] == list(roommates.values()).count(None)
+    assert report["pairs"] * 2 + report["unpaired"] == CLASS_SIZE
+    assert report["temptations"] == count_temptations(rankings, roommates)
+
+
+def main():
+    settings = {"SMTP": "log", "ADMIN_EMAIL": "admin@example.com", "ADMIN_PASSWORD": PASSWORD}
+    with open("server.log", "w") as log:
+        server = subprocess.Popen(
+            [os.environ["PROGRAM"]], env=os.environ | settings, stdout=log, stderr=log
+        )
+    try:
+        wait_for_log("ready")
+        with ThreadPoolExecutor(8) as pool:
+            play_round(pool)
+    finally:
+        server.kill()
+        server.wait()
+
+
+main()
