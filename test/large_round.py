@@ -6,6 +6,7 @@ import os
 import random
 import re
 import subprocess
+import threading
 import time
 from concurrent.futures import ThreadPoolExecutor
 
@@ -13,6 +14,7 @@ CLASS_SIZE = 500
 FRIENDSHIPS = 4000
 PASSWORD = "a-password"
 HABITS = ["sleep", "tidiness", "noise", "guests", "warmth", "smoking"]
+MAILBOX = threading.Lock()
 
 
 class Client:
@@ -30,21 +32,29 @@ class Client:
         return json.loads(body)
 
 
-def wait_for_log(pattern):
-    for _ in range(1200):
-        with open("server.log") as log:
-            if found := re.search(pattern, log.read()):
+def wait_for_log(pattern, start=0):
+    deadline = time.monotonic() + 60
+    while time.monotonic() < deadline:
+        with open("server.log", "rb") as log:
+            log.seek(start)
+            if found := re.search(pattern, log.read().decode(errors="replace")):
                 return found
-        time.sleep(0.05)
+        time.sleep(0.005)
     raise TimeoutError(pattern)
+
+
+def ask_for_code(student, account):
+    """The cores' lines get mixed in the log, so only one student waits for a code at a time."""
+    with MAILBOX:
+        start = os.path.getsize("server.log")
+        student.call("account/join", **account)
+        return wait_for_log(r"mail: +(\w{4}-\w{4}-\w{4})\n", start)[1]
 
 
 def enter(name, join_code):
     student = Client()
     account = {"name": name, "email": f"{name}@example.com", "password": PASSWORD}
-    student.call("account/join", **account)
-    code = wait_for_log(rf'to "{name}@example.com".*\n.*mail: +(\S+)\n')[1]
-    student.call("account/join", **account, code=code)
+    student.call("account/join", **account, code=ask_for_code(student, account))
     profile = {"subject": "", "about": "Hello.", "habits": dict.fromkeys(HABITS, "middle")}
     student.call("profiles/save", change={"was": None, "now": profile})
     student.call("entries/join", number=1, code=join_code)
