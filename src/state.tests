@@ -138,3 +138,11 @@ test "the count of temptations is right" {
   expect not may_publish([none, none, none], 0)
   expect not may_publish(["bo", "ann", none], 1)
 }
+
+test "nobody gets a roommate in a second round" {
+  var current = sample_state()
+  current.placements.put((1, "ann"), Placement { roommate: "di" })
+  current.placements.put((1, "bo"), Placement { roommate: none })
+  expect current.placements.has_conflict((2, "ann"), Placement { roommate: "cy" })
+  expect not current.placements.has_conflict((2, "bo"), Placement { roommate: "cy" })
+}
