@@ -23,3 +23,15 @@ Who may see and do what
 - Students never see where anybody ranked them, or whether anybody did, beyond what their own result implies.
 - **A housing officer** opens, edits and closes rounds, and can take a student out of an open one. They see who has joined, their profiles, how many classmates each has ranked, and the result. They never see a ranking, or who is tempted, and they can't take part in a round.
 - **An admin** is an officer who also gives out roles.
+
+## Other rules
+- The due date is advice. A round stays open until an officer closes it. A new due date is refused only once that day has ended in every time zone.
+- Closing is refused if the number of students, or of those who have ranked someone, has changed since the officer looked. There's no preview of the result.
+- The greedy pairing takes the pair with the lowest sum of ranks first, and of two that tie, the more even one. Any other tie goes by the order of account ids. It doesn't look for the fewest temptations, or the most pairs.
+- A ranking has no ties and no limit on its length. Each change to it is saved at once, and it doesn't carry over to a later round.
+- A student who leaves or is taken out loses their own ranking. They drop out of the others' rankings, and get their places back if they rejoin. The count that officers see still includes them, or it would show who had listed them.
+- Disabling a student, or making them an officer, takes them out of the open round.
+- Replacing the join code stops the old one, and leaves those who have joined. Case, spaces and dashes in a code don't matter.
+- Classmates are listed by how many habits they share with the reader, and then by name. Habits play no part in the pairing.
+- A profile can be edited at any time, even after the round has closed.
+- Everyone in a round is mailed when it closes. The mail doesn't give the result.

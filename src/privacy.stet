@@ -1,6 +1,6 @@
 // Proves that what a student is sent doesn't depend on anyone else's ranking. Nothing calls this.
-// Closing a round does copy something of the rankings into its result, and access.tests covers
-// that.
+//
+// Closing a round works the rankings into its result, which access.tests covers instead.
 import server/backend { User }
 import server/private_rows { Private }
 import ../share/habits { Habit }
