@@ -56,3 +56,9 @@ pub table Habit.answer(self, level: Level) -> Str {
   :smoking  | :middle => "Smokes socially"
   :smoking  | :high   => "Smokes daily"
 }
+
+test "each habit reads its own answer" (habits: Habits) {
+  Habits { sleep, tidiness, noise, guests, warmth, smoking } = habits
+  expect Habit.all.map(habit => habits.level(habit))
+    == [sleep, tidiness, noise, guests, warmth, smoking]
+}

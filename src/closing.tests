@@ -166,6 +166,8 @@ test "an officer is warned, closes the round, and reads the stable result"
     expect tab.texts(css(".stats dd")) == ["4", "1", "2", "0"]
     expect tab.texts(css("#unpaired .name")) == ["bo", "di"]
     expect tab.texts(css("#paired .name")) == ["ann", "cy", "cy", "ann"]
+    expect tab.texts(css("#paired tbody tr > :nth-child(4)"))
+      == ["cy@example.com", "ann@example.com"]
 
     tab.click("Rounds")
     expect tab.texts(css(".round > *")) == ["Fall", "Stable", "1 pair, 2 unpaired"]

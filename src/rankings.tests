@@ -84,7 +84,7 @@ test "someone who leaves loses their ranking, but not their place in the others'
     rank(ann, ["bo", "cy"])
     rank(bo, ["ann"])
     bo.send(Server.entries.leave(1))
-    expect ranked_names(ann) == ["cy"]
+    expect ranked_names(ann) == ["cy"] and ann.send(Server.entries.progress()).round?.ranked == 1
     bo.send(Server.entries.join(1, officer.send(Server.rounds.one(1)).join_code))
     expect ranked_names(ann) == ["bo", "cy"] and ranked_names(bo).is_empty()
   })

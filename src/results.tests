@@ -19,6 +19,7 @@ test "a student meets their roommate as soon as the round closes" with scenarios
 
     expect becomes_true(15s, () => tab.is_visible("Your roommate is cy"))
     expect tab.is_visible("cy@example.com") and tab.is_visible("“I sing.”")
+    expect tab.attribute("Say hello", "href") == "mailto:cy@example.com"
     expect tab.texts(css("#in-common small")) == ["Tidiness", "Noise", "Temperature", "Smoking"]
     expect tab.texts(css("#differing small"))
       == ["You: Bed by midnight. Them: Night owl.", "You: Weekend guests. Them: Rarely hosts."]

@@ -68,3 +68,9 @@ test "only officers run rounds, and one at a time" with scenarios {
     expect officer.send(Server.rounds.one(2)) fails e and e.message == "There's no such round."
   })
 }
+
+test "a day is past only once it has ended everywhere" {
+  due = due_in_march(1).due
+  check_not_past(due, due.start_of_day() + 35h)
+  expect check_not_past(due, due.start_of_day() + 36h) fails _
+}
