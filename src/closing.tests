@@ -54,6 +54,21 @@ test "the stable pairing is published, and lasts through a restart" with scenari
   })
 }
 
+// Greed would put Ann with Bo, though she and Cy would both rather be together.
+test "the stable pairing is published, even where the greedy one differs" with scenarios {
+  play(() => {
+    Trio { officer, ann, bo, cy } = trio()
+    round = officer.send(Server.rounds.one(1))
+    _ = (entered("di", round), entered("ed", round))
+    rank(ann, ["cy", "bo"])
+    rank(bo, ["ann"])
+    rank(cy, ["di", "ed", "ann"])
+    close_round(officer)
+    expect published(officer) == ["ann: cy", "bo: nobody", "cy: ann", "di: nobody", "ed: nobody"]
+    expect temptations(officer) == 0
+  })
+}
+
 test "with no stable pairing, the officer is told how many temptations remain" with scenarios {
   play(() => {
     Trio { officer, .. } = unstable_trio()

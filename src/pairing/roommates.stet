@@ -36,8 +36,3 @@ fn numbered(ids: [Text], rankings: [List<Text>]) -> Preferences {
   lists = rankings.map(ranking => ranking.map(id => numbers[id]))
   Preferences.of(lists) else panic("nobody ranks themselves, or anyone twice")
 }
-
-test "roommates come back by id" {
-  found = pair(["cy", "ann", "bo"], [["ann", "bo"], [], ["cy"]])
-  expect found == Pairing { roommates: ["bo", none, "cy"], temptations: 0 }
-}
