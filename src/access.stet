@@ -5,6 +5,7 @@ import server/backend { Staff, User }
 import ./pairing/roommates { Pairing }
 import ./roles { Role }
 import ./rounds
+import ./stability { Placements }
 import ./state { Profile, State, Student }
 
 pub fn check_is_student(user: User) {
@@ -82,5 +83,17 @@ pub fn ranking_size(db: State, _: Staff, round: Int, id: Str) -> Size {
 
 // The rankings go straight to the algorithm, and only its answer comes back.
 pub fn pair_students(db: State, _: Staff, round: Int, ids: [Text]) -> Pairing {
-  roommates.pair(ids, ids.map(id => db.still_in(round, db.read_ranking(round, id))))
+  spec class = stability.class_of(db, round)
+  proved require class.has_roll(ids)
+  claim result.roommates.size == ids.size
+  claim every placements: Placements {
+    if class.is_saved_as(ids, result, placements) {
+      class.is_right_result(placements, result.temptations)
+    }
+  }
+
+  rankings = ids.map(id => db.still_in(round, db.read_ranking(round, id)))
+  pairing = roommates.pair(ids, rankings)
+  proof stability.saving_is_right(class, ids, rankings, pairing)
+  pairing
 }

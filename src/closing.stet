@@ -17,6 +17,11 @@ export mutation close(staff: Staff, edit db: State, edit tx: Tx, number: Int, se
   students = db.students_in(number)
   pairing = access.pair_students(db, staff, number, students)
   for at, student in students {
+    invariant every done in 0..at {
+      db.placements.row((number, students[done])) is some(placement)
+        and placement.roommate == pairing.roommates[done]
+    }
+
     db.placements.put((number, student), Placement { roommate: pairing.roommates[at] })
   }
 

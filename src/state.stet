@@ -8,6 +8,7 @@ import server/store
 import ../share/habits { Habits }
 import ./audit
 import ./roles { Role }
+import ./stability
 
 // A form shows the message that follows each `where`.
 pub type UserName = Text
@@ -77,7 +78,10 @@ pub fn State.open_round(self) -> Int? {
 }
 
 pub fn State.students_in(self, number: Int) -> List<Text> {
-  @entries.all().under(number).keys().map(key => key.1)
+  claim result.all_distinct(id => id)
+  claim every id: Text { result.has(id) == (@entries.row((number, id)) is not none) }
+
+  @entries.keys_in(:under(number)).map(key => key.1)
 }
 
 pub fn State.still_in(self, number: Int, ids: [Text]) -> List<Text> {
@@ -172,6 +176,16 @@ pub State is saved_state.Stored {
 
     kept_results = tx.keeps_rule("a result is only written as its round closes", only_at_closing)
     proved require kept_results
+
+    // Whatever closes a round has to publish a right result.
+    if not tx.skips_proof {
+      proved require every number: Int {
+        if before.rounds.row(number)?.outcome is none
+            and rounds.row(number)?.outcome is some(outcome) {
+          stability.class_of(after, number).is_right_result(placements, outcome.temptations)
+        }
+      }
+    }
 
     if before.open_round() is some(number) and rounds.get(number)?.outcome is some(outcome) {
       after.audit_result(number, outcome, edit tx)

@@ -24,6 +24,17 @@ pub fn find(wishes: Preferences) -> Matching {
   Matching { partners, tempted }
 }
 
+// All that `find` claims, for its callers to pass on.
+pub spec fn Matching.is_right_for(self, wishes: Preferences) -> Bool {
+  wishes.is_pairing(@partners)
+    and wishes.wastes_no_pair(@partners)
+    and are_all_tempted(wishes, @partners, @tempted)
+    and @tempted.is_empty() == wishes.is_stable(@partners)
+    and every others: List<Size> {
+      if wishes.is_stable(others) { wishes.is_stable(@partners) }
+    }
+}
+
 spec fn are_all_tempted(wishes: Preferences, partners: [Size], pairs: Set<(Size, Size)>) -> Bool {
   require partners.size == wishes.size()
 
