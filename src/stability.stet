@@ -29,6 +29,9 @@ pub spec fn Class.is_right_result(self, placements: Placements, temptations: Siz
     and @wastes_no_pair(placements)
     and @is_stable(placements) == has_stable_pairing
     and (temptations == 0) == has_stable_pairing
+    and any pairs: List<(Text, Text)> {
+      pairs.size == temptations and @are_all_tempted(placements, pairs)
+    }
 }
 
 // Everyone has one roommate or is unpaired, and roommates have both listed each other.
@@ -57,6 +60,21 @@ spec fn Class.is_stable(self, placements: Placements) -> Bool {
   @is_pairing(placements) and every one: Text {
     every other: Text { not @are_tempted(placements, one, other) }
   }
+}
+
+// `pairs` has each two students who are tempted just once, one way round or the other.
+spec fn Class.are_all_tempted(self, placements: Placements, pairs: [(Text, Text)]) -> Bool {
+  pairs.all_distinct(pair => pair)
+    and (every (one, other) in pairs {
+      @are_tempted(placements, one, other) and not pairs.has((other, one))
+    })
+    and every one: Text {
+      every other: Text {
+        if @are_tempted(placements, one, other) {
+          pairs.has((one, other)) or pairs.has((other, one))
+        }
+      }
+    }
 }
 
 spec fn Class.are_tempted(self, placements: Placements, one: Text, other: Text) -> Bool {

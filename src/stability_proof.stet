@@ -97,6 +97,48 @@ proof fn can_be_numbered(class: Class, ids: [Text], wishes: Preferences, placeme
   prove wishes.is_stable(partners)
 }
 
+proof fn same_count(
+  class: Class,
+  ids: [Text],
+  wishes: Preferences,
+  placements: Placements,
+  found: Matching,
+) {
+  require class.is_numbered_as(ids, wishes) and class.agree(ids, placements, found.partners)
+  require found.is_right_for(wishes)
+  claim any pairs: List<(Text, Text)> {
+    pairs.size == found.tempted.size and class.are_all_tempted(placements, pairs)
+  }
+
+  prove every one in 0..ids.size {
+    every other in 0..ids.size {
+      class.are_tempted(placements, ids[one], ids[other])
+        == wishes.are_tempted(found.partners, one, other)
+    }
+  } by {
+    same_temptation(class, ids, wishes, placements, found.partners, one, other)
+  }
+
+  numbers = found.tempted.keys()
+  prove every pair in numbers {
+    found.tempted.has((pair.0, pair.1)) and pair.0 < pair.1 < ids.size
+  }
+
+  pairs = numbers.map(pair => (ids[pair.0], ids[pair.1]))
+  prove pairs.all_distinct(pair => pair)
+  prove every (one, other) in pairs { class.are_tempted(placements, one, other) }
+  prove every (one, other) in pairs { not pairs.has((other, one)) }
+  prove every other in 0..ids.size {
+    every one in 0..other {
+      if wishes.are_tempted(found.partners, one, other) {
+        found.tempted.has((one, other)) and pairs.has((ids[one], ids[other]))
+      }
+    }
+  }
+
+  prove pairs.size == found.tempted.size and class.are_all_tempted(placements, pairs)
+}
+
 proof fn carries_over(
   class: Class,
   ids: [Text],
@@ -110,6 +152,7 @@ proof fn carries_over(
 
   same_pairing(class, ids, wishes, placements, found.partners)
   same_stability(class, ids, wishes, placements, found.partners)
+  same_count(class, ids, wishes, placements, found)
   prove class.wastes_no_pair(placements)
   prove every others: Placements {
     if class.is_stable(others) { class.is_stable(placements) }
