@@ -20,9 +20,27 @@ pub data Row {
 
 pub Row is fields.Fields
 
-export query students(staff: Staff, db: State, number: Int) -> List<Row> { rows(db, staff, number) }
+export query students(staff: Staff, db: State, number: Int) -> List<Row> {
+  claim succeeds and result == rows(db, staff, number)
+
+  rows(db, staff, number)
+}
 
 pub fn rows(db: State, staff: Staff, number: Int) -> List<Row> {
+  // Everyone in the round is listed once, with the roommate that was saved for them.
+  claim result.all_distinct(row => row.id)
+  claim every id: Text {
+    (any row in result { row.id == id }) == (db.entries.row((number, id)) is not none)
+  }
+
+  claim every row in result {
+    is_contact(db, row.id, row.name, row.email)
+      and match db.placements.row((number, row.id))?.roommate {
+        some(id) => row.roommate is some(shown) and is_contact(db, id, shown.name, shown.email)
+        none => row.roommate is none
+      }
+  }
+
   db.students_in(number).map(id => {
     student = access.student_for_office(db, staff, id)
     roommate_id = db.placements.get((number, id))?.roommate
@@ -38,6 +56,10 @@ pub fn rows(db: State, staff: Staff, number: Int) -> List<Row> {
       }),
     }
   })
+}
+
+spec fn is_contact(db: State, id: Text, name: Text, email: Text) -> Bool {
+  name == (db.names.row(id) else "") and db.students.row(id)?.email == email
 }
 
 export mutation take_out(_: Staff, edit db: State, number: Int, student: Text) {

@@ -56,7 +56,15 @@ export query list(staff: Staff, db: State) -> List<Summary> {
   db.rounds.all().reversed().keys().map(number => summary(db, staff, number))
 }
 
-export query one(staff: Staff, db: State, number: Int) -> Summary { summary(db, staff, number) }
+export query one(staff: Staff, db: State, number: Int) -> Summary {
+  // The officer is told the count that was saved, which is 0 only for a stable pairing.
+  claim succeeds == (db.rounds.row(number) is not none)
+  claim if succeeds {
+    result.report?.temptations == db.rounds.row(number)?.outcome?.temptations
+  }
+
+  summary(db, staff, number)
+}
 
 export mutation open(_: Staff, details: Details) -> After<Opening, Int> {
   After(Opening { details, join_code: join_codes.random() })
