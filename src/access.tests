@@ -21,7 +21,6 @@ test "each route keeps users apart" with scenarios {
     :shared_reply("POST /_calls/entries/progress"),
     :shared_reply("POST /_calls/classmates/browse"),
     :shared_input("POST /_calls/rankings/add", "classmate"),
-    :untested("/_calls/results/mine"),  // It needs a closed round, which a test below has.
   ])
 }
 
@@ -85,9 +84,19 @@ const only_for_admins = """
   /_calls/people/set_disabled
   """
 
+// Round 1 has closed, with a pair of roommates for each of the test's users. Round 2 is open.
 fn play_in_a_round(scene: fn()) {
   play(() => {
-    _ = open_a_round(signed_in("admin"))
+    admin = signed_in("admin")
+    first = open_a_round(admin)
+    for name in access_test.names {
+      (paired, roommate) = (entered("paired-{name}", first), entered("roommate-{name}", first))
+      rank(paired, ["roommate-{name}"])
+      rank(roommate, ["paired-{name}"])
+    }
+
+    close_round(admin)
+    _ = open_a_round(admin)
     scene()
   })
 }
@@ -96,16 +105,19 @@ fn play_in_a_round(scene: fn()) {
 // prints a line to add here, and a release waits for that.
 fn set_up_users(name: Str) -> Customer {
   (signed_out, admin) = (joined("old-{name}"), signed_in("admin"))
-  round = admin.send(Server.rounds.one(1))
+  round = admin.send(Server.rounds.one(2))
   (user, _) = (entered(name, round), entered("friend-{name}", round))
   friend = classmate_id(user, "friend-{name}")
+  user.send(Server.entries.leave(round.number))
+  user.send(Server.entries.join(round.number, round.join_code))
+  user.send(Server.rankings.remove(round.number, friend))
   user.send(Server.rankings.add(round.number, friend))
   user.send(Server.rankings.move(round.number, friend, none))
   expect signed_out.post("/_calls/sign_out", "").status() == 204
   ((clerk, _), (leaver, leaver_id)) =
     (invited("clerk-{name}", :officer), invited("left-{name}", :officer))
   Customer {
-    people: [user],
+    people: [signed_in("paired-{name}"), user],
     staff: [copy admin, copy clerk],  // They may see every user's data.
     staff_only: [
       "/_calls/closing/*", "/_calls/people/*", "/_calls/roster/*", "/_calls/rounds/*", "/rounds/*",
