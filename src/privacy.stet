@@ -1,67 +1,152 @@
-// Proves that what a student is sent doesn't depend on anyone else's ranking. Nothing calls this.
+// Proves that what a student is told doesn't depend on anyone else's ranking. Nothing calls this.
 //
-// Closing a round works the rankings into its result, which access.tests covers instead.
-import server/backend { User }
-import server/private_rows { Private }
+// Each proof makes the same call on two servers that differ only in their rankings. Closing a round
+// works the rankings into its result, which access.tests covers instead.
+import calls { Edit }
+import server/backend { Tx, User }
 import ../share/habits { Habit }
+import ./account
 import ./classmates
 import ./entries
 import ./profiles
 import ./rankings
 import ./results
-import ./state { Ranking, State }
+import ./state { Profile, Ranking, State }
 
-// Sets one student's ranking to anything at all, or removes it.
-pub data Secret { round: Int, student: Text, ranking: Private<Ranking>? }
+spec fn differ_only_in_rankings(db: State, twin: State) -> Bool {
+  // A new table won't compile until it's listed here.
+  State { names, students, rounds: all_rounds, entries: all_entries, rankings: _, placements } = db
+  identical(names, twin.names)
+    and identical(students, twin.students)
+    and identical(all_rounds, twin.rounds)
+    and identical(all_entries, twin.entries)
+    and identical(placements, twin.placements)
+}
 
-fn Secret.apply(self, edit db: State) {
-  match @ranking {
-    some(ranking) => db.rankings.put((@round, @student), ranking)
-    none => db.rankings.remove((@round, @student))
+// Everyone else's rankings may be anything at all.
+spec fn are_alike_to(student: Text, db: State, twin: State) -> Bool {
+  differ_only_in_rankings(db, twin) and every round: Int {
+    identical(db.rankings.row((round, student)), twin.rankings.row((round, student)))
   }
 }
 
 type Reply<T, E> = sent(T) | refused(E)
 
-fn reply<T, E>(query: fn() -> T fails E) -> Reply<T, E> {
-  :sent(query() catch refusal { return :refused(refusal) })
+fn reply<T, E>(call: fn() -> T fails E) -> Reply<T, E> {
+  :sent(call() catch refusal { return :refused(refusal) })
 }
 
-pub fn home_is_the_same(edit db: State, user: User, secret: Secret) -> ProofOnly<Bool>
-    fails nothing {
-  claim result
+// ## Students' queries
 
-  if secret.student == user.id { return proof_only(true) }
-  before =
-    reply(() => (entries.progress(user, db), profiles.mine(user, db), results.mine(user, db)))
-  secret.apply(edit db)
-  after = reply(() => (entries.progress(user, db), profiles.mine(user, db), results.mine(user, db)))
-  proof_only(identical(before, after))
+pub type StudentQuery =
+  | name
+  | progress
+  | profile
+  | result
+  | ranking
+  | browse(search: Text, must_share: Habit?, page: Int)
+
+type StudentAnswer =
+  | name(Text)
+  | progress(entries.Progress)
+  | profile(Profile?)
+  | result(results.MyResult?)
+  | ranking(rankings.MyRanking)
+  | browse(classmates.Found)
+
+fn StudentQuery.ask(self, user: User, db: State) -> StudentAnswer {
+  match self {
+    :name => :name(account.my_name(user, db))
+    :progress => :progress(entries.progress(user, db))
+    :profile => :profile(profiles.mine(user, db))
+    :result => :result(results.mine(user, db))
+    :ranking => :ranking(rankings.mine(user, db))
+    :browse(search, must_share, page) =>
+      :browse(classmates.browse(user, db, search, must_share, page))
+  }
 }
 
-pub fn own_ranking_is_the_same(edit db: State, user: User, secret: Secret) -> ProofOnly<Bool>
-    fails nothing {
-  claim result
-
-  if secret.student == user.id { return proof_only(true) }
-  before = reply(() => rankings.mine(user, db))
-  secret.apply(edit db)
-  after = reply(() => rankings.mine(user, db))
-  proof_only(identical(before, after))
-}
-
-pub fn classmates_are_the_same(
-  edit db: State,
+pub fn queries_hide_others_rankings(
+  db: State,
+  twin: State,
   user: User,
-  secret: Secret,
-  search: Text,
-  must_share: Habit?,
-  page: Int,
+  query: StudentQuery,
 ) -> ProofOnly<Bool> fails nothing {
+  proved require are_alike_to(user.id, db, twin)
   claim result
 
-  before = reply(() => classmates.browse(user, db, search, must_share, page))
-  secret.apply(edit db)
-  after = reply(() => classmates.browse(user, db, search, must_share, page))
-  proof_only(identical(before, after))
+  told = reply(() => query.ask(user, db))
+  twin_told = reply(() => query.ask(user, twin))
+  proof_only(identical(told, twin_told))
+}
+
+// ## Students' changes
+
+pub type StudentChange =
+  | save_profile(Edit<Profile?>)
+  | join(round: Int, code: Text)
+  | leave(round: Int)
+  | add(round: Int, classmate: Text)
+  | remove(round: Int, classmate: Text)
+  | move(round: Int, classmate: Text, before: Text?)
+
+// Only saving a profile has a result.
+fn StudentChange.make(self, user: User, edit db: State, edit tx: Tx) -> Profile? {
+  match self {
+    :save_profile(change) => return profiles.save(user, edit db, edit tx, change)
+    :join(round, code) => entries.join(user, edit db, edit tx, round, code)
+    :leave(round) => entries.leave(user, edit db, round)
+    :add(round, classmate) => rankings.add(user, edit db, round, classmate)
+    :remove(round, classmate) => rankings.remove(user, edit db, round, classmate)
+    :move(round, classmate, before) => rankings.move(user, edit db, round, classmate, before)
+  }
+
+  none
+}
+
+// The servers are still alike afterward, so no series of calls tells the student more.
+pub fn changes_hide_others_rankings(
+  edit db: State,
+  edit twin: State,
+  edit tx: Tx,
+  edit twin_tx: Tx,
+  user: User,
+  change: StudentChange,
+) -> ProofOnly<Bool> fails nothing {
+  proved require are_alike_to(user.id, db, twin) and identical(tx, twin_tx)
+  claim result
+
+  told = reply(() => change.make(user, edit db, edit tx))
+  twin_told = reply(() => change.make(user, edit twin, edit twin_tx))
+  prove identical(told, twin_told) by { cases change }
+  prove differ_only_in_rankings(db, twin) by { cases change }
+  prove are_alike_to(user.id, db, twin) by { cases change }
+  proof_only(identical(told, twin_told) and are_alike_to(user.id, db, twin))
+}
+
+// Here the student's own ranking differs too, and none of it reaches another table or a mail.
+pub fn changes_copy_no_ranking(
+  edit db: State,
+  edit twin: State,
+  edit tx: Tx,
+  edit twin_tx: Tx,
+  user: User,
+  change: StudentChange,
+  twin_change: StudentChange,
+) -> ProofOnly<Bool> fails nothing {
+  proved require differ_only_in_rankings(db, twin) and identical(tx, twin_tx)
+  proved require identical(change, twin_change)
+    or (change.is_to_ranking() and twin_change.is_to_ranking())
+  claim result
+
+  _ = reply(() => change.make(user, edit db, edit tx))
+  _ = reply(() => twin_change.make(user, edit twin, edit twin_tx))
+  prove identical(tx, twin_tx) by { cases change }
+  prove differ_only_in_rankings(db, twin) by { cases change }
+  proof_only(differ_only_in_rankings(db, twin) and identical(tx, twin_tx))
+}
+
+// Even the arguments of these are secret.
+spec fn StudentChange.is_to_ranking(self) -> Bool {
+  self is :add(_, _) | :remove(_, _) | :move(_, _, _)
 }
