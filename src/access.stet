@@ -78,6 +78,8 @@ pub fn own_ranking(db: State, viewer: Entrant) -> List<Text> {
 // This counts classmates who have left too. Otherwise an officer could take one out, and see whose
 // count went down.
 pub fn ranking_size(db: State, _: Staff, round: Int, id: Str) -> Size {
+  claim result == stability.class_of(db, round).ranking_of(id).size
+
   db.read_ranking(round, id).size
 }
 

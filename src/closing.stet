@@ -8,12 +8,15 @@ import ./state { Outcome, Placement, Round, State }
 
 // `seen` is the turnout that the officer was shown, since closing can't be undone.
 export mutation close(staff: Staff, edit db: State, edit tx: Tx, number: Int, seen: Seen<Turnout>) {
-  round = rounds.still_open(db, number)
-  seen.check_unchanged(
-    rounds.summary(db, staff, number).turnout,
-    message: "Students have joined, left or begun ranking since you looked. Check the numbers, and try again.",
-  )
+  // Nothing else refuses it, and privacy.stet proves that these refusals give no ranking away.
+  claim succeeds == (closable(old db, staff, number, seen) succeeds)
+  claim if fails {
+    fails calls.CallError(refusal)
+      and closable(old db, staff, number, seen) fails reason
+      and identical(refusal, reason)
+  }
 
+  round = closable(db, staff, number, seen)
   students = db.students_in(number)
   pairing = access.pair_students(db, staff, number, students)
   for at, student in students {
@@ -28,4 +31,14 @@ export mutation close(staff: Staff, edit db: State, edit tx: Tx, number: Int, se
   outcome = Outcome { closed_at: tx.now, temptations: pairing.temptations }
   db.rounds.put(number, Round { ..round, outcome })
   result_mail.queue(edit tx, students.map(id => access.student_for_office(db, staff, id).email))
+}
+
+pub fn closable(db: State, staff: Staff, number: Int, seen: Seen<Turnout>) -> Round {
+  round = rounds.still_open(db, number)
+  seen.check_unchanged(
+    rounds.summary(db, staff, number).turnout,
+    message: "Students have joined, left or begun ranking since you looked. Check the numbers, and try again.",
+  )
+
+  round
 }

@@ -1,16 +1,23 @@
-// Proves that what a student is told doesn't depend on anyone else's ranking. Nothing calls this.
+// Proves that what a student is told doesn't depend on anyone else's ranking, and that what an
+// officer is told depends only on the rankings' lengths. Nothing calls this.
 //
 // Each proof makes the same call on two servers that differ only in their rankings. Closing a round
 // works the rankings into its result, which access.tests covers instead.
-import calls { Edit }
-import server/backend { Tx, User }
+import calls { Edit, Seen }
+import server/backend { Now, Staff, Tx, User }
 import ../share/habits { Habit }
 import ./account
 import ./classmates
+import ./closing
 import ./entries
+import ./people
 import ./profiles
 import ./rankings
 import ./results
+import ./roles { Role }
+import ./roster
+import ./rounds
+import ./stability
 import ./state { Profile, Ranking, State }
 
 spec fn differ_only_in_rankings(db: State, twin: State) -> Bool {
@@ -149,4 +156,107 @@ pub fn changes_copy_no_ranking(
 // Even the arguments of these are secret.
 spec fn StudentChange.is_to_ranking(self) -> Bool {
   self is :add(_, _) | :remove(_, _) | :move(_, _, _)
+}
+
+// ## Officers
+
+// The rankings may list anyone, in any order, as long as each keeps its length.
+spec fn are_alike_to_officers(db: State, twin: State) -> Bool {
+  differ_only_in_rankings(db, twin) and every round: Int {
+    every student: Text {
+      stability.class_of(db, round).ranking_of(student).size
+        == stability.class_of(twin, round).ranking_of(student).size
+    }
+  }
+}
+
+// The spreadsheet is made from the roster.
+pub type OfficerQuery = all_rounds | round(number: Int) | roster(number: Int)
+
+type OfficerAnswer =
+  | all_rounds(List<rounds.Summary>)
+  | round(rounds.Summary)
+  | roster(List<roster.Row>)
+
+fn OfficerQuery.ask(self, staff: Staff, db: State) -> OfficerAnswer {
+  match self {
+    :all_rounds => :all_rounds(rounds.list(staff, db))
+    :round(number) => :round(rounds.one(staff, db, number))
+    :roster(number) => :roster(roster.students(staff, db, number))
+  }
+}
+
+pub fn officers_see_only_lengths(
+  db: State,
+  twin: State,
+  staff: Staff,
+  query: OfficerQuery,
+) -> ProofOnly<Bool> fails nothing {
+  proved require are_alike_to_officers(db, twin)
+  claim result
+
+  told = reply(() => query.ask(staff, db))
+  twin_told = reply(() => query.ask(staff, twin))
+  prove identical(told, twin_told) by { cases query }
+  proof_only(identical(told, twin_told))
+}
+
+pub type OfficerChange =
+  | update(number: Int, change: Edit<rounds.Details>)
+  | take_out(number: Int, student: Text)
+  | set_role(id: Text, role: Role)
+  | set_disabled(id: Text, is_disabled: Bool)
+
+// Only an update has a result.
+fn OfficerChange.make(
+  self,
+  staff: Staff,
+  edit db: State,
+  edit tx: Tx,
+  now: Now,
+) -> rounds.Details? {
+  match self {
+    :update(number, change) => return rounds.update(staff, edit db, now, number, change)
+    :take_out(number, student) => roster.take_out(staff, edit db, number, student)
+    :set_role(id, role) => people.set_role(staff, edit db, edit tx, id, role)
+    :set_disabled(id, is_disabled) => people.set_disabled(staff, edit db, edit tx, id, is_disabled)
+  }
+
+  none
+}
+
+pub fn officers_changes_hide_rankings(
+  edit db: State,
+  edit twin: State,
+  edit tx: Tx,
+  edit twin_tx: Tx,
+  staff: Staff,
+  now: Now,
+  change: OfficerChange,
+) -> ProofOnly<Bool> fails nothing {
+  proved require are_alike_to_officers(db, twin) and identical(tx, twin_tx)
+  claim result
+
+  told = reply(() => change.make(staff, edit db, edit tx, now))
+  twin_told = reply(() => change.make(staff, edit twin, edit twin_tx, now))
+  prove identical(told, twin_told) by { cases change }
+  prove differ_only_in_rankings(db, twin) by { cases change }
+  prove are_alike_to_officers(db, twin) by { cases change }
+  proof_only(identical(told, twin_told) and are_alike_to_officers(db, twin))
+}
+
+// The result depends on the rankings, but whether and why closing is refused doesn't.
+pub fn closing_is_refused_alike(
+  db: State,
+  twin: State,
+  staff: Staff,
+  number: Int,
+  seen: Seen<rounds.Turnout>,
+) -> ProofOnly<Bool> fails nothing {
+  proved require are_alike_to_officers(db, twin)
+  claim result
+
+  told = reply(() => closing.closable(db, staff, number, seen))
+  twin_told = reply(() => closing.closable(twin, staff, number, seen))
+  proof_only(identical(told, twin_told))
 }

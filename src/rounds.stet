@@ -27,6 +27,10 @@ pub data Summary {
 
 pub fn summary(db: State, staff: Staff, number: Int) -> Summary {
   round = db.rounds.get(number) else fail calls.not_found("There's no such round.")
+  summary_of(db, staff, number, round)
+}
+
+fn summary_of(db: State, staff: Staff, number: Int, round: state.Round) -> Summary {
   students = db.students_in(number)
   ranked = students.count(id => access.ranking_size(db, staff, number, id) > 0)
   Summary {
@@ -53,7 +57,10 @@ pub fn details_of(round: state.Round) -> Details { Details { title: round.title,
 
 // Gives the newest first.
 export query list(staff: Staff, db: State) -> List<Summary> {
-  db.rounds.all().reversed().keys().map(number => summary(db, staff, number))
+  db.rounds.all()
+    .reversed()
+    .to_list()
+    .map(((number, round)) => summary_of(db, staff, number, round))
 }
 
 export query one(staff: Staff, db: State, number: Int) -> Summary {
