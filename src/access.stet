@@ -20,7 +20,15 @@ pub fn own_profile(db: State, user: User) -> Profile? { db.students.get(user.id)
 // check, or ask as someone else.
 pub check Entrant { pub readonly round: Int, pub readonly id: Text }
 
+spec fn Entrant.is_taking_part(self, db: State) -> Bool {
+  db.rounds.row(@round) is some(round)
+    and round.outcome is none
+    and db.entries.row((@round, @id)) is not none
+}
+
 pub fn find_entrant(db: State, user: User) -> Entrant? {
+  claim if result is some(found) { found.id == user.id and found.is_taking_part(db) }
+
   round = try db.open_round()
   if db.entries.has((round, user.id)) { Entrant { round, id: user.id } } else { none }
 }
@@ -33,6 +41,8 @@ pub fn viewer(db: State, user: User) -> Entrant {
 
 // A change names its round, so that one from an old screen can't land in a later round.
 pub fn entrant(db: State, user: User, round: Int) -> Entrant {
+  claim if succeeds { result.id == user.id and result.is_taking_part(db) }
+
   _ = rounds.still_open(db, round)
   if not db.entries.has((round, user.id)) { fail calls.forbidden("You aren't in this round.") }
   Entrant { round, id: user.id }

@@ -13,6 +13,7 @@ import server/http
 import server/private_rows
 import server/saved_state
 import ./access
+import ./closing
 import ./people
 import ./privacy  // so that its claims are proved
 import ./routes
@@ -25,6 +26,9 @@ claim never uses private_rows.read_as except [
   access.pair_students,
   state.State.rules,
 ]
+
+// A preview of the pairing would let an officer work out rankings, by trying it on a few students.
+claim never uses access.pair_students except [closing.close]
 
 fn main() {
   system.private_file_modes()  // so that this machine's other users can't read what it saves

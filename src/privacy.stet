@@ -20,20 +20,13 @@ import ./rounds
 import ./stability
 import ./state { Profile, Ranking, State }
 
-spec fn differ_only_in_rankings(db: State, twin: State) -> Bool {
-  // A new table won't compile until it's listed here.
-  State { names, students, rounds: all_rounds, entries: all_entries, rankings: _, placements } = db
-  identical(names, twin.names)
-    and identical(students, twin.students)
-    and identical(all_rounds, twin.rounds)
-    and identical(all_entries, twin.entries)
-    and identical(placements, twin.placements)
-}
-
 // Everyone else's rankings may be anything at all.
 spec fn are_alike_to(student: Text, db: State, twin: State) -> Bool {
-  differ_only_in_rankings(db, twin) and every round: Int {
-    identical(db.rankings.row((round, student)), twin.rankings.row((round, student)))
+  db.differs_only_in_rankings(twin) and every round: Int {
+    identical(
+      db.saved_rankings().row((round, student)),
+      twin.saved_rankings().row((round, student)),
+    )
   }
 }
 
@@ -126,7 +119,7 @@ pub fn changes_hide_others_rankings(
   told = reply(() => change.make(user, edit db, edit tx))
   twin_told = reply(() => change.make(user, edit twin, edit twin_tx))
   prove identical(told, twin_told) by { cases change }
-  prove differ_only_in_rankings(db, twin) by { cases change }
+  prove db.differs_only_in_rankings(twin) by { cases change }
   prove are_alike_to(user.id, db, twin) by { cases change }
   proof_only(identical(told, twin_told) and are_alike_to(user.id, db, twin))
 }
@@ -141,7 +134,7 @@ pub fn changes_copy_no_ranking(
   change: StudentChange,
   twin_change: StudentChange,
 ) -> ProofOnly<Bool> fails nothing {
-  proved require differ_only_in_rankings(db, twin) and identical(tx, twin_tx)
+  proved require db.differs_only_in_rankings(twin) and identical(tx, twin_tx)
   proved require identical(change, twin_change)
     or (change.is_to_ranking() and twin_change.is_to_ranking())
   claim result
@@ -149,8 +142,8 @@ pub fn changes_copy_no_ranking(
   _ = reply(() => change.make(user, edit db, edit tx))
   _ = reply(() => twin_change.make(user, edit twin, edit twin_tx))
   prove identical(tx, twin_tx) by { cases change }
-  prove differ_only_in_rankings(db, twin) by { cases change }
-  proof_only(differ_only_in_rankings(db, twin) and identical(tx, twin_tx))
+  prove db.differs_only_in_rankings(twin) by { cases change }
+  proof_only(db.differs_only_in_rankings(twin) and identical(tx, twin_tx))
 }
 
 // Even the arguments of these are secret.
@@ -162,7 +155,7 @@ spec fn StudentChange.is_to_ranking(self) -> Bool {
 
 // The rankings may list anyone, in any order, as long as each keeps its length.
 spec fn are_alike_to_officers(db: State, twin: State) -> Bool {
-  differ_only_in_rankings(db, twin) and every round: Int {
+  db.differs_only_in_rankings(twin) and every round: Int {
     every student: Text {
       stability.class_of(db, round).ranking_of(student).size
         == stability.class_of(twin, round).ranking_of(student).size
@@ -240,7 +233,7 @@ pub fn officers_changes_hide_rankings(
   told = reply(() => change.make(staff, edit db, edit tx, now))
   twin_told = reply(() => change.make(staff, edit twin, edit twin_tx, now))
   prove identical(told, twin_told) by { cases change }
-  prove differ_only_in_rankings(db, twin) by { cases change }
+  prove db.differs_only_in_rankings(twin) by { cases change }
   prove are_alike_to_officers(db, twin) by { cases change }
   proof_only(identical(told, twin_told) and are_alike_to_officers(db, twin))
 }

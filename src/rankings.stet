@@ -2,7 +2,6 @@
 // and don't overwrite each other.
 import calls
 import server/backend { User }
-import server/private_rows { Private }
 import ../share/ordering
 import ./access { Entrant }
 import ./classmates { Classmate }
@@ -56,5 +55,5 @@ export mutation move(user: User, edit db: State, round: Int, classmate: Text, be
 }
 
 fn save(edit db: State, entrant: Entrant, take best_first: List<Text>) {
-  db.rankings.put((entrant.round, entrant.id), Private(entrant.id, Ranking { best_first }))
+  db.save_ranking(entrant.round, entrant.id, best_first)
 }

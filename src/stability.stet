@@ -17,7 +17,7 @@ pub data Class {
 }
 
 pub spec fn class_of(db: State, round: Int) -> Class {
-  Class { round, entries: db.entries, rankings: db.rankings }
+  Class { round, entries: db.entries, rankings: db.saved_rankings() }
 }
 
 // Whether `placements` is a result that the round may close with.

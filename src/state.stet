@@ -61,7 +61,7 @@ pub type State {
 
   // These are by round and student.
   pub entries: store.Table<(Int, Text), Entry> = store.Table(),
-  pub rankings: store.Table<(Int, Text), Private<Ranking>> = store.Table(),
+  rankings: store.Table<(Int, Text), Private<Ranking>> = store.Table(),
   pub placements: store.Table<(Int, Text), Placement, store.InMemory, PlacementIndexes> =
     store.Table(),
 }
@@ -92,10 +92,28 @@ pub fn State.has_roommate(self, student: Str) -> Bool {
   @placements.count_by(it => it.paired, student) > 0
 }
 
+// The table is private, since even whether it has a row says something of a ranking. This gives it
+// to proofs.
+pub spec fn State.saved_rankings(self) -> store.Table<(Int, Text), Private<Ranking>> { @rankings }
+
+pub spec fn State.differs_only_in_rankings(self, twin: State) -> Bool {
+  // A new table won't compile until it's listed here.
+  State { names, students, rounds, entries, rankings: _, placements } = twin
+  identical(@names, names)
+    and identical(@students, students)
+    and identical(@rounds, rounds)
+    and identical(@entries, entries)
+    and identical(@placements, placements)
+}
+
 // main.stet lists who may call this.
 pub fn State.read_ranking(self, number: Int, student: Str) -> List<Text> {
   stored = @rankings.get((number, student)) else return []
   stored.read(private_rows.read_as(student))?.best_first else panic("a ranking is its student's")
+}
+
+pub fn State.save_ranking(edit self, number: Int, student: Str, take best_first: List<Text>) {
+  @rankings.put((number, student), Private(student, Ranking { best_first }))
 }
 
 pub fn State.remove_entry(edit self, number: Int, student: Str) {
