@@ -20,6 +20,11 @@ export mutation close(staff: Staff, edit db: State, edit tx: Tx, number: Int, se
   students = db.students_in(number)
   pairing = access.pair_students(db, staff, number, students)
   for at, student in students {
+    invariant every key: (Int, Text) {
+      (key.0 == number and students.has(key.1))
+        or identical(db.placements.row(key), (old db).placements.row(key))
+    }
+
     invariant every done in 0..at {
       db.placements.row((number, students[done])) is some(placement)
         and placement.roommate == pairing.roommates[done]

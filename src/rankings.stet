@@ -38,7 +38,8 @@ export mutation add(user: User, edit db: State, round: Int, classmate: Text) {
 
 export mutation remove(user: User, edit db: State, round: Int, classmate: Text) {
   entrant = access.entrant(db, user, round)
-  ids = access.own_ranking(db, entrant).filter(id => id != classmate)
+  var ids = access.own_ranking(db, entrant)
+  if ids.find(classmate) is some(place) { ids.remove(place) }
   save(edit db, entrant, ids)
 }
 

@@ -1,5 +1,7 @@
 // What the server saves, and the rules that it follows. Rows are held in memory, and each change is
 // synced to a log on disk before the reply is sent.
+part soundness
+
 import time
 import server/members
 import server/private_rows { Private }
@@ -89,6 +91,10 @@ pub fn State.still_in(self, number: Int, ids: [Text]) -> List<Text> {
 }
 
 pub fn State.has_roommate(self, student: Str) -> Bool {
+  claim every number: Int {
+    if @placements.row((number, student))?.roommate is not none { result }
+  }
+
   @placements.count_by(it => it.paired, student) > 0
 }
 
@@ -174,6 +180,11 @@ pub State is saved_state.Stored {
       tx.keeps_rule("students enter themselves, and an officer can only take them out", own_entry)
     proved require kept_entries
 
+    no_officers =
+      entries.all_changes(before.entries, (_, _, entry) => entry is none or not is_officer)
+    kept_out = tx.keeps_rule("an officer can't join a round", no_officers)
+    proved require kept_out
+
     own_ranking = rankings.all_changes(before.rankings, (key, _, ranking) => match ranking {
       some(saved) => key.1 == tx.user_id and saved.owner == tx.user_id and entries.has(key)
       none => not entries.has(key)
@@ -195,8 +206,18 @@ pub State is saved_state.Stored {
     kept_results = tx.keeps_rule("a result is only written as its round closes", only_at_closing)
     proved require kept_results
 
-    // Whatever closes a round has to publish a right result.
+    // These are only proved, and never run. Only tests can skip a proof.
     if not tx.skips_proof {
+      proved require if before.has_one_open_round_at_most() { after.has_one_open_round_at_most() }
+      proved require if before.entries_are_whole() { after.entries_are_whole() }
+      proved require if before.rankings_are_well_formed() { after.rankings_are_well_formed() }
+      proved require if before.has_one_open_round_at_most()
+          and before.entries_are_whole()
+          and before.pairs_nobody_twice() {
+        after.pairs_nobody_twice()
+      }
+
+      // Whatever closes a round has to publish a right result.
       proved require every number: Int {
         if before.rounds.row(number)?.outcome is none
             and rounds.row(number)?.outcome is some(outcome) {

@@ -86,6 +86,10 @@ test "students enter themselves, and an officer can only take them out" {
   expect not is_allowed("bo", current => current.remove_entry(2, "ann"))
 }
 
+test "an officer can't join a round" {
+  expect not is_allowed("olga", officer, current => current.entries.put((2, "olga"), entry))
+}
+
 test "a closed round's students and rankings never change" {
   expect not is_allowed("ann", current => set_ranking(edit current, 1, "ann", ["bo"]))
   expect not is_allowed("ann", current => current.remove_entry(1, "ann"))

@@ -1,0 +1,51 @@
+// What's true of all the saved rows at once. A new server starts out this way, and State.rules has
+// every change prove that it stays so. None of this runs.
+//
+// One student's bad row could otherwise keep a round from ever closing.
+part of state
+
+spec fn State.has_one_open_round_at_most(self) -> Bool {
+  every number: Int {
+    if @rounds.row(number) is some(round) {
+      number <= @rounds.size() and (round.outcome is not none or number == @rounds.size())
+    }
+  }
+}
+
+// Each entry is for a round that exists, and a student who has a profile.
+spec fn State.entries_are_whole(self) -> Bool {
+  every key: (Int, Text) {
+    if @entries.row(key) is not none {
+      @rounds.row(key.0) is not none and @students.row(key.1) is not none
+    }
+  }
+}
+
+// Nobody lists themselves, or anyone twice.
+spec fn State.rankings_are_well_formed(self) -> Bool {
+  every key: (Int, Text) {
+    ranking = stability.class_of(self, key.0).ranking_of(key.1)
+    not ranking.has(key.1) and ranking.all_distinct(id => id)
+  }
+}
+
+// Whoever has a roommate got them in just one round, and is in none that has yet to close.
+spec fn State.pairs_nobody_twice(self) -> Bool {
+  every student: Text {
+    every paired_in: Int {
+      every other: Int {
+        if @placements.row((paired_in, student))?.roommate is not none {
+          (other == paired_in or @placements.row((other, student))?.roommate is none)
+            and (@entries.row((other, student)) is none or @rounds.row(other)?.outcome is not none)
+        }
+      }
+    }
+  }
+}
+
+pub proof fn a_new_server_is_sound() {
+  claim State {}.has_one_open_round_at_most()
+  claim State {}.entries_are_whole()
+  claim State {}.rankings_are_well_formed()
+  claim State {}.pairs_nobody_twice()
+}
