@@ -1,11 +1,12 @@
 import server/access_test { Customer }
 import server/scenarios { Reply, TestClient, anonymous }
 import server/two_worlds
-import ./account { joined, signed_in }
+import ./account { joined, joined_as, signed_in }
 import ./closing { close_round }
-import ./entries { entered }
+import ./entries { enter, entered }
 import ./main { play }
 import ./people { invited }
+import ./profiles { sample_profile, write_profile }
 import ./rankings { Trio, classmate_id, rank, trio }
 import ./rounds { open_a_round }
 
@@ -71,6 +72,60 @@ test "once the round has closed, students can tell no more than their own result
 
     close_round(officer)
   })
+}
+
+test "after a round, a student sees nothing of anyone but their own roommate" with scenarios {
+  set_time_limit(5m)
+  two_worlds.run(play, worlds => {
+    Trio { officer, ann, bo, cy } = trio()
+    round = officer.send(Server.rounds.one(1))
+    (di, ed) = (entered("di", round), entered("ed", round))
+    rank(ann, ["di", "bo", "cy"])
+    rank(di, ["ann"])
+    rank(cy, ["bo"])
+
+    // Ann has Di and Ed has nobody either way. Only in the first world does Bo get Cy.
+    _ = worlds.secretly(owner: bo, outsiders: [copy ann, ed, joined("mal"), anonymous()], () => {
+      write_profile(bo, sample_profile("I snore.", :low))
+      ranked(bo, ["cy"])
+    })
+
+    close_round(officer)
+    _ = open_a_round(officer)
+  })
+}
+
+test "classmates can't tell each other's email addresses, or a new join code" with scenarios {
+  set_time_limit(5m)
+  two_worlds.run(
+    play,
+    worlds => {
+      officer = signed_in("admin")
+      round = open_a_round(officer)
+      ann = entered("ann", round)
+      _ = worlds.secretly_either(
+        owner: officer,
+        outsiders: [copy ann, joined("mal"), anonymous()],
+        () => {
+          enter(joined_as("bo", "bo"), "bo", round)
+          officer.post_call(Server.rounds.replace_code(1))
+        },
+        () => {
+          enter(joined_as("bo", "robert"), "bo", round)
+          officer.post_call(Server.rounds.one(1))
+        },
+      )
+
+      rank(ann, ["bo"])
+    },
+    // These would be tried with Bo's own password and the secret codes. account.tests tries the
+    // first two without them.
+    except: [
+      "POST /_calls/account/join",
+      "POST /_calls/account/sign_in",
+      "POST /_calls/entries/join",
+    ],
+  )
 }
 
 fn ranked(student: TestClient, names: [Str]) -> Reply {

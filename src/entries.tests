@@ -9,9 +9,13 @@ import ./rounds { Summary, open_a_round }
 // Returns a new student who has written a profile and joined the round.
 pub fn entered(name: Str, round: Summary, level: Level = :middle) -> TestClient {
   student = joined(name)
+  enter(student, name, round, level: level)
+  student
+}
+
+pub fn enter(student: TestClient, name: Str, round: Summary, level: Level = :middle) {
   write_profile(student, sample_profile("I'm {name}.", level))
   student.send(Server.entries.join(round.number, round.join_code))
-  student
 }
 
 test "a student is led from their profile into the round, and can leave it"

@@ -13,5 +13,10 @@ test "everyone in the round is mailed once as it closes, paired or not" with sce
       ["ann", "bo", "cy", "di"].map(name => since.outgoing_calls("MAIL {name}@example.com").size)
     expect counts == [1, 1, 1, 0]
     expect since.outgoing_calls("MAIL bo@example.com")[0].body.contains("https://app.example")
+
+    // It doesn't give the result, so it's the same for all of them.
+    bodies =
+      ["ann", "bo", "cy"].map(name => copy since.outgoing_calls("MAIL {name}@example.com")[0].body)
+    expect bodies.all(body => body == bodies[0])
   })
 }
