@@ -27,7 +27,7 @@ Who may see and do what
 ## Other rules
 - The due date is advice. A round stays open until an officer closes it. A new due date is refused only once that day has ended in every time zone.
 - Closing is refused if the number of students, or of those who have ranked someone, has changed since the officer looked. There's no preview of the result.
-- The greedy pairing takes the pair with the lowest sum of ranks first, and of two that tie, the more even one. Any other tie goes by the order of account ids. It doesn't look for the fewest temptations, or the most pairs.
+- The greedy pairing takes the pair with the lowest sum of ranks first, and of two that tie, the more even one. Any other tie goes to the pair with the lowest account id, and then by that student's ranking. It doesn't look for the fewest temptations, or the most pairs.
 - A ranking has no ties and no limit on its length. Each change to it is saved at once, and it doesn't carry over to a later round.
 - A student who leaves or is taken out loses their own ranking. They drop out of the others' rankings, and get their places back if they rejoin. The count that officers see still includes them, or it would show who had listed them.
 - Disabling a student, or making them an officer, takes them out of the open round.

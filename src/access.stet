@@ -1,15 +1,26 @@
 // Who may see and do what. Queries and mutations get their rows from these functions, and don't
 // test the user themselves.
 import calls
-import server/backend { Staff, User }
+import server/backend { Staff, Tx, User }
 import ./pairing/roommates { Pairing }
 import ./roles { Role }
 import ./rounds
 import ./stability { Placements }
 import ./state { Profile, State, Student }
 
-pub fn check_is_student(user: User) {
-  if user.role >= Role.officer.rank() {
+pub fn check_is_student(user: User) { check_student_rank(user.role) }
+
+// `user` is from when the request came in, and another change may have had its turn since. So this
+// reads the account again.
+pub fn check_is_still_student(tx: Tx, user: User) {
+  check_is_student(user)
+  member = tx.members.get(user.id) else fail calls.refusal(:signed_out)
+  if member.disabled { fail calls.refusal(:signed_out) }
+  check_student_rank(member.role)
+}
+
+fn check_student_rank(rank: Int) {
+  if rank >= Role.officer.rank() {
     fail calls.forbidden("That's for students. Housing officers can't take part in a round.")
   }
 }

@@ -74,6 +74,25 @@ test "once the round has closed, students can tell no more than their own result
   })
 }
 
+// Bo gets Ann either way, as his first choice or his second.
+test "once the round has closed, officers can tell no more than the result" with scenarios {
+  set_time_limit(5m)
+  two_worlds.run(play, worlds => {
+    Trio { officer, ann, bo, .. } = trio()
+    rank(ann, ["bo"])
+    _ = worlds.secretly_either(
+      owner: bo,
+      outsiders: [copy officer],
+      () => ranked(bo, ["ann", "cy"]),
+      () => ranked(bo, ["cy", "ann"]),
+    )
+
+    _ = bo.send(Server.rankings.mine())
+    close_round(officer)
+    worlds.also_get(["/rounds/1/roommates.csv"])
+  })
+}
+
 test "after a round, a student sees nothing of anyone but their own roommate" with scenarios {
   set_time_limit(5m)
   two_worlds.run(play, worlds => {

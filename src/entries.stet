@@ -37,7 +37,7 @@ fn open_round(db: State, user: User) -> OpenRound? {
 }
 
 export mutation join(user: User, edit db: State, edit tx: Tx, number: Int, code: Text) {
-  access.check_is_student(user)
+  access.check_is_still_student(tx, user)
   round = rounds.still_open(db, number)
   if db.has_roommate(user.id) { fail calls.invalid("You already have a roommate.") }
   if access.own_profile(db, user) is none {

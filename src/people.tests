@@ -1,3 +1,4 @@
+import tasks
 import test_tabs { css, open_tab }
 import server/scenarios { TestClient, anonymous, checkpoint }
 import ./account { mailed_code, signed_in }
@@ -61,5 +62,25 @@ test "an admin can disable another, even the first, but not themselves" with sce
     ann.send(Server.people.set_disabled(id_of(ann, "admin"), true))
     expect first.send(Server.people.list()) fails e and e.kind is :signed_out
     expect ann.send(Server.people.set_disabled(ann_id, true)) fails e and e.kind is :forbidden
+  })
+}
+
+test "an admin is left, even if two remove each other at once" with scenarios {
+  is_demoted = each(true, false)
+  play(() => {
+    ((ann, ann_id), first) = (invited("ann", :admin), signed_in("admin"))
+    removals = [id_of(ann, "admin"), ann_id].map(id => {
+      if is_demoted {
+        Server.people.set_role(id, :student)
+      } else {
+        Server.people.set_disabled(id, true)
+      }
+    })
+
+    admins = [ann, first]
+    racing = [admins[0].new_call(removals[0]), admins[1].new_call(removals[1])]
+    worked = simulate(only: [], () => tasks.map_index(2, i => racing[i].send().status() == 200))
+    expect worked[0] != worked[1]
+    expect admins.map(admin => admin.post_call(Server.people.list()).status() == 200) == worked
   })
 }

@@ -1,8 +1,13 @@
+import tasks
 import test_tabs { css }
 import server/scenarios
+import ./account { joined, signed_in }
 import ./main { play }
 import ./people
+import ./profiles { sample_profile, write_profile }
 import ./rankings { Trio, classmate_id, rank, ranked_names, trio }
+import ./rounds { open_a_round }
+import ./entries
 
 test "an officer sees who has ranked, reads a profile, and takes someone out"
     with scenarios, test_tabs {
@@ -36,6 +41,30 @@ test "a student who is disabled, or becomes an officer, is taken out of the roun
     officer.send(Server.people.set_role(classmate_id(ann, "cy"), :officer))
     officer.send(Server.people.set_role(ann_id, :student))
     expect officer.send(Server.roster.students(1)).map(row => row.name) == ["ann"]
+  })
+}
+
+test "joining at the same moment doesn't keep such a student in the round" with scenarios {
+  is_promoted = each(true, false)
+  play(() => {
+    (officer, ann) = (signed_in("admin"), joined("ann"))
+    write_profile(ann, sample_profile("I bake."))
+    ann_id = people.id_of(officer, "ann")
+    racing = [
+      ann.new_call(Server.entries.join(1, open_a_round(officer).join_code)),
+      officer.new_call(
+        if is_promoted {
+          Server.people.set_role(ann_id, :officer)
+        } else {
+          Server.people.set_disabled(ann_id, true)
+        }
+      ),
+    ]
+
+    statuses = simulate(only: [], () => tasks.map_index(2, i => racing[i].send().status()))
+    expect statuses[1] == 200
+    expect statuses[0] == 200 or statuses[0] == if is_promoted { 403 } else { 401 }
+    expect officer.send(Server.roster.students(1)).is_empty()
   })
 }
 

@@ -180,9 +180,13 @@ pub State is saved_state.Stored {
       tx.keeps_rule("students enter themselves, and an officer can only take them out", own_entry)
     proved require kept_entries
 
-    no_officers =
-      entries.all_changes(before.entries, (_, _, entry) => entry is none or not is_officer)
-    kept_out = tx.keeps_rule("an officer can't join a round", no_officers)
+    // `tx.role` is from when the request came in, so this reads the account too.
+    is_barred = is_officer
+      or (tx.members.get(tx.user_id) is some(member)
+        and (member.disabled or member.role >= Role.officer.rank()))
+    only_students =
+      entries.all_changes(before.entries, (_, _, entry) => entry is none or not is_barred)
+    kept_out = tx.keeps_rule("an officer or a disabled student can't join a round", only_students)
     proved require kept_out
 
     own_ranking = rankings.all_changes(before.rankings, (key, _, ranking) => match ranking {

@@ -18,6 +18,34 @@ test "of two pairs that are equally keen, the more even one goes first" {
   expect greedy.pairing(preferences_of([[3, 2, 1], [0], [3, 0], []])) == [2, 1, 0, 3]
 }
 
+// Takes the keenest pair that's left, again and again.
+fn greedy_by_hand(lists: [List<Size>]) -> List<Size> {
+  var partners = List.filled_by(lists.size, student => Size(student))
+  loop {
+    var free = List<(Int, Int, Int, Int, Int)>()
+    for one, list in lists {
+      for there, other in list {
+        back = lists[other].find(one) else continue
+        if one < other and partners[one] == one and partners[other] == other {
+          free.push((there + back, (there - back).abs(), one, there, other))
+        }
+      }
+    }
+
+    (_, _, first, _, second) = free.min() else return partners
+    partners.swap(first, second)
+  }
+}
+
+test "the fallback takes pairs in the order that the model does" (seed: Int, size: ClassSize) {
+  for percent in [60, 100] {
+    wishes = preferences_of(random_lists(seed, size, percent))
+    (found, expected) = (find(wishes), greedy_by_hand(wishes.lists))
+    expect greedy.pairing(wishes) == expected
+    expect found.tempted.is_empty() or found.partners == expected
+  }
+}
+
 test "the temptations are counted as the model counts them" (seed: Int, size: ClassSize) {
   for percent in [60, 100] {
     lists = random_lists(seed, size, percent)
