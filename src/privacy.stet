@@ -18,7 +18,7 @@ import ./roles { Role }
 import ./roster
 import ./rounds
 import ./stability
-import ./state { Profile, Ranking, State }
+import ./state { Profile, State }
 
 // Everyone else's rankings may be anything at all.
 spec fn are_alike_to(student: Text, db: State, twin: State) -> Bool {
@@ -118,9 +118,7 @@ pub fn changes_hide_others_rankings(
 
   told = reply(() => change.make(user, edit db, edit tx))
   twin_told = reply(() => change.make(user, edit twin, edit twin_tx))
-  prove identical(told, twin_told) by { cases change }
-  prove db.differs_only_in_rankings(twin) by { cases change }
-  prove are_alike_to(user.id, db, twin) by { cases change }
+  prove identical(told, twin_told)
   proof_only(identical(told, twin_told) and are_alike_to(user.id, db, twin))
 }
 
@@ -141,8 +139,6 @@ pub fn changes_copy_no_ranking(
 
   _ = reply(() => change.make(user, edit db, edit tx))
   _ = reply(() => twin_change.make(user, edit twin, edit twin_tx))
-  prove identical(tx, twin_tx) by { cases change }
-  prove db.differs_only_in_rankings(twin) by { cases change }
   proof_only(db.differs_only_in_rankings(twin) and identical(tx, twin_tx))
 }
 

@@ -6,7 +6,7 @@ import ../share/ordering
 import ./access { Entrant }
 import ./classmates { Classmate }
 import ./rounds { Details }
-import ./state { Ranking, State }
+import ./state { State }
 
 pub data MyRanking { round: Int, details: Details, classmates: List<Classmate> }
 

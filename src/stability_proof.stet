@@ -81,8 +81,6 @@ proof fn same_stability(
         class.are_tempted(placements, ids[one], ids[other])
           == wishes.are_tempted(partners, one, other)
       }
-    } by {
-      same_temptation(class, ids, wishes, placements, partners, one, other)
     }
   }
 }
@@ -94,7 +92,6 @@ proof fn can_be_numbered(class: Class, ids: [Text], wishes: Preferences, placeme
 
   partners = ids.map(id => Size(ids.find(class.roommate_of(placements, id) else id) else 0))
   same_stability(class, ids, wishes, placements, partners)
-  prove wishes.is_stable(partners)
 }
 
 proof fn same_count(

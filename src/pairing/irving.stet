@@ -18,15 +18,12 @@ pub fn stable_pairing(wishes: Preferences) -> List<Size>? {
 
   // In the first phase, everyone proposes.
   var table = Shortlists(wishes)
-  prove every partners: List<Size> {
-    if wishes.is_stable(partners) { table.keeps(wishes, partners) }
-  }
-
   if not table.settle(wishes, everyone) { return none }
 
   // The second phase removes rotations, until each shortlist has just one student on it.
   while everyone.first_where(student => table.best[student] < table.worst[student])
       is some(undecided) {
+    // Every proposal is held, and if there was a stable pairing, one is still left.
     invariant table.is_settled(wishes)
     invariant table.keeps_any(wishes)
       or every partners: List<Size> { not wishes.is_stable(partners) }
@@ -37,9 +34,6 @@ pub fn stable_pairing(wishes: Preferences) -> List<Size>? {
   }
 
   partners = everyone.map(student => table.first(wishes, student))
-  prove every student in 0..wishes.size() {
-    everyone[student] == student and table.best[student] == table.worst[student]
-  }
 
   proof shortlists.decided_is_stable(wishes, table, partners)
   partners

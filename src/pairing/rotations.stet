@@ -26,7 +26,6 @@ fn find(wishes: Preferences, table: Shortlists, start: Size) -> List<Size> {
 
   var path = List<Size>(), student = start
   loop {
-    invariant is_undecided(wishes, table, student)
     invariant every at in 0..path.size {
       path[at] < wishes.size() and every before in 0..at { path[before] != path[at] }
     }
@@ -51,7 +50,6 @@ fn rival(wishes: Preferences, table: Shortlists, student: Size) -> Size {
   claim is_undecided(wishes, table, result)
 
   proof shortlists.everyone_holds_a_proposal(wishes, table)
-  prove table.is_held(wishes, table.last(wishes, student))
   second = table.next_rank(wishes, student, table.best[student] + 1)
     else panic("a student whose first and last differ has a second choice")
 

@@ -176,7 +176,6 @@ proof fn moving_on_is_stable(
     one_moves_on(wishes, table, ring, partners, one)
     one_moves_on(wishes, table, ring, partners, other)
     prove table.is_held(wishes, one) and table.is_held(wishes, other)
-    prove not wishes.are_tempted(partners, one, other)
   }
 }
 
@@ -193,6 +192,8 @@ proof fn can_do_without(wishes: Preferences, table: Shortlists, ring: [Size], pa
     all_have_their_first(wishes, table, ring, partners)
     moved = range_list(0, wishes.size()).map(student => moved_on(ring, partners, student))
     moving_on_is_stable(wishes, table, ring, partners, moved)
+
+    // That's the pairing that's claimed to exist.
     one_moves_on(wishes, table, ring, partners, ring[0])
     prove table.keeps(wishes, moved) and moved[ring[0]] != table.first(wishes, ring[0])
   }
@@ -213,7 +214,6 @@ proof fn dropping_is_safe(wishes: Preferences, table: Shortlists, ring: [Size], 
   prove is_second(wishes, table, ring[0], table.first(wishes, ring[next_place(ring, 0)]))
   prove table.is_held(wishes, ring[0]) and table.is_held(wishes, favorite)
   prove is_undecided(wishes, table, favorite)
-  prove after.is_sound(wishes)
   prove every partners: List<Size> {
     if table.keeps(wishes, partners) and partners[ring[0]] != favorite {
       after.keeps(wishes, partners)

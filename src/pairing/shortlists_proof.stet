@@ -72,12 +72,4 @@ pub proof fn decided_is_stable(wishes: Preferences, table: Shortlists, partners:
   }
 
   claim wishes.is_stable(partners)
-
-  prove every student in 0..wishes.size() {
-    table.is_held(wishes, student)
-      and partners[partners[student]] == student
-      and wishes.rank(student, partners[student]) == table.best[student]
-  }
-
-  prove wishes.is_pairing(partners)
 }
