@@ -2,6 +2,7 @@
 
 ## Open questions
 - **Should students be told when no stable pairing exists?** For now only officers are. In a small round that fact gives rankings away: among three students, it tells each of them exactly where the other two ranked them.
+- **Should officers see how long each ranking is?** For now they do. A length can give away who is on a list, as when a student has ranked everyone, though not the order. In a very small round, the result and the count of temptations can give away the order too.
 - **What if a roommate drops out after a round has closed?** For now a result is final, and the student who is left can't join another round. The office has to place them by hand.
 - **Who counts as a new student?** For now it's anyone who has the round's join code, which the office hands out.
 
@@ -15,13 +16,14 @@ Pairing
 - Nobody gets a second roommate in a later round.
 - Once a round has closed, its students, rankings and result never change.
 - At most one round is open.
+- Everyone in a round has a profile, and nobody ranks themselves or anyone twice.
 
 Who may see and do what
 - **A visitor** can only create an account, sign in or reset a password.
 - **A student** writes their own profile, joins or leaves the open round, and ranks classmates in it. Nobody else can write their profile or their ranking, or put them in a round.
 - A student sees the profiles of the others in their round while it's open. Afterward they see only their own roommate, with an email address.
 - Students never see where anybody ranked them, or whether anybody did, beyond what their own result implies.
-- **A housing officer** opens, edits and closes rounds, and can take a student out of an open one. They see who has joined, their profiles, how many classmates each has ranked, and the result. They never see a ranking, or who is tempted, and they can't take part in a round.
+- **A housing officer** opens, edits and closes rounds, and can take a student out of an open one. They see who has joined, their profiles, how many classmates each has ranked, and the result. They never see a ranking, or who is tempted, beyond what those imply, and they can't take part in a round.
 - **An admin** is an officer who also gives out roles.
 
 ## Other rules
@@ -30,7 +32,7 @@ Who may see and do what
 - The greedy pairing takes the pair with the lowest sum of ranks first, and of two that tie, the more even one. Any other tie goes to the pair with the lowest account id, and then by that student's ranking. It doesn't look for the fewest temptations, or the most pairs.
 - A ranking has no ties and no limit on its length. Each change to it is saved at once, and it doesn't carry over to a later round.
 - A student who leaves or is taken out loses their own ranking. They drop out of the others' rankings, and get their places back if they rejoin. The count that officers see still includes them, or it would show who had listed them.
-- Disabling a student, or making them an officer, takes them out of the open round.
+- Disabling a student, or making them an officer, takes them out of the open round, even if they join at the same moment.
 - Replacing the join code stops the old one, and leaves those who have joined. Case, spaces and dashes in a code don't matter.
 - Classmates are listed by how many habits they share with the reader, and then by name. Habits play no part in the pairing.
 - A profile can be edited at any time, even after the round has closed.

@@ -11,28 +11,42 @@ Open http://127.0.0.1:8081, sign in as that admin, and open a round. Students cr
 [NOTES.md](NOTES.md) has the rules and the open questions. Start reading the code at src/state.stet, src/access.stet and src/pairing/matching.stet. The page is in site/.
 
 ## What's proved
-About the pairing, for any rankings of any class (src/pairing/):
-- Whenever a stable pairing exists, the one that's found is stable. Irving's algorithm always finishes, and gives up only if there's none.
-- Every student has one roommate or none, and roommates have both listed each other.
+About the result that's saved, whatever closes a round, and whatever its saved rankings are (src/stability.stet):
+- Whenever a stable pairing exists, the published one is stable.
+- Every student has one roommate or is unpaired, and roommates have both listed each other.
 - Two students who listed each other are never both unpaired.
-- The temptations that it finds are exactly those that remain.
+- The count of temptations is exact, and is 0 just when a stable pairing exists.
 
-About every change that the server can make (src/state.stet):
-- Only a student can write their own profile or ranking, or put themselves in a round. A ranking is only deleted if its student is out of the round.
-- Only an officer opens, edits or closes a round.
+Irving's algorithm itself always finishes, and gives up only if no pairing is stable (src/pairing/).
+
+About every change that the server can make (src/state.stet and src/soundness.stet):
+- Nobody writes someone else's profile or ranking, or puts them in a round. A ranking is only deleted if its student is out of the round.
+- Only an officer opens, edits or closes a round. An officer or a disabled student can't join one.
 - A closed round's students, rankings and result never change.
+- Starting from an empty server, at most one round is open, nobody gets a second roommate, everyone in a round has a profile, and no ranking has its own student or anyone twice. Rows that an earlier release saved aren't tested for these.
 
-About privacy (src/privacy.stet):
-- Changing someone else's ranking makes no difference to a student's progress, profile, ranking, list of classmates or published result, as the server sends them.
-- The compiler checks that only three functions in src/access.stet, and the store's rules, can look inside a ranking.
+About the results that are sent (src/results.stet, src/roster.stet and src/rounds.stet):
+- A student's result is their own latest one, with their saved roommate's name, address and profile, and nobody else's.
+- An officer's roster has each student once, with their saved roommate. The round's report has the saved count of temptations.
+
+About rankings (src/privacy.stet), for the calls that are listed there:
+- Other people's rankings make no difference to the replies or refusals that a student gets from their queries, or from saving a profile, joining, leaving or changing their ranking. None of those changes copies a ranking into another table or a mail.
+- Only the rankings' lengths make a difference to what an officer is told by the list of rounds, a round, its roster, editing it, taking a student out, changing a role, disabling someone, or a refusal to close.
+- These compare servers that have the same published results. They say nothing of what a result itself implies, or of a call that panics or that the store's rules refuse.
+
+The compiler checks the rest of the program, including any route that's added later. Only the store's rules and three functions in src/access.stet can read a ranking. Those give a student their own, give an officer its length, and pair a round, and only closing may do that.
+
+The proofs are about calls that return, and they stop at the value that an export returns. They trust Stet's store and its sign-in.
 
 ## What's checked as it runs
-Reading the saved rankings for the algorithm, and saving its answer, aren't proved. So each time a round closes, separate code (src/audit.stet) checks that everyone has a result, that roommates listed each other, and that the count of temptations is right. Nothing is saved otherwise. The store also refuses a second open round, and a second roommate.
+Each time a round closes, separate code (src/audit.stet) checks again that just its students have a result, that roommates listed each other, and that the count of temptations is right. Nothing is saved otherwise. At every change, the store checks that only staff set someone else's name.
 
 ## What's only tested
-- That the proofs' definition of stability agrees with a plain model, and the order in which the greedy pairing takes pairs.
-- That each student is shown the right roommate, and who may see profiles, email addresses and join codes.
-- That no other reply or refusal tells a student about a ranking, and that an open round tells officers only its length. Timing isn't tested. Whoever runs the server can read its files.
+- That valid requests are accepted, that a ranking is saved as the student meant it, and the counts of pairs and of the unpaired. src/routes.tests compares the server with a plain model over two rounds, and tries every pairing.
+- The order in which the greedy pairing takes pairs.
+- That joining takes the code, and that promoting or disabling a student takes them out of the round.
+- Who may see profiles, email addresses and join codes, and that no other call shows a student someone else's roommate.
+- That closing gives away no more than the result, and that the calls which src/privacy.stet leaves out give away no ranking. Timing isn't tested. Whoever runs the server can read its files.
 - Accounts, mail, the spreadsheet and every screen, along with races, lost replies and crashes. test/large_round.py takes 500 students through the built server.
 
 ## Stet's parts
