@@ -2,9 +2,11 @@ import tasks
 import test_tabs { css }
 import server/scenarios { TestClient, anonymous, kill, start, wait }
 import ./account { joined, signed_in }
+import ./closing { close_round }
 import ./entries { entered }
 import ./main { play }
 import ./rounds { open_a_round }
+import ./results
 
 // An open round with three students in it.
 pub data Trio { officer: TestClient, ann: TestClient, bo: TestClient, cy: TestClient }
@@ -109,6 +111,25 @@ test "a student builds a ranking, reorders it, and takes someone off" with scena
     tab.click("Remove cy")
     tab.click("Home")
     expect tab.has_text(css("main"), "You've ranked 1 of 2.") and ranked_names(ann) == ["bo"]
+  })
+}
+
+test "a student can take off a classmate who has left, and isn't paired with them if they return"
+    with scenarios, test_tabs {
+  play(() => {
+    Trio { officer, ann, bo, .. } = trio()
+    rank(ann, ["bo"])
+    bo.send(Server.entries.leave(1))
+
+    tab = ann.open_tab("/ranking")
+    expect not tab.has_text(css("aside"), "With an empty ranking, you won't be paired.")
+    tab.click("Remove bo")
+    expect tab.has_text(css("aside"), "With an empty ranking, you won't be paired.")
+
+    bo.send(Server.entries.join(1, officer.send(Server.rounds.one(1)).join_code))
+    rank(bo, ["ann"])
+    close_round(officer)
+    expect ann.send(Server.results.mine()) is some(hers) and hers.roommate is none
   })
 }
 
