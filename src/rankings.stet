@@ -6,11 +6,23 @@ import ../share/ordering
 import ./access { Entrant }
 import ./classmates { Classmate }
 import ./rounds { Details }
+import ./stability
 import ./state { State }
 
 pub data MyRanking { round: Int, details: Details, classmates: List<Classmate> }
 
+// The ranking that a round's result is proved against.
+spec fn saved(db: State, round: Int, student: Text) -> List<Text> {
+  stability.class_of(db, round).ranking_of(student)
+}
+
 export query mine(user: User, db: State) -> MyRanking {
+  // A student is shown all of their saved ranking, so they can't be paired with anyone who isn't on
+  // their screen.
+  claim if succeeds {
+    result.classmates.map(classmate => classmate.id) == saved(db, result.round, user.id)
+  }
+
   viewer = access.viewer(db, user)
   MyRanking {
     round: viewer.round,
