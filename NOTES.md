@@ -11,7 +11,7 @@ Pairing
 - Whenever a stable pairing exists, the published one is stable. A pairing is stable if no two students have listed each other and would both rather be together than where they are. A student would rather have anyone they listed than nobody.
 - When none exists, students who listed each other are paired greedily, and the officer is told exactly how many tempted pairs remain.
 - When a round closes, every student in it has one roommate or is listed as unpaired.
-- Roommates have both listed each other.
+- Roommates have both listed each other. A student can see and remove everyone that they've listed, for as long as the round is open.
 - Two students who listed each other are never both left unpaired.
 - Nobody gets a second roommate in a later round.
 - Once a round has closed, its students, rankings and result never change.
@@ -31,7 +31,7 @@ Who may see and do what
 - Closing is refused if the number of students, or of those who have ranked someone, has changed since the officer looked. There's no preview of the result.
 - The greedy pairing takes the pair with the lowest sum of ranks first, and of two that tie, the more even one. Any other tie goes to the pair with the lowest account id, and then by that student's ranking. It doesn't look for the fewest temptations, or the most pairs.
 - A ranking has no ties and no limit on its length. Each change to it is saved at once, and it doesn't carry over to a later round.
-- A student who leaves or is taken out loses their own ranking. They drop out of the others' rankings, and get their places back if they rejoin. The count that officers see still includes them, or it would show who had listed them.
+- A student who leaves or is taken out loses their own ranking. The others' rankings keep their name, marked as having left, and can have it removed. It counts again if they rejoin. The count that officers see still includes them, or it would show who had listed them.
 - Disabling a student, or making them an officer, takes them out of the open round, even if they join at the same moment.
 - Replacing the join code stops the old one, and leaves those who have joined. Case, spaces and dashes in a code don't matter.
 - Classmates are listed by how many habits they share with the reader, and then by name. Habits play no part in the pairing.

@@ -25,7 +25,8 @@ About every change that the server can make (src/state.stet and src/soundness.st
 - A closed round's students, rankings and result never change.
 - Starting from an empty server, at most one round is open, nobody gets a second roommate, everyone in a round has a profile, and no ranking has its own student or anyone twice. Rows that an earlier release saved aren't tested for these.
 
-About the results that are sent (src/results.stet, src/roster.stet and src/rounds.stet):
+About what's sent (src/rankings.stet, src/results.stet, src/roster.stet and src/rounds.stet):
+- The ranking that a student is sent is the whole of their saved one, in order.
 - A student's result is their own latest one, with their saved roommate's name, address and profile, and nobody else's.
 - An officer's roster has each student once, with their saved roommate. The round's report has the saved count of temptations.
 

@@ -15,7 +15,7 @@ pub data Found { classmates: List<Classmate>, total: Size, page: Size, page_coun
 
 const page_size = 24
 
-pub fn describe(db: State, viewer: Entrant, id: Str) -> Classmate {
+fn describe(db: State, viewer: Entrant, id: Str) -> Classmate {
   profile = access.profile_in_round(db, viewer, id)
   in_common = profile.habits.in_common(access.profile_in_round(db, viewer, viewer.id).habits)
   Classmate { id, name: account.name_of(db, id), profile, in_common }

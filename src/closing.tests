@@ -83,7 +83,7 @@ test "nobody is paired with someone who didn't list them, or who has left" with 
     Trio { officer, ann, bo, cy } = stable_trio()
     bo.send(Server.rankings.remove(1, classmate_id(bo, "ann")))
     cy.send(Server.entries.leave(1))
-    expect rankings.ranked_names(ann) == ["bo"]
+    expect rankings.ranked_names(ann) == ["cy (left)", "bo"]
     close_round(officer)
     expect published(officer) == ["ann: nobody", "bo: nobody"] and temptations(officer) == 0
   })

@@ -3,7 +3,6 @@ import calls
 import server/backend { Tx, User }
 import ./access
 import ./join_codes
-import ./rankings
 import ./rounds { Details }
 import ./state { Entry, State }
 
@@ -32,7 +31,7 @@ fn open_round(db: State, user: User) -> OpenRound? {
     details,
     has_joined: true,
     classmates: access.classmates(db, entrant).size,
-    ranked: rankings.still_ranked(db, entrant).size,
+    ranked: db.still_in(number, access.own_ranking(db, entrant)).size,
   }
 }
 

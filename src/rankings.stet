@@ -4,12 +4,15 @@ import calls
 import server/backend { User }
 import ../share/ordering
 import ./access { Entrant }
-import ./classmates { Classmate }
+import ./account
 import ./rounds { Details }
 import ./stability
 import ./state { State }
 
-pub data MyRanking { round: Int, details: Details, classmates: List<Classmate> }
+// Someone who has left the round counts again if they come back.
+pub data Choice { key id: Text, name: Text, has_left: Bool }
+
+pub data MyRanking { round: Int, details: Details, classmates: List<Choice> }
 
 // The ranking that a round's result is proved against.
 spec fn saved(db: State, round: Int, student: Text) -> List<Text> {
@@ -27,12 +30,12 @@ export query mine(user: User, db: State) -> MyRanking {
   MyRanking {
     round: viewer.round,
     details: rounds.details_of(rounds.still_open(db, viewer.round)),
-    classmates: still_ranked(db, viewer).map(id => classmates.describe(db, viewer, id)),
+    classmates: access.own_ranking(db, viewer).map(id => Choice {
+      id,
+      name: account.name_of(db, id),
+      has_left: not db.entries.has((viewer.round, id)),
+    }),
   }
-}
-
-pub fn still_ranked(db: State, viewer: Entrant) -> List<Text> {
-  db.still_in(viewer.round, access.own_ranking(db, viewer))
 }
 
 // Adds a classmate at the end.

@@ -7,6 +7,7 @@ import ./entries { entered }
 import ./main { play }
 import ./rounds { open_a_round }
 import ./results
+import ./classmates
 
 // An open round with three students in it.
 pub data Trio { officer: TestClient, ann: TestClient, bo: TestClient, cy: TestClient }
@@ -35,7 +36,9 @@ pub fn rank(student: TestClient, names: [Str]) {
 }
 
 pub fn ranked_names(student: TestClient) -> List<Text> {
-  student.send(Server.rankings.mine()).classmates.map(classmate => classmate.name)
+  student.send(Server.rankings.mine()).classmates.map(classmate => {
+    if classmate.has_left { "{classmate.name} (left)" } else { classmate.name }
+  })
 }
 
 test "a ranking is added to, reordered and cut, and lasts through a crash" with scenarios {
@@ -86,7 +89,8 @@ test "someone who leaves loses their ranking, but not their place in the others'
     rank(ann, ["bo", "cy"])
     rank(bo, ["ann"])
     bo.send(Server.entries.leave(1))
-    expect ranked_names(ann) == ["cy"] and ann.send(Server.entries.progress()).round?.ranked == 1
+    expect ranked_names(ann) == ["bo (left)", "cy"]
+      and ann.send(Server.entries.progress()).round?.ranked == 1
     bo.send(Server.entries.join(1, officer.send(Server.rounds.one(1)).join_code))
     expect ranked_names(ann) == ["bo", "cy"] and ranked_names(bo).is_empty()
   })
@@ -123,6 +127,7 @@ test "a student can take off a classmate who has left, and isn't paired with the
 
     tab = ann.open_tab("/ranking")
     expect not tab.has_text(css("aside"), "With an empty ranking, you won't be paired.")
+    expect tab.texts(css(".ranking .badge")) == ["Has left"]
     tab.click("Remove bo")
     expect tab.has_text(css("aside"), "With an empty ranking, you won't be paired.")
 

@@ -26,7 +26,8 @@ test "an officer sees who has ranked, reads a profile, and takes someone out"
     tab.click("Done")
     tab.click("Take out cy")
     tab.click("Take out")
-    expect tab.texts(css(".stats dd")) == ["2", "2", "0"] and ranked_names(ann) == ["bo"]
+    expect tab.texts(css(".stats dd")) == ["2", "2", "0"]
+      and ranked_names(ann) == ["cy (left)", "bo"]
 
     // If Ann's count went down, the officer would learn that she had listed Cy.
     expect tab.texts(css("tbody tr > :nth-child(3)")) == ["2", "1"]

@@ -130,14 +130,15 @@ fn Campus.accepts(self, action: Action) -> Bool {
 
 // Returns everyone's ranking, without those who have left.
 fn check_rankings(campus: Campus, models: [Model]) -> List<List<Size>> {
-  lists = models.map(model => model.ranking.filter(other => models[other].is_in))
   for at, student in campus.students {
     if models[at].is_in {
-      expect rankings.ranked_names(student) == lists[at].map(it => copy names[it])
+      expect rankings.ranked_names(student) == models[at].ranking.map(other => {
+        if models[other].is_in { copy names[other] } else { "{names[other]} (left)" }
+      })
     }
   }
 
-  lists
+  models.map(model => model.ranking.filter(other => models[other].is_in))
 }
 
 // Returns everyone's partner, as the officer is shown them.

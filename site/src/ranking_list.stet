@@ -36,6 +36,7 @@ pub view RankingList(ranking: MyRanking) {
       view row(classmate) {
         <span class="place">"{(@ids.find(classmate.id) else 0) + 1}"</span>
         <span class="name">{classmate.name}</span>
+        if classmate.has_left { <span class="badge warning">"Has left"</span> }
         <button
           class="ghost icon small"
           aria-label="Remove {classmate.name}"
@@ -45,6 +46,11 @@ pub view RankingList(ranking: MyRanking) {
         </button>
       }
     </Sortable>
+    if @shown.any(classmate => classmate.has_left) {
+      <p class="muted">
+        "Someone who has left counts again if they come back, unless you remove them."
+      </p>
+    }
   }
   <small class="muted">
     "You can only be paired with someone who lists you too, so add everyone that you could live with."
