@@ -14,6 +14,7 @@ CLASS_SIZE = 500
 FRIENDSHIPS = 4000
 PASSWORD = "a-password"
 HABITS = ["sleep", "tidiness", "noise", "guests", "warmth", "smoking"]
+LONGEST_TEXT = "é" * 990_000  # A request's body may be up to 2 MB.
 MAILBOX = threading.Lock()
 
 
@@ -23,7 +24,8 @@ class Client:
     def call(self, export, /, **arguments):
         connection = http.client.HTTPConnection("127.0.0.1", os.environ["PORT"], timeout=60)
         headers = {"content-type": "application/json", "cookie": self.cookie}
-        connection.request("POST", f"/_calls/{export}", json.dumps(arguments), headers)
+        sent = json.dumps(arguments, ensure_ascii=False).encode()
+        connection.request("POST", f"/_calls/{export}", sent, headers)
         reply = connection.getresponse()
         body = reply.read()
         connection.close()
@@ -80,6 +82,13 @@ def count_temptations(rankings, roommates):
     return sum(one < other and one in better[other] for one in better for other in better[one])
 
 
+def check_long_search(student):
+    started = time.monotonic()
+    student.call("classmates/browse", search=LONGEST_TEXT, page=1)
+    seconds = time.monotonic() - started
+    assert seconds < 0.5, f"the search took {seconds:.2f} s"
+
+
 def play_round(pool):
     officer = Client()
     officer.call("account/sign_in", email="admin@example.com", password=PASSWORD)
@@ -95,6 +104,7 @@ def play_round(pool):
             students[name].call("rankings/add", round=1, classmate=ids[other])
 
     list(pool.map(rank, names))
+    check_long_search(students[names[0]])
     started = time.monotonic()
     officer.call("closing/close", number=1, seen=officer.call("rounds/one", number=1)["turnout"])
     report = officer.call("rounds/one", number=1)["report"]
