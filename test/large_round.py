@@ -8,12 +8,14 @@ import re
 import subprocess
 import threading
 import time
+import timeit
 from concurrent.futures import ThreadPoolExecutor
 
 CLASS_SIZE = 500
 FRIENDSHIPS = 4000
 PASSWORD = "a-password"
 HABITS = ["sleep", "tidiness", "noise", "guests", "warmth", "smoking"]
+PROFILE = {"subject": "", "about": "Hello.", "habits": dict.fromkeys(HABITS, "middle")}
 LONGEST_TEXT = "é" * 990_000  # A request's body may be up to 2 MB.
 MAILBOX = threading.Lock()
 
@@ -22,6 +24,9 @@ class Client:
     cookie = ""
 
     def call(self, export, /, **arguments):
+        return self.post(export, arguments, 200)
+
+    def post(self, export, arguments, expected_status):
         connection = http.client.HTTPConnection("127.0.0.1", os.environ["PORT"], timeout=60)
         headers = {"content-type": "application/json", "cookie": self.cookie}
         sent = json.dumps(arguments, ensure_ascii=False).encode()
@@ -29,7 +34,7 @@ class Client:
         reply = connection.getresponse()
         body = reply.read()
         connection.close()
-        assert reply.status == 200, (export, reply.status, body)
+        assert reply.status == expected_status, (export, reply.status, body)
         self.cookie = reply.getheader("set-cookie", self.cookie).split(";")[0]
         return json.loads(body)
 
@@ -57,8 +62,7 @@ def enter(name, join_code):
     student = Client()
     account = {"name": name, "email": f"{name}@example.com", "password": PASSWORD}
     student.call("account/join", **account, code=ask_for_code(student, account))
-    profile = {"subject": "", "about": "Hello.", "habits": dict.fromkeys(HABITS, "middle")}
-    student.call("profiles/save", change={"was": None, "now": profile})
+    student.call("profiles/save", change={"was": None, "now": PROFILE})
     student.call("entries/join", number=1, code=join_code)
     return student
 
@@ -82,11 +86,20 @@ def count_temptations(rankings, roommates):
     return sum(one < other and one in better[other] for one in better for other in better[one])
 
 
-def check_long_search(student):
-    started = time.monotonic()
-    student.call("classmates/browse", search=LONGEST_TEXT, page=1)
-    seconds = time.monotonic() - started
-    assert seconds < 0.5, f"the search took {seconds:.2f} s"
+def check_long_texts(student):
+    """Whichever text a student makes huge, the server's work doesn't grow with the class too."""
+    for export, arguments, status in [
+        ("entries/join", {"number": 1, "code": LONGEST_TEXT}, 400),
+        ("rankings/add", {"round": 1, "classmate": LONGEST_TEXT}, 400),
+        ("rankings/remove", {"round": 1, "classmate": LONGEST_TEXT}, 200),
+        ("rankings/move", {"round": 1, "classmate": LONGEST_TEXT}, 400),
+        ("profiles/save", {"change": {"was": PROFILE, "now": PROFILE | {"about": LONGEST_TEXT}}}, 400),
+        ("profiles/save", {"change": {"was": PROFILE, "now": PROFILE | {"subject": LONGEST_TEXT}}}, 400),
+        ("classmates/browse", {"search": LONGEST_TEXT, "page": 1}, 200),
+    ]:
+        # The best of three, since the machine may be busy.
+        seconds = min(timeit.repeat(lambda: student.post(export, arguments, status), number=1, repeat=3))
+        assert seconds < 0.5, f"{export} took {seconds:.2f} s"
 
 
 def play_round(pool):
@@ -104,7 +117,7 @@ def play_round(pool):
             students[name].call("rankings/add", round=1, classmate=ids[other])
 
     list(pool.map(rank, names))
-    check_long_search(students[names[0]])
+    check_long_texts(students[names[0]])
     started = time.monotonic()
     officer.call("closing/close", number=1, seen=officer.call("rounds/one", number=1)["turnout"])
     report = officer.call("rounds/one", number=1)["report"]
