@@ -25,7 +25,8 @@ fn describe(db: State, viewer: Entrant, id: Str) -> Classmate {
 export query browse(user: User, db: State, search: Text, must_share: Habit?, page: Int) -> Found {
   viewer = access.viewer(db, user)
   var found = access.classmates(db, viewer).map(id => describe(db, viewer, id))
-  found.retain(classmate => is_match(classmate, search.trim(), must_share))
+  folded_search = text_search.fold(search.trim())  // Just once, since it may be very long.
+  found.retain(classmate => is_match(classmate, folded_search, must_share))
   text_order.sort_by(edit found, classmate => classmate.name)
   found.sort_by(classmate => -classmate.in_common.size)
 
@@ -35,8 +36,9 @@ export query browse(user: User, db: State, search: Text, must_share: Habit?, pag
   Found { classmates, total: found.size, page: shown, page_count }
 }
 
-fn is_match(classmate: Classmate, search: Str, must_share: Habit?) -> Bool {
+fn is_match(classmate: Classmate, folded_search: Str, must_share: Habit?) -> Bool {
   if must_share is some(habit) and not classmate.in_common.has(habit) { return false }
   Classmate { name, profile, .. } = classmate
-  search.is_empty() or text_search.contains("{name}\n{profile.subject}\n{profile.about}", search)
+  folded_search.is_empty()
+    or text_search.fold("{name}\n{profile.subject}\n{profile.about}").contains(folded_search)
 }

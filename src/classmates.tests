@@ -4,7 +4,7 @@ import ../share/habits { Habits }
 import ./account { signed_in }
 import ./entries { entered }
 import ./main { play }
-import ./profiles { write_profile }
+import ./profiles { sample_profile, write_profile }
 import ./rankings { Trio, trio }
 import ./rounds { open_a_round }
 
@@ -37,6 +37,17 @@ test "classmates are shown with what they share, the most alike first" with scen
     expect tab.texts(css("article .badge.primary")) == ["Mostly tidy", "Mild room"]
     tab.type("Habit in common", "sleep")
     expect tab.is_visible("Nobody matches that.")
+  })
+}
+
+test "a search ignores case, accents and the spaces around it" with scenarios {
+  play(() => {
+    Trio { ann, bo, .. } = trio()
+    write_profile(bo, sample_profile("I run a Café."))
+    for search in ["cafe", "CAFÉ", "cafe\u{301}", " café "] {
+      found = ann.send(Server.classmates.browse(search, none, 1))
+      expect found.classmates.map(classmate => classmate.name) == ["bo"]
+    }
   })
 }
 
