@@ -44,10 +44,19 @@ test "a search ignores case, accents and the spaces around it" with scenarios {
   play(() => {
     Trio { ann, bo, .. } = trio()
     write_profile(bo, sample_profile("I run a Café."))
-    for search in ["cafe", "CAFÉ", "cafe\u{301}", " café "] {
+    for search in ["cafe", "CAFÉ", "cafe\u{301}", " café ", "café\u{3000}", "\u{a0}café"] {
       found = ann.send(Server.classmates.browse(search, none, 1))
       expect found.classmates.map(classmate => classmate.name) == ["bo"]
     }
+  })
+}
+
+test "a search that looks blank doesn't say that the round is empty" with scenarios, test_tabs {
+  play(() => {
+    tab = trio().ann.open_tab("/ranking")
+    tab.type("Search", each("\u{3000}", "\u{200b}"))
+    wait(1s)
+    expect not tab.has_text(css("main"), "You're the first one here.")
   })
 }
 
