@@ -1,5 +1,6 @@
 // The profiles that a student browses.
 import text_search
+import unicode
 import extra/text_order
 import server/backend { User }
 import ../share/habits { Habit }
@@ -25,7 +26,9 @@ fn describe(db: State, viewer: Entrant, id: Str) -> Classmate {
 export query browse(user: User, db: State, search: Text, must_share: Habit?, page: Int) -> Found {
   viewer = access.viewer(db, user)
   var found = access.classmates(db, viewer).map(id => describe(db, viewer, id))
-  folded_search = text_search.fold(search.trim())  // Just once, since it may be very long.
+
+  // The search may be very long, so it's folded just once.
+  folded_search = text_search.fold(unicode.trim(search))
   found.retain(classmate => is_match(classmate, folded_search, must_share))
   text_order.sort_by(edit found, classmate => classmate.name)
   found.sort_by(classmate => -classmate.in_common.size)

@@ -44,7 +44,7 @@ view RankingScreen(
         </div>
         if @found.total == 0 {
           <p class="empty">
-            if @search.is_blank() and @same.is_empty() {
+            if @search.is_empty() and @same.is_empty() {
               "You're the first one here. Classmates will appear as they join."
             } else {
               "Nobody matches that."
