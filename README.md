@@ -25,8 +25,12 @@ About every change that the server can make (src/state.stet and src/soundness.st
 - A closed round's students, rankings and result never change.
 - Starting from an empty server, at most one round is open, nobody gets a second roommate, everyone in a round has a profile, and no ranking has its own student or anyone twice. Rows that an earlier release saved aren't tested for these.
 
-About what's sent (src/rankings.stet, src/results.stet, src/roster.stet and src/rounds.stet):
-- The ranking that a student is sent is the whole of their saved one, in order.
+About a student's own ranking (src/rankings.stet):
+- The ranking that they're sent is the whole of their saved one, in order.
+- Adding, removing or moving a classmate does just that, and leaves the others in their order. Only someone who is in the round can be added.
+- Removing a classmate is never refused while the student is in an open round.
+
+About the results that are sent (src/results.stet, src/roster.stet and src/rounds.stet):
 - A student's result is their own latest one, with their saved roommate's name, address and profile, and nobody else's.
 - An officer's roster has each student once, with their saved roommate. The round's report has the saved count of temptations.
 
@@ -43,7 +47,7 @@ The proofs are about calls that return, and they stop at the value that an expor
 Each time a round closes, separate code (src/audit.stet) checks again that just its students have a result, that roommates listed each other, and that the count of temptations is right. Nothing is saved otherwise. At every change, the store checks that only staff set someone else's name.
 
 ## What's only tested
-- That valid requests are accepted, that a ranking is saved as the student meant it, and the counts of pairs and of the unpaired. src/routes.tests compares the server with a plain model over two rounds, and tries every pairing.
+- That other valid requests are accepted, and the counts of pairs and of the unpaired. src/routes.tests compares the server with a plain model over two rounds, and tries every pairing.
 - The order in which the greedy pairing takes pairs.
 - That joining takes the code, and that promoting or disabling a student takes them out of the round.
 - Who may see profiles, email addresses and join codes, and that no other call shows a student someone else's roommate.

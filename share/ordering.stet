@@ -4,11 +4,25 @@
 // nothing changes.
 pub fn move(edit ids: List<Text>, moved: Text, before: Text?) {
   claim is_permutation(ids, old ids)
+  claim if (old ids).has(moved) and (old ids).has(before else moved) {
+    is_moved(old ids, ids, moved, before)
+  }
 
   from = ids.find(moved) else return
   to = if before is some(next) { ids.find(next) else return } else { ids.size }
   id = ids.remove(from)
   ids.insert(if from < to { to - 1 } else { to }, id)
+}
+
+// `moved` is now just ahead of `before`, or last, and the others are in the same order.
+pub spec fn is_moved(earlier: [Text], later: [Text], moved: Text, before: Text?) -> Bool {
+  if before == moved { return later == earlier }
+  from = earlier.find(moved) else return false
+  any to in 0..later.size {
+    later[to] == moved
+      and later.get(to + 1) == before
+      and later[..to] + later[to + 1..] == earlier[..from] + earlier[from + 1..]
+  }
 }
 
 test "a move goes up, down or to the end, and ignores anyone who has gone" {

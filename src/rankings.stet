@@ -40,6 +40,13 @@ export query mine(user: User, db: State) -> MyRanking {
 
 // Adds a classmate at the end.
 export mutation add(user: User, edit db: State, round: Int, classmate: Text) {
+  spec earlier = saved(old db, round, user.id)
+  claim if succeeds { db.entries.row((round, classmate)) is not none }
+  claim if succeeds {
+    saved(db, round, user.id)
+      == if earlier.has(classmate) { earlier } else { earlier + [classmate] }
+  }
+
   entrant = access.entrant(db, user, round)
   if classmate == entrant.id { fail calls.invalid("You can't rank yourself.") }
   if not db.entries.has((round, classmate)) {
@@ -52,14 +59,24 @@ export mutation add(user: User, edit db: State, round: Int, classmate: Text) {
 }
 
 export mutation remove(user: User, edit db: State, round: Int, classmate: Text) {
+  // It's never refused while the student is in an open round.
+  claim succeeds == ((old db).is_open(round) and (old db).entries.row((round, user.id)) is not none)
+  claim if succeeds {
+    saved(db, round, user.id) == saved(old db, round, user.id).filter(id => id != classmate)
+  }
+
   entrant = access.entrant(db, user, round)
   var ids = access.own_ranking(db, entrant)
-  if ids.find(classmate) is some(place) { ids.remove(place) }
+  ids.retain(id => id != classmate)
   save(edit db, entrant, ids)
 }
 
 // Puts a classmate just ahead of `before`, or last if that's none.
 export mutation move(user: User, edit db: State, round: Int, classmate: Text, before: Text?) {
+  claim if succeeds {
+    ordering.is_moved(saved(old db, round, user.id), saved(db, round, user.id), classmate, before)
+  }
+
   entrant = access.entrant(db, user, round)
   var ids = access.own_ranking(db, entrant)
   if not ids.has(classmate) or (before is some(next) and not ids.has(next)) {
