@@ -20,7 +20,7 @@ About the result that's saved, whatever closes a round, and whatever its saved r
 Irving's algorithm itself always finishes, and gives up only if no pairing is stable (src/pairing/).
 
 About every change that the server can make (src/state.stet and src/soundness.stet):
-- Nobody writes someone else's profile or ranking, or puts them in a round. A ranking is only deleted if its student is out of the round.
+- Nobody writes someone else's profile or ranking, or puts them in a round. A ranking is deleted when its student leaves or is taken out of the round, and only then.
 - Only an officer opens, edits or closes a round. An officer or a disabled student can't join one.
 - A closed round's students, rankings and result never change.
 - Starting from an empty server, at most one round is open, nobody gets a second roommate, everyone in a round has a profile, and no ranking has its own student or anyone twice. Rows that an earlier release saved aren't tested for these.

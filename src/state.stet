@@ -198,6 +198,13 @@ pub State is saved_state.Stored {
       tx.keeps_rule("while a student is in a round, only they change their ranking", own_ranking)
     proved require kept_rankings
 
+    goes_too = entries.all_changes(
+      before.entries,
+      (key, _, entry) => entry is not none or not rankings.has(key),
+    )
+    kept_none = tx.keeps_rule("a student who leaves or is taken out loses their ranking", goes_too)
+    proved require kept_none
+
     while_open = entries.all_changes(before.entries, ((number, _), _, _) => after.is_open(number))
       and rankings.all_changes(before.rankings, ((number, _), _, _) => after.is_open(number))
     kept_frozen = tx.keeps_rule("a closed round's students and rankings never change", while_open)

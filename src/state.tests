@@ -105,6 +105,12 @@ test "while a student is in a round, only they change their ranking" {
   expect not is_allowed("di", current => set_ranking(edit current, 2, "di", ["ann"]))
 }
 
+test "a student who leaves or is taken out loses their ranking" {
+  expect is_allowed("ann", current => current.remove_entry(2, "ann"))
+  expect not is_allowed("ann", current => current.entries.remove((2, "ann")))
+  expect not is_allowed("olga", officer, current => current.entries.remove((2, "ann")))
+}
+
 test "a result is only written as its round closes" {
   unpaired = Placement { roommate: none }
   expect not is_allowed(
