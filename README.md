@@ -39,7 +39,7 @@ About rankings (src/privacy.stet), for the calls that are listed there:
 - Only the rankings' lengths make a difference to what an officer is told by the list of rounds, a round, its roster, editing it, taking a student out, changing a role, disabling someone, or a refusal to close.
 - These compare servers that have the same published results. They say nothing of what a result itself implies, or of a call that panics or that the store's rules refuse.
 
-The compiler checks the rest of the program, including any route that's added later. The table of rankings is private to src/state.stet, and only the store's rules and three functions in src/access.stet can look inside one. The first gives a student their own, and the second gives an officer a length. The third pairs a round, and only closing may call it.
+The compiler checks the rest of the program, including any route that's added later. The table of rankings is private to src/state.stet, and only the store's rules and three functions in src/access.stet can look inside one. The first gives a student their own, and the second gives an officer a length. The third pairs a round. Only closing may call it, and only the routes of src/closing.stet may call closing.
 
 The proofs are about calls that return, and they stop at the value that an export returns. They trust Stet's store and its sign-in.
 

@@ -30,6 +30,9 @@ claim never uses private_rows.read_as except [
 // A preview of the pairing would let an officer work out rankings, by trying it on a few students.
 claim never uses access.pair_students except [closing.close]
 
+// Closing a copy of the store would be a preview too, so no other file's route may call this.
+claim never uses closing.close except [closing.add_routes]
+
 fn main() {
   system.private_file_modes()  // so that this machine's other users can't read what it saves
   host = settings.host("HOST") else "127.0.0.1"
