@@ -1,3 +1,4 @@
+import calls { Edit }
 import server/access_test { Customer }
 import server/scenarios { Reply, TestClient, anonymous }
 import server/two_worlds
@@ -5,7 +6,7 @@ import ./account { joined, joined_as, signed_in }
 import ./closing { close_round }
 import ./entries { enter, entered }
 import ./main { play }
-import ./people { invited }
+import ./people { id_of, invited }
 import ./profiles { sample_profile, write_profile }
 import ./rankings { Trio, classmate_id, rank, trio }
 import ./rounds { open_a_round }
@@ -46,6 +47,7 @@ test "nobody can tell whether or where Ann ranked them" with scenarios {
   two_worlds.run(play, worlds => {
     Trio { officer, ann, bo, cy } = trio()
     _ = entered("di", officer.send(Server.rounds.one(1)))
+    use_rare_routes(officer)
     _ = worlds.secretly_either(
       owner: ann,
       outsiders: [copy bo, copy cy, copy officer, anonymous()],
@@ -63,6 +65,7 @@ test "once the round has closed, students can tell no more than their own result
     _ = entered("di", officer.send(Server.rounds.one(1)))
     rank(ann, ["bo", "cy"])
     rank(cy, ["di", "ann", "bo"])
+    use_rare_routes(officer)
     _ = worlds.secretly_either(
       owner: officer,
       outsiders: [copy ann, copy cy, anonymous()],
@@ -80,6 +83,7 @@ test "once the round has closed, officers can tell no more than the result" with
   two_worlds.run(play, worlds => {
     Trio { officer, ann, bo, .. } = trio()
     rank(ann, ["bo"])
+    use_rare_routes(officer)
     _ = worlds.secretly_either(
       owner: bo,
       outsiders: [copy officer],
@@ -102,6 +106,7 @@ test "after a round, a student sees nothing of anyone but their own roommate" wi
     rank(ann, ["di", "bo", "cy"])
     rank(di, ["ann"])
     rank(cy, ["bo"])
+    use_rare_routes(officer)
 
     // Ann has Di and Ed has nobody either way. Only in the first world does Bo get Cy.
     _ = worlds.secretly(owner: bo, outsiders: [copy ann, ed, joined("mal"), anonymous()], () => {
@@ -122,6 +127,7 @@ test "classmates can't tell each other's email addresses, or a new join code" wi
       officer = signed_in("admin")
       round = open_a_round(officer)
       ann = entered("ann", round)
+      use_rare_routes(officer)
       _ = worlds.secretly_either(
         owner: officer,
         outsiders: [copy ann, joined("mal"), anonymous()],
@@ -145,6 +151,17 @@ test "classmates can't tell each other's email addresses, or a new join code" wi
       "POST /_calls/entries/join",
     ],
   )
+}
+
+// two_worlds can't make up arguments for these routes, so this shows it a call to each.
+fn use_rare_routes(officer: TestClient) {
+  round = officer.send(Server.rounds.one(1))
+  _ = officer.send(Server.rounds.update(1, Edit.of(round.details, round.details)))
+  (leaver, _) = invited("flo")
+  enter(leaver, "flo", round)
+  leaver.send(Server.entries.leave(1))
+  officer.send(Server.people.invite("gus", "gus@example.com", :student))
+  officer.send(Server.people.withdraw(id_of(officer, "gus")))
 }
 
 fn ranked(student: TestClient, names: [Str]) -> Reply {
