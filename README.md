@@ -52,7 +52,7 @@ Each time a round closes, separate code (src/audit.stet) checks again that just 
 - That joining takes the code, and that promoting or disabling a student takes them out of the round.
 - Who may see profiles, email addresses and join codes, and that no other call shows a student someone else's roommate.
 - That closing gives away no more than the result, and that the calls which src/privacy.stet leaves out give away no ranking. Timing isn't tested. Whoever runs the server can read its files.
-- Accounts, mail, the spreadsheet and every screen, along with races, lost replies and crashes. test/large_round.py takes 500 students through the built server.
+- Accounts, mail, the spreadsheet and every screen, along with races, lost replies and crashes. test/large_round.py takes 500 students through the built server, and times the longest texts that one can send.
 
 ## Stet's parts
 The page uses the starter's look, data_table, sortable, dialog, menus, toasts, avatar and icons. Classmates are cards, and not a data table, because people read them as prose, though they use its pagination. The ranking sits beside them, and not in tabs, so that both are in view.
