@@ -2,7 +2,7 @@
 
 ## Open questions
 - **Should students be told when no stable pairing exists?** For now only officers are. In a small round that fact gives rankings away: among three students, it tells each of them exactly where the other two ranked them. A student who is later made an officer is told it too, about their own round.
-- **Should officers see how long each ranking is?** For now they do. A length can give away who is on a list, as when a student has ranked everyone, though not the order. In a very small round, the result and the count of temptations can give away the order too.
+- **Should officers see how long each ranking is?** For now they do. A length can give away who is on a list, though not the order, as when a student has ranked everyone, or removes a name just after someone has left. In a very small round, the result and the count of temptations can give away the order too.
 - **What if a roommate drops out after a round has closed?** For now a result is final, and the student who is left can't join another round. The office has to place them by hand.
 - **Who counts as a new student?** For now it's anyone who has the round's join code, which the office hands out. One person can join with several addresses, under any names, even a classmate's or an invisible one, and only officers see the addresses. The office could instead invite each student by name (share/joining.stet).
 - **Should a few students be able to cost the whole class its stable pairing?** For now they can, as the spec has it: if three rank each other in a ring, everyone is paired greedily. One person with three addresses can do that. The greedy pairing could instead be kept to the groups that have no stable one.
