@@ -8,6 +8,10 @@ pub fn move(edit ids: List<Text>, moved: Text, before: Text?) {
     is_moved(old ids, ids, moved, before)
   }
 
+  // These follow from the first claim, but the store's rules need them spelled out.
+  claim every id: Text { ids.has(id) == (old ids).has(id) }
+  claim if (old ids).all_distinct(id => id) { ids.all_distinct(id => id) }
+
   from = ids.find(moved) else return
   to = if before is some(next) { ids.find(next) else return } else { ids.size }
   id = ids.remove(from)
