@@ -81,8 +81,13 @@ pub fn last_closed_round(db: State, user: User) -> Int? {
   db.rounds.all().keys().last_where(round => db.placements.has((round, user.id)))
 }
 
-// The id and the details of the user's roommate from this round.
+pub fn own_pair_is_ended(db: State, user: User, round: Int) -> Bool {
+  db.placements.get((round, user.id))?.is_ended == true
+}
+
+// The id and the details of the user's roommate from this round, unless their pair was ended.
 pub fn own_roommate(db: State, user: User, round: Int) -> (Text, Student)? {
+  if own_pair_is_ended(db, user, round) { return none }
   id = try db.placements.get((round, user.id))?.roommate
   (id, student(db, id))
 }

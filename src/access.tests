@@ -211,7 +211,8 @@ fn set_up_users(name: Str) -> Customer {
     people: [signed_in("paired-{name}"), user],
     staff: [copy admin, copy clerk],  // They may see every user's data.
     staff_only: [
-      "/_calls/closing/*", "/_calls/people/*", "/_calls/roster/*", "/_calls/rounds/*", "/rounds/*",
+      "/_calls/closing/*", "/_calls/pairs/*", "/_calls/people/*", "/_calls/roster/*",
+      "/_calls/rounds/*", "/rounds/*",
     ],
     refused: [(signed_out, "/_calls/account/my_name"), (clerk, only_for_admins)],
     leavers: [(leaver, admin.new_call(Server.people.set_disabled(leaver_id, true)))],

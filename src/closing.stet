@@ -28,6 +28,7 @@ export mutation close(staff: Staff, edit db: State, edit tx: Tx, number: Int, se
     invariant every done in 0..at {
       db.placements.row((number, students[done])) is some(placement)
         and placement.roommate == pairing.roommates[done]
+        and not placement.is_ended
     }
 
     db.placements.put((number, student), Placement { roommate: pairing.roommates[at] })

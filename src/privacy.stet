@@ -10,6 +10,7 @@ import ./account
 import ./classmates
 import ./closing
 import ./entries
+import ./pairs
 import ./people
 import ./profiles
 import ./rankings
@@ -193,6 +194,7 @@ pub fn officers_see_only_lengths(
 pub type OfficerChange =
   | update(number: Int, change: Edit<rounds.Details>)
   | take_out(number: Int, student: Text)
+  | end_pair(number: Int, student: Text)
   | set_role(id: Text, role: Role)
   | set_disabled(id: Text, is_disabled: Bool)
 
@@ -207,6 +209,7 @@ fn OfficerChange.make(
   match self {
     :update(number, change) => return rounds.update(staff, edit db, now, number, change)
     :take_out(number, student) => roster.take_out(staff, edit db, number, student)
+    :end_pair(number, student) => pairs.end(staff, edit db, number, student)
     :set_role(id, role) => people.set_role(staff, edit db, edit tx, id, role)
     :set_disabled(id, is_disabled) => people.set_disabled(staff, edit db, edit tx, id, is_disabled)
   }

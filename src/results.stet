@@ -13,16 +13,20 @@ pub data Roommate { name: Text, email: Text, profile: Profile }
 pub data MyResult { round_title: Text, my_habits: Habits, roommate: Roommate? }
 
 export query mine(user: User, db: State) -> MyResult? {
-  // A student is sent their own latest result, and nothing else.
+  // A student is sent their own latest result, and nothing else. An ended pair leaves them none.
   claim succeeds and match result {
     some(sent) => any round: Int {
       is_latest(db, user.id, round) and is_result_of(db, user.id, round, sent)
     }
     none => db.students.row(user.id) is none
-      or every round: Int { not was_placed(db, user.id, round) }
+      or (every round: Int { not was_placed(db, user.id, round) })
+      or any round: Int {
+        is_latest(db, user.id, round) and db.placements.row((round, user.id))?.is_ended == true
+      }
   }
 
   number = try access.last_closed_round(db, user)
+  if access.own_pair_is_ended(db, user, number) { return none }
   MyResult {
     round_title: try db.rounds.get(number)?.title,
     my_habits: try access.own_profile(db, user)?.habits,
@@ -49,6 +53,7 @@ spec fn is_result_of(db: State, student: Text, round: Int, sent: MyResult) -> Bo
   MyResult { round_title, my_habits, roommate } = sent
   db.rounds.row(round)?.title == round_title
     and db.students.row(student)?.profile.habits == my_habits
+    and db.placements.row((round, student))?.is_ended == false
     and match (db.placements.row((round, student))?.roommate, roommate) {
       (some(id), some(Roommate { name, email, profile })) => name == (db.names.row(id) else "")
         and db.students.row(id)?.email == email

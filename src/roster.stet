@@ -16,6 +16,7 @@ pub data Row {
   profile: Profile,
   ranked: Int,
   roommate: Contact?,
+  is_ended: Bool,
 }
 
 pub Row is fields.Fields
@@ -35,6 +36,7 @@ pub fn rows(db: State, staff: Staff, number: Int) -> List<Row> {
 
   claim every row in result {
     is_contact(db, row.id, row.name, row.email)
+      and row.is_ended == (db.placements.row((number, row.id))?.is_ended == true)
       and match db.placements.row((number, row.id))?.roommate {
         some(id) => row.roommate is some(shown) and is_contact(db, id, shown.name, shown.email)
         none => row.roommate is none
@@ -43,7 +45,8 @@ pub fn rows(db: State, staff: Staff, number: Int) -> List<Row> {
 
   db.students_in(number).map(id => {
     student = access.student_for_office(db, staff, id)
-    roommate_id = db.placements.get((number, id))?.roommate
+    placement = db.placements.get((number, id))
+    roommate_id = placement?.roommate
     Row {
       id,
       name: account.name_of(db, id),
@@ -54,6 +57,7 @@ pub fn rows(db: State, staff: Staff, number: Int) -> List<Row> {
         name: account.name_of(db, other),
         email: access.student_for_office(db, staff, other).email,
       }),
+      is_ended: placement?.is_ended == true,
     }
   })
 }

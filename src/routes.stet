@@ -6,6 +6,7 @@ import ./account_mail
 import ./classmates
 import ./closing
 import ./entries
+import ./pairs
 import ./people
 import ./profiles
 import ./rankings
@@ -30,6 +31,7 @@ pub fn add(edit router: backend.Router) {
   classmates.add_routes(edit router)
   closing.add_routes(edit router)
   entries.add_routes(edit router)
+  pairs.add_routes(edit router)
   people.add_routes(edit router)
   profiles.add_routes(edit router)
   rankings.add_routes(edit router)

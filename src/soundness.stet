@@ -29,13 +29,33 @@ spec fn State.rankings_are_well_formed(self) -> Bool {
   }
 }
 
-// Whoever has a roommate got them in just one round, and is in none that has yet to close.
+// Each result is from a closed round, and two roommates agree on whether their pair has ended.
+spec fn State.pairs_are_whole(self) -> Bool {
+  every key: (Int, Text) {
+    if @placements.row(key) is some(placement) {
+      @rounds.row(key.0)?.outcome is not none
+        and if placement.roommate is some(other) {
+          @placements.row((key.0, other)) is some(theirs)
+            and theirs.roommate == key.1
+            and theirs.is_ended == placement.is_ended
+        }
+    }
+  }
+}
+
+pub spec fn State.is_still_paired(self, number: Int, student: Text) -> Bool {
+  @placements.row((number, student)) is some(placement)
+    and placement.roommate is not none
+    and not placement.is_ended
+}
+
+// Whoever has a roommate has no other pair that hasn't ended, and is in no round that's still open.
 spec fn State.pairs_nobody_twice(self) -> Bool {
   every student: Text {
     every paired_in: Int {
       every other: Int {
-        if @placements.row((paired_in, student))?.roommate is not none {
-          (other == paired_in or @placements.row((other, student))?.roommate is none)
+        if @is_still_paired(paired_in, student) {
+          (other == paired_in or not @is_still_paired(other, student))
             and (@entries.row((other, student)) is none or @rounds.row(other)?.outcome is not none)
         }
       }
@@ -47,5 +67,6 @@ pub proof fn a_new_server_is_sound() {
   claim State {}.has_one_open_round_at_most()
   claim State {}.entries_are_whole()
   claim State {}.rankings_are_well_formed()
+  claim State {}.pairs_are_whole()
   claim State {}.pairs_nobody_twice()
 }

@@ -24,6 +24,7 @@ fn sheet_of(students: [Row]) -> csv.Writer {
   sheet.write_row(["Student", "Email", "Result", "Roommate", "Roommate's email"])
   for student in students.sorted_by(row => row.name[..]) {
     sheet.write_row(match student.roommate {
+      some(_) if student.is_ended => [student.name, student.email, "ended", "", ""]
       some(roommate) => [student.name, student.email, "paired", roommate.name, roommate.email]
       none => [student.name, student.email, "unpaired", "", ""]
     })

@@ -27,6 +27,7 @@ test "a student's name can't run as a formula" {
     profile: sample_profile("Hi."),
     ranked: 0,
     roommate: none,
+    is_ended: false,
   }
 
   var sheet = sheet_of([row])

@@ -43,15 +43,16 @@ pub data Entry { joined_at: Moment }
 // don't count unless they come back.
 pub data Ranking { best_first: List<Text> }
 
-// What a student got when their round closed. With no roommate, they're unpaired.
-pub data Placement { roommate: Text? }
+// What a student got when their round closed. With no roommate, they're unpaired. If the office
+// ends their pair, `roommate` still says who it was.
+pub data Placement { roommate: Text?, is_ended: Bool = false }
 
 pub data PlacementIndexes { paired: store.Index<Text> }
 
 pub PlacementIndexes is store.Indexes<(Int, Text), Placement> {
-  // The key is unique, so the store refuses to give anyone a roommate in a second round.
+  // The key is unique, so the store refuses to give anyone two roommates at once.
   fn add_keys(edit self, key: (Int, Text), placement: Placement) {
-    if placement.roommate is not none { @paired.add_unique(key.1) }
+    if placement.roommate is not none and not placement.is_ended { @paired.add_unique(key.1) }
   }
 }
 
@@ -91,9 +92,7 @@ pub fn State.still_in(self, number: Int, ids: [Text]) -> List<Text> {
 }
 
 pub fn State.has_roommate(self, student: Str) -> Bool {
-  claim every number: Int {
-    if @placements.row((number, student))?.roommate is not none { result }
-  }
+  claim result == any number: Int { @is_still_paired(number, student) }
 
   @placements.count_by(it => it.paired, student) > 0
 }
@@ -210,18 +209,33 @@ pub State is saved_state.Stored {
     kept_frozen = tx.keeps_rule("a closed round's students and rankings never change", while_open)
     proved require kept_frozen
 
-    only_at_closing = placements.all_changes(before.placements, ((number, _), _, _) => {
-      before.is_open(number) and not after.is_open(number)
+    only_at_closing = placements.all_changes(before.placements, ((number, _), earlier, later) => {
+      (before.is_open(number) and not after.is_open(number))
+        or (earlier is some(kept) and later == Placement { ..kept, is_ended: true })
     })
 
-    kept_results = tx.keeps_rule("a result is only written as its round closes", only_at_closing)
+    kept_results = tx.keeps_rule(
+      "a result is written as its round closes, and can then only be ended",
+      only_at_closing,
+    )
     proved require kept_results
+
+    ends_for_both = placements.all_changes(before.placements, ((number, student), _, later) => {
+      later?.is_ended != true
+        or (is_officer
+          and later?.roommate is some(other)
+          and placements.get((number, other)) == Placement { roommate: student, is_ended: true })
+    })
+
+    kept_pairs = tx.keeps_rule("only an officer ends a pair, and for both of them", ends_for_both)
+    proved require kept_pairs
 
     // These are only proved, and never run. Only tests can skip a proof.
     if not tx.skips_proof {
       proved require if before.has_one_open_round_at_most() { after.has_one_open_round_at_most() }
       proved require if before.entries_are_whole() { after.entries_are_whole() }
       proved require if before.rankings_are_well_formed() { after.rankings_are_well_formed() }
+      proved require if before.pairs_are_whole() { after.pairs_are_whole() }
       proved require if before.has_one_open_round_at_most()
           and before.entries_are_whole()
           and before.pairs_nobody_twice() {

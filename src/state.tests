@@ -37,7 +37,10 @@ fn sample_state() -> State {
 
 // Returns whether the rules let `user_id` make this edit.
 fn is_allowed(user_id: Str, role: Int = 0, make_edit: fn(edit State)) -> Bool {
-  before = sample_state()
+  is_allowed_from(sample_state(), user_id, role, make_edit)
+}
+
+fn is_allowed_from(before: State, user_id: Str, role: Int, make_edit: fn(edit State)) -> Bool {
   var after = copy before, tx = saved_state.fake_tx(user_id, Moment.epoch(), role)
   make_edit(edit after)
   saved_state.run_rules(before, after, edit tx)
@@ -149,10 +152,51 @@ test "the count of temptations is right" {
   expect not may_publish(["bo", "ann", none], 1)
 }
 
-test "nobody gets a roommate in a second round" {
+test "nobody has two roommates at once" {
   var current = sample_state()
   current.placements.put((1, "ann"), Placement { roommate: "di" })
   current.placements.put((1, "bo"), Placement { roommate: none })
   expect current.placements.has_conflict((2, "ann"), Placement { roommate: "cy" })
   expect not current.placements.has_conflict((2, "bo"), Placement { roommate: "cy" })
+  current.placements.put((1, "ann"), Placement { roommate: "di", is_ended: true })
+  expect not current.placements.has_conflict((2, "ann"), Placement { roommate: "cy" })
+}
+
+fn set_pair(edit current: State, one: Text, other: Text, is_ended: Bool) {
+  current.placements.put((1, one), Placement { roommate: other, is_ended })
+  current.placements.put((1, other), Placement { roommate: one, is_ended })
+}
+
+// In round 1, Di and Ed are still a pair, and Flo and Gus no longer are.
+fn state_with_pairs() -> State {
+  var sample = sample_state()
+  set_pair(edit sample, "di", "ed", false)
+  set_pair(edit sample, "flo", "gus", true)
+  sample
+}
+
+test "only an officer ends a pair, and for both of them" {
+  before = state_with_pairs()
+  expect is_allowed_from(
+    before,
+    "olga",
+    officer,
+    current => set_pair(edit current, "di", "ed", true),
+  )
+  expect not is_allowed_from(before, "di", 0, current => set_pair(edit current, "di", "ed", true))
+  expect not is_allowed_from(before, "olga", officer, current => {
+    current.placements.put((1, "di"), Placement { roommate: "ed", is_ended: true })
+  })
+}
+
+test "ending a pair can't be undone, and doesn't rewrite who was paired" {
+  before = state_with_pairs()
+  (one, other, is_ended) = each(("flo", "gus", false), ("di", "flo", true))
+  expect not is_allowed_from(before, "olga", officer, current => {
+    set_pair(edit current, one, other, is_ended)
+  })
+
+  expect not is_allowed_from(before, "olga", officer, current => {
+    for student in ["di", "ed"] { current.placements.remove((1, student)) }
+  })
 }

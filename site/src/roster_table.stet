@@ -2,7 +2,8 @@
 import icons { Icon }
 import extra/data_table { DataTable }
 import widgets/dialog
-import ../../src/roster { Row }
+import ../../src/pairs
+import ../../src/roster { Contact, Row }
 import ./layout { NameTag }
 import ./profile_card { ProfileSummary }
 
@@ -27,12 +28,13 @@ pub view OpenRoster(number: Int, students: List<Row>) {
   </DataTable>
 }
 
-pub view PairedRoster(students: List<Row>) {
+pub view PairedRoster(number: Int, students: List<Row>) {
   live columns = [
     data_table.column("name", "Student"),
     data_table.column("email", "Email"),
     data_table.column("roommate.name", "Roommate"),
     data_table.column("roommate.email", "Roommate's email"),
+    data_table.actions_column("Pair"),
   ]
   live table = data_table.table(students, student => student.id, @columns, default_sort: "name")
 
@@ -41,6 +43,13 @@ pub view PairedRoster(students: List<Row>) {
       match field {
         "name" => <StudentName student={student}/>
         "roommate.name" => <NameTag name={@table.cell_text(student, field)}/>
+        "actions" => {
+          if student.is_ended {
+            <span class="badge warning">"Ended"</span>
+          } else if student.roommate is some(roommate) {
+            <EndPairButton number={number} student={student} roommate={roommate}/>
+          }
+        }
         else => "{@table.cell_text(student, field)}"
       }
     }
@@ -96,5 +105,21 @@ view TakeOutButton(number: Int, student: Row) {
 
   <button class="ghost icon" aria-label="Take out {student.name}" on.click={take_out()}>
     <Icon name={icons.user_minus}/>
+  </button>
+}
+
+view EndPairButton(number: Int, student: Row, roommate: Contact) {
+  action end_pair() {
+    skip if running
+
+    title = "End the pair of {student.name} and {roommate.name}?"
+    detail = "Both will be free to join another round. This can't be undone."
+    if await dialog.confirm(title, detail: detail, accept: "End the pair", is_destructive: true) {
+      await Server.pairs.end(number, student.id)
+    }
+  }
+
+  <button class="ghost small" aria-label="End pair for {student.name}" on.click={end_pair()}>
+    "End pair"
   </button>
 }

@@ -32,7 +32,10 @@ pub view RoundReport(round: Summary, report: Report, students: List<Row>) {
   }
   <section id="paired">
     <h2>"Roommates"</h2>
-    <PairedRoster students={students.filter(student => student.roommate is not none)}/>
+    <PairedRoster
+      number={round.number}
+      students={students.filter(student => student.roommate is not none)}
+    />
   </section>
 }
 
