@@ -6,7 +6,7 @@ import ./pairing/roommates { Pairing }
 import ./roles { Role }
 import ./rounds
 import ./stability { Placements }
-import ./state { Profile, State, Student }
+import ./state { Notice, Profile, State, Student }
 
 pub fn check_is_student(user: User) { check_student_rank(user.role) }
 
@@ -90,6 +90,12 @@ pub fn own_roommate(db: State, user: User, round: Int) -> (Text, Student)? {
   if own_pair_is_ended(db, user, round) { return none }
   id = try db.placements.get((round, user.id))?.roommate
   (id, student(db, id))
+}
+
+pub fn own_notice(db: State, user: User) -> Notice? { db.notices.get(user.id) }
+
+pub fn was_unpaired(db: State, user: User, round: Int) -> Bool {
+  db.placements.get((round, user.id)) is some(placement) and placement.roommate is none
 }
 
 // ## Rankings

@@ -52,6 +52,7 @@ export mutation join(user: User, edit db: State, edit tx: Tx, number: Int, code:
 
   if not db.entries.has((number, user.id)) {
     db.entries.insert((number, user.id), Entry { joined_at: tx.now })
+    db.notices.remove(user.id)
   }
 }
 

@@ -10,6 +10,7 @@ import ./account
 import ./classmates
 import ./closing
 import ./entries
+import ./notices
 import ./pairs
 import ./people
 import ./profiles
@@ -44,6 +45,7 @@ pub type StudentQuery =
   | progress
   | profile
   | result
+  | notice
   | ranking
   | browse(search: Text, must_share: Habit?, page: Int)
 
@@ -52,6 +54,7 @@ type StudentAnswer =
   | progress(entries.Progress)
   | profile(Profile?)
   | result(results.MyResult?)
+  | notice(notices.MyNotice?)
   | ranking(rankings.MyRanking)
   | browse(classmates.Found)
 
@@ -61,6 +64,7 @@ fn StudentQuery.ask(self, user: User, db: State) -> StudentAnswer {
     :progress => :progress(entries.progress(user, db))
     :profile => :profile(profiles.mine(user, db))
     :result => :result(results.mine(user, db))
+    :notice => :notice(notices.mine(user, db))
     :ranking => :ranking(rankings.mine(user, db))
     :browse(search, must_share, page) =>
       :browse(classmates.browse(user, db, search, must_share, page))
@@ -209,7 +213,7 @@ fn OfficerChange.make(
   match self {
     :update(number, change) => return rounds.update(staff, edit db, now, number, change)
     :take_out(number, student) => roster.take_out(staff, edit db, number, student)
-    :end_pair(number, student) => pairs.end(staff, edit db, number, student)
+    :end_pair(number, student) => pairs.end(staff, edit db, edit tx, number, student)
     :set_role(id, role) => people.set_role(staff, edit db, edit tx, id, role)
     :set_disabled(id, is_disabled) => people.set_disabled(staff, edit db, edit tx, id, is_disabled)
   }

@@ -1,7 +1,15 @@
-import server/scenarios { checkpoint, wait }
+import server/scenarios { Checkpoint, checkpoint, wait }
 import ./account { joined }
 import ./closing { close_round, stable_trio }
 import ./main { play }
+
+// Waits for the queued mail, and counts those to each student that contain `words`.
+pub fn mail_counts(since: Checkpoint, names: [Str], words: Str = "") -> List<Int> {
+  wait(1m)
+  names.map(
+    name => since.outgoing_calls("MAIL {name}@example.com").count(sent => sent.body.contains(words))
+  )
+}
 
 test "everyone in the round is mailed once as it closes, paired or not" with scenarios {
   play(() => {

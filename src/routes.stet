@@ -6,6 +6,7 @@ import ./account_mail
 import ./classmates
 import ./closing
 import ./entries
+import ./notices
 import ./pairs
 import ./people
 import ./profiles
@@ -31,6 +32,7 @@ pub fn add(edit router: backend.Router) {
   classmates.add_routes(edit router)
   closing.add_routes(edit router)
   entries.add_routes(edit router)
+  notices.add_routes(edit router)
   pairs.add_routes(edit router)
   people.add_routes(edit router)
   profiles.add_routes(edit router)
@@ -44,6 +46,7 @@ pub fn add(edit router: backend.Router) {
   router.background(() => account_mail.send_codes(database))
   router.background(() => account_mail.send_links(database))
   router.background(() => result_mail.send_queued())
+  router.background(() => result_mail.send_notices())
 }
 
 // Says who sent each request.

@@ -56,11 +56,18 @@ pub PlacementIndexes is store.Indexes<(Int, Text), Placement> {
   }
 }
 
+pub type Reason = pair_ended
+
+// Why the office has left a student without a roommate. It's kept until they next join a round, so
+// it's always newer than their results.
+pub data Notice { round: Int, reason: Reason }
+
 pub type State {
   // By user id. Show these to others, and not email addresses.
   pub names: store.Table<Text, UserName> = store.Table(),
   pub students: store.Table<Text, Student> = store.Table(),  // by user id
   pub rounds: store.Table<Int, Round> = store.Table(),       // numbered from 1
+  pub notices: store.Table<Text, Notice> = store.Table(),    // by user id
 
   // These are by round and student.
   pub entries: store.Table<(Int, Text), Entry> = store.Table(),
@@ -103,10 +110,11 @@ pub spec fn State.saved_rankings(self) -> store.Table<(Int, Text), Private<Ranki
 
 pub spec fn State.differs_only_in_rankings(self, twin: State) -> Bool {
   // A new table won't compile until it's listed here.
-  State { names, students, rounds, entries, rankings: _, placements } = twin
+  State { names, students, rounds, notices, entries, rankings: _, placements } = twin
   identical(@names, names)
     and identical(@students, students)
     and identical(@rounds, rounds)
+    and identical(@notices, notices)
     and identical(@entries, entries)
     and identical(@placements, placements)
 }
@@ -147,7 +155,7 @@ pub State is saved_state.Stored {
   // nothing is saved. Those with a `proved require` are also proved for every change.
   fn rules(before: State, after: State, edit tx: saved_state.Tx) {
     // A new table won't compile until it's listed here. Give it a rule, or write `name: _`.
-    State { names, students, rounds, entries, rankings, placements } = after
+    State { names, students, rounds, notices, entries, rankings, placements } = after
     is_officer = tx.role >= Role.officer.rank()
 
     only_own_name = names.all_changes(before.names, (member_id, _, _) => member_id == tx.user_id)
@@ -229,6 +237,18 @@ pub State is saved_state.Stored {
 
     kept_pairs = tx.keeps_rule("only an officer ends a pair, and for both of them", ends_for_both)
     proved require kept_pairs
+
+    until_joining = notices.all_changes(before.notices, (student, _, notice) => {
+      has_joined = entries.has((rounds.size(), student)) and after.is_open(rounds.size())
+      if notice is none { has_joined } else { is_officer }
+    })
+      and entries.all_changes(before.entries, ((_, student), _, entry) => {
+        entry is none or not notices.has(student)
+      })
+
+    kept_notices =
+      tx.keeps_rule("a notice is from an officer, and lasts until its student joins", until_joining)
+    proved require kept_notices
 
     // These are only proved, and never run. Only tests can skip a proof.
     if not tx.skips_proof {

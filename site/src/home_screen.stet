@@ -2,6 +2,7 @@
 import router
 import ../../src/account
 import ../../src/entries
+import ../../src/notices { MyNotice }
 import ../../src/results
 import ./layout { Shell }
 import ./promises { Promises }
@@ -13,6 +14,7 @@ view HomeScreen() at "/" in Shell {
   live is_officer = await Server.account.is_officer()
   live progress = await Server.entries.progress()
   live outcome = await Server.results.mine()
+  live notice = await Server.notices.mine()
 
   task send_officers_on {
     run while @is_officer
@@ -28,9 +30,7 @@ view HomeScreen() at "/" in Shell {
       <hgroup>
         <h1>"Welcome, {@name}"</h1><p>"Let's find someone that you'd like to live with."</p>
       </hgroup>
-      if @outcome is some(outcome) and @progress.round?.has_joined != true {
-        <UnpairedNotice round_title={outcome.round_title}/>
-      }
+      if @notice is some(notice) { <Notice notice={notice}/> }
       <div class="overview">
         <Steps progress={@progress}/>
         <Promises/>
@@ -39,13 +39,21 @@ view HomeScreen() at "/" in Shell {
   </main>
 }
 
-view UnpairedNotice(round_title: Str) {
+view Notice(notice: MyNotice) {
   <div class="alert warning">
     <div>
-      <strong>"You weren't paired in “{round_title}”."</strong>
-      <p>
-        "That can happen to anyone, even just from an odd number. The housing office has you on its list of unpaired students, and you can join its next round."
-      </p>
+      match notice {
+        :unpaired(round_title) => {
+          <strong>"You weren't paired in “{round_title}”."</strong>
+          <p>
+            "That can happen to anyone, even just from an odd number. The housing office has you on its list of unpaired students, and you can join its next round."
+          </p>
+        }
+        :pair_ended(round_title) => {
+          <strong>"The housing office ended your pairing in “{round_title}”."</strong>
+          <p>"You no longer have a roommate, and you may join another round."</p>
+        }
+      }
     </div>
   </div>
 }

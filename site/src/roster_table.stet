@@ -113,7 +113,7 @@ view EndPairButton(number: Int, student: Row, roommate: Contact) {
     skip if running
 
     title = "End the pair of {student.name} and {roommate.name}?"
-    detail = "Both will be free to join another round. This can't be undone."
+    detail = "Both will be mailed, and may join another round. This can't be undone."
     if await dialog.confirm(title, detail: detail, accept: "End the pair", is_destructive: true) {
       await Server.pairs.end(number, student.id)
     }

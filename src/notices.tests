@@ -1,0 +1,126 @@
+import tasks
+import test_tabs { css }
+import server/scenarios { TestClient, checkpoint, kill, start }
+import ./closing { close_round }
+import ./main { play }
+import ./pairs { after_fall, end_pair, open_with, roommate_of }
+import ./people { id_of }
+import ./rankings { Trio, rank }
+import ./result_mail { mail_counts }
+import ./entries
+
+// The heading of each notice on a student's home page.
+fn notices_of(student: TestClient) -> List<Text> {
+  tab = student.open_tab("/")
+  headings = tab.texts(css("main > .alert strong"))
+  tab.close()
+  headings
+}
+
+const ended_in_fall = "The housing office ended your pairing in “Fall”."
+
+test "a pair that's ended twice gets one mail each, and a notice in place of the roommate"
+    with scenarios, test_tabs {
+  play(() => {
+    Trio { officer, ann, bo, cy } = after_fall()
+    scenarios.wait(1m)
+    since = checkpoint()
+    end_pair(officer, "ann")
+    end_pair(officer, each("ann", "bo"))
+    expect mail_counts(since, ["ann", "bo", "cy"]) == [1, 1, 0]
+
+    // It names no roommate, so it's the same for both.
+    bodies = since.outgoing_calls("MAIL").map(sent => sent.body)
+    expect bodies[0] == bodies[1] and bodies[0].contains("ended your pairing")
+
+    tab = ann.open_tab("/")
+    expect tab.has_text(css(".alert"), "you may join another round")
+    expect not tab.received_text().contains("bo@example.com")
+    expect notices_of(ann) == [ended_in_fall] and notices_of(bo) == [ended_in_fall]
+    expect notices_of(cy) == ["You weren't paired in “Fall”."]
+  })
+}
+
+test "one of an ended pair gets a new roommate, and the other keeps the notice, through a restart"
+    with scenarios, test_tabs {
+  play(() => {
+    Trio { officer, ann, bo, cy } = after_fall()
+    end_pair(officer, "ann")
+    _ = open_with(officer, "Late", [copy ann, copy cy])
+    rank(ann, ["cy"])
+    rank(cy, ["ann"])
+    close_round(officer, 2)
+    joining = Server.entries.join(3, open_with(officer, "Last", []).join_code)
+    if each(false, true) {
+      kill()
+      start([])
+    }
+
+    expect roommate_of(ann) == "cy" and notices_of(ann).is_empty()
+    expect ann.send(joining) fails e and e.message == "You already have a roommate."
+    expect notices_of(bo) == [ended_in_fall]
+  })
+}
+
+test "an old screen doesn't end a pair that was made again, or send any mail" with scenarios {
+  play(() => {
+    Trio { officer, ann, bo, .. } = after_fall()
+    end_pair(officer, "ann")
+    _ = open_with(officer, "Late", [copy ann, copy bo])
+    rank(ann, ["bo"])
+    rank(bo, ["ann"])
+    close_round(officer, 2)
+    scenarios.wait(1m)
+    since = checkpoint()
+    end_pair(officer, "ann")
+    expect mail_counts(since, ["ann", "bo"]) == [0, 0]
+    expect roommate_of(ann) == "bo" and roommate_of(bo) == "ann"
+    expect ann.send(Server.notices.mine()) is none
+  })
+}
+
+test "an ended pair's notice outlasts a wrong code, and doesn't come back on leaving"
+    with scenarios, test_tabs {
+  play(() => {
+    Trio { officer, ann, .. } = after_fall()
+    end_pair(officer, "ann")
+    late = open_with(officer, "Late", [])
+    expect ann.send(Server.entries.join(2, "wrong")) fails e and e.kind is :invalid
+    expect notices_of(ann) == [ended_in_fall]
+    ann.send(Server.entries.join(2, late.join_code))
+    expect notices_of(ann).is_empty()
+    ann.send(Server.entries.leave(2))
+    expect notices_of(ann).is_empty() and roommate_of(ann) is none
+  })
+}
+
+test "two officers end a pair as one of its students joins a round" with scenarios {
+  play(() => {
+    Trio { officer, ann, .. } = after_fall()
+    since = checkpoint()
+    racing = [
+      ann.new_call(Server.entries.join(2, open_with(officer, "Late", []).join_code)),
+      officer.new_call(Server.pairs.end(1, id_of(officer, "ann"))),
+      officer.new_call(Server.pairs.end(1, id_of(officer, "bo"))),
+    ]
+    statuses = simulate(only: [], () => tasks.map_index(3, i => racing[i].send().status()))
+    notice = ann.send(Server.notices.mine())
+    expect statuses == [if notice is none { 200 } else { 400 }, 200, 200]
+    expect mail_counts(since, ["ann", "bo"], words: "ended your pairing") == [1, 1]
+  })
+}
+
+test "a pair ends for both or neither, even if the server crashes or its disk fails"
+    with scenarios {
+  set_time_limit(5m)
+  play(() => {
+    Trio { officer, ann, bo, .. } = after_fall()
+    ending = Server.pairs.end(1, id_of(officer, "ann"))
+    _ = simulate(() => officer.post_call(ending))
+    is_ended = roommate_of(ann) is none
+    for student in [ann, bo] {
+      expect (roommate_of(student) is none) == is_ended
+      expect (student.send(Server.notices.mine()) is not none) == is_ended
+    }
+  })
+}
