@@ -10,6 +10,7 @@ import ./people { id_of, invited }
 import ./profiles { sample_profile, write_profile }
 import ./rankings { Trio, classmate_id, rank, trio }
 import ./rounds { open_a_round }
+import ./roster
 
 // This fails if a user can see or change what's another's, or use what's only for staff. It finds
 // each export by itself, so keep it when you replace the example. If the app is meant to share
@@ -151,6 +152,22 @@ test "classmates can't tell each other's email addresses, or a new join code" wi
       "POST /_calls/entries/join",
     ],
   )
+}
+
+test "classmates can't tell whether Cy left or was taken out" with scenarios {
+  set_time_limit(5m)
+  two_worlds.run(play, worlds => {
+    Trio { officer, ann, cy, .. } = trio()
+    rank(ann, ["cy"])
+    use_rare_routes(officer)
+    taking_out = Server.roster.take_out(1, id_of(officer, "cy"))
+    _ = worlds.secretly_either(
+      owner: cy,
+      outsiders: [copy ann, anonymous()],
+      () => officer.post_call(taking_out),
+      () => cy.post_call(Server.entries.leave(1)),
+    )
+  })
 }
 
 // two_worlds can't make up arguments for these routes, so this shows it a call to each.

@@ -2,12 +2,15 @@ import tasks
 import test_tabs { css }
 import server/scenarios { TestClient, checkpoint, kill, start }
 import ./closing { close_round }
+import ./entries { entered }
 import ./main { play }
 import ./pairs { after_fall, end_pair, open_with, roommate_of }
 import ./people { id_of }
-import ./rankings { Trio, rank }
+import ./rankings { Trio, rank, trio }
 import ./result_mail { mail_counts }
-import ./entries
+import ./roster
+import ./rounds
+import ./account
 
 // The heading of each notice on a student's home page.
 fn notices_of(student: TestClient) -> List<Text> {
@@ -122,5 +125,68 @@ test "a pair ends for both or neither, even if the server crashes or its disk fa
       expect (roommate_of(student) is none) == is_ended
       expect (student.send(Server.notices.mine()) is not none) == is_ended
     }
+  })
+}
+
+// ## Being taken out
+
+test "a student who is taken out twice gets one mail, and just that notice until they join again"
+    with scenarios, test_tabs {
+  play(() => {
+    Trio { officer, cy, .. } = after_fall()
+    di = entered("di", open_with(officer, "Late", [copy cy]))
+    scenarios.wait(1m)
+    since = checkpoint()
+    for _ in 0..2 {
+      officer.send(Server.roster.take_out(2, id_of(officer, "cy")))
+    }
+
+    di.send(Server.entries.leave(2))
+    expect mail_counts(since, ["cy"], words: "taken you out") == [1]
+
+    taken_out = "The housing office took you out of “Late”."
+    expect notices_of(cy) == [taken_out] and notices_of(di).is_empty()
+    expect cy.open_tab("/").has_text(css(".alert"), "Your ranking was deleted.")
+    close_round(officer, 2)
+    expect notices_of(cy) == [taken_out] and mail_counts(since, ["cy", "di"]) == [1, 0]
+    expect officer.send(Server.rounds.one(2)).report?.unpaired == 0
+
+    _ = open_with(officer, "Last", [copy cy])
+    expect notices_of(cy).is_empty()
+  })
+}
+
+test "a student who is taken out may rejoin, and is told if it happens again" with scenarios {
+  play(() => {
+    Trio { officer, cy, .. } = trio()
+    (since, taking_out) = (checkpoint(), Server.roster.take_out(1, id_of(officer, "cy")))
+    officer.send(taking_out)
+    cy.send(Server.entries.join(1, officer.send(Server.rounds.one(1)).join_code))
+    expect cy.send(Server.notices.mine()) is none
+    officer.send(taking_out)
+    expect cy.send(Server.notices.mine()) == MyNotice.taken_out("Fall")
+    expect mail_counts(since, ["ann", "cy"]) == [0, 2]
+  })
+}
+
+test "there's no mail or notice for someone who left, was disabled or promoted, or never joined"
+    with scenarios {
+  play(() => {
+    Trio { officer, ann, .. } = trio()
+    _ = account.joined("di")
+    (since, names) = (checkpoint(), ["ann", "bo", "cy", "di"])
+    ann.send(Server.entries.leave(1))
+    for is_disabled in [true, false] {
+      officer.send(Server.people.set_disabled(id_of(officer, "bo"), is_disabled))
+    }
+
+    officer.send(Server.people.set_role(id_of(officer, "cy"), :officer))
+    officer.send(Server.roster.take_out(1, "nobody"))
+    for name in names {
+      officer.send(Server.roster.take_out(1, id_of(officer, name)))
+      expect account.signed_in(name).send(Server.notices.mine()) is none
+    }
+
+    expect mail_counts(since, names) == [0, 0, 0, 0]
   })
 }

@@ -212,7 +212,7 @@ fn OfficerChange.make(
 ) -> rounds.Details? {
   match self {
     :update(number, change) => return rounds.update(staff, edit db, now, number, change)
-    :take_out(number, student) => roster.take_out(staff, edit db, number, student)
+    :take_out(number, student) => roster.take_out(staff, edit db, edit tx, number, student)
     :end_pair(number, student) => pairs.end(staff, edit db, edit tx, number, student)
     :set_role(id, role) => people.set_role(staff, edit db, edit tx, id, role)
     :set_disabled(id, is_disabled) => people.set_disabled(staff, edit db, edit tx, id, is_disabled)

@@ -42,6 +42,10 @@ fn wording_of(reason: Reason) -> Wording {
       subject: "Your roommate pairing has ended",
       text: "The housing office has ended your pairing, and you may join another round. Sign in to see more:",
     }
+    :taken_out => Wording {
+      subject: "You've been taken out of your roommate round",
+      text: "The housing office has taken you out of your round, and your ranking was deleted. You won't be paired unless you join again. Sign in to see more:",
+    }
   }
 }
 

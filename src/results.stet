@@ -42,7 +42,7 @@ spec fn was_placed(db: State, student: Text, round: Int) -> Bool {
   db.rounds.row(round) is not none and db.placements.row((round, student)) is not none
 }
 
-spec fn is_latest(db: State, student: Text, round: Int) -> Bool {
+pub spec fn is_latest(db: State, student: Text, round: Int) -> Bool {
   was_placed(db, student, round) and every other: Int {
     if was_placed(db, student, other) { other <= round }
   }

@@ -1,11 +1,12 @@
 // The students in a round, as officers see them.
 import fields
-import server/backend { Staff }
+import server/backend { Staff, Tx }
 import ./access
 import ./account
+import ./notices
 import ./profiles { Profile }
 import ./rounds
-import ./state { State }
+import ./state { Notice, State }
 
 pub data Contact { name: Text, email: Text }
 
@@ -66,7 +67,18 @@ spec fn is_contact(db: State, id: Text, name: Text, email: Text) -> Bool {
   name == (db.names.row(id) else "") and db.students.row(id)?.email == email
 }
 
-export mutation take_out(_: Staff, edit db: State, number: Int, student: Text) {
+export mutation take_out(staff: Staff, edit db: State, edit tx: Tx, number: Int, student: Text) {
+  // Whoever is taken out is told. Otherwise nothing changes, and no mail is queued.
+  claim if succeeds and (old db).entries.row((number, student)) is not none {
+    db.entries.row((number, student)) is none
+      and db.notices.row(student) == Notice { round: number, reason: :taken_out }
+      and db.notices.differs_only_at((old db).notices, student)
+  } else {
+    identical(db, old db) and identical(tx, old tx)
+  }
+
   _ = rounds.still_open(db, number)
+  if not db.entries.has((number, student)) { return }
   db.remove_entry(number, student)
+  notices.give(edit db, edit tx, staff, student, Notice { round: number, reason: :taken_out })
 }

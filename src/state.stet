@@ -56,7 +56,7 @@ pub PlacementIndexes is store.Indexes<(Int, Text), Placement> {
   }
 }
 
-pub type Reason = pair_ended
+pub type Reason = pair_ended | taken_out
 
 // Why the office has left a student without a roommate. It's kept until they next join a round, so
 // it's always newer than their results.

@@ -200,3 +200,19 @@ test "ending a pair can't be undone, and doesn't rewrite who was paired" {
     for student in ["di", "ed"] { current.placements.remove((1, student)) }
   })
 }
+
+test "a notice is from an officer, and lasts until its student joins" {
+  notice = Notice { round: 2, reason: :taken_out }
+  expect is_allowed("olga", officer, current => current.notices.put("di", notice))
+  expect not is_allowed("ann", current => current.notices.put("di", notice))
+
+  var before = sample_state()
+  before.notices.put("di", notice)
+  (joins, loses_notice) = (each(true, false), each(true, false))
+  is_kept = is_allowed_from(before, "di", 0, current => {
+    if joins { current.entries.put((2, "di"), entry) }
+    if loses_notice { current.notices.remove("di") }
+  })
+
+  expect is_kept == (joins == loses_notice)
+}

@@ -53,6 +53,10 @@ view Notice(notice: MyNotice) {
           <strong>"The housing office ended your pairing in “{round_title}”."</strong>
           <p>"You no longer have a roommate, and you may join another round."</p>
         }
+        :taken_out(round_title) => {
+          <strong>"The housing office took you out of “{round_title}”."</strong>
+          <p>"Your ranking was deleted. You won't be paired unless you join a round again."</p>
+        }
       }
     </div>
   </div>
