@@ -6,7 +6,7 @@ import ./pairing/roommates { Pairing }
 import ./roles { Role }
 import ./rounds
 import ./stability { Placements }
-import ./state { Notice, Profile, State, Student }
+import ./state { Notice, Profile, Ranking, State, Student }
 
 pub fn check_is_student(user: User) { check_student_rank(user.role) }
 
@@ -101,7 +101,7 @@ pub fn was_unpaired(db: State, user: User, round: Int) -> Bool {
 // ## Rankings
 // main.stet claims that only these functions and the rules look inside one.
 
-pub fn own_ranking(db: State, viewer: Entrant) -> List<Text> {
+pub fn own_ranking(db: State, viewer: Entrant) -> Ranking {
   claim before State.read_ranking(_, _, owner) { owner == viewer.id }
 
   db.read_ranking(viewer.round, viewer.id)
@@ -112,7 +112,7 @@ pub fn own_ranking(db: State, viewer: Entrant) -> List<Text> {
 pub fn ranking_size(db: State, _: Staff, round: Int, id: Str) -> Size {
   claim result == stability.class_of(db, round).ranking_of(id).size
 
-  db.read_ranking(round, id).size
+  db.read_ranking(round, id).best_first.size
 }
 
 // The rankings go straight to the algorithm, and only its answer comes back.
@@ -126,7 +126,7 @@ pub fn pair_students(db: State, _: Staff, round: Int, ids: [Text]) -> Pairing {
     }
   }
 
-  rankings = ids.map(id => db.still_in(round, db.read_ranking(round, id)))
+  rankings = ids.map(id => db.still_in(round, db.read_ranking(round, id).best_first))
   pairing = roommates.pair(ids, rankings)
   proof stability.saving_is_right(class, ids, rankings, pairing)
   pairing

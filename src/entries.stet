@@ -3,6 +3,7 @@ import calls
 import server/backend { Tx, User }
 import ./access
 import ./join_codes
+import ./marks
 import ./rounds { Details }
 import ./state { Entry, State }
 
@@ -13,6 +14,7 @@ pub data OpenRound {
   has_joined: Bool = false,
   classmates: Int = 0,
   ranked: Int = 0,
+  marked: Int = 0,
 }
 
 // How far a student has got.
@@ -26,12 +28,14 @@ fn open_round(db: State, user: User) -> OpenRound? {
   number = try db.open_round()
   details = rounds.details_of(try db.rounds.get(number))
   entrant = access.find_entrant(db, user) else return OpenRound { number, details }
+  ranking = access.own_ranking(db, entrant)
   OpenRound {
     number,
     details,
     has_joined: true,
     classmates: access.classmates(db, entrant).size,
-    ranked: db.still_in(number, access.own_ranking(db, entrant)).size,
+    ranked: db.still_in(number, ranking.best_first).size,
+    marked: ranking.best_first.count(id => marks.find(db, entrant, ranking, id) is not none),
   }
 }
 

@@ -5,12 +5,13 @@ import server/backend { User }
 import ../share/ordering
 import ./access { Entrant }
 import ./account
+import ./marks { Mark }
 import ./rounds { Details }
 import ./stability
-import ./state { State }
+import ./state { Ranking, State }
 
 // Someone who has left the round counts again if they come back.
-pub data Choice { key id: Text, name: Text, has_left: Bool }
+pub data Choice { key id: Text, name: Text, has_left: Bool, mark: Mark? }
 
 pub data MyRanking { round: Int, details: Details, classmates: List<Choice> }
 
@@ -26,15 +27,33 @@ export query mine(user: User, db: State) -> MyRanking {
     result.classmates.map(classmate => classmate.id) == saved(db, result.round, user.id)
   }
 
+  claim if succeeds {
+    every choice in result.classmates { is_marked_rightly(db, result.round, user.id, choice) }
+  }
+
   viewer = access.viewer(db, user)
+  ranking = access.own_ranking(db, viewer)
   MyRanking {
     round: viewer.round,
     details: rounds.details_of(rounds.still_open(db, viewer.round)),
-    classmates: access.own_ranking(db, viewer).map(id => Choice {
+    classmates: ranking.best_first.map(id => Choice {
       id,
       name: account.name_of(db, id),
       has_left: not db.entries.has((viewer.round, id)),
+      mark: marks.find(db, viewer, ranking, id),
     }),
+  }
+}
+
+// Just those who are in the round, with other habits than the student accepted, have a mark.
+spec fn is_marked_rightly(db: State, round: Int, student: Text, choice: Choice) -> Bool {
+  is_in = db.entries.row((round, choice.id)) is not none
+  accepted = db.accepted_habits(round, student, choice.id)
+  current = db.students.row(choice.id)?.profile.habits
+  match choice.mark {
+    some(mark) =>
+      is_in and accepted != current and accepted == mark.accepted and current == mark.current
+    none => not is_in or accepted is none or accepted == current
   }
 }
 
@@ -47,15 +66,29 @@ export mutation add(user: User, edit db: State, round: Int, classmate: Text) {
       == if earlier.has(classmate) { earlier } else { earlier + [classmate] }
   }
 
+  // It accepts a new classmate's habits as they are now. Adding someone twice doesn't clear a mark.
+  claim every id: Text {
+    db.accepted_habits(round, user.id, id)
+      == if succeeds and id == classmate and not earlier.has(id) {
+        db.students.row(id)?.profile.habits
+      } else {
+        (old db).accepted_habits(round, user.id, id)
+      }
+  }
+
   entrant = access.entrant(db, user, round)
   if classmate == entrant.id { fail calls.invalid("You can't rank yourself.") }
   if not db.entries.has((round, classmate)) {
     fail calls.invalid("That classmate isn't in this round anymore.")
   }
 
-  var ids = access.own_ranking(db, entrant)
-  if not ids.has(classmate) { ids.push(classmate) }
-  save(edit db, entrant, ids)
+  var ranking = access.own_ranking(db, entrant)
+  if not ranking.best_first.has(classmate) {
+    ranking.best_first.push(classmate)
+    ranking.accepted[classmate] = access.profile_in_round(db, entrant, classmate).habits
+  }
+
+  save(edit db, entrant, ranking)
 }
 
 export mutation remove(user: User, edit db: State, round: Int, classmate: Text) {
@@ -65,10 +98,16 @@ export mutation remove(user: User, edit db: State, round: Int, classmate: Text) 
     saved(db, round, user.id) == saved(old db, round, user.id).filter(id => id != classmate)
   }
 
+  claim every id: Text {
+    id == classmate
+      or db.accepted_habits(round, user.id, id) == (old db).accepted_habits(round, user.id, id)
+  }
+
   entrant = access.entrant(db, user, round)
-  var ids = access.own_ranking(db, entrant)
-  ids.retain(id => id != classmate)
-  save(edit db, entrant, ids)
+  var ranking = access.own_ranking(db, entrant)
+  ranking.best_first.retain(id => id != classmate)
+  _ = ranking.accepted.swap_remove(classmate)
+  save(edit db, entrant, ranking)
 }
 
 // Puts a classmate just ahead of `before`, or last if that's none.
@@ -77,16 +116,21 @@ export mutation move(user: User, edit db: State, round: Int, classmate: Text, be
     ordering.is_moved(saved(old db, round, user.id), saved(db, round, user.id), classmate, before)
   }
 
+  claim every id: Text {
+    db.accepted_habits(round, user.id, id) == (old db).accepted_habits(round, user.id, id)
+  }
+
   entrant = access.entrant(db, user, round)
-  var ids = access.own_ranking(db, entrant)
+  var ranking = access.own_ranking(db, entrant)
+  edit ids = ranking.best_first
   if not ids.has(classmate) or (before is some(next) and not ids.has(next)) {
     fail calls.invalid("Your ranking was changed somewhere else. Check it, and try again.")
   }
 
   ordering.move(edit ids, classmate, before)
-  save(edit db, entrant, ids)
+  save(edit db, entrant, ranking)
 }
 
-fn save(edit db: State, entrant: Entrant, take best_first: List<Text>) {
-  db.save_ranking(entrant.round, entrant.id, best_first)
+fn save(edit db: State, entrant: Entrant, take ranking: Ranking) {
+  db.save_ranking(entrant.round, entrant.id, ranking)
 }

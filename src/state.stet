@@ -39,9 +39,14 @@ pub data Outcome { closed_at: Moment, temptations: Size }
 
 pub data Entry { joined_at: Moment }
 
-// The ids of the classmates that a student could live with. Any who leave the round stay here, but
-// don't count unless they come back.
-pub data Ranking { best_first: List<Text> }
+pub data Ranking {
+  // The ids of the classmates that a student could live with. Any who leave the round stay here,
+  // but don't count unless they come back.
+  best_first: List<Text>,
+
+  // Each one's habits as the student accepted them, by id. Earlier releases saved none.
+  accepted: Map<Text, Habits> = Map(),
+}
 
 // What a student got when their round closed. With no roommate, they're unpaired. If the office
 // ends their pair, `roommate` still says who it was.
@@ -108,6 +113,11 @@ pub fn State.has_roommate(self, student: Str) -> Bool {
 // to proofs.
 pub spec fn State.saved_rankings(self) -> store.Table<(Int, Text), Private<Ranking>> { @rankings }
 
+pub spec fn State.accepted_habits(self, number: Int, student: Text, classmate: Text) -> Habits? {
+  stored = try @rankings.row((number, student))
+  (try stored.read(private_rows.read_as(student))).accepted.get(classmate)
+}
+
 pub spec fn State.differs_only_in_rankings(self, twin: State) -> Bool {
   // A new table won't compile until it's listed here.
   State { names, students, rounds, notices, entries, rankings: _, placements } = twin
@@ -120,13 +130,13 @@ pub spec fn State.differs_only_in_rankings(self, twin: State) -> Bool {
 }
 
 // main.stet lists who may call this.
-pub fn State.read_ranking(self, number: Int, student: Str) -> List<Text> {
-  stored = @rankings.get((number, student)) else return []
-  stored.read(private_rows.read_as(student))?.best_first else panic("a ranking is its student's")
+pub fn State.read_ranking(self, number: Int, student: Str) -> Ranking {
+  stored = @rankings.get((number, student)) else return Ranking { best_first: [] }
+  stored.read(private_rows.read_as(student)) else panic("a ranking is its student's")
 }
 
-pub fn State.save_ranking(edit self, number: Int, student: Str, take best_first: List<Text>) {
-  @rankings.put((number, student), Private(student, Ranking { best_first }))
+pub fn State.save_ranking(edit self, number: Int, student: Str, take ranking: Ranking) {
+  @rankings.put((number, student), Private(student, ranking))
 }
 
 pub fn State.remove_entry(edit self, number: Int, student: Str) {
@@ -282,7 +292,7 @@ fn State.audit_result(self, number: Int, outcome: Outcome, edit tx: saved_state.
   for row in @placements.all().under(number) {
     (_, student) = row.key()
     cases[student] = audit.Case {
-      best_first: @read_ranking(number, student),
+      best_first: @read_ranking(number, student).best_first,
       roommate: row.value().roommate,
     }
   }

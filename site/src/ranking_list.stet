@@ -1,7 +1,9 @@
 // A student's own ranking, which they put in order by dragging.
 import icons { Icon }
 import extra/sortable { Sortable }
+import ../../share/habits { Habit }
 import ../../share/ordering
+import ../../src/marks { Mark }
 import ../../src/rankings { MyRanking }
 
 pub view RankingList(ranking: MyRanking) {
@@ -35,7 +37,10 @@ pub view RankingList(ranking: MyRanking) {
     >
       view row(classmate) {
         <span class="place">"{(@ids.find(classmate.id) else 0) + 1}"</span>
-        <span class="name">{classmate.name}</span>
+        <div class="choice">
+          <span class="name">{classmate.name}</span>
+          if classmate.mark is some(mark) { <ChangedHabits mark={mark}/> }
+        </div>
         if classmate.has_left { <span class="badge warning">"Has left"</span> }
         <button
           class="ghost icon small"
@@ -55,4 +60,13 @@ pub view RankingList(ranking: MyRanking) {
   <small class="muted">
     "You can only be paired with someone who lists you too, so add everyone that you could live with."
   </small>
+}
+
+view ChangedHabits(mark: Mark) {
+  <span class="badge warning">"Habits changed"</span>
+  for habit in Habit.all {
+    (accepted, current) = (mark.accepted.level(habit), mark.current.level(habit))
+    if accepted == current { continue }
+    <small class="change">"Was “{habit.answer(accepted)}”, now “{habit.answer(current)}”"</small>
+  }
 }

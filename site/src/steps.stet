@@ -104,6 +104,11 @@ view RankStep(round: OpenRound?) {
       <p>
         "You've ranked {joined.ranked} of {joined.classmates}. " <DueDate due={joined.details.due}/>
       </p>
+      if joined.marked > 0 {
+        <div class="alert warning">
+          "{joined.marked.with_noun("classmate on your ranking has", "classmates on your ranking have")} changed their habits."
+        </div>
+      }
       <a class="button primary" href="/ranking">"Rank your classmates"</a>
     </Step>
   } else {

@@ -1,0 +1,112 @@
+import test_tabs { css }
+import server/scenarios { TestClient, checkpoint, kill, start }
+import ../share/habits { Level }
+import ./main { play }
+import ./profiles { Profile, write_profile }
+import ./rankings { Trio, classmate_id, rank, trio }
+import ./result_mail { mail_counts }
+import ./entries
+import ./rounds
+
+pub fn edit_profile(student: TestClient, change: fn(edit Profile)) {
+  var profile = student.send(Server.profiles.mine()) else panic("they've written a profile")
+  change(edit profile)
+  write_profile(student, profile)
+}
+
+pub fn set_smoking(student: TestClient, level: Level) {
+  edit_profile(student, profile => { profile.habits.smoking = level })
+}
+
+// Ann has listed Bo, who never smokes.
+fn with_bo_listed() -> Trio {
+  class = trio()
+  set_smoking(class.bo, :low)
+  rank(class.ann, ["bo"])
+  class
+}
+
+// What a student's home page says of their marks, and then each change that their ranking shows.
+fn shown_to(student: TestClient) -> List<Text> {
+  tab = student.open_tab("/")
+  counted = tab.texts(css(".steps .alert"))
+  tab.click("Rank your classmates")
+  changes = tab.texts(css(".ranking .change"))
+  tab.close()
+  counted + changes
+}
+
+const one_mark = "1 classmate on your ranking has changed their habits."
+
+test "a mark compares with when each student added the classmate, and sends no mail"
+    with scenarios, test_tabs {
+  play(() => {
+    Trio { ann, bo, cy, .. } = with_bo_listed()
+    since = checkpoint()
+    set_smoking(bo, :high)
+    rank(cy, ["bo"])
+    expect shown_to(ann) == [one_mark, "Was “Never smokes”, now “Smokes daily”"]
+    expect shown_to(cy).is_empty()
+
+    set_smoking(bo, :low)
+    expect shown_to(cy) == [one_mark, "Was “Smokes daily”, now “Never smokes”"]
+    expect shown_to(ann).is_empty()
+    expect mail_counts(since, ["ann", "bo", "cy"]) == [0, 0, 0]
+  })
+}
+
+test "each habit that differs is shown, each classmate counts once, and nothing else counts"
+    with scenarios, test_tabs {
+  play(() => {
+    Trio { ann, bo, cy, .. } = with_bo_listed()
+    rank(ann, ["cy"])
+    edit_profile(cy, profile => { (profile.subject, profile.about) = ("Law", "I sing.") })
+    set_smoking(ann, :high)
+    expect shown_to(ann).is_empty()
+
+    edit_profile(bo, profile => {
+      (profile.habits.noise, profile.habits.warmth) = (:high, :low)
+    })
+
+    set_smoking(cy, :middle)
+    expect shown_to(ann) == [
+      "2 classmates on your ranking have changed their habits.",
+      "Was “Some noise is fine”, now “Music on”",
+      "Was “Mild room”, now “Cool room”",
+      "Was “Smokes daily”, now “Smokes socially”",
+    ]
+  })
+}
+
+test "someone who has left shows only that, until they rejoin" with scenarios, test_tabs {
+  play(() => {
+    Trio { officer, ann, bo, .. } = trio()
+    edit_profile(bo, profile => { profile.habits.sleep = :low })
+    rank(ann, ["bo"])
+    bo.send(Server.entries.leave(1))
+    edit_profile(bo, profile => { profile.habits.sleep = :high })
+    expect ann.open_tab("/ranking").texts(css(".ranking .badge")) == ["Has left"]
+    expect shown_to(ann).is_empty() and ann.send(Server.rankings.mine()).classmates[0].mark is none
+
+    bo.send(Server.entries.join(1, officer.send(Server.rounds.one(1)).join_code))
+    expect shown_to(ann) == [one_mark, "Was “Early to bed”, now “Night owl”"]
+  })
+}
+
+test "a mark outlasts a move, a second add and a restart, but not a removal"
+    with scenarios, test_tabs {
+  play(() => {
+    Trio { ann, bo, .. } = with_bo_listed()
+    set_smoking(bo, :high)
+    rank(ann, ["cy", "bo"])
+    ann.send(Server.rankings.move(1, classmate_id(ann, "bo"), none))
+    ann.send(Server.rankings.remove(1, classmate_id(ann, "cy")))
+    kill()
+    start([])
+    expect shown_to(ann) == [one_mark, "Was “Never smokes”, now “Smokes daily”"]
+
+    ann.send(Server.rankings.remove(1, classmate_id(ann, "bo")))
+    rank(ann, ["bo"])
+    expect shown_to(ann).is_empty()
+  })
+}
