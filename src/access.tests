@@ -6,6 +6,7 @@ import ./account { joined, joined_as, signed_in }
 import ./closing { close_round }
 import ./entries { enter, entered }
 import ./main { play }
+import ./marks { keeping, set_smoking }
 import ./people { id_of, invited }
 import ./profiles { sample_profile, write_profile }
 import ./rankings { Trio, classmate_id, rank, trio }
@@ -54,6 +55,21 @@ test "nobody can tell whether or where Ann ranked them" with scenarios {
       outsiders: [copy bo, copy cy, copy officer, anonymous()],
       () => ranked(ann, ["bo", "cy"]),
       () => ranked(ann, ["di", "bo"]),
+    )
+  })
+}
+
+test "nobody can tell whether Ann has a mark on Bo, or has kept him" with scenarios {
+  set_time_limit(5m)
+  two_worlds.run(play, worlds => {
+    Trio { officer, ann, bo, cy } = trio()
+    for student in [copy ann, copy cy] { rank(student, ["bo"]) }
+    set_smoking(bo, :high)
+    use_rare_routes(officer)
+    _ = worlds.secretly(
+      owner: ann,
+      outsiders: [copy bo, copy cy, copy officer, anonymous()],
+      () => { ann.post_call(keeping(ann)) },
     )
   })
 }
@@ -221,6 +237,7 @@ fn set_up_users(name: Str) -> Customer {
   user.send(Server.rankings.remove(round.number, friend))
   user.send(Server.rankings.add(round.number, friend))
   user.send(Server.rankings.move(round.number, friend, none))
+  user.send(Server.rankings.keep(round.number, friend, sample_profile("Hi.", :low).habits))
   expect signed_out.post("/_calls/sign_out", "").status() == 204
   ((clerk, _), (leaver, leaver_id)) =
     (invited("clerk-{name}", :officer), invited("left-{name}", :officer))

@@ -1,4 +1,5 @@
-// The marks on a student's ranking, which show whose habits have changed since they were added.
+// The marks on a student's ranking, which show whose habits have changed since they were added or
+// kept.
 import ../share/habits { Habits }
 import ./access { Entrant }
 import ./state { Ranking, State }

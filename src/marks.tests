@@ -1,7 +1,11 @@
+import calls
+import tasks
 import test_tabs { css }
-import server/scenarios { TestClient, checkpoint, kill, start }
+import server/scenarios { TestClient, checkpoint, kill, start, wait }
 import ../share/habits { Level }
+import ./closing { close_round }
 import ./main { play }
+import ./pairs { roommate_of }
 import ./profiles { Profile, write_profile }
 import ./rankings { Trio, classmate_id, rank, trio }
 import ./result_mail { mail_counts }
@@ -108,5 +112,57 @@ test "a mark outlasts a move, a second add and a restart, but not a removal"
     ann.send(Server.rankings.remove(1, classmate_id(ann, "bo")))
     rank(ann, ["bo"])
     expect shown_to(ann).is_empty()
+  })
+}
+
+// ## Keeping
+
+// The call that "Keep" would make now, for this place in a student's ranking.
+pub fn keeping(student: TestClient, place: Int = 0) -> calls.ExportCall<()> {
+  ranking = student.send(Server.rankings.mine())
+  choice = ranking.classmates[place]
+  Server.rankings.keep(ranking.round, choice.id, choice.mark?.current else panic("it's marked"))
+}
+
+test "keeping clears a mark, and later changes are compared with what was kept"
+    with scenarios, test_tabs {
+  play(() => {
+    Trio { ann, bo, .. } = with_bo_listed()
+    set_smoking(bo, :middle)
+    ann.open_tab("/ranking").click("Keep bo")
+    expect shown_to(ann).is_empty()
+    set_smoking(bo, :low)
+    expect shown_to(ann) == [one_mark, "Was “Smokes socially”, now “Never smokes”"]
+  })
+}
+
+test "a change just before Keep arrives stays marked, and doesn't affect the pairing"
+    with scenarios, test_tabs {
+  play(() => {
+    Trio { officer, ann, bo, .. } = with_bo_listed()
+    rank(bo, ["ann"])
+    set_smoking(bo, :middle)
+    tab = ann.open_tab("/ranking")
+    expect tab.texts(css(".change")) == ["Was “Never smokes”, now “Smokes socially”"]
+    tab.set_network(:late_request(5s))
+    tab.click("Keep bo")
+    set_smoking(bo, :high)
+    expect ann.send(Server.rankings.mine()).classmates[0].mark?.accepted.smoking == Level.low
+    wait(30s)
+    expect tab.texts(css(".change")) == ["Was “Smokes socially”, now “Smokes daily”"]
+    close_round(officer)
+    expect roommate_of(ann) == "bo"
+  })
+}
+
+test "keeping on one device doesn't bring back someone who is removed on another" with scenarios {
+  play(() => {
+    Trio { ann, bo, .. } = with_bo_listed()
+    set_smoking(bo, :high)
+    keep = keeping(ann)
+    racing = [ann.new_call(keep), ann.new_call(Server.rankings.remove(1, classmate_id(ann, "bo")))]
+    _ = simulate(only: [], () => tasks.map_index(2, i => racing[i].send().status()))
+    expect ann.send(keep) fails e and e.message.contains("changed somewhere else")
+    expect rankings.ranked_names(ann).is_empty()
   })
 }

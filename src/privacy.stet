@@ -1,11 +1,12 @@
 // Proves that what a student is told doesn't depend on anyone else's ranking, and that what an
-// officer is told depends only on the rankings' lengths. Nothing calls this.
+// officer is told depends only on the rankings' lengths. A ranking includes the habits that its
+// student has accepted, which its marks come from. Nothing calls this.
 //
 // Each proof makes the same call on two servers that differ only in their rankings. Closing a round
 // works the rankings into its result, which access.tests covers instead.
 import calls { Edit, Seen }
 import server/backend { Now, Staff, Tx, User }
-import ../share/habits { Habit }
+import ../share/habits { Habit, Habits }
 import ./account
 import ./classmates
 import ./closing
@@ -94,6 +95,7 @@ pub type StudentChange =
   | add(round: Int, classmate: Text)
   | remove(round: Int, classmate: Text)
   | move(round: Int, classmate: Text, before: Text?)
+  | keep(round: Int, classmate: Text, shown: Habits)
 
 // Only saving a profile has a result.
 fn StudentChange.make(self, user: User, edit db: State, edit tx: Tx) -> Profile? {
@@ -104,6 +106,7 @@ fn StudentChange.make(self, user: User, edit db: State, edit tx: Tx) -> Profile?
     :add(round, classmate) => rankings.add(user, edit db, round, classmate)
     :remove(round, classmate) => rankings.remove(user, edit db, round, classmate)
     :move(round, classmate, before) => rankings.move(user, edit db, round, classmate, before)
+    :keep(round, classmate, shown) => rankings.keep(user, edit db, round, classmate, shown)
   }
 
   none
@@ -149,7 +152,16 @@ pub fn changes_copy_no_ranking(
 
 // Even the arguments of these are secret.
 spec fn StudentChange.is_to_ranking(self) -> Bool {
-  self is :add(_, _) | :remove(_, _) | :move(_, _, _)
+  self is :add(_, _) | :remove(_, _) | :move(_, _, _) | :keep(_, _, _)
+}
+
+// To everyone else, the server is alike before and after a "Keep", so they can't tell that it was
+// pressed.
+pub fn keeping_is_unseen(edit db: State, user: User, round: Int, classmate: Text, shown: Habits) {
+  claim are_alike_to_officers(db, old db)
+  claim every other: Text { other == user.id or are_alike_to(other, db, old db) }
+
+  rankings.keep(user, edit db, round, classmate, shown)
 }
 
 // ## Officers

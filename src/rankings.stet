@@ -2,6 +2,7 @@
 // and don't overwrite each other.
 import calls
 import server/backend { User }
+import ../share/habits { Habits }
 import ../share/ordering
 import ./access { Entrant }
 import ./account
@@ -14,6 +15,8 @@ import ./state { Ranking, State }
 pub data Choice { key id: Text, name: Text, has_left: Bool, mark: Mark? }
 
 pub data MyRanking { round: Int, details: Details, classmates: List<Choice> }
+
+const changed_elsewhere = "Your ranking was changed somewhere else. Check it, and try again."
 
 // The ranking that a round's result is proved against.
 spec fn saved(db: State, round: Int, student: Text) -> List<Text> {
@@ -124,10 +127,30 @@ export mutation move(user: User, edit db: State, round: Int, classmate: Text, be
   var ranking = access.own_ranking(db, entrant)
   edit ids = ranking.best_first
   if not ids.has(classmate) or (before is some(next) and not ids.has(next)) {
-    fail calls.invalid("Your ranking was changed somewhere else. Check it, and try again.")
+    fail calls.invalid(changed_elsewhere)
   }
 
   ordering.move(edit ids, classmate, before)
+  save(edit db, entrant, ranking)
+}
+
+// `shown` is the classmate's habits as they were on the screen, so a change since then stays
+// marked.
+export mutation keep(user: User, edit db: State, round: Int, classmate: Text, shown: Habits) {
+  claim saved(db, round, user.id) == saved(old db, round, user.id)
+  claim every id: Text {
+    db.accepted_habits(round, user.id, id)
+      == if succeeds and id == classmate {
+        some(shown)
+      } else {
+        (old db).accepted_habits(round, user.id, id)
+      }
+  }
+
+  entrant = access.entrant(db, user, round)
+  var ranking = access.own_ranking(db, entrant)
+  if not ranking.best_first.has(classmate) { fail calls.invalid(changed_elsewhere) }
+  ranking.accepted[classmate] = shown
   save(edit db, entrant, ranking)
 }
 

@@ -39,7 +39,16 @@ pub view RankingList(ranking: MyRanking) {
         <span class="place">"{(@ids.find(classmate.id) else 0) + 1}"</span>
         <div class="choice">
           <span class="name">{classmate.name}</span>
-          if classmate.mark is some(mark) { <ChangedHabits mark={mark}/> }
+          if classmate.mark is some(mark) {
+            <ChangedHabits mark={mark}/>
+            <button
+              class="small"
+              aria-label="Keep {classmate.name}"
+              on.click={await Server.rankings.keep(ranking.round, classmate.id, mark.current)}
+            >
+              "Keep"
+            </button>
+          }
         </div>
         if classmate.has_left { <span class="badge warning">"Has left"</span> }
         <button
