@@ -10,4 +10,4 @@
   font-weight: 600;
 }
 
-.choice { display: grid; flex: 1; justify-items: start; gap: .3rem; padding-inline-start: .25rem; overflow-wrap: anywhere }
+.choice { display: grid; flex: 1; justify-items: start; gap: .3rem; padding: .25rem; overflow-wrap: anywhere }

@@ -34,7 +34,7 @@ pub view PairedRoster(number: Int, students: List<Row>) {
     data_table.column("email", "Email"),
     data_table.column("roommate.name", "Roommate"),
     data_table.column("roommate.email", "Roommate's email"),
-    data_table.actions_column("Pair"),
+    data_table.column("pair", "Pair", sortable: false, has_data: false),
   ]
   live table = data_table.table(students, student => student.id, @columns, default_sort: "name")
 
@@ -43,7 +43,7 @@ pub view PairedRoster(number: Int, students: List<Row>) {
       match field {
         "name" => <StudentName student={student}/>
         "roommate.name" => <NameTag name={@table.cell_text(student, field)}/>
-        "actions" => {
+        "pair" => {
           if student.is_ended {
             <span class="badge warning">"Ended"</span>
           } else if student.roommate is some(roommate) {
@@ -119,7 +119,7 @@ view EndPairButton(number: Int, student: Row, roommate: Contact) {
     }
   }
 
-  <button class="ghost small" aria-label="End pair for {student.name}" on.click={end_pair()}>
+  <button class="small" aria-label="End pair for {student.name}" on.click={end_pair()}>
     "End pair"
   </button>
 }
