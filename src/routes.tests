@@ -1,12 +1,16 @@
 // Takes generated classes through two rounds, on the server and in a plain model of NOTES.md.
 import server/scenarios { TestClient, kill, start }
+import ../share/habits { Habits, Level }
 import ./account { joined, signed_in }
 import ./closing { close_round }
 import ./main { play }
+import ./marks { set_smoking }
+import ./notices { MyNotice }
+import ./pairs { open_with }
 import ./pairing/preferences { all_pairings, count_by_hand, random_lists }
 import ./people { id_of }
 import ./profiles { sample_profile, write_profile }
-import ./rounds { Summary, open_a_round }
+import ./rounds { Summary, Title }
 
 const names: List<Text> = ["ann", "bo", "cy", "di", "ed", "flo"]
 
@@ -19,9 +23,12 @@ type Action =
   | add(Student, Student)
   | remove(Student, Student)
   | move(Student, Student, before: Student?)
+  | set_smoking(Student, Level)
+  | keep(Student, Student, shown: Level)
+  | end_first_pair(Student)
   | crash
 
-type Actions = List<Action> where it.size <= 12
+type Actions = List<Action> where it.size <= 20
 
 // The server's side, with the round that's being played.
 data Campus { officer: TestClient, students: List<TestClient>, ids: List<Text>, round: Summary }
@@ -30,32 +37,49 @@ data Campus { officer: TestClient, students: List<TestClient>, ids: List<Text>, 
 data Model {
   is_in: Bool = false,
   ranking: List<Size> = [],
-  was_placed: Bool = false,
+  smoking: Level = :middle,
+  accepted: Map<Size, Level> = Map(),
+  has_result: Bool = false,
   roommate: Size? = none,
+  first_roommate: Size? = none,
+  unpaired_in: Text? = none,
+  notice: MyNotice? = none,
 }
 
-test "the server agrees with a plain model" (seed: Int, first: Actions, second: Actions)
-    with scenarios {
+test "the server agrees with a plain model" (
+  seed: Int,
+  first: Actions,
+  dropout: Student,
+  second: Actions,
+) with scenarios {
   set_time_limit(5m)
   play(() => {
     (officer, students) = (signed_in("admin"), names.map(name => joined(name)))
     for at, student in students { write_profile(student, sample_profile("I'm {names[at]}.")) }
     ids = names.map(name => id_of(officer, name))
     var models = List.filled(names.size, Model {})
-    for (percent, actions) in [(55, copy first), (100, copy second)] {
-      campus = Campus { officer, students, ids, round: open_a_round(officer) }
-      for action in ranking_up(random_lists(seed, names.size, percent)) + actions {
-        expect campus.accepts(action) == apply(edit models, action)
+    for (is_first, percent, actions) in [(true, 55, copy first), (false, 100, copy second)] {
+      title: Title = if is_first { "Fall" } else { "Late" }
+      campus = Campus { officer, students, ids, round: open_with(officer, title, []) }
+      opening: List<Action> = [:end_first_pair(dropout)]
+      for action in opening + ranking_up(random_lists(seed, names.size, percent)) + actions {
+        expect campus.accepts(action) == apply(edit models, action, title)
       }
+
+      for at, student in students { check_result(student, models[at]) }
 
       lists = check_rankings(campus, models)
       close_round(officer, campus.round.number)
       partners = check_published(campus, models, lists)
       for at in 0..names.size {
         if models[at].is_in {
+          roommate = if partners[at] == at { none } else { some(partners[at]) }
           models[at] = Model {
-            was_placed: true,
-            roommate: if partners[at] == at { none } else { partners[at] },
+            smoking: models[at].smoking,
+            has_result: true,
+            roommate,
+            first_roommate: if is_first { roommate } else { models[at].first_roommate },
+            unpaired_in: if roommate is none { some(Text(title)) } else { none },
           }
         }
 
@@ -76,21 +100,29 @@ fn ranking_up(lists: [List<Size>]) -> List<Action> {
 }
 
 // Returns whether the action should be accepted.
-fn apply(edit models: List<Model>, action: Action) -> Bool {
+fn apply(edit models: List<Model>, action: Action, title: Text) -> Bool {
   match action {
     :join(student) => {
       if models[student].roommate is not none { return false }
       models[student].is_in = true
+      models[student].notice = none
     }
     :leave(student) | :add(student, _) | :remove(student, _) | :move(student, _, _)
       if not models[student].is_in => return false
     :leave(student) | :take_out(student) => {
+      if action is :take_out(_) and models[student].is_in {
+        models[student].notice = :taken_out(title)
+      }
+
       models[student].is_in = false
       models[student].ranking = []
     }
     :add(student, other) => {
       if other == student or not models[other].is_in { return false }
-      if not models[student].ranking.has(other) { models[student].ranking.push(other) }
+      if not models[student].ranking.has(other) {
+        models[student].ranking.push(other)
+        models[student].accepted[other] = models[other].smoking
+      }
     }
     :remove(student, other) => models[student].ranking.retain(it => it != other)
     :move(student, other, before) => {
@@ -99,6 +131,23 @@ fn apply(edit models: List<Model>, action: Action) -> Bool {
       if before == other { return true }
       ranking.retain(it => it != other)
       ranking.insert(ranking.find_where(it => before == it) else ranking.size, other)
+    }
+    :set_smoking(student, level) => models[student].smoking = level
+    :keep(student, other, shown) => {
+      if not models[student].ranking.has(other) { return false }
+      models[student].accepted[other] = shown
+    }
+    :end_first_pair(student) => {
+      other = models[student].first_roommate else return false
+      if models[student].roommate is none { return true }
+      for at in [Size(student), other] {
+        models[at] = Model {
+          ..models[at],
+          has_result: false,
+          roommate: none,
+          notice: :pair_ended("Fall"),
+        }
+      }
     }
     :crash => {}
   }
@@ -117,6 +166,15 @@ fn Campus.accepts(self, action: Action) -> Bool {
     :move(at, other, before) => @students[at].post_call(
       Server.rankings.move(round, @ids[other], before.map(it => copy @ids[it]))
     )
+    :set_smoking(at, level) => {
+      set_smoking(@students[at], level)
+      return true
+    }
+    :keep(at, other, smoking) => {
+      shown = Habits { ..sample_profile("Hi.").habits, smoking }
+      @students[at].post_call(Server.rankings.keep(round, @ids[other], shown))
+    }
+    :end_first_pair(at) => @officer.post_call(Server.pairs.end(1, @ids[at]))
     :crash => {
       kill()
       start([])
@@ -135,6 +193,22 @@ fn check_rankings(campus: Campus, models: [Model]) -> List<List<Size>> {
       expect rankings.ranked_names(student) == models[at].ranking.map(other => {
         if models[other].is_in { copy names[other] } else { "{names[other]} (left)" }
       })
+
+      changes = models[at].ranking.map(other => {
+        (accepted, current) = (models[at].accepted.get(other), models[other].smoking)
+        if models[other].is_in and accepted != current {
+          accepted.map(it => (it, current))
+        } else {
+          none
+        }
+      })
+
+      expect changes == student.send(Server.rankings.mine()).classmates.map(choice => {
+        choice.mark.map(mark => (mark.accepted.smoking, mark.current.smoking))
+      })
+
+      expect student.send(Server.entries.progress()).round?.marked
+        == changes.count(it => it is not none)
     }
   }
 
@@ -164,7 +238,16 @@ fn check_published(campus: Campus, models: [Model], lists: [List<Size>]) -> List
 
 fn check_result(student: TestClient, model: Model) {
   shown = student.send(Server.results.mine())
-  expect (shown is not none) == model.was_placed
+  expect (shown is not none) == model.has_result
   expect shown?.roommate.map(it => "{it.name}, {it.email}, {it.profile.about}")
     == model.roommate.map(at => "{names[at]}, {names[at]}@example.com, I'm {names[at]}.")
+
+  unpaired = if model.is_in {
+    none
+  } else {
+    model.unpaired_in.map(title => MyNotice.unpaired(title))
+  }
+
+  expect student.send(Server.notices.mine())
+    == if model.notice is none { unpaired } else { model.notice }
 }
