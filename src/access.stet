@@ -112,7 +112,7 @@ pub fn own_ranking(db: State, viewer: Entrant) -> Ranking {
 pub fn ranking_size(db: State, _: Staff, round: Int, id: Str) -> Size {
   claim result == stability.class_of(db, round).ranking_of(id).size
 
-  db.read_ranking(round, id).best_first.size
+  db.read_ranking_size(round, id)
 }
 
 // The rankings go straight to the algorithm, and only its answer comes back.

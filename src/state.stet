@@ -129,10 +129,20 @@ pub spec fn State.differs_only_in_rankings(self, twin: State) -> Bool {
     and identical(@placements, placements)
 }
 
-// main.stet lists who may call this.
+// main.stet lists who may call this, and `read_ranking_size`.
 pub fn State.read_ranking(self, number: Int, student: Str) -> Ranking {
   stored = @rankings.get((number, student)) else return Ranking { best_first: [] }
   stored.read(private_rows.read_as(student)) else panic("a ranking is its student's")
+}
+
+// Officers' screens ask this of a whole class, so it doesn't copy the ranking.
+pub fn State.read_ranking_size(self, number: Int, student: Str) -> Size {
+  size = @rankings.read((number, student), stored => {
+    ranking = stored.read(private_rows.read_as(student)) else panic("a ranking is its student's")
+    Size(ranking.best_first.size)
+  })
+
+  size else 0
 }
 
 pub fn State.save_ranking(edit self, number: Int, student: Str, take ranking: Ranking) {
