@@ -93,6 +93,7 @@ def check_long_texts(student):
         ("rankings/add", {"round": 1, "classmate": LONGEST_TEXT}, 400),
         ("rankings/remove", {"round": 1, "classmate": LONGEST_TEXT}, 200),
         ("rankings/move", {"round": 1, "classmate": LONGEST_TEXT}, 400),
+        ("rankings/keep", {"round": 1, "classmate": LONGEST_TEXT, "shown": PROFILE["habits"]}, 400),
         ("profiles/save", {"change": {"was": PROFILE, "now": PROFILE | {"about": LONGEST_TEXT}}}, 400),
         ("profiles/save", {"change": {"was": PROFILE, "now": PROFILE | {"subject": LONGEST_TEXT}}}, 400),
         ("classmates/browse", {"search": LONGEST_TEXT, "page": 1}, 200),
@@ -100,6 +101,27 @@ def check_long_texts(student):
         # The best of three, since the machine may be busy.
         seconds = min(timeit.repeat(lambda: student.post(export, arguments, status), number=1, repeat=3))
         assert seconds < 0.5, f"{export} took {seconds:.2f} s"
+
+
+def check_marks(pool, students, rankings):
+    """Everyone changes every habit, and then keeps their favorite."""
+    changed = PROFILE | {"habits": dict.fromkeys(HABITS, "high")}
+    change = {"was": PROFILE, "now": changed}
+    list(pool.map(lambda student: student.call("profiles/save", change=change), students.values()))
+    for name, student in students.items():
+        choices = student.call("rankings/mine")["classmates"]
+        for choice in choices:
+            assert choice["mark"] == {"accepted": PROFILE["habits"], "current": changed["habits"]}
+        student.call("rankings/keep", round=1, classmate=choices[0]["id"], shown=changed["habits"])
+        assert student.call("entries/progress")["round"]["marked"] == len(rankings[name]) - 1
+
+
+def check_ending_every_pair(officer, students, ids, roommates):
+    summary = officer.call("rounds/one", number=1)
+    for name, student in students.items():
+        officer.post("pairs/end", {"number": 1, "student": ids[name]}, 200 if roommates[name] else 404)
+        assert student.call("notices/mine") == {"pair_ended" if roommates[name] else "unpaired": "Fall"}
+    assert officer.call("rounds/one", number=1) == summary
 
 
 def play_round(pool):
@@ -118,6 +140,7 @@ def play_round(pool):
 
     list(pool.map(rank, names))
     check_long_texts(students[names[0]])
+    check_marks(pool, students, rankings)
     started = time.monotonic()
     officer.call("closing/close", number=1, seen=officer.call("rounds/one", number=1)["turnout"])
     report = officer.call("rounds/one", number=1)["report"]
@@ -130,6 +153,7 @@ def play_round(pool):
     assert report["unpaired"] == list(roommates.values()).count(None)
     assert report["pairs"] * 2 + report["unpaired"] == CLASS_SIZE
     assert report["temptations"] == count_temptations(rankings, roommates)
+    check_ending_every_pair(officer, students, ids, roommates)
 
 
 def main():
