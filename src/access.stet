@@ -2,6 +2,7 @@
 // test the user themselves.
 import calls
 import server/backend { Staff, Tx, User }
+import ../share/habits { Habits }
 import ./pairing/roommates { Pairing }
 import ./roles { Role }
 import ./rounds
@@ -67,6 +68,11 @@ pub fn classmates(db: State, viewer: Entrant) -> List<Text> {
 pub fn profile_in_round(db: State, viewer: Entrant, id: Str) -> Profile {
   if not db.entries.has((viewer.round, id)) { fail calls.not_found() }
   student(db, id).profile
+}
+
+// Someone who has left no longer shares their habits with the round.
+pub fn habits_in_round(db: State, viewer: Entrant, id: Str) -> Habits? {
+  if db.entries.has((viewer.round, id)) { student(db, id).profile.habits } else { none }
 }
 
 pub fn student_for_office(db: State, _: Staff, id: Str) -> Student { student(db, id) }

@@ -83,6 +83,7 @@ pub fn queries_hide_others_rankings(
 
   told = reply(() => query.ask(user, db))
   twin_told = reply(() => query.ask(user, twin))
+  prove identical(told, twin_told) by { cases query }
   proof_only(identical(told, twin_told))
 }
 
@@ -203,6 +204,7 @@ pub fn officers_see_only_lengths(
 
   told = reply(() => query.ask(staff, db))
   twin_told = reply(() => query.ask(staff, twin))
+  prove if query is :all_rounds { identical(told, twin_told) }
   prove identical(told, twin_told) by { cases query }
   proof_only(identical(told, twin_told))
 }
@@ -247,7 +249,12 @@ pub fn officers_changes_hide_rankings(
 
   told = reply(() => change.make(staff, edit db, edit tx, now))
   twin_told = reply(() => change.make(staff, edit twin, edit twin_tx, now))
+  prove if change is :take_out(_, _) { identical(told, twin_told) }
+  prove if change is :end_pair(_, _) { identical(told, twin_told) }
   prove identical(told, twin_told) by { cases change }
+  prove identical(db.entries, twin.entries) by { cases change }
+  prove if change is :end_pair(_, _) { identical(db.placements, twin.placements) }
+  prove identical(db.notices, twin.notices) by { cases change }
   prove db.differs_only_in_rankings(twin) by { cases change }
   prove are_alike_to_officers(db, twin) by { cases change }
   proof_only(identical(told, twin_told) and are_alike_to_officers(db, twin))

@@ -26,6 +26,7 @@ export query mine(user: User, db: State) -> MyResult? {
   }
 
   number = try access.last_closed_round(db, user)
+  prove is_latest(db, user.id, number)
   if access.own_pair_is_ended(db, user, number) { return none }
   MyResult {
     round_title: try db.rounds.get(number)?.title,

@@ -63,10 +63,23 @@ spec fn State.pairs_nobody_twice(self) -> Bool {
   }
 }
 
+// Whoever has a notice has no roommate, and is in no round that's still open.
+spec fn State.notices_are_current(self) -> Bool {
+  every student: Text {
+    every number: Int {
+      if @notices.row(student) is not none {
+        not @is_still_paired(number, student)
+          and (@entries.row((number, student)) is none or @rounds.row(number)?.outcome is not none)
+      }
+    }
+  }
+}
+
 pub proof fn a_new_server_is_sound() {
   claim State {}.has_one_open_round_at_most()
   claim State {}.entries_are_whole()
   claim State {}.rankings_are_well_formed()
   claim State {}.pairs_are_whole()
   claim State {}.pairs_nobody_twice()
+  claim State {}.notices_are_current()
 }

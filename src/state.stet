@@ -259,7 +259,7 @@ pub State is saved_state.Stored {
     proved require kept_pairs
 
     until_joining = notices.all_changes(before.notices, (student, _, notice) => {
-      has_joined = entries.has((rounds.size(), student)) and after.is_open(rounds.size())
+      has_joined = student == tx.user_id and entries.size() > before.entries.size()
       if notice is none { has_joined } else { is_officer }
     })
       and entries.all_changes(before.entries, ((_, student), _, entry) => {
@@ -280,6 +280,14 @@ pub State is saved_state.Stored {
           and before.entries_are_whole()
           and before.pairs_nobody_twice() {
         after.pairs_nobody_twice()
+      }
+
+      proved require if before.has_one_open_round_at_most()
+          and before.entries_are_whole()
+          and before.pairs_are_whole()
+          and before.pairs_nobody_twice()
+          and before.notices_are_current() {
+        after.notices_are_current()
       }
 
       // Whatever closes a round has to publish a right result.
