@@ -2,6 +2,8 @@
 
 A web app for a housing office, written in Stet. New students write a profile of their habits, join a round with the office's code, and privately rank the classmates that they could live with. When an officer closes the round, Irving's stable roommates algorithm pairs them. If no stable pairing exists, the app says so, pairs them greedily, and tells the officer how many temptations remain. Each student then sees their own roommate, and anyone who is unpaired can join the next round.
 
+If a roommate drops out, an officer can end the pair, and both may then join another round. A student whose pair is ended, or who is taken out of a round, is told by mail and on their home page. A ranking marks each classmate whose habits have changed since they were added or kept. A mark sends no mail, so a change just before closing can still be missed.
+
     ADMIN_EMAIL=you@example.com ADMIN_PASSWORD=choose-a-long-one stet run --watch
     stet test     # add --scripts to try the built server too, which needs Python 3 and Chromium
     stet prove
@@ -22,21 +24,28 @@ Irving's algorithm itself always finishes, and gives up only if no pairing is st
 About every change that the server can make (src/state.stet and src/soundness.stet):
 - Nobody writes someone else's profile or ranking, or puts them in a round. A ranking is deleted when its student leaves or is taken out of the round, and only then.
 - Only an officer opens, edits or closes a round. An officer or a disabled student can't join one.
-- A closed round's students, rankings and result never change.
-- Starting from an empty server, at most one round is open, nobody gets a second roommate, everyone in a round has a profile, and no ranking has its own student or anyone twice. Rows that an earlier release saved aren't tested for these.
+- A closed round's students, its rankings, who was paired and its count of temptations never change.
+- Only an officer ends a pair. It ends for both students or for neither, and stays ended.
+- A notice of being ended or taken out is only given by an officer, and goes when its student joins a round, and only then.
+- Starting from an empty server, at most one round is open, nobody has two roommates at once, nobody has such a notice while they have a roommate or are in an open round, everyone in a round has a profile, and no ranking has its own student or anyone twice. Rows that an earlier release saved aren't tested for these.
 
 About a student's own ranking (src/rankings.stet):
 - The ranking that they're sent is the whole of their saved one, in order.
 - Adding, removing or moving a classmate does just that, and leaves the others in their order. Only someone who is in the round can be added.
 - Removing a classmate is never refused while the student is in an open round.
+- A classmate is marked just when they're in the round and their habits differ from those that the student accepted, and the mark has both. Adding someone accepts their habits as they are then, and "Keep" accepts those that it's sent. Moving them, adding them twice or removing someone else leaves that alone. Someone who was listed before there were marks has no accepted habits, and so no mark.
+- "Keep" doesn't change who is on the ranking, or their order.
 
-About the results that are sent (src/results.stet, src/roster.stet and src/rounds.stet):
-- A student's result is their own latest one, with their saved roommate's name, address and profile, and nobody else's.
-- An officer's roster has each student once, with their saved roommate. The round's report has the saved count of temptations.
+About results and notices (src/results.stet, src/notices.stet, src/pairs.stet, src/roster.stet and src/rounds.stet):
+- A student's result is their own latest one, with their saved roommate's name, address and profile, and nobody else's. They're sent none if that pair was ended.
+- Ending a pair ends no other, and gives just its two students a notice. Taking a student out gives just them one. Ending it again, or taking out someone who isn't in the round, changes nothing and queues no mail.
+- A student who has such a notice is sent it. Otherwise they're at most told that they were unpaired, and only if that's their latest result.
+- An officer's roster has each student once, with their saved roommate and whether the pair was ended. The round's report has the saved count of temptations.
 
 About rankings (src/privacy.stet), for the calls that are listed there:
-- Other people's rankings make no difference to the replies or refusals that a student gets from their queries, or from saving a profile, joining, leaving or changing their ranking. None of those changes copies a ranking into another table or a mail.
-- Only the rankings' lengths make a difference to what an officer is told by the list of rounds, a round, its roster, editing it, taking a student out, changing a role, disabling someone, or a refusal to close.
+- Other people's rankings and marks make no difference to the replies or refusals that a student gets from their queries, or from saving a profile, joining, leaving or changing their ranking. None of those changes copies a ranking into another table or a mail.
+- Only the rankings' lengths make a difference to what an officer is told by the list of rounds, a round, its roster, editing it, taking a student out, ending a pair, changing a role, disabling someone, or a refusal to close.
+- Pressing "Keep" makes no difference to what those calls tell anyone else.
 - These compare servers that have the same published results. They say nothing of what a result itself implies, or of a call that panics or that the store's rules refuse.
 
 The compiler checks the rest of the program, including any route that's added later. The table of rankings is private to src/state.stet, and only the store's rules and three functions in src/access.stet can look inside one. The first gives a student their own, and the second gives an officer a length. The third pairs a round. Only closing may call it, and only the routes of src/closing.stet may call closing.
@@ -48,6 +57,7 @@ Each time a round closes, separate code (src/audit.stet) checks again that just 
 
 ## What's only tested
 - That other valid requests are accepted, and the counts of pairs and of the unpaired. src/routes.tests compares the server with a plain model over two rounds, and tries every pairing.
+- That each mail is sent, that an unpaired student does get their notice, and the home page's count of marks.
 - The order in which the greedy pairing takes pairs.
 - That joining takes the code, and that promoting or disabling a student takes them out of the round.
 - Who may see profiles, email addresses and join codes, and that no other call shows a student someone else's roommate.
@@ -65,4 +75,8 @@ For a hosting service, run `stet release --verify --target x86_64-linux-gnu` and
 - STET_BEHIND_PROXY=https says that a proxy in front of it handles TLS. With no proxy, as on a local network, set it to `none`. Passwords and cookies then travel unencrypted.
 - DATA is the folder that it saves in, which has to be on a disk that lasts. After the first start, set DATA_THERE=1, so that it won't start empty if that disk is missing. Back it up with `out/backup --from FOLDER --to NEW_FOLDER`, and never with cp.
 - ADMIN_EMAIL and ADMIN_PASSWORD add an admin. Use an address that's yours, since its mail can reset the password. If no admin can sign in, a new address adds another.
-- SMTP is the mail relay's HOST:PORT, and SMTP_LOGIN is user:password@HOST if it needs a login. MAIL_FROM is the sender's address, and SITE_URL is where a mail's links lead.
+- SMTP is the mail relay's HOST:PORT, and SMTP_LOGIN is user:password@HOST if it needs a login. MAIL_FROM is the sender's address, and SITE_URL is where a mail's links lead. A mail can arrive twice if the server is killed just as it's sent.
+
+Accounts have these limits:
+- 600 people can sign up at once from one network address, and then one every 6 seconds. That can hold up a large class on campus Wi-Fi.
+- Each account can make 100,000 changes a day. Their replies are kept, and that many can take over 200 MB of memory.
