@@ -3,6 +3,7 @@ import server/access_test { Customer }
 import server/scenarios { Reply, TestClient, anonymous }
 import server/two_worlds
 import ./account { joined, joined_as, signed_in }
+import ./backups { no_smokers, ticking }
 import ./closing { close_round }
 import ./entries { enter, entered }
 import ./main { play }
@@ -192,6 +193,7 @@ fn use_rare_routes(officer: TestClient) {
   _ = officer.send(Server.rounds.update(1, Edit.of(round.details, round.details)))
   (leaver, _) = invited("flo")
   enter(leaver, "flo", round)
+  _ = leaver.send(ticking(leaver, no_smokers))
   leaver.send(Server.entries.leave(1))
   officer.send(Server.people.invite("gus", "gus@example.com", :student))
   officer.send(Server.people.withdraw(id_of(officer, "gus")))
@@ -238,6 +240,8 @@ fn set_up_users(name: Str) -> Customer {
   user.send(Server.rankings.add(round.number, friend))
   user.send(Server.rankings.move(round.number, friend, none))
   user.send(Server.rankings.keep(round.number, friend, sample_profile("Hi.", :low).habits))
+  user.send(Server.backups.set_on(round.number, true))
+  _ = user.send(ticking(user, no_smokers))
   expect signed_out.post("/_calls/sign_out", "").status() == 204
   ((clerk, _), (leaver, leaver_id)) =
     (invited("clerk-{name}", :officer), invited("left-{name}", :officer))

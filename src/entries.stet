@@ -2,6 +2,7 @@
 import calls
 import server/backend { Tx, User }
 import ./access
+import ./backups
 import ./join_codes
 import ./marks
 import ./rounds { Details }
@@ -15,6 +16,8 @@ pub data OpenRound {
   classmates: Int = 0,
   ranked: Int = 0,
   marked: Int = 0,
+  has_backup: Bool = false,
+  covered: Int = 0,
 }
 
 // How far a student has got.
@@ -36,6 +39,8 @@ fn open_round(db: State, user: User) -> OpenRound? {
     classmates: access.classmates(db, entrant).size,
     ranked: db.still_in(number, ranking.best_first).size,
     marked: ranking.best_first.count(id => marks.find(db, entrant, ranking, id) is not none),
+    has_backup: ranking.backup.is_on,
+    covered: backups.covered(db, entrant, ranking).size,
   }
 }
 

@@ -3,6 +3,7 @@ import server/backend
 import server/http
 import ./account
 import ./account_mail
+import ./backups
 import ./classmates
 import ./closing
 import ./entries
@@ -29,6 +30,7 @@ pub fn config() -> http.Config {
 // A file's add_routes serves its queries and mutations.
 pub fn add(edit router: backend.Router) {
   account.add_routes(edit router)
+  backups.add_routes(edit router)
   classmates.add_routes(edit router)
   closing.add_routes(edit router)
   entries.add_routes(edit router)

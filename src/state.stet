@@ -8,6 +8,7 @@ import server/private_rows { Private }
 import server/saved_state
 import server/store
 import ../share/habits { Habits }
+import ../share/ticks { Ticks, all_ticked }
 import ./audit
 import ./roles { Role }
 import ./stability
@@ -46,7 +47,15 @@ pub data Ranking {
 
   // Each one's habits as the student accepted them, by id. Earlier releases saved none.
   accepted: Map<Text, Habits> = Map(),
+
+  // As part of the ranking, it's just as private, and is deleted with it.
+  backup: Backup = Backup {},
 }
+
+// Who else a student would live with, if their ranking finds nobody.
+pub data Backup { is_on: Bool = false, ticks: Ticks = all_ticked }
+
+pub fn Backup.accepts(self, theirs: Habits) -> Bool { @is_on and @ticks.allow(theirs) }
 
 // What a student got when their round closed. With no roommate, they're unpaired. If the office
 // ends their pair, `roommate` still says who it was.

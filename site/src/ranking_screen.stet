@@ -2,8 +2,10 @@
 import icons { Icon }
 import extra/data_table/pagination { Pagination }
 import ../../share/habits { Habit }
+import ../../src/backups
 import ../../src/classmates { Classmate }
 import ../../src/rankings { MyRanking }
+import ./backup_card { BackupCard }
 import ./due_date { DueDate }
 import ./layout { Shell }
 import ./profile_card { ProfileSummary }
@@ -15,6 +17,7 @@ view RankingScreen(
   edit page: Int = 1,
 ) at "/ranking" in Shell {
   live ranking = await Server.rankings.mine()
+  live backup = await Server.backups.mine()
   live found = await Server.classmates.browse(@search, Habit.from_name(@same), @page)
 
   <title>"Rank your classmates"</title>
@@ -24,7 +27,10 @@ view RankingScreen(
       <p><DueDate due={@ranking.details.due}/>" Each change is saved as you make it."</p>
     </hgroup>
     <div class="desk">
-      <aside class="card stack"><RankingList ranking={@ranking}/></aside>
+      <aside class="stack">
+        <div class="card stack"><RankingList ranking={@ranking}/></div>
+        <BackupCard backup={@backup}/>
+      </aside>
       <div class="stack">
         <div class="row filters" id="filters" tabindex="-1">
           <input

@@ -2,6 +2,7 @@
 import icons { Icon }
 import widgets/dialog
 import ../../src/entries { OpenRound, Progress }
+import ./backup_card { Coverage }
 import ./due_date { DueDate }
 
 type Stage = done | current | later
@@ -104,6 +105,7 @@ view RankStep(round: OpenRound?) {
       <p>
         "You've ranked {joined.ranked} of {joined.classmates}. " <DueDate due={joined.details.due}/>
       </p>
+      <Coverage is_on={joined.has_backup} covered={joined.covered}/>
       if joined.marked > 0 {
         <div class="alert warning">
           "{joined.marked.with_noun("classmate on your ranking has", "classmates on your ranking have")} changed their habits."

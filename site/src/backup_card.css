@@ -1,0 +1,2 @@
+.backup { --gap: .5rem }
+.answers { display: flex; flex-wrap: wrap; gap: .4rem 1rem }
