@@ -22,10 +22,11 @@ test "each route keeps users apart" with scenarios {
   access_test.run(play_in_a_round, set_up_users, [
     :shared("/_calls/account/join"),
     :shared("/_calls/reset/*"),
-    // Classmates are meant to count, see and rank each other.
+    // Classmates are meant to count, see, rank and exclude each other.
     :shared_reply("POST /_calls/entries/progress"),
     :shared_reply("POST /_calls/classmates/browse"),
     :shared_input("POST /_calls/rankings/add", "classmate"),
+    :shared_input("POST /_calls/backups/exclude", "classmate"),
   ])
 }
 
@@ -236,12 +237,17 @@ fn set_up_users(name: Str) -> Customer {
   friend = classmate_id(user, "friend-{name}")
   user.send(Server.entries.leave(round.number))
   user.send(Server.entries.join(round.number, round.join_code))
+  user.send(Server.backups.exclude(round.number, friend))
+  user.send(Server.backups.undo_exclusion(round.number, friend))
   user.send(Server.rankings.remove(round.number, friend))
   user.send(Server.rankings.add(round.number, friend))
   user.send(Server.rankings.move(round.number, friend, none))
   user.send(Server.rankings.keep(round.number, friend, sample_profile("Hi.", :low).habits))
   user.send(Server.backups.set_on(round.number, true))
   _ = user.send(ticking(user, no_smokers))
+  foe = entered("foe-{name}", round)
+  user.send(Server.backups.exclude(round.number, classmate_id(user, "foe-{name}")))
+  foe.send(Server.entries.leave(round.number))
   expect signed_out.post("/_calls/sign_out", "").status() == 204
   ((clerk, _), (leaver, leaver_id)) =
     (invited("clerk-{name}", :officer), invited("left-{name}", :officer))

@@ -3,19 +3,31 @@ import calls { Edit }
 import server/backend { User }
 import ../share/ticks { Ticks }
 import ./access { Entrant }
+import ./account
 import ./state { Ranking, State }
 
+// Someone who has left the round has no card, so they're shown by name.
+pub data Leaver { key id: Text, name: Text }
+
 // `covered` is how many classmates it covers now.
-pub data MyBackup { round: Int, is_on: Bool, ticks: Ticks, covered: Size }
+pub data MyBackup {
+  round: Int,
+  is_on: Bool,
+  ticks: Ticks,
+  covered: Size,
+  excluded_leavers: List<Leaver>,
+}
 
 export query mine(user: User, db: State) -> MyBackup {
   viewer = access.viewer(db, user)
   ranking = access.own_ranking(db, viewer)
+  leavers = ranking.backup.excluded.keys().filter(id => not db.entries.has((viewer.round, id)))
   MyBackup {
     round: viewer.round,
     is_on: ranking.backup.is_on,
     ticks: ranking.backup.ticks,
     covered: covered(db, viewer, ranking).size,
+    excluded_leavers: leavers.map(id => Leaver { id, name: account.name_of(db, id) }),
   }
 }
 
@@ -26,7 +38,7 @@ pub fn covered(db: State, viewer: Entrant, ranking: Ranking) -> List<Text> {
   access.classmates(db, viewer).filter(id => {
     not ranked.has(id)
       and access.habits_in_round(db, viewer, id) is some(habits)
-      and ranking.backup.accepts(habits)
+      and ranking.backup.accepts(id, habits)
   })
 }
 
@@ -44,4 +56,26 @@ export mutation set_ticks(user: User, edit db: State, round: Int, change: Edit<T
   ranking.backup.ticks = chosen
   db.save_ranking(round, entrant.id, ranking)
   chosen
+}
+
+// Someone who has left can still be excluded from the ranking, since they may come back.
+export mutation exclude(user: User, edit db: State, round: Int, classmate: Text) {
+  entrant = access.entrant(db, user, round)
+  if classmate == entrant.id { fail calls.invalid("You can't exclude yourself.") }
+  var ranking = access.own_ranking(db, entrant)
+  if ranking.backup.excluded.has(classmate) { return }
+  if not db.entries.has((round, classmate)) and not ranking.best_first.has(classmate) {
+    fail calls.invalid("That classmate isn't in this round anymore.")
+  }
+
+  ranking.remove(classmate)
+  ranking.backup.excluded.add(classmate)
+  db.save_ranking(round, entrant.id, ranking)
+}
+
+export mutation undo_exclusion(user: User, edit db: State, round: Int, classmate: Text) {
+  entrant = access.entrant(db, user, round)
+  var ranking = access.own_ranking(db, entrant)
+  ranking.backup.excluded.swap_remove(classmate)
+  db.save_ranking(round, entrant.id, ranking)
 }

@@ -6,26 +6,45 @@ import server/backend { User }
 import ../share/habits { Habit }
 import ./access { Entrant }
 import ./account
+import ./backups
 import ./profiles { Profile }
 import ./state { State }
 
-pub data Classmate { key id: Text, name: Text, profile: Profile, in_common: List<Habit> }
+// Where a classmate stands with the reader's own backup.
+pub type Standing = covered | excluded
+
+pub data Classmate {
+  key id: Text,
+  name: Text,
+  profile: Profile,
+  in_common: List<Habit>,
+  standing: Standing?,
+}
 
 // One page of the `total` classmates that match.
 pub data Found { classmates: List<Classmate>, total: Size, page: Size, page_count: Size }
 
 const page_size = 24
 
-fn describe(db: State, viewer: Entrant, id: Str) -> Classmate {
+fn describe(db: State, viewer: Entrant, id: Str, standing: Standing?) -> Classmate {
   profile = access.profile_in_round(db, viewer, id)
   in_common = profile.habits.in_common(access.profile_in_round(db, viewer, viewer.id).habits)
-  Classmate { id, name: account.name_of(db, id), profile, in_common }
+  Classmate { id, name: account.name_of(db, id), profile, in_common, standing }
 }
 
 // Those who have the most in common with the user come first. Rankings play no part in the order.
-export query browse(user: User, db: State, search: Text, must_share: Habit?, page: Int) -> Found {
+export query browse(
+  user: User,
+  db: State,
+  search: Text,
+  must_share: Habit?,
+  page: Int,
+  only: Standing? = none,
+) -> Found {
   viewer = access.viewer(db, user)
-  var found = access.classmates(db, viewer).map(id => describe(db, viewer, id))
+  standings = standings_for(db, viewer)
+  var found = access.classmates(db, viewer).map(id => describe(db, viewer, id, standings.get(id)))
+  if only is not none { found.retain(classmate => classmate.standing == only) }
 
   // The search may be very long, so it's folded just once.
   folded_search = text_search.fold(unicode.trim(search))
@@ -37,6 +56,14 @@ export query browse(user: User, db: State, search: Text, must_share: Habit?, pag
   shown = page.clamp(1, page_count)
   classmates = found[(shown - 1) * page_size..min(shown * page_size, found.size)]
   Found { classmates, total: found.size, page: shown, page_count }
+}
+
+fn standings_for(db: State, viewer: Entrant) -> Map<Text, Standing> {
+  ranking = access.own_ranking(db, viewer)
+  var standings = Map<Text, Standing>()
+  for id in backups.covered(db, viewer, ranking) { standings[id] = :covered }
+  for id in ranking.backup.excluded { standings[id] = :excluded }
+  standings
 }
 
 fn is_match(classmate: Classmate, folded_search: Str, must_share: Habit?) -> Bool {

@@ -60,7 +60,7 @@ spec fn is_marked_rightly(db: State, round: Int, student: Text, choice: Choice) 
   }
 }
 
-// Adds a classmate at the end.
+// Adds a classmate at the end, and lifts any exclusion of them.
 export mutation add(user: User, edit db: State, round: Int, classmate: Text) {
   spec earlier = saved(old db, round, user.id)
   claim if succeeds { db.entries.row((round, classmate)) is not none }
@@ -91,6 +91,7 @@ export mutation add(user: User, edit db: State, round: Int, classmate: Text) {
     ranking.accepted[classmate] = access.profile_in_round(db, entrant, classmate).habits
   }
 
+  ranking.backup.excluded.swap_remove(classmate)
   save(edit db, entrant, ranking)
 }
 
@@ -108,8 +109,7 @@ export mutation remove(user: User, edit db: State, round: Int, classmate: Text) 
 
   entrant = access.entrant(db, user, round)
   var ranking = access.own_ranking(db, entrant)
-  ranking.best_first.retain(id => id != classmate)
-  _ = ranking.accepted.swap_remove(classmate)
+  ranking.remove(classmate)
   save(edit db, entrant, ranking)
 }
 

@@ -52,10 +52,18 @@ pub data Ranking {
   backup: Backup = Backup {},
 }
 
-// Who else a student would live with, if their ranking finds nobody.
-pub data Backup { is_on: Bool = false, ticks: Ticks = all_ticked }
+pub fn Ranking.remove(edit self, classmate: Text) {
+  @best_first.retain(id => id != classmate)
+  _ = @accepted.swap_remove(classmate)
+}
 
-pub fn Backup.accepts(self, theirs: Habits) -> Bool { @is_on and @ticks.allow(theirs) }
+// Who else a student would live with, if their ranking finds nobody. `excluded` has classmates'
+// ids, and any who leave the round stay in it.
+pub data Backup { is_on: Bool = false, ticks: Ticks = all_ticked, excluded: Set<Text> = Set() }
+
+pub fn Backup.accepts(self, classmate: Str, theirs: Habits) -> Bool {
+  @is_on and @ticks.allow(theirs) and not @excluded.has(classmate)
+}
 
 // What a student got when their round closed. With no roommate, they're unpaired. If the office
 // ends their pair, `roommate` still says who it was.

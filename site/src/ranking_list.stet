@@ -5,6 +5,7 @@ import ../../share/habits { Habit }
 import ../../share/ordering
 import ../../src/marks { Mark }
 import ../../src/rankings { MyRanking }
+import ./exclusions { ExcludeButton }
 
 pub view RankingList(ranking: MyRanking) {
   // A move shows at once, and goes back if the server refuses it.
@@ -39,6 +40,9 @@ pub view RankingList(ranking: MyRanking) {
         <span class="place">"{(@ids.find(classmate.id) else 0) + 1}"</span>
         <div class="choice">
           <span class="name">{classmate.name}</span>
+          if classmate.has_left {
+            <ExcludeButton round={ranking.round} id={classmate.id} name={classmate.name}/>
+          }
           if classmate.mark is some(mark) {
             <ChangedHabits mark={mark}/>
             <button
@@ -62,7 +66,7 @@ pub view RankingList(ranking: MyRanking) {
     </Sortable>
     if @shown.any(classmate => classmate.has_left) {
       <p class="muted">
-        "Someone who has left counts again if they come back, unless you remove them."
+        "Someone who has left counts again if they come back. Removing them still lets your backup cover them, and excluding them doesn't."
       </p>
     }
   }

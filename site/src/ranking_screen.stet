@@ -3,10 +3,11 @@ import icons { Icon }
 import extra/data_table/pagination { Pagination }
 import ../../share/habits { Habit }
 import ../../src/backups
-import ../../src/classmates { Classmate }
+import ../../src/classmates { Classmate, Standing }
 import ../../src/rankings { MyRanking }
 import ./backup_card { BackupCard }
 import ./due_date { DueDate }
+import ./exclusions { ExcludeButton, ExcludedLeavers, UndoExclusionButton }
 import ./layout { Shell }
 import ./profile_card { ProfileSummary }
 import ./ranking_list { RankingList }
@@ -14,11 +15,17 @@ import ./ranking_list { RankingList }
 view RankingScreen(
   edit search: Text = "",
   edit same: Text = "",
+  edit only: Text = "",
   edit page: Int = 1,
 ) at "/ranking" in Shell {
   live ranking = await Server.rankings.mine()
   live backup = await Server.backups.mine()
-  live found = await Server.classmates.browse(@search, Habit.from_name(@same), @page)
+  live found = await Server.classmates.browse(
+    @search,
+    Habit.from_name(@same),
+    @page,
+    Standing.from_name(@only),
+  )
 
   <title>"Rank your classmates"</title>
   <main class="flow">
@@ -46,11 +53,18 @@ view RankingScreen(
               <option value={habit.name}>"{habit.label}: like me"</option>
             }
           </select>
+          <select aria-label="Show" value={edit @only} on.change={@page = 1}>
+            <option value="">"Everyone"</option>
+            <option value={Standing.covered.name}>"Covered"</option>
+            <option value={Standing.excluded.name}>"Excluded"</option>
+          </select>
           <p class="muted end" role="status">{@found.total.with_noun("classmate", "classmates")}</p>
         </div>
-        if @found.total == 0 {
+        if @only == Standing.excluded.name and not @backup.excluded_leavers.is_empty() {
+          <ExcludedLeavers backup={@backup}/>
+        } else if @found.total == 0 {
           <p class="empty">
-            if @search.is_empty() and @same.is_empty() {
+            if @search.is_empty() and @same.is_empty() and @only.is_empty() {
               "You're the first one here. Classmates will appear as they join."
             } else {
               "Nobody matches that."
@@ -90,7 +104,19 @@ view ClassmateCard(classmate: Classmate, ranking: MyRanking) {
       <small class="muted">"{classmate.in_common.size} of {Habit.all.size} habits in common"</small>
       if @place is some(place) {
         <strong class="end">"Your #{place + 1}"</strong>
+      } else if classmate.standing is some(:covered) {
+        <span class="status success end">"Covered"</span>
+      } else if classmate.standing is some(:excluded) {
+        <span class="status danger end">"Excluded"</span>
+      }
+    </div>
+    <div class="row">
+      if classmate.standing is some(:excluded) {
+        <UndoExclusionButton round={ranking.round} id={classmate.id} name={classmate.name}/>
       } else {
+        <ExcludeButton round={ranking.round} id={classmate.id} name={classmate.name}/>
+      }
+      if @place is none {
         <button
           class="small end"
           aria-label="Add {classmate.name}"
