@@ -3,7 +3,7 @@
 import calls
 import server/backend { Staff, Tx, User }
 import ../share/habits { Habits }
-import ./pairing/roommates { Pairing }
+import ./pairing/roommates { Applicant, Pairing }
 import ./roles { Role }
 import ./rounds
 import ./stability { Placements }
@@ -121,7 +121,7 @@ pub fn ranking_size(db: State, _: Staff, round: Int, id: Str) -> Size {
   db.read_ranking_size(round, id)
 }
 
-// The rankings go straight to the algorithm, and only its answer comes back.
+// The rankings and backups go straight to the algorithm, and only its answer comes back.
 pub fn pair_students(db: State, _: Staff, round: Int, ids: [Text]) -> Pairing {
   spec class = stability.class_of(db, round)
   proved require class.has_roll(ids)
@@ -133,7 +133,13 @@ pub fn pair_students(db: State, _: Staff, round: Int, ids: [Text]) -> Pairing {
   }
 
   rankings = ids.map(id => db.still_in(round, db.read_ranking(round, id).best_first))
-  pairing = roommates.pair(ids, rankings)
+  applicants = ids.map(id => Applicant {
+    id,
+    habits: student(db, id).profile.habits,
+    backup: db.read_backup(round, id),
+  })
+
+  pairing = roommates.pair(applicants, rankings)
   proof stability.saving_is_right(class, ids, rankings, pairing)
   pairing
 }

@@ -1,18 +1,20 @@
 import tasks
 import test_tabs { css }
-import server/scenarios { TestClient, kill, start }
+import server/scenarios { TestClient, kill, start, wait }
 import ../share/habits
 import ../share/ticks { Answers, all_ticked }
-import ./account { joined }
+import ./account { joined, signed_in }
 import ./classmates
 import ./closing { close_round }
 import ./entries { entered }
 import ./main { play }
-import ./pairs { open_with }
+import ./marks { edit_profile, set_smoking }
+import ./pairs { end_pair, open_with, roommate_of }
 import ./people { id_of }
+import ./profiles { sample_profile, write_profile }
 import ./rankings { Trio, classmate_id, rank, ranked_names, trio }
 import ./roster
-import ./rounds
+import ./rounds { open_a_round }
 
 pub fn turn_on(students: [TestClient]) {
   for student in students { student.send(Server.backups.set_on(1, true)) }
@@ -251,5 +253,182 @@ test "changes from several devices add up, and leave nobody both ranked and excl
     expect statuses == [200, 200, 200]
     expect standings(ann)
       == [if ranked_names(ann) == ["bo"] { "bo: neither" } else { "bo: excluded" }, "cy: covered"]
+  })
+}
+
+// ## Closing
+
+// An open round of four, who give the middle answer to each habit. Ids rise from Ann to Di.
+pub data Four {
+  officer: TestClient,
+  ann: TestClient,
+  bo: TestClient,
+  cy: TestClient,
+  di: TestClient,
+}
+
+pub fn four() -> Four {
+  officer = signed_in("admin")
+  (round, names) = (open_a_round(officer), ["ann", "bo", "cy", "di"])
+  students = names.map(name => {
+    wait(10ms)  // An id begins with the time.
+    entered(name, round)
+  })
+
+  expect names.sorted_by(name => id_of(officer, name)) == names
+  Four { officer, ann: students[0], bo: students[1], cy: students[2], di: students[3] }
+}
+
+fn published_pairs(officer: TestClient) -> List<Text> {
+  officer.send(Server.roster.students(1)).filter_map(row => {
+    other = try row.roommate?.name
+    if row.name < other { some("{row.name} + {other}") } else { none }
+  })
+}
+
+fn pairs_at_closing(officer: TestClient) -> List<Text> {
+  close_round(officer)
+  published_pairs(officer)
+}
+
+test "backups pair those left over, and never change a pair that the rankings make" with scenarios {
+  has_di_one = each(true, false)
+  play(() => {
+    Four { officer, ann, bo, cy, di } = four()
+    rank(ann, ["cy", "bo"])
+    rank(bo, ["ann"])
+    turn_on([cy])
+    if has_di_one { turn_on([di]) }
+    expect pairs_at_closing(officer).join(", ")
+      == if has_di_one { "ann + bo, cy + di" } else { "ann + bo" }
+    report = officer.send(Server.rounds.one(1)).report
+    expect report?.temptations == 0 and report?.backup_pairs == Int(has_di_one)
+    expect report?.pairs == 1 + Int(has_di_one)
+  })
+}
+
+test "habits count as they are at closing, unless the classmate is ranked"
+    with scenarios, test_tabs {
+  story = each("he changes", "she ranks him", "he changes after closing")
+  play(() => {
+    officer = signed_in("admin")
+    round = open_a_round(officer)
+    ann = entered("ann", round)
+    turn_on([ann])
+    _ = ann.send(ticking(ann, no_smokers))
+    bo = entered("bo", round)
+    set_smoking(bo, :low)
+    turn_on([bo])
+    expect coverage(ann) == "Your backup covers 1 classmate now."
+
+    if story == "she ranks him" { rank(ann, ["bo"]) }
+    if story != "he changes after closing" {
+      set_smoking(bo, :high)
+      expect coverage(ann) == "Your backup covers 0 classmates now."
+      expect ann.send(Server.entries.progress()).round?.marked == Int(story == "she ranks him")
+    }
+
+    close_round(officer)
+    set_smoking(bo, :high)
+    kill()
+    start([])
+    is_paired = story != "he changes"
+    expect published_pairs(officer).join("") == if is_paired { "ann + bo" } else { "" }
+    expect officer.send(Server.rounds.one(1)).report?.backup_pairs == Int(is_paired)
+  })
+}
+
+test "a better place beats shared habits, and counts only those still in the round" with scenarios {
+  has_di_left = each(false, true)
+  play(() => {
+    Four { officer, ann, bo, cy, di } = four()
+    write_profile(bo, sample_profile("I'm bo.", :high))
+    turn_on([cy])
+    rank(ann, ["di", "cy"])
+    rank(bo, ["cy"])
+    if has_di_left { di.send(Server.entries.leave(1)) }
+    expect pairs_at_closing(officer) == [if has_di_left { "ann + cy" } else { "bo + cy" }]
+  })
+}
+
+test "a ranking goes first, then shared habits, and then the lowest ids" with scenarios {
+  (is_night_owl, ranks_cy, pair) =
+    each((true, false, "bo + cy"), (true, true, "ann + cy"), (false, false, "ann + bo"))
+  play(() => {
+    Four { officer, ann, bo, cy, .. } = four()
+    turn_on([ann, bo, cy])
+    if is_night_owl {
+      edit_profile(ann, profile => { profile.habits.sleep = :high })
+    }
+
+    if ranks_cy { rank(ann, ["cy"]) }
+    expect pairs_at_closing(officer) == [pair]
+  })
+}
+
+test "an exclusion keeps two apart through a rejoining, and a removal doesn't" with scenarios {
+  is_excluded = each(true, false)
+  play(() => {
+    Trio { officer, ann, bo, .. } = trio()
+    rank(ann, ["bo"])
+    rank(bo, ["ann"])
+    turn_on([ann, bo])
+    ann.send(
+      if is_excluded {
+        excluding(ann, "bo")
+      } else {
+        Server.rankings.remove(1, classmate_id(ann, "bo"))
+      }
+    )
+    expect ranked_names(ann).is_empty()
+
+    bo.send(Server.entries.leave(1))
+    rejoin(officer, bo)
+    expect not bo.send(Server.backups.mine()).is_on
+    rank(bo, ["ann"])
+    for is_on in [false, true] { ann.send(Server.backups.set_on(1, is_on)) }
+    expect standings(ann)[0] == if is_excluded { "bo: excluded" } else { "bo: covered" }
+    expect pairs_at_closing(officer).join("") == if is_excluded { "" } else { "ann + bo" }
+  })
+}
+
+test "temptations are counted after both steps" with scenarios {
+  (has_di_one, cys_ranking, pairs, temptations) = each(
+    (false, ["di", "ann", "bo"], "ann + bo", 1),
+    (true, ["di", "ann", "bo"], "ann + bo, cy + di", 0),
+    (true, ["ann", "bo", "di"], "ann + bo, cy + di", 1),
+  )
+  play(() => {
+    Four { officer, ann, bo, cy, di } = four()
+    rank(ann, ["bo", "cy"])
+    rank(bo, ["cy", "ann"])
+    rank(cy, cys_ranking)
+    if has_di_one { turn_on([di]) }
+    expect pairs_at_closing(officer).join(", ") == pairs
+    expect officer.send(Server.rounds.one(1)).report?.temptations == temptations
+  })
+}
+
+test "an exclusion that races the closing either counts or is refused" with scenarios {
+  play(() => {
+    Trio { officer, ann, bo, .. } = trio()
+    turn_on([ann, bo])
+    racing = [ann.new_call(excluding(ann, "bo")), officer.new_call(closing.closing_call(officer))]
+    statuses = simulate(only: [], () => tasks.map_index(2, i => racing[i].send().status()))
+    expect statuses == [if roommate_of(ann) == "bo" { 400 } else { 200 }, 200]
+  })
+}
+
+test "a pair from backups is in the spreadsheet, and is ended, like any other" with scenarios {
+  play(() => {
+    Trio { officer, ann, bo, .. } = trio()
+    turn_on([ann, bo])
+    close_round(officer)
+    expect officer.get("/rounds/1/roommates.csv").body.lines()[1]
+      == `"ann","ann@example.com","paired","bo","bo@example.com"`
+    before = officer.send(Server.rounds.one(1))
+    end_pair(officer, "bo")
+    expect roommate_of(ann) is none and roommate_of(bo) is none
+    expect officer.send(Server.rounds.one(1)) == before
   })
 }

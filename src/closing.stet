@@ -34,7 +34,12 @@ export mutation close(staff: Staff, edit db: State, edit tx: Tx, number: Int, se
     db.placements.put((number, student), Placement { roommate: pairing.roommates[at] })
   }
 
-  outcome = Outcome { closed_at: tx.now, temptations: pairing.temptations }
+  outcome = Outcome {
+    closed_at: tx.now,
+    temptations: pairing.temptations,
+    backup_pairs: pairing.backup_pairs,
+  }
+
   db.rounds.put(number, Round { ..round, outcome })
   result_mail.queue(edit tx, students.map(id => access.student_for_office(db, staff, id).email))
 }

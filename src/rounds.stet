@@ -14,7 +14,13 @@ pub data Details { title: Title, due: time.Date }
 pub data Turnout { students: Size, ranked: Size }
 
 // How a round ended. Its pairing is stable if there are no temptations.
-pub data Report { closed_at: Moment, pairs: Int, unpaired: Int, temptations: Size }
+pub data Report {
+  closed_at: Moment,
+  pairs: Int,
+  backup_pairs: Size,
+  unpaired: Int,
+  temptations: Size,
+}
 
 // A round as officers see it. It has a report once it has closed.
 pub data Summary {
@@ -48,6 +54,7 @@ fn report(db: State, number: Int, outcome: state.Outcome) -> Report {
   Report {
     closed_at: outcome.closed_at,
     pairs: (placements.size - unpaired) / 2,
+    backup_pairs: outcome.backup_pairs,
     unpaired,
     temptations: outcome.temptations,
   }

@@ -35,8 +35,9 @@ pub type Title = Text
 // A round is open until it has an outcome. `due` is only advice to the students.
 pub data Round { title: Title, due: time.Date, join_code: Text, outcome: Outcome? = none }
 
-// `temptations` is how many pairs of students would both rather be together.
-pub data Outcome { closed_at: Moment, temptations: Size }
+// `temptations` is how many pairs of students would both rather be together, and `backup_pairs` is
+// how many pairs the second step made.
+pub data Outcome { closed_at: Moment, temptations: Size, backup_pairs: Size = 0 }
 
 pub data Entry { joined_at: Moment }
 
@@ -146,7 +147,7 @@ pub spec fn State.differs_only_in_rankings(self, twin: State) -> Bool {
     and identical(@placements, placements)
 }
 
-// main.stet lists who may call this, and `read_ranking_size`.
+// main.stet lists who may call this, and the other `read_` functions.
 pub fn State.read_ranking(self, number: Int, student: Str) -> Ranking {
   stored = @rankings.get((number, student)) else return Ranking { best_first: [] }
   stored.read(private_rows.read_as(student)) else panic("a ranking is its student's")
@@ -160,6 +161,15 @@ pub fn State.read_ranking_size(self, number: Int, student: Str) -> Size {
   })
 
   size else 0
+}
+
+pub fn State.read_backup(self, number: Int, student: Str) -> Backup {
+  backup = @rankings.read((number, student), stored => {
+    ranking = stored.read(private_rows.read_as(student)) else panic("a ranking is its student's")
+    copy ranking.backup
+  })
+
+  backup else Backup {}
 }
 
 pub fn State.save_ranking(edit self, number: Int, student: Str, take ranking: Ranking) {
@@ -326,8 +336,12 @@ fn State.audit_result(self, number: Int, outcome: Outcome, edit tx: saved_state.
   var cases = Map<Text, audit.Case>()
   for row in @placements.all().under(number) {
     (_, student) = row.key()
+    Ranking { best_first, backup, .. } = @read_ranking(number, student)
     cases[student] = audit.Case {
-      best_first: @read_ranking(number, student).best_first,
+      best_first,
+      backup,
+      habits: @students.get(student)?.profile.habits
+        else panic("everyone in a round has a profile"),
       roommate: row.value().roommate,
     }
   }
@@ -340,5 +354,9 @@ fn State.audit_result(self, number: Int, outcome: Outcome, edit tx: saved_state.
   tx.guard_rule(
     "the count of temptations is right",
     audit.count_temptations(cases) == outcome.temptations,
+  )
+  tx.guard_rule(
+    "the count of pairs from backups is right",
+    audit.count_backup_pairs(cases) == outcome.backup_pairs,
   )
 }

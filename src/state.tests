@@ -29,7 +29,11 @@ fn sample_state() -> State {
   sample.rounds.put(1, sample_round(is_closed: true))
   sample.entries.put((1, "ann"), entry)
   sample.rounds.put(2, sample_round())
-  for student in ["ann", "bo", "cy"] { sample.entries.put((2, student), entry) }
+  for student in ["ann", "bo", "cy"] {
+    sample.students.put(student, Student { email: "", profile: sample_profile("Hi.") })
+    sample.entries.put((2, student), entry)
+  }
+
   set_ranking(edit sample, 2, "ann", ["bo", "cy"])
   set_ranking(edit sample, 2, "bo", ["ann"])
   sample
@@ -124,13 +128,23 @@ test "a result is only written as its round closes" {
 }
 
 // Whether round 2 may close with these roommates for Ann, Bo and Cy.
-fn may_publish(roommates: [Text?], temptations: Size) -> Bool {
-  is_allowed("olga", officer, current => {
+fn may_publish(
+  roommates: [Text?],
+  temptations: Size,
+  backup_pairs: Size = 0,
+  cys_backup: Backup? = none,
+) -> Bool {
+  var before = sample_state()
+  if cys_backup is some(backup) {
+    before.save_ranking(2, "cy", Ranking { best_first: [], backup })
+  }
+
+  is_allowed_from(before, "olga", officer, current => {
     for at, roommate in roommates {
       current.placements.put((2, ["ann", "bo", "cy"][at]), Placement { roommate })
     }
 
-    outcome = Outcome { closed_at: Moment.epoch(), temptations }
+    outcome = Outcome { closed_at: Moment.epoch(), temptations, backup_pairs }
     current.rounds.put(2, Round { ..sample_round(), outcome })
   })
 }
@@ -142,7 +156,7 @@ test "every student has a roommate or is unpaired" {
 
 test "roommates have each other, and listed each other" {
   temptations = Size(each(0, 1))
-  expect not may_publish(["cy", none, "ann"], temptations)
+  expect not may_publish(["cy", none, "ann"], temptations, backup_pairs: Size(each(0, 1)))
   expect not may_publish(["bo", none, none], temptations)
 }
 
@@ -150,6 +164,21 @@ test "the count of temptations is right" {
   expect may_publish([none, none, none], 1)
   expect not may_publish([none, none, none], 0)
   expect not may_publish(["bo", "ann", none], 1)
+}
+
+test "a backup lists a roommate only if it's on, has their answers ticked and doesn't exclude them" {
+  willing = Backup { is_on: true }
+  var choosy = copy willing
+  choosy.ticks.warmth.middle = false
+  backup =
+    each(copy willing, choosy, Backup {}, Backup { ..willing, excluded: Set.of([Text("ann")]) })
+  expect may_publish(["cy", none, "ann"], 1, backup_pairs: 1, cys_backup: backup)
+    == (backup == willing)
+}
+
+test "the count of pairs from backups is right" {
+  expect not may_publish(["cy", none, "ann"], 1, cys_backup: Backup { is_on: true })
+  expect not may_publish(["bo", "ann", none], 0, backup_pairs: 1)
 }
 
 test "nobody has two roommates at once" {

@@ -1,11 +1,13 @@
 // Chooses the pairing to publish.
 import ./greedy
 import ./irving
+import ./leftovers { Applicant }
 import ./preferences { Preferences }
 
 // `tempted` has each two students who would rather be together, with the lower number first.
 pub data Matching { partners: List<Size>, tempted: Set<(Size, Size)> }
 
+// The first step, which goes by the rankings alone.
 pub fn find(wishes: Preferences) -> Matching {
   // Whenever a stable pairing exists, this one is stable.
   claim if any partners: List<Size> { wishes.is_stable(partners) } {
@@ -21,6 +23,13 @@ pub fn find(wishes: Preferences) -> Matching {
 
   partners = irving.stable_pairing(wishes) else greedy.pairing(wishes)
   tempted = tempted_pairs(wishes, partners)
+  Matching { partners, tempted }
+}
+
+// The second step. It leaves nobody worse off, so it can end a temptation but never start one.
+pub fn Matching.with_backups(self, wishes: Preferences, applicants: [Applicant]) -> Matching {
+  partners = leftovers.pairing(wishes, applicants, @partners)
+  tempted = @tempted.filter(((one, other)) => wishes.are_tempted(partners, one, other))
   Matching { partners, tempted }
 }
 

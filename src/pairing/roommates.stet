@@ -1,24 +1,33 @@
 // Pairs students who are known by their ids. This is the only file here that the server imports.
+import ./leftovers
 import ./matching { Matching }
 import ./preferences { Preferences }
 
-// `roommates` is in the order of the ids. It doesn't say who is tempted, which would give away
-// something of their rankings.
-pub data Pairing { roommates: List<Text?>, temptations: Size }
+pub type Applicant = leftovers.Applicant
+
+// `roommates` is in the order of the applicants. It doesn't say who is tempted, or which pairs came
+// from backups, which would give away something of their rankings.
+pub data Pairing { roommates: List<Text?>, temptations: Size, backup_pairs: Size }
 
 // Each student has one ranking, which may list only the others, and each of them once.
-pub fn pair(ids: [Text], rankings: [List<Text>]) -> Pairing {
-  require ids.size == rankings.size
-  claim result.is_right_for(ids, rankings)
+pub fn pair(applicants: [Applicant], rankings: [List<Text>]) -> Pairing {
+  require applicants.size == rankings.size
+  claim result.is_right_for(ids_of(applicants), rankings)
 
-  found = matching.find(numbered(ids, rankings))
+  ids = ids_of(applicants)
+  wishes = numbered(ids, rankings)
+  first = matching.find(wishes)
+  found = first.with_backups(wishes, applicants)
   roommates = List.filled_by(ids.size, student => {
     partner = found.partners[student]
     if partner == student { none } else { some(copy ids[partner]) }
   })
 
-  Pairing { roommates, temptations: found.tempted.size }
+  newly_paired = found.partners.count(student => found.partners[student] != first.partners[student])
+  Pairing { roommates, temptations: found.tempted.size, backup_pairs: newly_paired / 2 }
 }
+
+pub fn ids_of(applicants: [Applicant]) -> List<Text> { applicants.map(applicant => applicant.id) }
 
 fn numbered(ids: [Text], rankings: [List<Text>]) -> Preferences {
   // The algorithm is given the same rankings, in the same order.
