@@ -121,6 +121,10 @@ pub fn ranking_size(db: State, _: Staff, round: Int, id: Str) -> Size {
   db.read_ranking_size(round, id)
 }
 
+pub fn has_backup(db: State, _: Staff, round: Int, id: Str) -> Bool {
+  db.read_backup_is_on(round, id)
+}
+
 // The rankings and backups go straight to the algorithm, and only its answer comes back.
 pub fn pair_students(db: State, _: Staff, round: Int, ids: [Text]) -> Pairing {
   spec class = stability.class_of(db, round)

@@ -432,3 +432,51 @@ test "a pair from backups is in the spreadsheet, and is ended, like any other" w
     expect officer.send(Server.rounds.one(1)) == before
   })
 }
+
+// ## What officers see
+
+test "an officer sees whose backup is on, isn't warned of them, and is told how many pairs they made"
+    with scenarios, test_tabs {
+  play(() => {
+    Four { officer, ann, bo, cy, di } = four()
+    _ = entered("ed", officer.send(Server.rounds.one(1)))
+    rank(ann, ["cy", "bo"])
+    rank(bo, ["ann"])
+    turn_on([ann, cy, di])
+    tab = officer.open_tab("/rounds/1")
+    expect tab.texts(css(".stats dd")) == ["5", "2", "3", "3"]
+    expect tab.texts(css("tbody tr > :nth-child(4)")) == ["On", "Off", "On", "On", "Off"]
+    expect tab.count(css("tbody .warning")) == 1
+
+    tab.click("Close the round")
+    expect tab.has_text(css("dialog"), "1 student hasn't ranked anyone or turned on a backup")
+    tab.click("Close and pair")
+    expect tab.is_visible("This pairing is stable.")
+    expect tab.texts(css(".stats dd")) == ["5", "2", "1", "1", "0"]
+    expect not tab.has_text(css("#paired"), "Backup")
+  })
+}
+
+test "closing is refused if the number of backups has changed, but not for ticks or exclusions"
+    with scenarios {
+  play(() => {
+    Trio { officer, ann, .. } = trio()
+    first_look = closing.closing_call(officer)
+    turn_on([ann])
+    expect officer.send(first_look) fails e and e.message.contains("since you looked")
+
+    second_look = closing.closing_call(officer)
+    no_owls = Ticks { ..all_ticked, sleep: Answers { low: true, middle: true, high: false } }
+    _ = ann.send(ticking(ann, no_owls))
+    ann.send(excluding(ann, "bo"))
+    too_late = [
+      ann.new_call(Server.backups.set_on(1, false)),
+      ann.new_call(ticking(ann, all_ticked)),
+      ann.new_call(excluding(ann, "cy")),
+      ann.new_call(Server.backups.undo_exclusion(1, classmate_id(ann, "bo"))),
+    ]
+
+    officer.send(second_look)
+    for call in too_late { expect call.send().contains("This round has closed") }
+  })
+}

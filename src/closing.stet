@@ -48,7 +48,7 @@ pub fn closable(db: State, staff: Staff, number: Int, seen: Seen<Turnout>) -> Ro
   round = rounds.still_open(db, number)
   seen.check_unchanged(
     rounds.summary(db, staff, number).turnout,
-    message: "Students have joined, left or begun ranking since you looked. Check the numbers, and try again.",
+    message: "Students have joined, left, begun ranking or turned a backup on or off since you looked. Check the numbers, and try again.",
   )
 
   round

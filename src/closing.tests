@@ -174,11 +174,15 @@ test "an officer is warned, closes the round, and reads the stable result"
     _ = entered("di", officer.send(Server.rounds.one(1)))
     tab = officer.open_tab("/rounds/1")
     tab.click("Close the round")
-    expect tab.has_text(css("dialog"), "1 student hasn't ranked anyone, and will be unpaired.")
+    expect tab.has_text(
+      css("dialog"),
+      "1 student hasn't ranked anyone or turned on a backup, and will be unpaired.",
+    )
     tab.click("Close and pair")
     expect tab.is_visible("This pairing is stable.")
-    expect tab.texts(css(".stats dt")) == ["Students", "Pairs", "Unpaired", "Temptations"]
-    expect tab.texts(css(".stats dd")) == ["4", "1", "2", "0"]
+    expect tab.texts(css(".stats dt"))
+      == ["Students", "Pairs", "Pairs from backups", "Unpaired", "Temptations"]
+    expect tab.texts(css(".stats dd")) == ["4", "1", "0", "2", "0"]
     expect tab.texts(css("#unpaired .name")) == ["bo", "di"]
     expect tab.texts(css("#paired .name")) == ["ann", "cy", "cy", "ann"]
     expect tab.texts(css("#paired tbody tr > :nth-child(4)"))
@@ -207,7 +211,7 @@ test "the page says plainly that no stable pairing exists" with scenarios, test_
     tab.click("Fall")
     expect tab.is_visible("No stable pairing exists for these rankings.")
     expect tab.has_text(css(".alert"), "2 temptations remain.")
-    expect tab.texts(css(".stats dd")) == ["7", "2", "3", "2"]
+    expect tab.texts(css(".stats dd")) == ["7", "2", "0", "3", "2"]
   })
 }
 
@@ -216,7 +220,7 @@ test "a round that nobody joined can be closed" with scenarios, test_tabs {
     officer = signed_in("admin")
     close_round(officer, open_a_round(officer).number)
     tab = officer.open_tab("/rounds/1")
-    expect tab.texts(css(".stats dd")) == ["0", "0", "0", "0"]
+    expect tab.texts(css(".stats dd")) == ["0", "0", "0", "0", "0"]
       and tab.is_visible("Nobody was paired.")
   })
 }

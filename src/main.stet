@@ -19,10 +19,11 @@ import ./privacy  // so that its claims are proved
 import ./routes
 import ./state { database }
 
-// Nothing else can look inside a saved ranking.
+// Nothing else can look inside a saved ranking, or its backup.
 claim never uses private_rows.read_as except [
   access.own_ranking,
   access.ranking_size,
+  access.has_backup,
   access.pair_students,
   state.State.rules,
 ]

@@ -48,7 +48,7 @@ test "an officer confirms and ends a pair, and the round keeps its counts and it
     expect tab.texts(css("#paired .name")) == ["ann", "bo", "bo", "ann"]
     expect tab.texts(css("#paired tbody tr > :nth-child(5)")) == ["Ended", "Ended"]
     expect tab.is_visible("This pairing is stable.")
-    expect tab.texts(css(".stats dd")) == ["3", "1", "1", "0"]
+    expect tab.texts(css(".stats dd")) == ["3", "1", "0", "1", "0"]
     expect tab.texts(css("#unpaired .name")) == ["cy"]
     expect ann.send(Server.results.mine()) is none and bo.send(Server.results.mine()) is none
     expect officer.get("/rounds/1/roommates.csv").body.lines()[1..] == [

@@ -16,6 +16,7 @@ pub data Row {
   email: Text,
   profile: Profile,
   ranked: Int,
+  has_backup: Bool,
   roommate: Contact?,
   is_ended: Bool,
 }
@@ -54,6 +55,7 @@ pub fn rows(db: State, staff: Staff, number: Int) -> List<Row> {
       email: student.email,
       profile: student.profile,
       ranked: access.ranking_size(db, staff, number, id),
+      has_backup: access.has_backup(db, staff, number, id),
       roommate: roommate_id.map(other => Contact {
         name: account.name_of(db, other),
         email: access.student_for_office(db, staff, other).email,

@@ -16,8 +16,9 @@ test "an officer sees who has ranked, reads a profile, and takes someone out"
     rank(ann, ["cy", "bo"])
     rank(bo, ["ann"])
     tab = officer.open_tab("/rounds/1")
-    expect tab.texts(css(".stats dt")) == ["Students", "Have ranked someone", "Haven't yet"]
-    expect tab.texts(css(".stats dd")) == ["3", "2", "1"]
+    expect tab.texts(css(".stats dt"))
+      == ["Students", "Have ranked someone", "Haven't yet", "Backups on"]
+    expect tab.texts(css(".stats dd")) == ["3", "2", "1", "0"]
     expect tab.texts(css("tbody .name")) == ["ann", "bo", "cy"]
     expect tab.texts(css("tbody tr > :nth-child(3)")) == ["2", "1", "None yet"]
 
@@ -26,7 +27,7 @@ test "an officer sees who has ranked, reads a profile, and takes someone out"
     tab.click("Done")
     tab.click("Take out cy")
     tab.click("Take out")
-    expect tab.texts(css(".stats dd")) == ["2", "2", "0"]
+    expect tab.texts(css(".stats dd")) == ["2", "2", "0", "0"]
       and ranked_names(ann) == ["cy (left)", "bo"]
 
     // If Ann's count went down, the officer would learn that she had listed Cy.

@@ -10,8 +10,8 @@ pub type Title = state.Title
 
 pub data Details { title: Title, due: time.Date }
 
-// How many students are in a round, and how many of them have ranked someone.
-pub data Turnout { students: Size, ranked: Size }
+// How many students are in a round, how many have ranked someone, and how many have a backup on.
+pub data Turnout { students: Size, ranked: Size, backups: Size }
 
 // How a round ended. Its pairing is stable if there are no temptations.
 pub data Report {
@@ -39,11 +39,12 @@ pub fn summary(db: State, staff: Staff, number: Int) -> Summary {
 fn summary_of(db: State, staff: Staff, number: Int, round: state.Round) -> Summary {
   students = db.students_in(number)
   ranked = students.count(id => access.ranking_size(db, staff, number, id) > 0)
+  backups = students.count(id => access.has_backup(db, staff, number, id))
   Summary {
     number,
     details: details_of(round),
     join_code: round.join_code,
-    turnout: Turnout { students: students.size, ranked },
+    turnout: Turnout { students: students.size, ranked, backups },
     report: round.outcome.map(outcome => report(db, number, outcome)),
   }
 }

@@ -26,6 +26,7 @@ test "a student's name can't run as a formula" {
     email: "a@example.com",
     profile: sample_profile("Hi."),
     ranked: 0,
+    has_backup: false,
     roommate: none,
     is_ended: false,
   }

@@ -153,23 +153,23 @@ pub fn State.read_ranking(self, number: Int, student: Str) -> Ranking {
   stored.read(private_rows.read_as(student)) else panic("a ranking is its student's")
 }
 
-// Officers' screens ask this of a whole class, so it doesn't copy the ranking.
 pub fn State.read_ranking_size(self, number: Int, student: Str) -> Size {
-  size = @rankings.read((number, student), stored => {
-    ranking = stored.read(private_rows.read_as(student)) else panic("a ranking is its student's")
-    Size(ranking.best_first.size)
-  })
-
-  size else 0
+  @read_part(number, student, ranking => Size(ranking.best_first.size)) else 0
 }
 
 pub fn State.read_backup(self, number: Int, student: Str) -> Backup {
-  backup = @rankings.read((number, student), stored => {
-    ranking = stored.read(private_rows.read_as(student)) else panic("a ranking is its student's")
-    copy ranking.backup
-  })
+  @read_part(number, student, ranking => copy ranking.backup) else Backup {}
+}
 
-  backup else Backup {}
+pub fn State.read_backup_is_on(self, number: Int, student: Str) -> Bool {
+  @read_part(number, student, ranking => ranking.backup.is_on) else false
+}
+
+// This is asked of a whole class at a time, so it doesn't copy the ranking.
+fn State.read_part<T: Owned>(self, number: Int, student: Str, part_of: fn(Ranking) -> T) -> T? {
+  @rankings.read((number, student), stored => {
+    part_of(stored.read(private_rows.read_as(student)) else panic("a ranking is its student's"))
+  })
 }
 
 pub fn State.save_ranking(edit self, number: Int, student: Str, take ranking: Ranking) {

@@ -12,6 +12,7 @@ pub view OpenRoster(number: Int, students: List<Row>) {
     data_table.column("name", "Student"),
     data_table.column("email", "Email"),
     data_table.column("ranked", "Classmates ranked"),
+    data_table.column("has_backup", "Backup"),
     data_table.actions_column("Actions"),
   ]
   live table = data_table.table(students, student => student.id, @columns, default_sort: "name")
@@ -20,7 +21,10 @@ pub view OpenRoster(number: Int, students: List<Row>) {
     view cell(student, field) {
       match field {
         "name" => <StudentName student={student}/>
-        "ranked" if student.ranked == 0 => <span class="badge warning">"None yet"</span>
+        "ranked" if student.ranked == 0 => {
+          <span class="badge" class.warning={not student.has_backup}>"None yet"</span>
+        }
+        "has_backup" => "{on_or_off(student.has_backup)}"
         "actions" => <TakeOutButton number={number} student={student}/>
         else => "{@table.cell_text(student, field)}"
       }
@@ -61,6 +65,7 @@ pub view UnpairedRoster(students: List<Row>) {
     data_table.column("name", "Student"),
     data_table.column("email", "Email"),
     data_table.column("ranked", "Classmates ranked"),
+    data_table.column("has_backup", "Backup"),
   ]
   live table = data_table.table(students, student => student.id, @columns, default_sort: "name")
 
@@ -68,11 +73,16 @@ pub view UnpairedRoster(students: List<Row>) {
     view cell(student, field) {
       match field {
         "name" => <StudentName student={student}/>
+        "has_backup" => "{on_or_off(student.has_backup)}"
         else => "{@table.cell_text(student, field)}"
       }
     }
   </data_table.Table>
   <data_table.Footer table={@table} label="Pages of unpaired students"/>
+}
+
+fn on_or_off(is_on: Bool) -> Text {
+  if is_on { "On" } else { "Off" }
 }
 
 // A name that opens the student's profile.

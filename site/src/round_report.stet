@@ -18,6 +18,7 @@ pub view RoundReport(round: Summary, report: Report, students: List<Row>) {
   <dl class="stats">
     <div><dt>"Students"</dt><dd>"{round.turnout.students}"</dd></div>
     <div><dt>"Pairs"</dt><dd>"{report.pairs}"</dd></div>
+    <div><dt>"Pairs from backups"</dt><dd>"{report.backup_pairs}"</dd></div>
     <div><dt>"Unpaired"</dt><dd>"{report.unpaired}"</dd></div>
     <div><dt>"Temptations"</dt><dd>"{report.temptations}"</dd></div>
   </dl>

@@ -3,7 +3,7 @@ import calls
 import widgets/dialog
 import ../../src/closing
 import ../../src/roster { Row }
-import ../../src/rounds { Summary, Turnout }
+import ../../src/rounds { Summary }
 import ./due_date { DueDate }
 import ./layout { Shell }
 import ./roster_table { OpenRoster }
@@ -32,7 +32,7 @@ view OpenRound(round: Summary, students: List<Row>) {
 
     if await dialog.confirm(
       "Close the round?",
-      detail: warning(round.turnout),
+      detail: warning(students),
       accept: "Close and pair",
     ) {
       await Server.closing.close(round.number, @decision.seen)
@@ -49,15 +49,16 @@ view OpenRound(round: Summary, students: List<Row>) {
     <div><dt>"Students"</dt><dd>"{round.turnout.students}"</dd></div>
     <div><dt>"Have ranked someone"</dt><dd>"{round.turnout.ranked}"</dd></div>
     <div><dt>"Haven't yet"</dt><dd>"{round.turnout.students - round.turnout.ranked}"</dd></div>
+    <div><dt>"Backups on"</dt><dd>"{round.turnout.backups}"</dd></div>
   </dl>
   <section>
     <h2>"Who has joined"</h2><OpenRoster number={round.number} students={students}/>
   </section>
 }
 
-fn warning(turnout: Turnout) -> Text {
+fn warning(students: [Row]) -> Text {
   finality = "Students see their results at once, and this can't be undone."
-  idle = turnout.students - turnout.ranked
+  idle = students.count(student => student.ranked == 0 and not student.has_backup)
   if idle == 0 { return finality }
-  "{idle.with_noun("student hasn't", "students haven't")} ranked anyone, and will be unpaired. {finality}"
+  "{idle.with_noun("student hasn't", "students haven't")} ranked anyone or turned on a backup, and will be unpaired. {finality}"
 }
