@@ -69,6 +69,15 @@ test "a backup starts off, and covers later joiners but nobody who is ranked or 
   })
 }
 
+test "a student with a backup isn't warned that they won't be paired" with scenarios, test_tabs {
+  play(() => {
+    tab = trio().ann.open_tab("/ranking")
+    expect tab.has_text(css("aside"), "you won't be paired")
+    tab.click("Backup")
+    expect not tab.has_text(css("aside"), "you won't be paired")
+  })
+}
+
 test "each box stands for its own answer" with scenarios, test_tabs {
   set_time_limit(2m)
   play(() => {
@@ -430,6 +439,17 @@ test "a pair from backups is in the spreadsheet, and is ended, like any other" w
     end_pair(officer, "bo")
     expect roommate_of(ann) is none and roommate_of(bo) is none
     expect officer.send(Server.rounds.one(1)) == before
+  })
+}
+
+test "roommates with nothing in common aren't told that they chose each other"
+    with scenarios, test_tabs {
+  play(() => {
+    Trio { officer, ann, cy, .. } = trio()
+    turn_on([ann, cy])
+    close_round(officer)
+    expect ann.open_tab("/").texts(css("#in-common p"))
+      == ["None of your answers match, so there's plenty to talk about."]
   })
 }
 

@@ -126,10 +126,13 @@ test "a student can take off a classmate who has left, and isn't paired with the
     bo.send(Server.entries.leave(1))
 
     tab = ann.open_tab("/ranking")
-    expect not tab.has_text(css("aside"), "With an empty ranking, you won't be paired.")
+    expect not tab.has_text(
+      css("aside"),
+      "With an empty ranking and no backup, you won't be paired.",
+    )
     expect tab.texts(css(".ranking .badge")) == ["Has left"]
     tab.click("Remove bo")
-    expect tab.has_text(css("aside"), "With an empty ranking, you won't be paired.")
+    expect tab.has_text(css("aside"), "With an empty ranking and no backup, you won't be paired.")
 
     bo.send(Server.entries.join(1, officer.send(Server.rounds.one(1)).join_code))
     rank(bo, ["ann"])

@@ -24,7 +24,8 @@ pub view BackupCard(backup: MyBackup) {
       <button class="small end" on.click={@is_choosing = true}>"Choose habits"</button>
     </div>
     <small class="muted">
-      "If my ranking finds nobody, I'll live with anyone left over whose habits suit me."
+      "“If my ranking finds nobody, I'll live with anyone left over whose habits suit me.” "
+      "The housing office sees only whether it's on."
     </small>
     <Coverage is_on={backup.is_on} covered={backup.covered}/>
   </div>

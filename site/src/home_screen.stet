@@ -55,7 +55,9 @@ view Notice(notice: MyNotice) {
         }
         :taken_out(round_title) => {
           <strong>"The housing office took you out of “{round_title}”."</strong>
-          <p>"Your ranking was deleted. You won't be paired unless you join a round again."</p>
+          <p>
+            "Your ranking was deleted. So were your backup and exclusions. You won't be paired unless you join a round again."
+          </p>
         }
       }
     </div>

@@ -7,7 +7,7 @@ import ../../src/marks { Mark }
 import ../../src/rankings { MyRanking }
 import ./exclusions { ExcludeButton }
 
-pub view RankingList(ranking: MyRanking) {
+pub view RankingList(ranking: MyRanking, has_backup: Bool) {
   // A move shows at once, and goes back if the server refuses it.
   live ids = {
     var order = ranking.classmates.map(classmate => classmate.id)
@@ -25,7 +25,13 @@ pub view RankingList(ranking: MyRanking) {
     <span class="badge end"><Icon name={icons.lock}/>"Only you see this"</span>
   </div>
   if @shown.is_empty() {
-    <p class="empty">"Nobody yet. With an empty ranking, you won't be paired."</p>
+    <p class="empty">
+      if has_backup {
+        "Nobody yet, so only your backup can pair you."
+      } else {
+        "Nobody yet. With an empty ranking and no backup, you won't be paired."
+      }
+    </p>
   } else {
     <p class="muted">"Drag your favorite to the top."</p>
     <Sortable
@@ -71,7 +77,7 @@ pub view RankingList(ranking: MyRanking) {
     }
   }
   <small class="muted">
-    "You can only be paired with someone who lists you too, so add everyone that you could live with."
+    "You can only be paired with someone who ranks you or whose backup covers you, so add everyone that you'd like to live with."
   </small>
 }
 

@@ -31,12 +31,13 @@ view RankingScreen(
   <main class="flow">
     <hgroup>
       <h1>"Who could you live with?"</h1>
-      <p><DueDate due={@ranking.details.due}/>" Each change is saved as you make it."</p>
+      <p><DueDate due={@ranking.details.due}/>" Your ranking is saved as you go."</p>
     </hgroup>
     <div class="desk">
       <aside class="stack">
-        <div class="card stack"><RankingList ranking={@ranking}/></div>
+        // This comes first, so that a long ranking doesn't hide it.
         <BackupCard backup={@backup}/>
+        <div class="card stack"><RankingList ranking={@ranking} has_backup={@backup.is_on}/></div>
       </aside>
       <div class="stack">
         <div class="row filters" id="filters" tabindex="-1">

@@ -31,7 +31,7 @@ view Comparison(mine: Habits, theirs: Habits) {
     <section id="in-common">
       <h2>"What you have in common"</h2>
       if @in_common.is_empty() {
-        <p class="empty">"You chose each other, and that's a start."</p>
+        <p class="empty">"None of your answers match, so there's plenty to talk about."</p>
       }
       <ul class="list">
         for habit in @in_common {

@@ -26,7 +26,9 @@ pub view RoundReport(round: Summary, report: Report, students: List<Row>) {
     <section id="unpaired">
       <hgroup>
         <h2>"Unpaired"</h2>
-        <p>"No two of these students both listed each other. They can join another round."</p>
+        <p>
+          "No two of these students both listed each other, by ranking or by backup. They can join another round."
+        </p>
       </hgroup>
       <UnpairedRoster students={students.filter(student => student.roommate is none)}/>
     </section>
@@ -46,7 +48,9 @@ view Verdict(temptations: Int) {
       <Icon name={icons.circle_check}/>
       <div>
         <strong>"This pairing is stable."</strong>
-        <p>"No two students would both rather be with each other than where they are."</p>
+        <p>
+          "No two students who ranked each other would both rather be with each other than where they are."
+        </p>
       </div>
     </div>
   } else {
@@ -55,9 +59,9 @@ view Verdict(temptations: Int) {
       <div>
         <strong>"No stable pairing exists for these rankings."</strong>
         <p>
-          "Students who listed each other were paired instead, keenest first. "
+          "Students who ranked each other were paired instead, keenest first, and then any backups were used. "
           "{temptations.with_noun("temptation remains", "temptations remain")}. "
-          "A temptation is two students who would both rather be with each other than where they are."
+          "A temptation is two students who ranked each other, and would both rather be with each other than where they are."
         </p>
       </div>
     </div>

@@ -79,8 +79,7 @@ view Membership(round: OpenRound) {
   action leave(number: Int) {
     skip if running
 
-    detail =
-      "You won't be paired, and your ranking will be deleted. You can join again until it closes."
+    detail = "You won't be paired, and your ranking, backup and exclusions will be deleted. You can join again until it closes."
     if await dialog.confirm(
       "Leave this round?",
       detail: detail,
