@@ -3,7 +3,7 @@ import server/access_test { Customer }
 import server/scenarios { Reply, TestClient, anonymous }
 import server/two_worlds
 import ./account { joined, joined_as, signed_in }
-import ./backups { no_smokers, ticking }
+import ./backups { excluding, no_smokers, ticking, turn_on }
 import ./closing { close_round }
 import ./entries { enter, entered }
 import ./main { play }
@@ -73,6 +73,39 @@ test "nobody can tell whether Ann has a mark on Bo, or has kept him" with scenar
       outsiders: [copy bo, copy cy, copy officer, anonymous()],
       () => { ann.post_call(keeping(ann)) },
     )
+  })
+}
+
+// Nobody lists Ann, so the result is the same either way, and closing may not tell either.
+test "nobody can tell what Ann has ticked, or whom she has excluded" with scenarios {
+  set_time_limit(5m)
+  two_worlds.run(play, worlds => {
+    Trio { officer, ann, bo, .. } = trio()
+    turn_on([ann])
+    use_rare_routes(officer)
+    _ = worlds.secretly(owner: ann, outsiders: [copy bo, copy officer, anonymous()], () => {
+      ann.send(excluding(ann, "bo"))
+      ann.post_call(ticking(ann, no_smokers))
+    })
+  })
+}
+
+test "Ann can't tell whether Bo ranked her or has a backup, before or after they're paired"
+    with scenarios {
+  set_time_limit(5m)
+  is_closed = each(false, true)
+  two_worlds.run(play, worlds => {
+    Trio { officer, ann, bo, cy } = trio()
+    rank(ann, ["bo"])
+    use_rare_routes(officer)
+    _ = worlds.secretly_either(
+      owner: officer,
+      outsiders: [copy ann, copy cy],
+      () => ranked(bo, ["ann"]),
+      () => bo.post_call(Server.backups.set_on(1, true)),
+    )
+
+    if is_closed { close_round(officer) }
   })
 }
 

@@ -1,6 +1,6 @@
 import tasks
 import test_tabs { css }
-import server/scenarios { TestClient, kill, start, wait }
+import server/scenarios { TestClient, checkpoint, kill, start, wait }
 import ../share/habits
 import ../share/ticks { Answers, all_ticked }
 import ./account { joined, signed_in }
@@ -440,6 +440,37 @@ test "a pair from backups is in the spreadsheet, and is ended, like any other" w
     expect roommate_of(ann) is none and roommate_of(bo) is none
     expect officer.send(Server.rounds.one(1)) == before
   })
+}
+
+fn screen_at(student: TestClient, address: Str) -> Text {
+  tab = student.open_tab(address)
+  shown = tab.screen()
+  tab.close()
+  shown
+}
+
+// Ann's screens before and after closing, and then her mail.
+fn all_that_ann_sees(does_bo_rank_her: Bool) -> List<Text> {
+  var seen = List<Text>()
+  play(() => {
+    Trio { officer, ann, bo, .. } = trio()
+    rank(ann, ["bo"])
+    if does_bo_rank_her { rank(bo, ["ann"]) } else { turn_on([bo]) }
+    (since, addresses) = (checkpoint(), ["/", "/ranking"])
+    for address in addresses { seen.push(screen_at(ann, address)) }
+    close_round(officer)
+    expect roommate_of(ann) == "bo"
+    for address in addresses { seen.push(screen_at(ann, address)) }
+    wait(1m)
+    for mail in since.outgoing_calls("MAIL ann@example.com") { seen.push(mail.body) }
+  })
+
+  seen
+}
+
+test "a student's screens and mail don't say which step paired them" with scenarios, test_tabs {
+  seen = all_that_ann_sees(true)
+  expect seen.size == 5 and seen == all_that_ann_sees(false)
 }
 
 test "roommates with nothing in common aren't told that they chose each other"

@@ -1,13 +1,19 @@
 // Takes generated classes through two rounds, on the server and in a plain model of NOTES.md.
-import server/scenarios { TestClient, kill, start }
+import calls
+import random
+import server/scenarios { TestClient, kill, start, wait }
 import ../share/habits { Habits, Level }
+import ../share/ticks { Answers, Ticks, all_ticked }
 import ./account { joined, signed_in }
+import ./backups { standings }
 import ./closing { close_round }
 import ./main { play }
 import ./marks { set_smoking }
 import ./notices { MyNotice }
 import ./pairs { open_with }
-import ./pairing/preferences { all_pairings, count_by_hand, random_lists }
+import ./pairing/leftovers { Person, covers_by_hand, second_step_by_hand }
+import ./pairing/matching
+import ./pairing/preferences { all_pairings, count_by_hand, preferences_of, random_lists }
 import ./people { id_of }
 import ./profiles { sample_profile, write_profile }
 import ./rounds { Summary, Title }
@@ -25,6 +31,10 @@ type Action =
   | move(Student, Student, before: Student?)
   | set_smoking(Student, Level)
   | keep(Student, Student, shown: Level)
+  | set_backup(Student, is_on: Bool)
+  | tick_all_but_smoking(Student, Level)
+  | exclude(Student, Student)
+  | undo_exclusion(Student, Student)
   | end_first_pair(Student)
   | crash
 
@@ -39,6 +49,9 @@ data Model {
   ranking: List<Size> = [],
   smoking: Level = :middle,
   accepted: Map<Size, Level> = Map(),
+  has_backup: Bool = false,
+  unticked: List<(Int, Level)> = [],
+  excluded: List<Size> = [],
   has_result: Bool = false,
   roommate: Size? = none,
   first_roommate: Size? = none,
@@ -53,22 +66,35 @@ test "the server agrees with a plain model" (
   second: Actions,
 ) with scenarios {
   set_time_limit(5m)
+
+  // Short rankings leave more for the backups to do.
+  first_percent = each(55, 15)
   play(() => {
-    (officer, students) = (signed_in("admin"), names.map(name => joined(name)))
+    officer = signed_in("admin")
+    students = names.map(name => {
+      wait(10ms)  // so that their ids rise
+      joined(name)
+    })
+
     for at, student in students { write_profile(student, sample_profile("I'm {names[at]}.")) }
     ids = names.map(name => id_of(officer, name))
     var models = List.filled(names.size, Model {})
-    for (is_first, percent, actions) in [(true, 55, copy first), (false, 100, copy second)] {
+    for (is_first, percent, actions) in [
+      (true, first_percent, copy first),
+      (false, 100, copy second),
+    ] {
       title: Title = if is_first { "Fall" } else { "Late" }
       campus = Campus { officer, students, ids, round: open_with(officer, title, []) }
       opening: List<Action> = [:end_first_pair(dropout)]
-      for action in opening + ranking_up(random_lists(seed, names.size, percent)) + actions {
+      building_up = ranking_up(random_lists(seed, names.size, percent)) + backing_up(seed)
+      for action in opening + building_up + actions {
         expect campus.accepts(action) == apply(edit models, action, title)
       }
 
       for at, student in students { check_result(student, models[at]) }
 
       lists = check_rankings(campus, models)
+      check_backups(campus, models, lists)
       close_round(officer, campus.round.number)
       partners = check_published(campus, models, lists)
       for at in 0..names.size {
@@ -99,6 +125,12 @@ fn ranking_up(lists: [List<Size>]) -> List<Action> {
   actions
 }
 
+// Turns on about two thirds of the backups.
+fn backing_up(seed: Int) -> List<Action> {
+  var rng = random.new(u64.wrap(seed))
+  List.filled_by(names.size, student => Action.set_backup(student, rng.below(3) > 0))
+}
+
 // Returns whether the action should be accepted.
 fn apply(edit models: List<Model>, action: Action, title: Text) -> Bool {
   match action {
@@ -109,16 +141,27 @@ fn apply(edit models: List<Model>, action: Action, title: Text) -> Bool {
     }
     :leave(student) | :add(student, _) | :remove(student, _) | :move(student, _, _)
       if not models[student].is_in => return false
+    :set_backup(student, _)
+        | :tick_all_but_smoking(student, _)
+        | :exclude(student, _)
+        | :undo_exclusion(student, _) if not models[student].is_in => return false
     :leave(student) | :take_out(student) => {
       if action is :take_out(_) and models[student].is_in {
         models[student].notice = :taken_out(title)
       }
 
-      models[student].is_in = false
-      models[student].ranking = []
+      models[student] = Model {
+        ..models[student],
+        is_in: false,
+        ranking: [],
+        has_backup: false,
+        unticked: [],
+        excluded: [],
+      }
     }
     :add(student, other) => {
       if other == student or not models[other].is_in { return false }
+      models[student].excluded.retain(it => it != other)
       if not models[student].ranking.has(other) {
         models[student].ranking.push(other)
         models[student].accepted[other] = models[other].smoking
@@ -137,6 +180,16 @@ fn apply(edit models: List<Model>, action: Action, title: Text) -> Bool {
       if not models[student].ranking.has(other) { return false }
       models[student].accepted[other] = shown
     }
+    :set_backup(student, is_on) => models[student].has_backup = is_on
+    :tick_all_but_smoking(student, level) => models[student].unticked = [(5, level)]
+    :exclude(student, other) => {
+      is_known =
+        models[other].is_in or (models[student].ranking + models[student].excluded).has(other)
+      if other == student or not is_known { return false }
+      models[student].ranking.retain(it => it != other)
+      models[student].excluded.push(other)
+    }
+    :undo_exclusion(student, other) => models[student].excluded.retain(it => it != other)
     :end_first_pair(student) => {
       other = models[student].first_roommate else return false
       if models[student].roommate is none { return true }
@@ -174,6 +227,16 @@ fn Campus.accepts(self, action: Action) -> Bool {
       shown = Habits { ..sample_profile("Hi.").habits, smoking }
       @students[at].post_call(Server.rankings.keep(round, @ids[other], shown))
     }
+    :set_backup(at, is_on) => @students[at].post_call(Server.backups.set_on(round, is_on))
+    :tick_all_but_smoking(at, level) => {
+      smoking = Answers { low: level != :low, middle: level != :middle, high: level != :high }
+      saved = (@students[at].send(Server.backups.mine()).ticks) catch _ { all_ticked }
+      change = calls.Edit.of(saved, Ticks { ..all_ticked, smoking })
+      @students[at].post_call(Server.backups.set_ticks(round, change))
+    }
+    :exclude(at, other) => @students[at].post_call(Server.backups.exclude(round, @ids[other]))
+    :undo_exclusion(at, other) =>
+      @students[at].post_call(Server.backups.undo_exclusion(round, @ids[other]))
     :end_first_pair(at) => @officer.post_call(Server.pairs.end(1, @ids[at]))
     :crash => {
       kill()
@@ -215,6 +278,35 @@ fn check_rankings(campus: Campus, models: [Model]) -> List<List<Size>> {
   models.map(model => model.ranking.filter(other => models[other].is_in))
 }
 
+fn people_of(models: [Model], lists: [List<Size>]) -> List<Person> {
+  List.filled_by(models.size, at => {
+    Model { smoking, has_backup, unticked, excluded, .. } = models[at]
+    answers = List.filled(5, Level.middle) + [smoking]
+    Person { ranking: lists[at], answers, has_backup, unticked, excluded }
+  })
+}
+
+fn check_backups(campus: Campus, models: [Model], lists: [List<Size>]) {
+  everyone = people_of(models, lists)
+  for at, student in campus.students {
+    if not models[at].is_in { continue }
+    var cards = List<Text>()
+    for other, name in names {
+      if other == at or not models[other].is_in { continue }
+      uncovered = if models[at].excluded.has(other) { "excluded" } else { "neither" }
+      cards.push(
+        "{name}: {if covers_by_hand(everyone, at, other) { "covered" } else { uncovered }}"
+      )
+    }
+
+    expect standings(student).sorted() == cards
+    expect student.send(Server.backups.mine()).covered == cards.count(it => it.ends_with("covered"))
+  }
+
+  expect campus.officer.send(Server.rounds.one(campus.round.number)).turnout.backups
+    == models.count(model => model.has_backup)
+}
+
 // Returns everyone's partner, as the officer is shown them.
 fn check_published(campus: Campus, models: [Model], lists: [List<Size>]) -> List<Size> {
   rows = campus.officer.send(Server.roster.students(campus.round.number))
@@ -225,13 +317,28 @@ fn check_published(campus: Campus, models: [Model], lists: [List<Size>]) -> List
     partners.push(names.find_where(other => roommate == other) else at)
   }
 
+  first_step = List.filled_by(names.size, at => {
+    if lists[at].has(partners[at]) and lists[partners[at]].has(at) {
+      partners[at]
+    } else {
+      Size(at)
+    }
+  })
+
   (pairings, temptations) = (all_pairings(lists), count_by_hand(lists, partners))
-  expect pairings.has(partners)
-  expect (temptations == 0) == pairings.any(other => count_by_hand(lists, other) == 0)
+  expect pairings.has(first_step)
+  expect (count_by_hand(lists, first_step) == 0)
+    == pairings.any(other => count_by_hand(lists, other) == 0)
+  expect temptations <= count_by_hand(lists, first_step)
+  expect partners == second_step_by_hand(people_of(models, lists), first_step)
+
+  // Several pairings may be stable, and backups mustn't change which one is chosen.
+  expect first_step == matching.find(preferences_of(lists)).partners
 
   report = campus.officer.send(Server.rounds.one(campus.round.number)).report
   unpaired = rows.count(row => row.roommate is none)
   expect report?.temptations == temptations
+  expect report?.backup_pairs == partners.count(at => at < partners[at] and first_step[at] == at)
   expect report?.unpaired == unpaired and report?.pairs == (rows.size - unpaired) / 2
   partners
 }
