@@ -1,6 +1,7 @@
 #!/usr/bin/env python3
 """Takes a large class through a round on the built server, and checks what each student is told."""
 import http.client
+import itertools
 import json
 import os
 import random
@@ -18,16 +19,23 @@ HABITS = ["sleep", "tidiness", "noise", "guests", "warmth", "smoking"]
 PROFILE = {"subject": "", "about": "Hello.", "habits": dict.fromkeys(HABITS, "middle")}
 LONGEST_TEXT = "é" * 990_000  # A request's body may be up to 2 MB.
 MAILBOX = threading.Lock()
+CLIENT_NUMBERS = itertools.count()
+CLIENTS_PER_ADDRESS = 550  # Only 600 can sign up at once from one address.
 
 
 class Client:
-    cookie = ""
+    def __init__(self):
+        self.cookie = ""
+        batch = next(CLIENT_NUMBERS) // CLIENTS_PER_ADDRESS
+        self.source = (f"127.0.0.{1 + batch}", 0) if batch else None
 
     def call(self, export, /, **arguments):
         return self.post(export, arguments, 200)
 
     def post(self, export, arguments, expected_status):
-        connection = http.client.HTTPConnection("127.0.0.1", os.environ["PORT"], timeout=60)
+        connection = http.client.HTTPConnection(
+            "127.0.0.1", os.environ["PORT"], timeout=60, source_address=self.source
+        )
         headers = {"content-type": "application/json", "cookie": self.cookie}
         sent = json.dumps(arguments, ensure_ascii=False).encode()
         connection.request("POST", f"/_calls/{export}", sent, headers)
@@ -94,6 +102,8 @@ def check_long_texts(student):
         ("rankings/remove", {"round": 1, "classmate": LONGEST_TEXT}, 200),
         ("rankings/move", {"round": 1, "classmate": LONGEST_TEXT}, 400),
         ("rankings/keep", {"round": 1, "classmate": LONGEST_TEXT, "shown": PROFILE["habits"]}, 400),
+        ("backups/exclude", {"round": 1, "classmate": LONGEST_TEXT}, 400),
+        ("backups/undo_exclusion", {"round": 1, "classmate": LONGEST_TEXT}, 200),
         ("profiles/save", {"change": {"was": PROFILE, "now": PROFILE | {"about": LONGEST_TEXT}}}, 400),
         ("profiles/save", {"change": {"was": PROFILE, "now": PROFILE | {"subject": LONGEST_TEXT}}}, 400),
         ("classmates/browse", {"search": LONGEST_TEXT, "page": 1}, 200),
@@ -124,14 +134,20 @@ def check_ending_every_pair(officer, students, ids, roommates):
     assert officer.call("rounds/one", number=1) == summary
 
 
-def play_round(pool):
+def fill_round(pool, size):
     officer = Client()
     officer.call("account/sign_in", email="admin@example.com", password=PASSWORD)
     officer.call("rounds/open", details={"title": "Fall", "due": "2999-01-01"})
     join_code = officer.call("rounds/one", number=1)["join_code"]
-    names = [f"student{number}" for number in range(CLASS_SIZE)]
+    names = [f"student{number}" for number in range(size)]
     students = dict(zip(names, pool.map(lambda name: enter(name, join_code), names)))
     ids = {row["name"]: row["id"] for row in officer.call("roster/students", number=1)}
+    return officer, students, ids
+
+
+def play_round(pool):
+    officer, students, ids = fill_round(pool, CLASS_SIZE)
+    names = list(students)
     rankings = make_rankings(names)
 
     def rank(name):
@@ -156,7 +172,7 @@ def play_round(pool):
     check_ending_every_pair(officer, students, ids, roommates)
 
 
-def main():
+def with_server(play):
     settings = {"SMTP": "log", "ADMIN_EMAIL": "admin@example.com", "ADMIN_PASSWORD": PASSWORD}
     with open("server.log", "w") as log:
         server = subprocess.Popen(
@@ -165,10 +181,11 @@ def main():
     try:
         wait_for_log("ready")
         with ThreadPoolExecutor(8) as pool:
-            play_round(pool)
+            play(pool)
     finally:
         server.kill()
         server.wait()
 
 
-main()
+if __name__ == "__main__":
+    with_server(play_round)
