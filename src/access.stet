@@ -122,6 +122,8 @@ pub fn ranking_size(db: State, _: Staff, round: Int, id: Str) -> Size {
 }
 
 pub fn has_backup(db: State, _: Staff, round: Int, id: Str) -> Bool {
+  claim result == stability.class_of(db, round).backup_of(id).is_on
+
   db.read_backup_is_on(round, id)
 }
 
@@ -136,6 +138,12 @@ pub fn pair_students(db: State, _: Staff, round: Int, ids: [Text]) -> Pairing {
     }
   }
 
+  claim every saved: List<List<Text>> {
+    if class.is_read_as(ids, saved) and roommates.by_rankings_alone(ids, saved) returns alone {
+      result.keeps(alone)
+    }
+  }
+
   rankings = ids.map(id => db.still_in(round, db.read_ranking(round, id).best_first))
   applicants = ids.map(id => Applicant {
     id,
@@ -144,6 +152,11 @@ pub fn pair_students(db: State, _: Staff, round: Int, ids: [Text]) -> Pairing {
   })
 
   pairing = roommates.pair(applicants, rankings)
-  proof stability.saving_is_right(class, ids, rankings, pairing)
+  prove identical(roommates.ids_of(applicants)[..], ids)
+  prove every saved: List<List<Text>> {
+    if class.is_read_as(ids, saved) { identical(saved, rankings) }
+  }
+
+  proof stability.saving_is_right(class, ids, applicants, rankings, pairing)
   pairing
 }

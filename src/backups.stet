@@ -4,7 +4,8 @@ import server/backend { User }
 import ../share/ticks { Ticks }
 import ./access { Entrant }
 import ./account
-import ./state { Ranking, State }
+import ./stability { class_of }
+import ./state { Backup, Ranking, State }
 
 // Someone who has left the round has no card, so they're shown by name.
 pub data Leaver { key id: Text, name: Text }
@@ -16,6 +17,18 @@ pub data MyBackup {
   ticks: Ticks,
   covered: Size,
   excluded_leavers: List<Leaver>,
+}
+
+// The backup that a round's result is proved against.
+pub spec fn saved(db: State, round: Int, student: Text) -> Backup {
+  class_of(db, round).backup_of(student)
+}
+
+// The two are the same, apart from whether they exclude this classmate.
+pub spec fn differ_only_at(classmate: Text, earlier: Backup, later: Backup) -> Bool {
+  later.is_on == earlier.is_on and later.ticks == earlier.ticks and every id: Text {
+    id == classmate or later.excluded.has(id) == earlier.excluded.has(id)
+  }
 }
 
 export query mine(user: User, db: State) -> MyBackup {
@@ -33,6 +46,11 @@ export query mine(user: User, db: State) -> MyBackup {
 
 // The ids of the classmates that a student's backup covers now.
 pub fn covered(db: State, viewer: Entrant, ranking: Ranking) -> List<Text> {
+  spec class = class_of(db, viewer.round)
+  proved require identical(ranking.best_first, class.ranking_of(viewer.id))
+  proved require identical(ranking.backup, class.backup_of(viewer.id))
+  claim every id: Text { result.has(id) == class.covers(viewer.id, id) }
+
   if not ranking.backup.is_on { return [] }
   ranked = Set.of(ranking.best_first)
   access.classmates(db, viewer).filter(id => {
@@ -43,6 +61,10 @@ pub fn covered(db: State, viewer: Entrant, ranking: Ranking) -> List<Text> {
 }
 
 export mutation set_on(user: User, edit db: State, round: Int, is_on: Bool) {
+  claim if succeeds {
+    identical(saved(db, round, user.id), Backup { ..saved(old db, round, user.id), is_on })
+  }
+
   entrant = access.entrant(db, user, round)
   var ranking = access.own_ranking(db, entrant)
   ranking.backup.is_on = is_on
@@ -50,6 +72,10 @@ export mutation set_on(user: User, edit db: State, round: Int, is_on: Bool) {
 }
 
 export mutation set_ticks(user: User, edit db: State, round: Int, change: Edit<Ticks>) -> Ticks {
+  claim if succeeds {
+    identical(saved(db, round, user.id), Backup { ..saved(old db, round, user.id), ticks: result })
+  }
+
   entrant = access.entrant(db, user, round)
   var ranking = access.own_ranking(db, entrant)
   chosen = change.over(ranking.backup.ticks)
@@ -60,11 +86,27 @@ export mutation set_ticks(user: User, edit db: State, round: Int, change: Edit<T
 
 // Someone who has left can still be excluded from the ranking, since they may come back.
 export mutation exclude(user: User, edit db: State, round: Int, classmate: Text) {
+  spec earlier = class_of(old db, round)
+  claim if succeeds {
+    saved(db, round, user.id).excluded.has(classmate)
+      and differ_only_at(classmate, earlier.backup_of(user.id), saved(db, round, user.id))
+      and class_of(db, round).ranking_of(user.id)
+        == earlier.ranking_of(user.id).filter(id => id != classmate)
+  }
+
+  // It's never refused while the two are in an open round.
+  claim if (old db).is_open(round)
+      and earlier.is_in(user.id)
+      and earlier.is_in(classmate)
+      and classmate != user.id {
+    succeeds
+  }
+
   entrant = access.entrant(db, user, round)
   if classmate == entrant.id { fail calls.invalid("You can't exclude yourself.") }
   var ranking = access.own_ranking(db, entrant)
-  if ranking.backup.excluded.has(classmate) { return }
-  if not db.entries.has((round, classmate)) and not ranking.best_first.has(classmate) {
+  is_known = ranking.best_first.has(classmate) or ranking.backup.excluded.has(classmate)
+  if not is_known and not db.entries.has((round, classmate)) {
     fail calls.invalid("That classmate isn't in this round anymore.")
   }
 
@@ -74,6 +116,9 @@ export mutation exclude(user: User, edit db: State, round: Int, classmate: Text)
 }
 
 export mutation undo_exclusion(user: User, edit db: State, round: Int, classmate: Text) {
+  claim if succeeds { not saved(db, round, user.id).excluded.has(classmate) }
+  claim differ_only_at(classmate, saved(old db, round, user.id), saved(db, round, user.id))
+
   entrant = access.entrant(db, user, round)
   var ranking = access.own_ranking(db, entrant)
   ranking.backup.excluded.swap_remove(classmate)

@@ -42,8 +42,10 @@ export query browse(
   only: Standing? = none,
 ) -> Found {
   viewer = access.viewer(db, user)
-  standings = standings_for(db, viewer)
-  var found = access.classmates(db, viewer).map(id => describe(db, viewer, id, standings.get(id)))
+  ranking = access.own_ranking(db, viewer)
+  covered = Set.of(backups.covered(db, viewer, ranking))
+  var found = access.classmates(db, viewer)
+    .map(id => describe(db, viewer, id, standing_of(id, covered, ranking.backup.excluded)))
   if only is not none { found.retain(classmate => classmate.standing == only) }
 
   // The search may be very long, so it's folded just once.
@@ -58,12 +60,8 @@ export query browse(
   Found { classmates, total: found.size, page: shown, page_count }
 }
 
-fn standings_for(db: State, viewer: Entrant) -> Map<Text, Standing> {
-  ranking = access.own_ranking(db, viewer)
-  var standings = Map<Text, Standing>()
-  for id in backups.covered(db, viewer, ranking) { standings[id] = :covered }
-  for id in ranking.backup.excluded { standings[id] = :excluded }
-  standings
+fn standing_of(id: Str, covered: Set<Text>, excluded: Set<Text>) -> Standing? {
+  if excluded.has(id) { :excluded } else if covered.has(id) { :covered } else { none }
 }
 
 fn is_match(classmate: Classmate, folded_search: Str, must_share: Habit?) -> Bool {

@@ -2,8 +2,10 @@
 import calls { Seen }
 import server/backend { Staff, Tx }
 import ./access
+import ./pairing/roommates
 import ./result_mail
 import ./rounds { Turnout }
+import ./stability
 import ./state { Outcome, Placement, Round, State }
 
 // `seen` is the turnout that the officer was shown, since closing can't be undone.
@@ -14,6 +16,18 @@ export mutation close(staff: Staff, edit db: State, edit tx: Tx, number: Int, se
     fails calls.CallError(refusal)
       and closable(old db, staff, number, seen) fails reason
       and identical(refusal, reason)
+  }
+
+  // A backup never changes a pair that the rankings alone would make.
+  spec ids = (old db).students_in(number)
+  claim every rankings: List<List<Text>> {
+    if succeeds
+        and stability.class_of(old db, number).is_read_as(ids, rankings)
+        and roommates.by_rankings_alone(ids, rankings) returns alone {
+      every at, id in ids {
+        alone[at] is none or db.placements.row((number, id))?.roommate == alone[at]
+      }
+    }
   }
 
   round = closable(db, staff, number, seen)

@@ -1,14 +1,16 @@
 // Proves that what a student is told doesn't depend on anyone else's ranking, and that what an
-// officer is told depends only on the rankings' lengths. A ranking includes the habits that its
-// student has accepted, which its marks come from. Nothing calls this.
+// officer is told depends only on the rankings' lengths, and on whose backup is on. A ranking
+// includes its backup, its exclusions and the habits that its marks come from. Nothing calls this.
 //
 // Each proof makes the same call on two servers that differ only in their rankings. Closing a round
 // works the rankings into its result, which access.tests covers instead.
 import calls { Edit, Seen }
 import server/backend { Now, Staff, Tx, User }
 import ../share/habits { Habit, Habits }
+import ../share/ticks { Ticks }
 import ./account
-import ./classmates
+import ./backups
+import ./classmates { Standing }
 import ./closing
 import ./entries
 import ./notices
@@ -48,7 +50,8 @@ pub type StudentQuery =
   | result
   | notice
   | ranking
-  | browse(search: Text, must_share: Habit?, page: Int)
+  | backup
+  | browse(search: Text, must_share: Habit?, page: Int, only: Standing?)
 
 type StudentAnswer =
   | name(Text)
@@ -57,6 +60,7 @@ type StudentAnswer =
   | result(results.MyResult?)
   | notice(notices.MyNotice?)
   | ranking(rankings.MyRanking)
+  | backup(backups.MyBackup)
   | browse(classmates.Found)
 
 fn StudentQuery.ask(self, user: User, db: State) -> StudentAnswer {
@@ -67,8 +71,9 @@ fn StudentQuery.ask(self, user: User, db: State) -> StudentAnswer {
     :result => :result(results.mine(user, db))
     :notice => :notice(notices.mine(user, db))
     :ranking => :ranking(rankings.mine(user, db))
-    :browse(search, must_share, page) =>
-      :browse(classmates.browse(user, db, search, must_share, page))
+    :backup => :backup(backups.mine(user, db))
+    :browse(search, must_share, page, only) =>
+      :browse(classmates.browse(user, db, search, must_share, page, only))
   }
 }
 
@@ -83,6 +88,9 @@ pub fn queries_hide_others_rankings(
 
   told = reply(() => query.ask(user, db))
   twin_told = reply(() => query.ask(user, twin))
+  prove if query is :progress { identical(told, twin_told) }
+  prove if query is :backup { identical(told, twin_told) }
+  prove if query is :browse(_, _, _, _) { identical(told, twin_told) }
   prove identical(told, twin_told) by { cases query }
   proof_only(identical(told, twin_told))
 }
@@ -97,17 +105,27 @@ pub type StudentChange =
   | remove(round: Int, classmate: Text)
   | move(round: Int, classmate: Text, before: Text?)
   | keep(round: Int, classmate: Text, shown: Habits)
+  | set_on(round: Int, is_on: Bool)
+  | set_ticks(round: Int, change: Edit<Ticks>)
+  | exclude(round: Int, classmate: Text)
+  | undo_exclusion(round: Int, classmate: Text)
 
-// Only saving a profile has a result.
-fn StudentChange.make(self, user: User, edit db: State, edit tx: Tx) -> Profile? {
+type Saved = profile(Profile?) | ticks(Ticks)
+
+// Only saving a profile or ticks has a result.
+fn StudentChange.make(self, user: User, edit db: State, edit tx: Tx) -> Saved? {
   match self {
-    :save_profile(change) => return profiles.save(user, edit db, edit tx, change)
+    :save_profile(change) => return :profile(profiles.save(user, edit db, edit tx, change))
     :join(round, code) => entries.join(user, edit db, edit tx, round, code)
     :leave(round) => entries.leave(user, edit db, round)
     :add(round, classmate) => rankings.add(user, edit db, round, classmate)
     :remove(round, classmate) => rankings.remove(user, edit db, round, classmate)
     :move(round, classmate, before) => rankings.move(user, edit db, round, classmate, before)
     :keep(round, classmate, shown) => rankings.keep(user, edit db, round, classmate, shown)
+    :set_on(round, is_on) => backups.set_on(user, edit db, round, is_on)
+    :set_ticks(round, change) => return :ticks(backups.set_ticks(user, edit db, round, change))
+    :exclude(round, classmate) => backups.exclude(user, edit db, round, classmate)
+    :undo_exclusion(round, classmate) => backups.undo_exclusion(user, edit db, round, classmate)
   }
 
   none
@@ -153,7 +171,7 @@ pub fn changes_copy_no_ranking(
 
 // Even the arguments of these are secret.
 spec fn StudentChange.is_to_ranking(self) -> Bool {
-  self is :add(_, _) | :remove(_, _) | :move(_, _, _) | :keep(_, _, _)
+  not (self is :save_profile(_) | :join(_, _) | :leave(_))
 }
 
 // To everyone else, the server is alike before and after a "Keep", so they can't tell that it was
@@ -167,12 +185,15 @@ pub fn keeping_is_unseen(edit db: State, user: User, round: Int, classmate: Text
 
 // ## Officers
 
-// The rankings may list anyone, in any order, as long as each keeps its length.
+// The rankings may list anyone, in any order, as long as each keeps its length. The backups may
+// have any ticks and exclusions.
 spec fn are_alike_to_officers(db: State, twin: State) -> Bool {
   db.differs_only_in_rankings(twin) and every round: Int {
     every student: Text {
       stability.class_of(db, round).ranking_of(student).size
-        == stability.class_of(twin, round).ranking_of(student).size
+          == stability.class_of(twin, round).ranking_of(student).size
+        and stability.class_of(db, round).backup_of(student).is_on
+          == stability.class_of(twin, round).backup_of(student).is_on
     }
   }
 }

@@ -6,6 +6,7 @@ import ../share/habits { Habits }
 import ../share/ordering
 import ./access { Entrant }
 import ./account
+import ./backups
 import ./marks { Mark }
 import ./rounds { Details }
 import ./stability
@@ -79,6 +80,16 @@ export mutation add(user: User, edit db: State, round: Int, classmate: Text) {
       }
   }
 
+  claim if succeeds {
+    not backups.saved(db, round, user.id).excluded.has(classmate)
+  }
+
+  claim backups.differ_only_at(
+    classmate,
+    backups.saved(old db, round, user.id),
+    backups.saved(db, round, user.id),
+  )
+
   entrant = access.entrant(db, user, round)
   if classmate == entrant.id { fail calls.invalid("You can't rank yourself.") }
   if not db.entries.has((round, classmate)) {
@@ -106,6 +117,9 @@ export mutation remove(user: User, edit db: State, round: Int, classmate: Text) 
     id == classmate
       or db.accepted_habits(round, user.id, id) == (old db).accepted_habits(round, user.id, id)
   }
+
+  // It doesn't exclude them.
+  claim identical(backups.saved(db, round, user.id), backups.saved(old db, round, user.id))
 
   entrant = access.entrant(db, user, round)
   var ranking = access.own_ranking(db, entrant)

@@ -29,6 +29,19 @@ spec fn State.rankings_are_well_formed(self) -> Bool {
   }
 }
 
+spec fn State.ranks_nobody_excluded(self) -> Bool {
+  every key: (Int, Text) {
+    if @rankings.row(key) is some(stored)
+        and stored.read(private_rows.read_as(key.1)) is some(ranking) {
+      ranking.has_nobody_excluded()
+    }
+  }
+}
+
+pub spec fn Ranking.has_nobody_excluded(self) -> Bool {
+  every id in @best_first { not @backup.excluded.has(id) }
+}
+
 // Each result is from a closed round, and two roommates agree on whether their pair has ended.
 spec fn State.pairs_are_whole(self) -> Bool {
   every key: (Int, Text) {
@@ -75,10 +88,24 @@ spec fn State.notices_are_current(self) -> Bool {
   }
 }
 
+pub proof fn nobody_gets_whom_they_excluded(
+  db: State,
+  round: Int,
+  temptations: Size,
+  student: Text,
+) {
+  require db.ranks_nobody_excluded() and db.entries.row((round, student)) is not none
+  require stability.class_of(db, round).is_right_result(db.placements, temptations)
+  claim if db.placements.row((round, student))?.roommate is some(roommate) {
+    not stability.class_of(db, round).has_excluded(student, roommate)
+  }
+}
+
 pub proof fn a_new_server_is_sound() {
   claim State {}.has_one_open_round_at_most()
   claim State {}.entries_are_whole()
   claim State {}.rankings_are_well_formed()
+  claim State {}.ranks_nobody_excluded()
   claim State {}.pairs_are_whole()
   claim State {}.pairs_nobody_twice()
   claim State {}.notices_are_current()

@@ -5,30 +5,36 @@ part stability_proof
 
 import server/private_rows { Private }
 import server/store
-import ./state { Entry, Placement, PlacementIndexes, Ranking, State }
+import ../share/habits { Level }
+import ../share/ticks { Answers }
+import ./state { Backup, Entry, Placement, PlacementIndexes, Ranking, State, Student }
 
 pub type Placements = store.Table<(Int, Text), Placement, store.InMemory, PlacementIndexes>
 
-// One round's students and their rankings.
+// One round's students, with their habits, rankings and backups.
 pub data Class {
   round: Int,
+  students: store.Table<Text, Student>,
   entries: store.Table<(Int, Text), Entry>,
   rankings: store.Table<(Int, Text), Private<Ranking>>,
 }
 
 pub spec fn class_of(db: State, round: Int) -> Class {
-  Class { round, entries: db.entries, rankings: db.saved_rankings() }
+  Class { round, students: db.students, entries: db.entries, rankings: db.saved_rankings() }
 }
 
 // Whether `placements` is a result that the round may close with.
 pub spec fn Class.is_right_result(self, placements: Placements, temptations: Size) -> Bool {
   opaque
 
-  has_stable_pairing = any others: Placements { @is_stable(others) }
+  rankings_allow_stable = any others: Placements {
+    @is_pairing_by_rankings(others) and @tempts_nobody(others)
+  }
+
   @is_pairing(placements)
     and @wastes_no_pair(placements)
-    and @is_stable(placements) == has_stable_pairing
-    and (temptations == 0) == has_stable_pairing
+    and (@tempts_nobody(placements) or not rankings_allow_stable)
+    and (temptations == 0) == @tempts_nobody(placements)
     and any pairs: List<(Text, Text)> {
       pairs.size == temptations and @are_all_tempted(placements, pairs)
     }
@@ -46,6 +52,14 @@ spec fn Class.is_pairing(self, placements: Placements) -> Bool {
   }
 }
 
+spec fn Class.is_pairing_by_rankings(self, placements: Placements) -> Bool {
+  @is_pairing(placements) and every student: Text {
+    if @is_in(student) and @roommate_of(placements, student) is some(roommate) {
+      @ranking_of(student).has(roommate)
+    }
+  }
+}
+
 spec fn Class.wastes_no_pair(self, placements: Placements) -> Bool {
   every one: Text {
     every other: Text {
@@ -56,8 +70,8 @@ spec fn Class.wastes_no_pair(self, placements: Placements) -> Bool {
   }
 }
 
-spec fn Class.is_stable(self, placements: Placements) -> Bool {
-  @is_pairing(placements) and every one: Text {
+spec fn Class.tempts_nobody(self, placements: Placements) -> Bool {
+  every one: Text {
     every other: Text { not @are_tempted(placements, one, other) }
   }
 }
@@ -83,7 +97,7 @@ spec fn Class.are_tempted(self, placements: Placements, one: Text, other: Text) 
     and would_rather(@ranking_of(other), one, @roommate_of(placements, other))
 }
 
-// A student would rather have anyone that they listed than nobody.
+// A student would rather have anyone that they ranked than nobody, or than someone they didn't.
 spec fn would_rather(ranking: [Text], other: Text, roommate: Text?) -> Bool {
   place = ranking.find(other) else return false
   current = roommate else return true
@@ -94,8 +108,34 @@ spec fn Class.are_mutual(self, one: Text, other: Text) -> Bool {
   one != other
     and @is_in(one)
     and @is_in(other)
-    and @ranking_of(one).has(other)
-    and @ranking_of(other).has(one)
+    and @has_listed(one, other)
+    and @has_listed(other, one)
+}
+
+spec fn Class.has_listed(self, student: Text, other: Text) -> Bool {
+  @ranking_of(student).has(other) or @covers(student, other)
+}
+
+pub spec fn Class.covers(self, student: Text, other: Text) -> Bool {
+  backup = @backup_of(student)
+  theirs = @students.row(other)?.profile.habits else return false
+  backup.is_on
+    and other != student
+    and @is_in(other)
+    and not @ranking_of(student).has(other)
+    and not backup.excluded.has(other)
+    and is_ticked(backup.ticks.sleep, theirs.sleep)
+    and is_ticked(backup.ticks.tidiness, theirs.tidiness)
+    and is_ticked(backup.ticks.noise, theirs.noise)
+    and is_ticked(backup.ticks.guests, theirs.guests)
+    and is_ticked(backup.ticks.warmth, theirs.warmth)
+    and is_ticked(backup.ticks.smoking, theirs.smoking)
+}
+
+spec fn is_ticked(answers: Answers, level: Level) -> Bool {
+  (level is :low and answers.low)
+    or (level is :middle and answers.middle)
+    or (level is :high and answers.high)
 }
 
 pub spec fn Class.is_in(self, student: Text) -> Bool { @entries.row((@round, student)) is not none }
@@ -103,6 +143,15 @@ pub spec fn Class.is_in(self, student: Text) -> Bool { @entries.row((@round, stu
 pub spec fn Class.ranking_of(self, student: Text) -> List<Text> {
   stored = @rankings.row((@round, student)) else return []
   stored.read(private_rows.read_as(student))?.best_first else []
+}
+
+pub spec fn Class.backup_of(self, student: Text) -> Backup {
+  stored = @rankings.row((@round, student)) else return Backup {}
+  stored.read(private_rows.read_as(student))?.backup else Backup {}
+}
+
+pub spec fn Class.has_excluded(self, student: Text, other: Text) -> Bool {
+  @backup_of(student).excluded.has(other)
 }
 
 spec fn Class.roommate_of(self, placements: Placements, student: Text) -> Text? {

@@ -1,6 +1,7 @@
 // Carries what pairing/ proves about numbered students over to the saved rows. None of this runs.
 part of stability
 
+import ./pairing/leftovers { Applicant }
 import ./pairing/matching { Matching }
 import ./pairing/preferences { Preferences }
 import ./pairing/roommates { Pairing }
@@ -25,6 +26,29 @@ spec fn Class.is_numbered_as(self, ids: [Text], wishes: Preferences) -> Bool {
   }
 }
 
+// `applicants` has the saved habits and backup of each of `ids`.
+pub spec fn Class.has_applicants(self, ids: [Text], applicants: [Applicant]) -> Bool {
+  applicants.size == ids.size and every at, id in ids {
+    applicants[at].id == id
+      and @students.row(id)?.profile.habits == applicants[at].habits
+      and identical(applicants[at].backup, @backup_of(id))
+  }
+}
+
+spec fn Class.lists_as(self, ids: [Text], wishes: Preferences, applicants: [Applicant]) -> Bool {
+  wishes.size() == ids.size and applicants.size == ids.size and every one in 0..ids.size {
+    every other in 0..ids.size {
+      one == other
+        or leftovers.has_listed(wishes, applicants, one, other) == @has_listed(ids[one], ids[other])
+    }
+  }
+}
+
+proof fn same_lists(class: Class, ids: [Text], wishes: Preferences, applicants: [Applicant]) {
+  require class.is_numbered_as(ids, wishes) and class.has_applicants(ids, applicants)
+  claim class.lists_as(ids, wishes, applicants)
+}
+
 // `placements` and `partners` give everyone the same roommate.
 spec fn Class.agree(self, ids: [Text], placements: Placements, partners: [Size]) -> Bool {
   partners.size == ids.size and every student, partner in partners {
@@ -46,7 +70,21 @@ proof fn same_pairing(
   partners: [Size],
 ) {
   require class.is_numbered_as(ids, wishes) and class.agree(ids, placements, partners)
-  claim class.is_pairing(placements) == wishes.is_pairing(partners)
+  claim class.is_pairing_by_rankings(placements) == wishes.is_pairing(partners)
+}
+
+proof fn same_full_pairing(
+  class: Class,
+  ids: [Text],
+  wishes: Preferences,
+  applicants: [Applicant],
+  placements: Placements,
+  partners: [Size],
+) {
+  require class.has_roll(ids) and class.agree(ids, placements, partners)
+  require class.lists_as(ids, wishes, applicants)
+  require leftovers.is_full_pairing(wishes, applicants, partners)
+  claim class.is_pairing(placements) and class.wastes_no_pair(placements)
 }
 
 proof fn same_temptation(
@@ -59,9 +97,9 @@ proof fn same_temptation(
   other: Size,
 ) {
   require class.is_numbered_as(ids, wishes) and class.agree(ids, placements, partners)
-  require wishes.is_pairing(partners) and one < ids.size and other < ids.size
+  require one < ids.size and other < ids.size
   claim class.are_tempted(placements, ids[one], ids[other])
-    == wishes.are_tempted(partners, one, other)
+    == (one != other and wishes.are_tempted(partners, one, other))
 }
 
 proof fn same_stability(
@@ -72,7 +110,8 @@ proof fn same_stability(
   partners: [Size],
 ) {
   require class.is_numbered_as(ids, wishes) and class.agree(ids, placements, partners)
-  claim class.is_stable(placements) == wishes.is_stable(partners)
+  claim (class.is_pairing_by_rankings(placements) and class.tempts_nobody(placements))
+    == wishes.is_stable(partners)
 
   same_pairing(class, ids, wishes, placements, partners)
   if wishes.is_pairing(partners) {
@@ -87,7 +126,8 @@ proof fn same_stability(
 
 // Any stable pairing that could be saved is one that the algorithm's claims cover.
 proof fn can_be_numbered(class: Class, ids: [Text], wishes: Preferences, placements: Placements) {
-  require class.is_numbered_as(ids, wishes) and class.is_stable(placements)
+  require class.is_numbered_as(ids, wishes)
+  require class.is_pairing_by_rankings(placements) and class.tempts_nobody(placements)
   claim any partners: List<Size> { wishes.is_stable(partners) }
 
   partners = ids.map(id => Size(ids.find(class.roommate_of(placements, id) else id) else 0))
@@ -98,11 +138,12 @@ proof fn same_count(
   class: Class,
   ids: [Text],
   wishes: Preferences,
+  applicants: [Applicant],
   placements: Placements,
   found: Matching,
 ) {
   require class.is_numbered_as(ids, wishes) and class.agree(ids, placements, found.partners)
-  require found.is_right_for(wishes)
+  require found.is_final_for(wishes, applicants)
   claim any pairs: List<(Text, Text)> {
     pairs.size == found.tempted.size and class.are_all_tempted(placements, pairs)
   }
@@ -110,7 +151,7 @@ proof fn same_count(
   prove every one in 0..ids.size {
     every other in 0..ids.size {
       class.are_tempted(placements, ids[one], ids[other])
-        == wishes.are_tempted(found.partners, one, other)
+        == (one != other and wishes.are_tempted(found.partners, one, other))
     }
   } by {
     same_temptation(class, ids, wishes, placements, found.partners, one, other)
@@ -140,19 +181,22 @@ proof fn carries_over(
   class: Class,
   ids: [Text],
   wishes: Preferences,
+  applicants: [Applicant],
   placements: Placements,
   found: Matching,
 ) {
   require class.is_numbered_as(ids, wishes) and class.agree(ids, placements, found.partners)
-  require found.is_right_for(wishes)
+  require class.has_applicants(ids, applicants) and found.is_final_for(wishes, applicants)
   claim class.is_right_result(placements, found.tempted.size)
 
-  same_pairing(class, ids, wishes, placements, found.partners)
-  same_stability(class, ids, wishes, placements, found.partners)
-  same_count(class, ids, wishes, placements, found)
-  prove class.wastes_no_pair(placements)
+  same_lists(class, ids, wishes, applicants)
+  same_full_pairing(class, ids, wishes, applicants, placements, found.partners)
+  same_count(class, ids, wishes, applicants, placements, found)
+  prove (found.tempted.size == 0) == class.tempts_nobody(placements)
   prove every others: Placements {
-    if class.is_stable(others) { class.is_stable(placements) }
+    if class.is_pairing_by_rankings(others) and class.tempts_nobody(others) {
+      found.tempted.size == 0
+    }
   } by {
     can_be_numbered(class, ids, wishes, others)
   }
@@ -226,8 +270,15 @@ proof fn numbering_keeps_order(
 }
 
 // Saving what `roommates.pair` returns gives a right result.
-pub proof fn saving_is_right(class: Class, ids: [Text], rankings: [List<Text>], pairing: Pairing) {
-  require class.is_read_as(ids, rankings) and pairing.is_right_for(ids, rankings)
+pub proof fn saving_is_right(
+  class: Class,
+  ids: [Text],
+  applicants: [Applicant],
+  rankings: [List<Text>],
+  pairing: Pairing,
+) {
+  require class.is_read_as(ids, rankings) and class.has_applicants(ids, applicants)
+  require pairing.is_right_for(ids, applicants, rankings)
   claim every placements: Placements {
     if class.is_saved_as(ids, pairing, placements) {
       class.is_right_result(placements, pairing.temptations)
@@ -238,7 +289,7 @@ pub proof fn saving_is_right(class: Class, ids: [Text], rankings: [List<Text>], 
     every found: Matching {
       every placements: Placements {
         if roommates.are_numbered(ids, rankings, wishes)
-            and found.is_right_for(wishes)
+            and found.is_final_for(wishes, applicants)
             and pairing.names(ids, found)
             and class.is_saved_as(ids, pairing, placements) {
           class.is_right_result(placements, pairing.temptations)
@@ -247,6 +298,6 @@ pub proof fn saving_is_right(class: Class, ids: [Text], rankings: [List<Text>], 
     }
   } by {
     numbering_keeps_order(class, ids, rankings, wishes)
-    carries_over(class, ids, wishes, placements, found)
+    carries_over(class, ids, wishes, applicants, placements, found)
   }
 }

@@ -54,6 +54,8 @@ pub data Ranking {
 }
 
 pub fn Ranking.remove(edit self, classmate: Text) {
+  claim if (old @best_first).all_distinct(id => id) { @best_first.all_distinct(id => id) }
+
   @best_first.retain(id => id != classmate)
   _ = @accepted.swap_remove(classmate)
 }
@@ -173,6 +175,17 @@ fn State.read_part<T: Owned>(self, number: Int, student: Str, part_of: fn(Rankin
 }
 
 pub fn State.save_ranking(edit self, number: Int, student: Str, take ranking: Ranking) {
+  // With these, a change only has to show the rules of the one ranking that it saves.
+  claim if (old self).ranks_nobody_excluded() and ranking.has_nobody_excluded() {
+    @ranks_nobody_excluded()
+  }
+
+  claim if (old self).rankings_are_well_formed()
+      and not ranking.best_first.has(student)
+      and ranking.best_first.all_distinct(id => id) {
+    @rankings_are_well_formed()
+  }
+
   @rankings.put((number, student), Private(student, ranking))
 }
 
@@ -302,6 +315,7 @@ pub State is saved_state.Stored {
       proved require if before.has_one_open_round_at_most() { after.has_one_open_round_at_most() }
       proved require if before.entries_are_whole() { after.entries_are_whole() }
       proved require if before.rankings_are_well_formed() { after.rankings_are_well_formed() }
+      proved require if before.ranks_nobody_excluded() { after.ranks_nobody_excluded() }
       proved require if before.pairs_are_whole() { after.pairs_are_whole() }
       proved require if before.has_one_open_round_at_most()
           and before.entries_are_whole()

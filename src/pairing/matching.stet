@@ -28,9 +28,22 @@ pub fn find(wishes: Preferences) -> Matching {
 
 // The second step. It leaves nobody worse off, so it can end a temptation but never start one.
 pub fn Matching.with_backups(self, wishes: Preferences, applicants: [Applicant]) -> Matching {
+  require applicants.size == wishes.size()
+  proved require @is_right_for(wishes)
+  claim result.is_final_for(wishes, applicants)
+  claim leftovers.keeps_pairs(@partners, result.partners)
+
   partners = leftovers.pairing(wishes, applicants, @partners)
   tempted = @tempted.filter(((one, other)) => wishes.are_tempted(partners, one, other))
   Matching { partners, tempted }
+}
+
+pub spec fn Matching.is_final_for(self, wishes: Preferences, applicants: [Applicant]) -> Bool {
+  leftovers.is_full_pairing(wishes, applicants, @partners)
+    and are_all_tempted(wishes, @partners, @tempted)
+    and every others: List<Size> {
+      if wishes.is_stable(others) { @tempted.is_empty() }
+    }
 }
 
 // All that `find` claims, for its callers to pass on.

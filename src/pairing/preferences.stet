@@ -1,7 +1,8 @@
 // Who would like to live with whom, and what it means for a pairing to be stable.
 //
 // Here students are numbered from 0. A pairing is a list of everyone's partner, in which
-// a student who is unpaired is their own partner.
+// a student who is unpaired is their own partner. A list is a ranking, and backups play no part
+// here.
 
 // Each student's list has the classmates that they could live with, best first.
 pub type Preferences { pub readonly lists: List<List<Size>> }

@@ -12,19 +12,33 @@ pub data Pairing { roommates: List<Text?>, temptations: Size, backup_pairs: Size
 // Each student has one ranking, which may list only the others, and each of them once.
 pub fn pair(applicants: [Applicant], rankings: [List<Text>]) -> Pairing {
   require applicants.size == rankings.size
-  claim result.is_right_for(ids_of(applicants), rankings)
+  claim result.is_right_for(ids_of(applicants), applicants, rankings)
+  claim if by_rankings_alone(ids_of(applicants), rankings) returns alone { result.keeps(alone) }
 
   ids = ids_of(applicants)
   wishes = numbered(ids, rankings)
   first = matching.find(wishes)
   found = first.with_backups(wishes, applicants)
-  roommates = List.filled_by(ids.size, student => {
-    partner = found.partners[student]
-    if partner == student { none } else { some(copy ids[partner]) }
-  })
-
+  roommates = named(ids, found.partners)
   newly_paired = found.partners.count(student => found.partners[student] != first.partners[student])
   Pairing { roommates, temptations: found.tempted.size, backup_pairs: newly_paired / 2 }
+}
+
+// Everyone's roommate, had there been no second step. Only claims call this.
+pub fn by_rankings_alone(ids: [Text], rankings: [List<Text>]) -> List<Text?> {
+  named(ids, matching.find(numbered(ids, rankings)).partners)
+}
+
+pub spec fn Pairing.keeps(self, earlier: [Text?]) -> Bool {
+  @roommates.size == earlier.size
+    and every at, roommate in earlier { roommate is none or @roommates[at] == roommate }
+}
+
+fn named(ids: [Text], partners: [Size]) -> List<Text?> {
+  List.filled_by(ids.size, student => {
+    partner = partners[student]
+    if partner == student { none } else { some(copy ids[partner]) }
+  })
 }
 
 pub fn ids_of(applicants: [Applicant]) -> List<Text> { applicants.map(applicant => applicant.id) }
@@ -45,10 +59,17 @@ fn numbered(ids: [Text], rankings: [List<Text>]) -> Preferences {
 }
 
 // It's a right answer for these rankings, with each student's number turned back into their id.
-pub spec fn Pairing.is_right_for(self, ids: [Text], rankings: [List<Text>]) -> Bool {
+pub spec fn Pairing.is_right_for(
+  self,
+  ids: [Text],
+  applicants: [Applicant],
+  rankings: [List<Text>],
+) -> Bool {
   any wishes: Preferences {
     any found: Matching {
-      are_numbered(ids, rankings, wishes) and found.is_right_for(wishes) and @names(ids, found)
+      are_numbered(ids, rankings, wishes)
+        and found.is_final_for(wishes, applicants)
+        and @names(ids, found)
     }
   }
 }
