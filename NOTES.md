@@ -14,7 +14,7 @@ Pairing
 - Two students who listed each other are never both left unpaired.
 - Nobody has two roommates at once.
 - A pair is ended for both or for neither, and only by an officer. That can't be undone.
-- Once a round has closed, its students, its rankings, who was paired, its counts and its verdict never change, even when a pair is ended.
+- Once a round has closed, its students, its rankings and backups, who was paired, its counts and its verdict never change, even when a pair is ended.
 - At most one round is open.
 - Everyone in a round has a profile, and nobody ranks themselves, anyone twice, or anyone whom they're excluding.
 
@@ -25,7 +25,7 @@ Who may see and do what
 - Students never see where anybody ranked them, or whether anybody did, beyond what their own result implies.
 - Nobody but a ranking's own student can learn anything from its marks, or from their pressing "Keep".
 - Beyond what the result implies, classmates learn nothing of a backup or its exclusions, and officers learn only whether it's on and the ranking's length.
-- Nobody is told which step made a pair. Officers are told how many pairs the second made.
+- Nobody is told which step made a pair. Officers are told how many pairs the second made. The result can still imply it, as when a student gets someone whom they didn't rank.
 - Only officers learn that the rankings allow no stable pairing. That includes an officer who was a student in that round.
 - **A housing officer** opens, edits and closes rounds, and can take a student out of an open one, or end a pair in a closed one. They see who has joined, their profiles, how many classmates each has ranked, whose backup is on, and the result. They never see a ranking, or who is tempted, beyond what those imply, and they can't take part in a round.
 - **An admin** is an officer who also gives out roles.
