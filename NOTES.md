@@ -1,11 +1,13 @@
 # Notes
 
 ## Open questions
-- **Should a backup cover a former roommate, whose pair the office ended?** For now it does, since nothing carries over between rounds. So the two can be paired again, unless one excludes the other.
+- **Should former roommates be kept apart even if both rank each other?** For now they aren't, and closing can pair them again. Passing over them would break three rules below: that the first step goes by the rankings alone, that it's stable whenever they allow, and that two who listed each other are never both unpaired. One of them ranking the other is never enough. To keep them apart always, "Add" would have to refuse a former roommate, and the rankings that already have one would have to be changed.
 
 ## Rules that must always hold
 Pairing
-- A student has *listed* everyone whom they ranked, whatever their habits, or whom their backup covers. While it's on, a backup *covers* each classmate whose six answers are all ticked, and whom the student has neither ranked nor excluded. Habits count as they are at closing.
+- A student has *listed* everyone whom they ranked, whatever their habits, or whom their backup covers. While it's on, a backup *covers* each classmate whose six answers are all ticked, who isn't a former roommate, and whom the student has neither ranked nor excluded. Habits count as they are at closing.
+- Two students are *former roommates* in every round after one whose pair of them an officer ended, whichever release it was ended on. Nothing else makes them so, and nothing clears it. A student may have several.
+- A backup never gives a student a former roommate. So the two are paired again only if both rank each other.
 - Closing first pairs by the rankings alone, and then pairs those left over who have listed each other. A backup never changes a pair that the rankings alone would make.
 - Whenever the rankings alone allow a stable pairing, the published one is stable. A pairing is stable if it has no temptation, which is two students who ranked each other and would both rather be together than where they are. A student would rather have anyone they ranked than nobody, or than a roommate whom they didn't rank.
 - When they allow none, the first step is greedy for the whole round, however few students are the cause. The officer is told exactly how many temptations remain after both steps, and that the pairing is stable if there are none.
@@ -25,6 +27,7 @@ Who may see and do what
 - Students never see where anybody ranked them, or whether anybody did, beyond what their own result implies.
 - Nobody but a ranking's own student can learn anything from its marks, or from their pressing "Keep".
 - Beyond what the result implies, classmates learn nothing of a backup or its exclusions, and officers learn only whether it's on and the ranking's length.
+- Only the two students and the office can tell that they're former roommates.
 - Nobody is told which step made a pair. Officers are told how many pairs the second made. The result can still imply it, as when a student gets someone whom they didn't rank.
 - Only officers learn that the rankings allow no stable pairing. That includes an officer who was a student in that round.
 - **A housing officer** opens, edits and closes rounds, and can take a student out of an open one, or end a pair in a closed one. They see who has joined, their profiles, how many classmates each has ranked, whose backup is on, and the result. They never see a ranking, or who is tempted, beyond what those imply, and they can't take part in a round.
@@ -49,6 +52,7 @@ Who may see and do what
 - A profile can be edited at any time, even after the round has closed.
 - Everyone in a round is mailed when it closes. The mail doesn't give the result.
 - When a pair is ended, both students get one mail, which names no roommate, even if one has been disabled or made an officer. Ending it again changes nothing and sends nothing, even if the two have been paired again since. Disabling a student doesn't end their pair.
+- Former roommates each see "Former roommate" on the other's card, whether or not their backup is on, and beside any rank or exclusion. It isn't an exclusion, and either can still rank or exclude the other. Before an officer ends a pair, they're told what it will mean for later rounds.
 - A student whose pair was ended may join any open round. The closed round lists the pair as "Ended", and its spreadsheet gives both the result "ended", with no roommate.
 - A student gets one mail each time that they're taken out, may rejoin with the code, and isn't counted as unpaired. There's no such mail or notice for one who leaves, is disabled, is made an officer or wasn't in the round.
 - A home page shows only the latest notice about being unpaired, ended or taken out, with its round, and none while the student is in a round. The last two go for good when the student next joins one. The first shows again if they leave, for as long as it's their latest result.
