@@ -98,6 +98,10 @@ pub fn own_roommate(db: State, user: User, round: Int) -> (Text, Student)? {
   (id, student(db, id))
 }
 
+pub fn own_former_roommates(db: State, viewer: Entrant) -> Set<Text> {
+  db.former_roommates(viewer.round, viewer.id)
+}
+
 pub fn own_notice(db: State, user: User) -> Notice? { db.notices.get(user.id) }
 
 pub fn was_unpaired(db: State, user: User, round: Int) -> Bool {
@@ -149,6 +153,7 @@ pub fn pair_students(db: State, _: Staff, round: Int, ids: [Text]) -> Pairing {
     id,
     habits: student(db, id).profile.habits,
     backup: db.read_backup(round, id),
+    former_roommates: db.former_roommates(round, id),
   })
 
   pairing = roommates.pair(applicants, rankings)

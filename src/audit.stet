@@ -4,8 +4,8 @@ import ../share/habits { Habit, Habits }
 import ../share/ticks { Ticks }
 import ./state { Backup }
 
-// What one student asked for, how they live, and what they got.
-pub data Case { best_first: List<Text>, backup: Backup, habits: Habits, roommate: Text? }
+// What one student asked for, who they once lived with, how they live, and what they got.
+pub data Case { best_first: List<Text>, backup: Backup, former_roommates: Set<Text>, habits: Habits, roommate: Text? }
 
 pub fn roommates_are_mutual(cases: Map<Text, Case>) -> Bool {
   cases.all((id, case) => {
@@ -18,6 +18,7 @@ pub fn roommates_are_mutual(cases: Map<Text, Case>) -> Bool {
 fn has_listed(case: Case, other: Str, theirs: Habits) -> Bool {
   if case.backup.excluded.has(other) { return false }
   if case.best_first.has(other) { return true }
+  if case.former_roommates.has(other) { return false }
   Ticks { sleep, tidiness, noise, guests, warmth, smoking } = case.backup.ticks
   boxes = [sleep, tidiness, noise, guests, warmth, smoking].map(it => [it.low, it.middle, it.high])
   case.backup.is_on and Habit.all.all(habit => boxes[Int(habit)][Int(theirs.level(habit))])

@@ -53,8 +53,10 @@ pub fn covered(db: State, viewer: Entrant, ranking: Ranking) -> List<Text> {
 
   if not ranking.backup.is_on { return [] }
   ranked = Set.of(ranking.best_first)
+  former_roommates = access.own_former_roommates(db, viewer)
   access.classmates(db, viewer).filter(id => {
     not ranked.has(id)
+      and not former_roommates.has(id)
       and access.habits_in_round(db, viewer, id) is some(habits)
       and ranking.backup.accepts(id, habits)
   })

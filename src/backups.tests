@@ -16,8 +16,8 @@ import ./rankings { Trio, classmate_id, rank, ranked_names, trio }
 import ./roster
 import ./rounds { open_a_round }
 
-pub fn turn_on(students: [TestClient]) {
-  for student in students { student.send(Server.backups.set_on(1, true)) }
+pub fn turn_on(students: [TestClient], number: Int = 1) {
+  for student in students { student.send(Server.backups.set_on(number, true)) }
 }
 
 pub const no_smokers: Ticks = Ticks {
@@ -32,7 +32,7 @@ pub fn ticking(student: TestClient, chosen: Ticks) -> calls.ExportCall<Ticks> {
 }
 
 // What the home page and the ranking screen both say of a student's backup.
-fn coverage(student: TestClient) -> Text {
+pub fn coverage(student: TestClient) -> Text {
   tab = student.open_tab("/")
   at_home = tab.texts(css(".coverage"))
   tab.click("Rank your classmates")
@@ -288,16 +288,16 @@ pub fn four() -> Four {
   Four { officer, ann: students[0], bo: students[1], cy: students[2], di: students[3] }
 }
 
-fn published_pairs(officer: TestClient) -> List<Text> {
-  officer.send(Server.roster.students(1)).filter_map(row => {
+fn published_pairs(officer: TestClient, number: Int = 1) -> List<Text> {
+  officer.send(Server.roster.students(number)).filter_map(row => {
     other = try row.roommate?.name
     if row.name < other { some("{row.name} + {other}") } else { none }
   })
 }
 
-fn pairs_at_closing(officer: TestClient) -> List<Text> {
-  close_round(officer)
-  published_pairs(officer)
+pub fn pairs_at_closing(officer: TestClient, number: Int = 1) -> List<Text> {
+  close_round(officer, number)
+  published_pairs(officer, number)
 }
 
 test "backups pair those left over, and never change a pair that the rankings make" with scenarios {

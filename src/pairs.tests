@@ -1,5 +1,6 @@
 import test_tabs { css }
-import server/scenarios { TestClient }
+import server/scenarios { TestClient, kill, start }
+import ./backups { Four, coverage, four, pairs_at_closing, standings, turn_on }
 import ./closing { close_round }
 import ./main { play }
 import ./people { id_of }
@@ -83,5 +84,111 @@ test "disabling doesn't end a pair, and ending it frees a student for a round th
     expect ann.send(joining) fails e and e.message == "You already have a roommate."
     end_pair(officer, "bo")
     ann.send(joining)
+  })
+}
+
+// ## Former roommates
+
+// Backups paired Ann and Bo in "Fall", and an officer ended their pair. Cy and Di were unpaired.
+pub fn after_an_ended_pair() -> Four {
+  class = four()
+  turn_on([class.ann, class.bo])
+  expect pairs_at_closing(class.officer) == ["ann + bo"]
+  end_pair(class.officer, "ann")
+  class
+}
+
+// Opens a round, in which these students turn their backups on.
+pub fn open_with_backups(officer: TestClient, title: rounds.Title, students: [TestClient]) {
+  turn_on(students, open_with(officer, title, students).number)
+}
+
+// A closed round's pairs, pairs from backups, unpaired students and temptations.
+fn counts(officer: TestClient, number: Int) -> (Int, Int, Int, Int) {
+  report = officer.send(Server.rounds.one(number)).report else panic("the round has closed")
+  (report.pairs, report.backup_pairs, report.unpaired, report.temptations)
+}
+
+test "former roommates who are alone in a round cover nobody, and are unpaired"
+    with scenarios, test_tabs {
+  play(() => {
+    Four { officer, ann, bo, .. } = after_an_ended_pair()
+    open_with_backups(officer, "Spring", [ann, bo])
+    for student in [ann, bo] {
+      expect coverage(student) == "Your backup covers 0 classmates now."
+    }
+
+    expect pairs_at_closing(officer, 2).is_empty() and counts(officer, 2) == (0, 0, 2, 0)
+    expect officer.open_tab("/rounds/2").is_visible("This pairing is stable.")
+  })
+}
+
+test "former roommates each get someone else, in every later round" with scenarios, test_tabs {
+  play(() => {
+    Four { officer, ann, bo, cy, di } = after_an_ended_pair()
+    open_with_backups(officer, "Spring", [ann, bo, cy, di])
+    expect coverage(ann) == "Your backup covers 2 classmates now."
+    expect coverage(cy) == "Your backup covers 3 classmates now."
+    expect pairs_at_closing(officer, 2) == ["ann + cy", "bo + di"]
+    expect counts(officer, 2) == (2, 2, 0, 0)
+
+    for name in ["cy", "bo"] { end_pair(officer, name, 2) }
+    kill()
+    start([])
+    open_with_backups(officer, "Summer", [ann, bo, cy, di])
+    expect ann.open_tab("/ranking?only=covered").texts(css("article h3")) == ["di"]
+    expect pairs_at_closing(officer, 3) == ["ann + di", "bo + cy"]
+    expect counts(officer, 1) == (1, 1, 2, 0) and counts(officer, 2) == (2, 2, 0, 0)
+  })
+}
+
+test "a backup still covers someone else who ranks its student" with scenarios {
+  play(() => {
+    Four { officer, ann, bo, cy, di } = after_an_ended_pair()
+    open_with_backups(officer, "Spring", [ann, bo, cy, di])
+    rank(cy, ["bo"])
+    expect pairs_at_closing(officer, 2) == ["ann + di", "bo + cy"]
+  })
+}
+
+test "former roommates are paired again only if both rank each other" with scenarios {
+  (does_ann_rank, does_bo_rank) = each((true, false), (false, true), (true, true))
+  play(() => {
+    Four { officer, ann, bo, .. } = after_an_ended_pair()
+    open_with_backups(officer, "Spring", [ann, bo])
+    if does_ann_rank { rank(ann, ["bo"]) }
+    if does_bo_rank { rank(bo, ["ann"]) }
+    close_round(officer, 2)
+    expect counts(officer, 2)
+      == if does_ann_rank and does_bo_rank { (1, 0, 0, 0) } else { (0, 0, 2, 0) }
+  })
+}
+
+test "it isn't an exclusion, and outlasts rejoining and undoing one" with scenarios, test_tabs {
+  play(() => {
+    Four { officer, ann, bo, .. } = after_an_ended_pair()
+    open_with_backups(officer, "Spring", [ann, bo])
+    ann.send(Server.entries.leave(2))
+    expect bo.send(Server.backups.mine()).excluded_leavers.is_empty()
+    ann.send(Server.entries.join(2, officer.send(Server.rounds.one(2)).join_code))
+    turn_on([ann], 2)
+    tab = ann.open_tab("/ranking?only=excluded")
+    expect tab.is_visible("Nobody matches that.")
+
+    tab.type("Show", "")
+    tab.click("Exclude bo")
+    tab.click("Undo exclusion of bo")
+    expect coverage(ann) == "Your backup covers 0 classmates now."
+    expect pairs_at_closing(officer, 2).is_empty()
+  })
+}
+
+test "two who were only unpaired together aren't former roommates" with scenarios {
+  play(() => {
+    Four { officer, ann, bo, .. } = four()
+    expect pairs_at_closing(officer).is_empty()
+    open_with_backups(officer, "Spring", [ann, bo])
+    expect standings(ann) == ["bo: covered"] and standings(bo) == ["ann: covered"]
+    expect pairs_at_closing(officer, 2) == ["ann + bo"]
   })
 }

@@ -55,6 +55,7 @@ data Model {
   has_result: Bool = false,
   roommate: Size? = none,
   first_roommate: Size? = none,
+  former_roommates: List<Size> = [],
   unpaired_in: Text? = none,
   notice: MyNotice? = none,
 }
@@ -105,6 +106,7 @@ test "the server agrees with a plain model" (
             has_result: true,
             roommate,
             first_roommate: if is_first { roommate } else { models[at].first_roommate },
+            former_roommates: models[at].former_roommates,
             unpaired_in: if roommate is none { some(Text(title)) } else { none },
           }
         }
@@ -193,11 +195,12 @@ fn apply(edit models: List<Model>, action: Action, title: Text) -> Bool {
     :end_first_pair(student) => {
       other = models[student].first_roommate else return false
       if models[student].roommate is none { return true }
-      for at in [Size(student), other] {
+      for (at, former) in [(Size(student), other), (other, Size(student))] {
         models[at] = Model {
           ..models[at],
           has_result: false,
           roommate: none,
+          former_roommates: models[at].former_roommates + [former],
           notice: :pair_ended("Fall"),
         }
       }
@@ -280,9 +283,9 @@ fn check_rankings(campus: Campus, models: [Model]) -> List<List<Size>> {
 
 fn people_of(models: [Model], lists: [List<Size>]) -> List<Person> {
   List.filled_by(models.size, at => {
-    Model { smoking, has_backup, unticked, excluded, .. } = models[at]
+    Model { smoking, has_backup, unticked, excluded, former_roommates, .. } = models[at]
     answers = List.filled(5, Level.middle) + [smoking]
-    Person { ranking: lists[at], answers, has_backup, unticked, excluded }
+    Person { ranking: lists[at], answers, has_backup, unticked, excluded, former_roommates }
   })
 }
 

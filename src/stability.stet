@@ -11,16 +11,18 @@ import ./state { Backup, Entry, Placement, PlacementIndexes, Ranking, State, Stu
 
 pub type Placements = store.Table<(Int, Text), Placement, store.InMemory, PlacementIndexes>
 
-// One round's students, with their habits, rankings and backups.
+// One round's students, with their habits, rankings and backups. Only the results of earlier rounds
+// are read from `history`.
 pub data Class {
   round: Int,
   students: store.Table<Text, Student>,
   entries: store.Table<(Int, Text), Entry>,
   rankings: store.Table<(Int, Text), Private<Ranking>>,
+  history: Placements,
 }
 
 pub spec fn class_of(db: State, round: Int) -> Class {
-  Class { round, students: db.students, entries: db.entries, rankings: db.saved_rankings() }
+  Class { round, students: db.students, entries: db.entries, rankings: db.saved_rankings(), history: db.placements }
 }
 
 // Whether `placements` is a result that the round may close with.
@@ -124,12 +126,19 @@ pub spec fn Class.covers(self, student: Text, other: Text) -> Bool {
     and @is_in(other)
     and not @ranking_of(student).has(other)
     and not backup.excluded.has(other)
+    and not @is_former_roommate(student, other)
     and is_ticked(backup.ticks.sleep, theirs.sleep)
     and is_ticked(backup.ticks.tidiness, theirs.tidiness)
     and is_ticked(backup.ticks.noise, theirs.noise)
     and is_ticked(backup.ticks.guests, theirs.guests)
     and is_ticked(backup.ticks.warmth, theirs.warmth)
     and is_ticked(backup.ticks.smoking, theirs.smoking)
+}
+
+pub spec fn Class.is_former_roommate(self, student: Text, other: Text) -> Bool {
+  any earlier: Int {
+    earlier < @round and @history.row((earlier, student)) is some(placement) and placement.is_ended and placement.roommate == other
+  }
 }
 
 spec fn is_ticked(answers: Answers, level: Level) -> Bool {

@@ -72,12 +72,14 @@ pub fn Backup.accepts(self, classmate: Str, theirs: Habits) -> Bool {
 // ends their pair, `roommate` still says who it was.
 pub data Placement { roommate: Text?, is_ended: Bool = false }
 
-pub data PlacementIndexes { paired: store.Index<Text> }
+// Both are by student.
+pub data PlacementIndexes { paired: store.Index<Text>, ended: store.Index<Text> }
 
 pub PlacementIndexes is store.Indexes<(Int, Text), Placement> {
-  // The key is unique, so the store refuses to give anyone two roommates at once.
   fn add_keys(edit self, key: (Int, Text), placement: Placement) {
+    // The key is unique, so the store refuses to give anyone two roommates at once.
     if placement.roommate is not none and not placement.is_ended { @paired.add_unique(key.1) }
+    if placement.is_ended { @ended.add(key.1) }
   }
 }
 
@@ -127,6 +129,16 @@ pub fn State.has_roommate(self, student: Str) -> Bool {
   claim result == any number: Int { @is_still_paired(number, student) }
 
   @placements.count_by(it => it.paired, student) > 0
+}
+
+// The ids of a student's roommates from before this round, whose pairs the office has ended.
+pub fn State.former_roommates(self, number: Int, student: Str) -> Set<Text> {
+  claim every id: Text {
+    result.has(id) == stability.class_of(self, number).is_former_roommate(student, id)
+  }
+
+  earlier = @placements.all_with_key(it => it.ended, student).keys().filter(key => key.0 < number)
+  Set.of(earlier.filter_map(key => @placements.get(key)?.roommate))
 }
 
 // The table is private, since even whether it has a row says something of a ranking. This gives it
@@ -354,6 +366,7 @@ fn State.audit_result(self, number: Int, outcome: Outcome, edit tx: saved_state.
     cases[student] = audit.Case {
       best_first,
       backup,
+      former_roommates: @former_roommates(number, student),
       habits: @students.get(student)?.profile.habits
         else panic("everyone in a round has a profile"),
       roommate: row.value().roommate,

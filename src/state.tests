@@ -133,8 +133,10 @@ fn may_publish(
   temptations: Size,
   backup_pairs: Size = 0,
   cys_backup: Backup? = none,
+  anns_former_roommate: Text? = none,
 ) -> Bool {
   var before = sample_state()
+  if anns_former_roommate is some(former) { set_pair(edit before, "ann", former, true) }
   if cys_backup is some(backup) {
     before.save_ranking(2, "cy", Ranking { best_first: [], backup })
   }
@@ -174,6 +176,19 @@ test "a backup lists a roommate only if it's on, has their answers ticked and do
     each(copy willing, choosy, Backup {}, Backup { ..willing, excluded: Set.of([Text("ann")]) })
   expect may_publish(["cy", none, "ann"], 1, backup_pairs: 1, cys_backup: backup)
     == (backup == willing)
+}
+
+test "a backup doesn't list a former roommate, though a ranking can" {
+  former = each("cy", "bo")
+  willing = Backup { is_on: true }
+  expect may_publish(
+    ["cy", none, "ann"],
+    1,
+    backup_pairs: 1,
+    cys_backup: willing,
+    anns_former_roommate: former,
+  ) == (former != "cy")
+  expect may_publish(["bo", "ann", none], 0, anns_former_roommate: former)
 }
 
 test "the count of pairs from backups is right" {

@@ -4,9 +4,11 @@ import /src/state { Backup }
 import ./preferences { Preferences }
 
 // What this step needs to know of a student, besides their ranking.
-pub data Applicant { id: Text, habits: Habits, backup: Backup }
+pub data Applicant { id: Text, habits: Habits, backup: Backup, former_roommates: Set<Text> }
 
-pub fn Applicant.accepts(self, other: Applicant) -> Bool { @backup.accepts(other.id, other.habits) }
+pub fn Applicant.accepts(self, other: Applicant) -> Bool {
+  @backup.accepts(other.id, other.habits) and not @former_roommates.has(other.id)
+}
 
 fn cover_each_other(one: Applicant, other: Applicant) -> Bool {
   one.accepts(other) and other.accepts(one)

@@ -12,14 +12,16 @@ pub data Person {
   has_backup: Bool,
   unticked: List<(Int, Level)>,
   excluded: List<Size>,
+  former_roommates: List<Size> = [],
 }
 
 pub fn covers_by_hand(people: [Person], student: Size, other: Size) -> Bool {
-  Person { ranking, has_backup, unticked, excluded, .. } = people[student]
+  Person { ranking, has_backup, unticked, excluded, former_roommates, .. } = people[student]
   has_backup
     and other != student
     and not ranking.has(other)
     and not excluded.has(other)
+    and not former_roommates.has(other)
     and unticked.all(((habit, level)) => people[other].answers[habit] != level)
 }
 
@@ -47,7 +49,7 @@ pub fn second_step_by_hand(people: [Person], first: [Size]) -> List<Size> {
 // Few habits vary, so that ties are common.
 fn random_people(seed: Int, lists: [List<Size>]) -> List<Person> {
   var rng = random.new(u64.wrap(seed))
-  lists.map(ranking => Person {
+  var people = lists.map(ranking => Person {
     ranking,
     answers: List.filled_by(6, _ => if rng.below(3) == 0 {
       Level.all[rng.below(3)]
@@ -58,6 +60,15 @@ fn random_people(seed: Int, lists: [List<Size>]) -> List<Person> {
     unticked: List.filled_by(rng.below(3), _ => (rng.below(6), Level.all[rng.below(3)])),
     excluded: List.filled_by(2, _ => Size(rng.below(lists.size))).filter(it => not ranking.has(it)),
   })
+
+  for one in 0..people.size {
+    other = Size(rng.below(people.size))
+    if other == one { continue }
+    people[one].former_roommates.push(other)
+    people[other].former_roommates.push(one)
+  }
+
+  people
 }
 
 fn Person.applicant(self, number: Int) -> Applicant {
@@ -83,6 +94,7 @@ fn Person.applicant(self, number: Int) -> Applicant {
       },
       excluded: Set.of(@excluded.map(other => "s{other}")),
     },
+    former_roommates: Set.of(@former_roommates.map(other => "s{other}")),
   }
 }
 

@@ -3,7 +3,12 @@ import /src/state { Backup }
 import ./preferences { ClassSize, all_pairings, count_by_hand, random_lists }
 
 fn without_backups(ids: [Text]) -> List<Applicant> {
-  ids.map(id => Applicant { id, habits: sample_profile("Hi.").habits, backup: Backup {} })
+  ids.map(id => Applicant {
+    id,
+    habits: sample_profile("Hi.").habits,
+    backup: Backup {},
+    former_roommates: Set(),
+  })
 }
 
 test "roommates come back by id" {
