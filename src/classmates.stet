@@ -13,12 +13,14 @@ import ./state { State }
 // Where a classmate stands with the reader's own backup.
 pub type Standing = covered | excluded
 
+// A former roommate is never covered, but can be ranked or excluded like anyone else.
 pub data Classmate {
   key id: Text,
   name: Text,
   profile: Profile,
   in_common: List<Habit>,
   standing: Standing?,
+  is_former_roommate: Bool,
 }
 
 // One page of the `total` classmates that match.
@@ -26,10 +28,16 @@ pub data Found { classmates: List<Classmate>, total: Size, page: Size, page_coun
 
 const page_size = 24
 
-fn describe(db: State, viewer: Entrant, id: Str, standing: Standing?) -> Classmate {
+fn describe(
+  db: State,
+  viewer: Entrant,
+  id: Str,
+  standing: Standing?,
+  is_former_roommate: Bool,
+) -> Classmate {
   profile = access.profile_in_round(db, viewer, id)
   in_common = profile.habits.in_common(access.profile_in_round(db, viewer, viewer.id).habits)
-  Classmate { id, name: account.name_of(db, id), profile, in_common, standing }
+  Classmate { id, name: account.name_of(db, id), profile, in_common, standing, is_former_roommate }
 }
 
 // Those who have the most in common with the user come first. Rankings play no part in the order.
@@ -44,8 +52,12 @@ export query browse(
   viewer = access.viewer(db, user)
   ranking = access.own_ranking(db, viewer)
   covered = Set.of(backups.covered(db, viewer, ranking))
-  var found = access.classmates(db, viewer)
-    .map(id => describe(db, viewer, id, standing_of(id, covered, ranking.backup.excluded)))
+  former_roommates = access.own_former_roommates(db, viewer)
+  var found = access.classmates(db, viewer).map(id => {
+    standing = standing_of(id, covered, ranking.backup.excluded)
+    describe(db, viewer, id, standing, former_roommates.has(id))
+  })
+
   if only is not none { found.retain(classmate => classmate.standing == only) }
 
   // The search may be very long, so it's folded just once.

@@ -8,6 +8,7 @@ import ./rankings { Trio, rank, trio }
 import ./rounds { Details, Summary, due_in_march }
 import ./entries
 import ./results
+import ./classmates
 
 // "Fall" has closed. Ann and Bo are roommates, and Cy is unpaired.
 pub fn after_fall() -> Trio {
@@ -41,6 +42,10 @@ test "an officer confirms and ends a pair, and the round keeps its counts and it
     tab = officer.open_tab("/rounds/1")
     tab.click("End pair for bo")
     expect tab.is_visible("End the pair of bo and ann?")
+    expect tab.has_text(
+      css("dialog"),
+      "In later rounds they'll be former roommates: a backup will never pair them, so they can be paired again only if both rank each other.",
+    )
     tab.click("Cancel")
     expect roommate_of(ann) == "bo"
 
@@ -103,6 +108,23 @@ pub fn open_with_backups(officer: TestClient, title: rounds.Title, students: [Te
   turn_on(students, open_with(officer, title, students).number)
 }
 
+pub fn former_roommates_of(student: TestClient) -> List<Text> {
+  cards = student.send(Server.classmates.browse("", none, 1)).classmates
+  cards.filter(card => card.is_former_roommate).map(card => card.name)
+}
+
+// The names on the cards that say "Former roommate".
+fn labeled_cards(student: TestClient) -> List<Text> {
+  tab = student.open_tab("/ranking")
+  labeled = tab.texts(css("article h3")).filter(name => {
+    tab.type("Search", "I'm {name}.")
+    tab.is_visible("Former roommate")
+  })
+
+  tab.close()
+  labeled
+}
+
 // A closed round's pairs, pairs from backups, unpaired students and temptations.
 fn counts(officer: TestClient, number: Int) -> (Int, Int, Int, Int) {
   report = officer.send(Server.rounds.one(number)).report else panic("the round has closed")
@@ -118,6 +140,7 @@ test "former roommates who are alone in a round cover nobody, and are unpaired"
       expect coverage(student) == "Your backup covers 0 classmates now."
     }
 
+    expect labeled_cards(ann) == ["bo"] and labeled_cards(bo) == ["ann"]
     expect pairs_at_closing(officer, 2).is_empty() and counts(officer, 2) == (0, 0, 2, 0)
     expect officer.open_tab("/rounds/2").is_visible("This pairing is stable.")
   })
@@ -129,6 +152,7 @@ test "former roommates each get someone else, in every later round" with scenari
     open_with_backups(officer, "Spring", [ann, bo, cy, di])
     expect coverage(ann) == "Your backup covers 2 classmates now."
     expect coverage(cy) == "Your backup covers 3 classmates now."
+    expect labeled_cards(ann) == ["bo"] and labeled_cards(cy).is_empty()
     expect pairs_at_closing(officer, 2) == ["ann + cy", "bo + di"]
     expect counts(officer, 2) == (2, 2, 0, 0)
 
@@ -136,6 +160,7 @@ test "former roommates each get someone else, in every later round" with scenari
     kill()
     start([])
     open_with_backups(officer, "Summer", [ann, bo, cy, di])
+    expect labeled_cards(ann) == ["bo", "cy"]
     expect ann.open_tab("/ranking?only=covered").texts(css("article h3")) == ["di"]
     expect pairs_at_closing(officer, 3) == ["ann + di", "bo + cy"]
     expect counts(officer, 1) == (1, 1, 2, 0) and counts(officer, 2) == (2, 2, 0, 0)
@@ -177,18 +202,32 @@ test "it isn't an exclusion, and outlasts rejoining and undoing one" with scenar
 
     tab.type("Show", "")
     tab.click("Exclude bo")
+    expect tab.texts(css(".verdict .end")) == ["Excluded"] and tab.is_visible("Former roommate")
     tab.click("Undo exclusion of bo")
+    expect tab.is_visible("Former roommate")
     expect coverage(ann) == "Your backup covers 0 classmates now."
     expect pairs_at_closing(officer, 2).is_empty()
   })
 }
 
-test "two who were only unpaired together aren't former roommates" with scenarios {
+test "a card says so with the backup off, and beside a rank" with scenarios, test_tabs {
+  play(() => {
+    Four { officer, ann, bo, .. } = after_an_ended_pair()
+    _ = open_with(officer, "Spring", [ann, bo])
+    tab = ann.open_tab("/ranking")
+    tab.click("Add bo")
+    expect tab.is_visible("Your #1") and tab.is_visible("Former roommate")
+    expect tab.is_visible("You can be paired again only if you both rank each other.")
+  })
+}
+
+test "two who were only unpaired together aren't former roommates" with scenarios, test_tabs {
   play(() => {
     Four { officer, ann, bo, .. } = four()
     expect pairs_at_closing(officer).is_empty()
     open_with_backups(officer, "Spring", [ann, bo])
     expect standings(ann) == ["bo: covered"] and standings(bo) == ["ann: covered"]
+    expect labeled_cards(ann).is_empty() and labeled_cards(bo).is_empty()
     expect pairs_at_closing(officer, 2) == ["ann + bo"]
   })
 }

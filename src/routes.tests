@@ -10,7 +10,7 @@ import ./closing { close_round }
 import ./main { play }
 import ./marks { set_smoking }
 import ./notices { MyNotice }
-import ./pairs { open_with }
+import ./pairs { former_roommates_of, open_with }
 import ./pairing/leftovers { Person, covers_by_hand, second_step_by_hand }
 import ./pairing/matching
 import ./pairing/preferences { all_pairings, count_by_hand, preferences_of, random_lists }
@@ -303,6 +303,8 @@ fn check_backups(campus: Campus, models: [Model], lists: [List<Size>]) {
     }
 
     expect standings(student).sorted() == cards
+    expect former_roommates_of(student)
+      == models[at].former_roommates.filter(it => models[it].is_in).map(it => copy names[it])
     expect student.send(Server.backups.mine()).covered == cards.count(it => it.ends_with("covered"))
   }
 

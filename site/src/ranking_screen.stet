@@ -101,6 +101,13 @@ view ClassmateCard(classmate: Classmate, ranking: MyRanking) {
       profile={classmate.profile}
       in_common={classmate.in_common}
     />
+    if classmate.is_former_roommate {
+      <p>
+        <span class="badge warning">"Former roommate"</span>
+        " "
+        <small class="muted">"You can be paired again only if you both rank each other."</small>
+      </p>
+    }
     <div class="row verdict">
       <small class="muted">"{classmate.in_common.size} of {Habit.all.size} habits in common"</small>
       if @place is some(place) {

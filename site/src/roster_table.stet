@@ -123,7 +123,7 @@ view EndPairButton(number: Int, student: Row, roommate: Contact) {
     skip if running
 
     title = "End the pair of {student.name} and {roommate.name}?"
-    detail = "Both will be mailed, and may join another round. This can't be undone."
+    detail = "Both will be mailed, and may join another round. In later rounds they'll be former roommates: a backup will never pair them, so they can be paired again only if both rank each other. This can't be undone."
     if await dialog.confirm(title, detail: detail, accept: "End the pair", is_destructive: true) {
       await Server.pairs.end(number, student.id)
     }
