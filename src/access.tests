@@ -4,10 +4,12 @@ import server/scenarios { Reply, TestClient, anonymous }
 import server/two_worlds
 import ./account { joined, joined_as, signed_in }
 import ./backups { excluding, no_smokers, ticking, turn_on }
+import ./classmates { Standing }
 import ./closing { close_round }
 import ./entries { enter, entered }
 import ./main { play }
 import ./marks { keeping, set_smoking }
+import ./pairs { end_pair, open_with_backups }
 import ./people { id_of, invited }
 import ./profiles { sample_profile, write_profile }
 import ./rankings { Trio, classmate_id, rank, trio }
@@ -218,6 +220,34 @@ test "classmates can't tell whether Cy left or was taken out" with scenarios {
       () => officer.post_call(taking_out),
       () => cy.post_call(Server.entries.leave(1)),
     )
+  })
+}
+
+// Cy is unpaired in "Fall" either way, and then shares a round with them.
+test "classmates can't tell that Ann and Bo are former roommates" with scenarios {
+  set_time_limit(5m)
+  two_worlds.run(play, worlds => {
+    Trio { officer, ann, bo, cy } = trio()
+    use_rare_routes(officer)
+    _ = worlds.secretly_either(
+      owner: officer,
+      outsiders: [copy cy, joined("mal"), anonymous()],
+      () => {
+        turn_on([ann, bo])
+        close_round(officer)
+        end_pair(officer, "ann")
+        officer.post_call(Server.roster.students(1))
+      },
+      () => {
+        close_round(officer)
+        officer.post_call(Server.roster.students(1))
+      },
+    )
+
+    open_with_backups(officer, "Spring", [ann, bo, cy])
+    for only in [none, some(Standing.covered), some(Standing.excluded)] {
+      _ = cy.send(Server.classmates.browse("", none, 1, only))
+    }
   })
 }
 

@@ -68,8 +68,9 @@ test "the server agrees with a plain model" (
 ) with scenarios {
   set_time_limit(5m)
 
-  // Short rankings leave more for the backups to do.
-  first_percent = each(55, 15)
+  // Short rankings leave more for the backups to do. In the second round, that includes passing
+  // over former roommates.
+  (first_percent, second_percent) = each((55, 100), (15, 100), (15, 0))
   play(() => {
     officer = signed_in("admin")
     students = names.map(name => {
@@ -82,7 +83,7 @@ test "the server agrees with a plain model" (
     var models = List.filled(names.size, Model {})
     for (is_first, percent, actions) in [
       (true, first_percent, copy first),
-      (false, 100, copy second),
+      (false, second_percent, copy second),
     ] {
       title: Title = if is_first { "Fall" } else { "Late" }
       campus = Campus { officer, students, ids, round: open_with(officer, title, []) }
