@@ -1,5 +1,8 @@
 #!/usr/bin/env python3
-"""Times the closing of 2,000 students, who each rank ten and have a backup with everything ticked."""
+"""Times the closing of 2,000 students, who each rank ten and have a backup with everything ticked.
+
+Then every pair is ended, and they all go through another round with backups alone.
+"""
 import random
 import sys
 import time
@@ -10,7 +13,36 @@ from large_round import HABITS, PROFILE, fill_round, with_server
 CLASS_SIZE = 2000
 
 
-def play_round(pool):
+def open_with(pool, officer, students, title):
+    """Opens a round, which every student joins with their backup on."""
+    number = officer.call("rounds/open", details={"title": title, "due": "2999-01-01"})
+    code = officer.call("rounds/one", number=number)["join_code"]
+
+    def join(student):
+        student.call("entries/join", number=number, code=code)
+        student.call("backups/set_on", round=number, is_on=True)
+
+    list(pool.map(join, students.values()))
+
+
+def close(officer, number):
+    """Returns the pairs, by name."""
+    turnout = officer.call("rounds/one", number=number)["turnout"]
+    started = time.monotonic()
+    officer.call("closing/close", number=number, seen=turnout)
+    seconds = time.monotonic() - started
+    print(f"round {number} closed in {seconds:.2f} s")
+    assert seconds < 5
+    rows = [row for row in officer.call("roster/students", number=number) if row.get("roommate")]
+    return {frozenset([row["name"], row["roommate"]["name"]]) for row in rows}
+
+
+def end_every_pair(officer, ids, number, pairs):
+    for pair in pairs:
+        officer.call("pairs/end", number=number, student=ids[min(pair)])
+
+
+def play_rounds(pool):
     officer, students, ids = fill_round(pool, CLASS_SIZE)
 
     def choose(name):
@@ -24,14 +56,20 @@ def play_round(pool):
     list(pool.map(choose, students))
     assert students["student0"].call("backups/mine")["covered"] == CLASS_SIZE - 11
 
-    turnout = officer.call("rounds/one", number=1)["turnout"]
-    started = time.monotonic()
-    officer.call("closing/close", number=1, seen=turnout)
-    seconds = time.monotonic() - started
+    pairs = close(officer, 1)
     report = officer.call("rounds/one", number=1)["report"]
-    print(f"closed in {seconds:.2f} s: {report}")
-    assert seconds < 5
     assert (report["pairs"], report["unpaired"]) == (CLASS_SIZE // 2, 0)
 
+    end_every_pair(officer, ids, 1, pairs)
+    open_with(pool, officer, students, "Spring")
+    assert students["student0"].call("backups/mine")["covered"] == CLASS_SIZE - 2
+    new_pairs = close(officer, 2)
+    assert new_pairs.isdisjoint(pairs)
 
-with_server(play_round)
+    # Two are left over only if they're former roommates.
+    unpaired = frozenset(students).difference(*new_pairs)
+    assert not unpaired or unpaired in pairs
+
+
+if __name__ == "__main__":
+    with_server(play_rounds)
