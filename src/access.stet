@@ -6,7 +6,7 @@ import ../share/habits { Habits }
 import ./pairing/roommates { Applicant, Pairing }
 import ./roles { Role }
 import ./rounds
-import ./stability { Placements }
+import ./stability { Class, Placements }
 import ./state { Notice, Profile, Ranking, State, Student }
 
 pub fn check_is_student(user: User) { check_student_rank(user.role) }
@@ -137,8 +137,8 @@ pub fn pair_students(db: State, _: Staff, round: Int, ids: [Text]) -> Pairing {
   proved require class.has_roll(ids)
   claim result.roommates.size == ids.size
   claim every placements: Placements {
-    if class.is_saved_as(ids, result, placements) {
-      class.is_right_result(placements, result.temptations)
+    if class.is_saved_as(ids, result, placements) and class.has_history_of(placements) {
+      Class { ..class, history: placements }.is_right_result(placements, result.temptations)
     }
   }
 
@@ -162,6 +162,20 @@ pub fn pair_students(db: State, _: Staff, round: Int, ids: [Text]) -> Pairing {
     if class.is_read_as(ids, saved) { identical(saved, rankings) }
   }
 
-  proof stability.saving_is_right(class, ids, applicants, rankings, pairing)
+  prove class.has_applicants(ids, applicants)
+  prove every placements: Placements {
+    if class.is_saved_as(ids, pairing, placements) and class.has_history_of(placements) {
+      Class { ..class, history: placements }.is_right_result(placements, pairing.temptations)
+    }
+  } by {
+    stability.saving_is_right(
+      Class { ..class, history: placements },
+      ids,
+      applicants,
+      rankings,
+      pairing,
+    )
+  }
+
   pairing
 }

@@ -5,7 +5,13 @@ import ../share/ticks { Ticks }
 import ./state { Backup }
 
 // What one student asked for, who they once lived with, how they live, and what they got.
-pub data Case { best_first: List<Text>, backup: Backup, former_roommates: Set<Text>, habits: Habits, roommate: Text? }
+pub data Case {
+  best_first: List<Text>,
+  backup: Backup,
+  former_roommates: Set<Text>,
+  habits: Habits,
+  roommate: Text?,
+}
 
 pub fn roommates_are_mutual(cases: Map<Text, Case>) -> Bool {
   cases.all((id, case) => {

@@ -8,6 +8,7 @@ import ./access { Entrant }
 import ./account
 import ./backups
 import ./profiles { Profile }
+import ./stability
 import ./state { State }
 
 // Where a classmate stands with the reader's own backup.
@@ -49,6 +50,14 @@ export query browse(
   page: Int,
   only: Standing? = none,
 ) -> Found {
+  // A card says "Former roommate" just if the office ended that classmate's pair with the reader.
+  claim if succeeds {
+    every card in result.classmates {
+      card.is_former_roommate
+        == stability.class_of(db, db.rounds.size()).is_former_roommate(user.id, card.id)
+    }
+  }
+
   viewer = access.viewer(db, user)
   ranking = access.own_ranking(db, viewer)
   covered = Set.of(backups.covered(db, viewer, ranking))
@@ -63,12 +72,15 @@ export query browse(
   // The search may be very long, so it's folded just once.
   folded_search = text_search.fold(unicode.trim(search))
   found.retain(classmate => is_match(classmate, folded_search, must_share))
+  prove every card in found { card.is_former_roommate == former_roommates.has(card.id) }
   text_order.sort_by(edit found, classmate => classmate.name)
+  prove every card in found { card.is_former_roommate == former_roommates.has(card.id) }
   found.sort_by(classmate => -classmate.in_common.size)
 
   page_count = max(1, found.size.ceil_div(page_size))
   shown = page.clamp(1, page_count)
   classmates = found[(shown - 1) * page_size..min(shown * page_size, found.size)]
+  prove every card in classmates { card.is_former_roommate == former_roommates.has(card.id) }
   Found { classmates, total: found.size, page: shown, page_count }
 }
 

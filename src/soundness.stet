@@ -101,6 +101,25 @@ pub proof fn nobody_gets_whom_they_excluded(
   }
 }
 
+// A backup never gives a student a former roommate, from either of their sides.
+pub proof fn former_roommates_must_both_rank(
+  db: State,
+  round: Int,
+  temptations: Size,
+  earlier: Int,
+  student: Text,
+  former: Text,
+) {
+  require db.pairs_are_whole() and db.entries.row((round, student)) is not none
+  require stability.class_of(db, round).is_right_result(db.placements, temptations)
+  require earlier < round
+  require db.placements.row((earlier, student)) == Placement { roommate: former, is_ended: true }
+  claim if db.placements.row((round, student))?.roommate == former {
+    stability.class_of(db, round).ranking_of(student).has(former)
+      and stability.class_of(db, round).ranking_of(former).has(student)
+  }
+}
+
 pub proof fn a_new_server_is_sound() {
   claim State {}.has_one_open_round_at_most()
   claim State {}.entries_are_whole()

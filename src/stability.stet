@@ -22,7 +22,13 @@ pub data Class {
 }
 
 pub spec fn class_of(db: State, round: Int) -> Class {
-  Class { round, students: db.students, entries: db.entries, rankings: db.saved_rankings(), history: db.placements }
+  Class {
+    round,
+    students: db.students,
+    entries: db.entries,
+    rankings: db.saved_rankings(),
+    history: db.placements,
+  }
 }
 
 // Whether `placements` is a result that the round may close with.
@@ -137,7 +143,17 @@ pub spec fn Class.covers(self, student: Text, other: Text) -> Bool {
 
 pub spec fn Class.is_former_roommate(self, student: Text, other: Text) -> Bool {
   any earlier: Int {
-    earlier < @round and @history.row((earlier, student)) is some(placement) and placement.is_ended and placement.roommate == other
+    earlier < @round
+      and @history.row((earlier, student)) is some(placement)
+      and placement.is_ended
+      and placement.roommate == other
+  }
+}
+
+// Whether `placements` has the same results for the rounds before this one.
+pub spec fn Class.has_history_of(self, placements: Placements) -> Bool {
+  every key: (Int, Text) {
+    key.0 >= @round or identical(placements.row(key), @history.row(key))
   }
 }
 

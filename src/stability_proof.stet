@@ -26,12 +26,15 @@ spec fn Class.is_numbered_as(self, ids: [Text], wishes: Preferences) -> Bool {
   }
 }
 
-// `applicants` has the saved habits and backup of each of `ids`.
+// `applicants` has the saved habits, backup and former roommates of each of `ids`.
 pub spec fn Class.has_applicants(self, ids: [Text], applicants: [Applicant]) -> Bool {
   applicants.size == ids.size and every at, id in ids {
     applicants[at].id == id
       and @students.row(id)?.profile.habits == applicants[at].habits
       and identical(applicants[at].backup, @backup_of(id))
+      and every other: Text {
+        applicants[at].former_roommates.has(other) == @is_former_roommate(id, other)
+      }
   }
 }
 

@@ -138,6 +138,16 @@ pub fn State.former_roommates(self, number: Int, student: Str) -> Set<Text> {
   }
 
   earlier = @placements.all_with_key(it => it.ended, student).keys().filter(key => key.0 < number)
+  prove every key in earlier {
+    key.0 < number and key.1 == student and @placements.row(key)?.is_ended == true
+  }
+
+  prove every round: Int {
+    if round < number and @placements.row((round, student))?.is_ended == true {
+      earlier.has((round, student))
+    }
+  }
+
   Set.of(earlier.filter_map(key => @placements.get(key)?.roommate))
 }
 
