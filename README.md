@@ -2,9 +2,9 @@
 
 A web app for a housing office, written in Stet. New students write a profile of their habits, join a round with the office's code, and privately rank the classmates that they could live with. When an officer closes the round, Irving's stable roommates algorithm pairs them. If the rankings allow no stable pairing, it pairs them greedily. Backups then pair those left over, and the officer is told how many temptations remain. Each student then sees their own roommate, and anyone who is unpaired can join the next round.
 
-A backup says: "If my ranking finds nobody, I'll live with anyone left over whose habits suit me." While it's on, it covers each classmate whose six answers the student has ticked, and whom they've neither ranked nor excluded. A student has *listed* everyone whom they ranked or cover. Officers see whose backup is on, and how many pairs came from backups.
+A backup says: "If my ranking finds nobody, I'll live with anyone left over whose habits suit me." While it's on, it covers each classmate whose six answers the student has ticked, who isn't a former roommate, and whom they've neither ranked nor excluded. A student has *listed* everyone whom they ranked or cover. Officers see whose backup is on, and how many pairs came from backups.
 
-If a roommate drops out, an officer can end the pair, and both may then join another round. A student whose pair is ended, or who is taken out of a round, is told by mail and on their home page. A ranking marks each classmate whose habits have changed since they were added or kept. A mark sends no mail, so a change just before closing can still be missed.
+If a roommate drops out, or two can't live together, an officer can end the pair, and both may then join another round. From then on they're *former roommates*, and each sees that on the other's card. A backup never pairs them, so they get each other again only if both rank each other. A student whose pair is ended, or who is taken out of a round, is told by mail and on their home page. A ranking marks each classmate whose habits have changed since they were added or kept. A mark sends no mail, so a change just before closing can still be missed.
 
     ADMIN_EMAIL=you@example.com ADMIN_PASSWORD=choose-a-long-one stet run --watch
     stet test     # add --scripts to try the built server too, which needs Python 3 and Chromium
@@ -18,6 +18,7 @@ Open http://127.0.0.1:8081, sign in as that admin, and open a round. Students cr
 About the result that's saved, whatever closes a round, and whatever its saved rankings, backups and habits are (src/stability.stet):
 - Whenever the rankings alone allow a stable pairing, the published one is stable.
 - Every student has one roommate or is unpaired, and roommates have both listed each other, going by the habits at closing.
+- Nobody's backup counts as listing someone whose pair with them was ended in an earlier round.
 - Two students who listed each other are never both unpaired.
 - The count of temptations is exact, for the pairs that are published after both steps.
 
@@ -29,7 +30,7 @@ About every change that the server can make (src/state.stet and src/soundness.st
 - A closed round's students, its rankings and backups, who was paired and its saved counts never change.
 - Only an officer ends a pair. It ends for both students or for neither, and stays ended.
 - A notice of being ended or taken out is only given by an officer, and goes when its student joins a round, and only then.
-- Starting from an empty server, at most one round is open, nobody has two roommates at once, nobody has such a notice while they have a roommate or are in an open round, everyone in a round has a profile, and no ranking has its own student, anyone twice or anyone whom they're excluding. So nobody gets a roommate whom they excluded. Rows that an earlier release saved aren't tested for these.
+- Starting from an empty server, at most one round is open, nobody has two roommates at once, nobody has such a notice while they have a roommate or are in an open round, everyone in a round has a profile, and no ranking has its own student, anyone twice or anyone whom they're excluding. So nobody gets a roommate whom they excluded, and former roommates are paired again only if both ranked each other. Rows that an earlier release saved aren't tested for these.
 
 About a student's own ranking (src/rankings.stet):
 - The ranking that they're sent is the whole of their saved one, in order.
@@ -38,8 +39,9 @@ About a student's own ranking (src/rankings.stet):
 - A classmate is marked just when they're in the round and their habits differ from those that the student accepted, and the mark has both. Adding someone accepts their habits as they are then, and "Keep" accepts those that it's sent. Moving them, adding them twice or removing someone else leaves that alone. Someone who was listed before there were marks has no accepted habits, and so no mark.
 - "Keep" doesn't change who is on the ranking, or their order.
 
-About a student's own backup (src/backups.stet and src/rankings.stet):
+About a student's own backup (src/backups.stet, src/classmates.stet and src/rankings.stet):
 - The classmates that it's found to cover are just those that closing would count as covered at that moment. Counting them, and putting that on the cards, is only tested.
+- Each card that a student is sent is marked as a former roommate's just when the office ended that classmate's pair with them.
 - Turning it on or off keeps the ticks and exclusions, and saving ticks changes nothing else in it.
 - Excluding a classmate takes just them off the ranking, and is never refused while both are in an open round. Ranking them, or undoing it, lifts just that exclusion. Removing someone from the ranking leaves the backup and exclusions alone.
 
@@ -60,7 +62,7 @@ The compiler checks the rest of the program, including any route that's added la
 The proofs are about calls that return, and they stop at the value that an export returns. They trust Stet's store and its sign-in.
 
 ## What's checked as it runs
-Each time a round closes, separate code (src/audit.stet) checks again that just its students have a result, that roommates listed each other and neither excluded the other, and that the counts of temptations and of pairs from backups are right. Nothing is saved otherwise. At every change, the store checks that only staff set someone else's name.
+Each time a round closes, separate code (src/audit.stet) checks again that just its students have a result, that roommates listed each other and neither excluded the other, that no backup gave anyone a former roommate, and that the counts of temptations and of pairs from backups are right. Nothing is saved otherwise. At every change, the store checks that only staff set someone else's name.
 
 ## What's only tested
 - That other valid requests are accepted, and the counts of pairs, of the unpaired and of backups. src/routes.tests compares the server with a plain model over two rounds, and tries every pairing.
@@ -69,8 +71,10 @@ Each time a round closes, separate code (src/audit.stet) checks again that just 
 - That a habit with no tick is refused, and that closing is refused if the number of backups has changed.
 - That joining takes the code, and that promoting or disabling a student takes them out of the round.
 - Who may see profiles, email addresses and join codes, and that no other call shows a student someone else's roommate.
+- That other classmates can't tell who are former roommates.
+- That the data of the release before former roommates opens, and that its ended pairs count. slow/upgrade.py builds that release, so `stet test` doesn't run it.
 - That closing gives away no more than the result, and that the calls which src/privacy.stet leaves out give away no ranking. Timing isn't tested. Whoever runs the server can read its files.
-- Accounts, mail, the spreadsheet and every screen, along with races, lost replies and crashes. test/large_round.py takes 500 students through the built server, and times the longest texts that one can send. test/large_backups.py checks that 2,000 with backups close within five seconds, which takes about 0.1. It connects from 127.0.0.2 to 127.0.0.4 too, to stay within the limit on signing up.
+- Accounts, mail, the spreadsheet and every screen, along with races, lost replies and crashes. test/large_round.py takes 500 students through the built server, and times the longest texts that one can send. test/large_backups.py checks that 2,000 with backups close within five seconds, which takes about 0.1, and again once all their pairs have been ended. It connects from 127.0.0.2 to 127.0.0.4 too, to stay within the limit on signing up.
 
 ## Stet's parts
 The page uses the starter's look, data_table, sortable, dialog, menus, toasts, avatar and icons. Classmates are cards, and not a data table, because people read them as prose, though they use its pagination. The ranking sits beside them, and not in tabs, so that both are in view. A backup's ticks are plain checkboxes in a dialog, and not combobox's MultiSelect, so that all three answers to each habit are in view.

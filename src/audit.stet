@@ -4,7 +4,7 @@ import ../share/habits { Habit, Habits }
 import ../share/ticks { Ticks }
 import ./state { Backup }
 
-// What one student asked for, who they once lived with, how they live, and what they got.
+// What one student asked for, whom they once lived with, how they live, and what they got.
 pub data Case {
   best_first: List<Text>,
   backup: Backup,
