@@ -15,58 +15,74 @@ Open http://127.0.0.1:8081, sign in as that admin, and open a round. Students cr
 [NOTES.md](NOTES.md) has the rules and the open questions. Start reading the code at src/state.stet, src/access.stet and src/pairing/matching.stet. The page is in site/.
 
 ## What's proved
-About the result that's saved, whatever closes a round, and whatever its saved rankings, backups and habits are (src/stability.stet):
+A *temptation* is two students who ranked each other, and would both rather be together than where they are. A pairing is *stable* if it has none.
+
+The proofs are about what the server saves and sends, and not about the screens. They trust Stet's store and its sign-in, and say nothing of a call that crashes. Unless a rule says that something is never refused, it only says what happens if the request is accepted.
+
+**A round's result** (src/stability.stet, src/closing.stet and src/pairing/)
 - Whenever the rankings alone allow a stable pairing, the published one is stable.
-- Every student has one roommate or is unpaired, and roommates have both listed each other, going by the habits at closing.
-- Nobody's backup counts as listing someone whose pair with them was ended in an earlier round.
+- Every student has one roommate or is unpaired. Roommates have both listed each other, going by the habits at closing.
 - Two students who listed each other are never both unpaired.
-- The count of temptations is exact, for the pairs that are published after both steps.
+- A backup never gives a student a former roommate, and never changes a pair that the rankings alone would make.
+- The count of temptations is exact, for the pairs that are published.
+- Irving's algorithm always finishes, and gives up only if the rankings allow no stable pairing.
 
-Closing saves every pair that the first step makes from the saved rankings alone, so a backup never changes one (src/closing.stet). Irving's algorithm itself always finishes, and gives up only if no pairing is stable (src/pairing/).
-
-About every change that the server can make (src/state.stet and src/soundness.stet):
-- Nobody writes someone else's profile, ranking, backup or exclusions, or puts them in a round. A ranking, with its backup and exclusions, is deleted when its student leaves or is taken out of the round, and only then.
-- Only an officer opens, edits or closes a round. An officer or a disabled student can't join one.
-- A closed round's students, its rankings and backups, who was paired and its saved counts never change.
+**Every change that the server can make** (src/state.stet)
+- Nobody writes someone else's profile, ranking, backup or exclusions, or puts them in a round.
+- A ranking is deleted, with its backup and exclusions, just when its student leaves or is taken out.
+- Only an officer opens, edits or closes a round, or takes someone else out of it. An officer or a disabled student can't join one.
+- Once a round has closed, its students, rankings and backups, and who was paired, never change. Nor do its counts of temptations and of pairs from backups.
 - Only an officer ends a pair. It ends for both students or for neither, and stays ended.
-- A notice of being ended or taken out is only given by an officer, and goes when its student joins a round, and only then.
-- Starting from an empty server, at most one round is open, nobody has two roommates at once, nobody has such a notice while they have a roommate or are in an open round, everyone in a round has a profile, and no ranking has its own student, anyone twice or anyone whom they're excluding. So nobody gets a roommate whom they excluded, and former roommates are paired again only if both ranked each other. Rows that an earlier release saved aren't tested for these.
+- Only an officer can give a student a notice that their pair was ended, or that they were taken out. It goes when they next join a round, and only then.
 
-About a student's own ranking (src/rankings.stet):
-- The ranking that they're sent is the whole of their saved one, in order.
-- Adding, removing or moving a classmate does just that, and leaves the others in their order. Only someone who is in the round can be added.
-- Removing a classmate is never refused while the student is in an open round.
-- A classmate is marked just when they're in the round and their habits differ from those that the student accepted, and the mark has both. Adding someone accepts their habits as they are then, and "Keep" accepts those that it's sent. Moving them, adding them twice or removing someone else leaves that alone. Someone who was listed before there were marks has no accepted habits, and so no mark.
+**The saved data** (src/soundness.stet). These hold on a new server, and every change keeps them. Nothing checks that an earlier release's data met them.
+- At most one round is open, and everyone in a round has a profile.
+- Nobody has two roommates at once.
+- Nobody ranks themselves, anyone twice, or anyone whom they're excluding.
+- Nobody gets a roommate whom they're excluding when the round closes.
+- Former roommates are paired again only if both ranked each other.
+- Nobody still has a notice of being ended or taken out while they have a roommate, or are in an open round.
+
+**A student's own ranking and backup** (src/rankings.stet, src/backups.stet and src/classmates.stet)
+- They're sent the whole of their saved ranking, in order.
+- Adding, removing or moving a classmate leaves the others in their order. Only someone who is in the round can be added.
+- While the round is open, removing a classmate is never refused. Nor is excluding one who is in it.
+- Excluding a classmate takes just them off the ranking. Ranking them, or undoing the exclusion, lifts just that one. Removing someone leaves the backup and exclusions alone.
+- Turning a backup on or off keeps its ticks and exclusions. Saving ticks doesn't turn it on or off, or change its exclusions.
+- The server finds just the classmates that closing would count as covered at that moment. Counting them, and putting "Covered" on their cards, is only tested.
+- A classmate's card says that they're a former roommate just when the office ended their pair with the reader.
+- A ranked classmate is marked just when they're in the round, and their habits differ from those that the student accepted. The mark has both sets of habits. Someone who was ranked before there were marks has none.
+- "Add" accepts a classmate's habits as they are then, and "Keep" accepts those that the page sends. Moving them, adding them twice or removing someone else doesn't change what was accepted.
 - "Keep" doesn't change who is on the ranking, or their order.
 
-About a student's own backup (src/backups.stet, src/classmates.stet and src/rankings.stet):
-- The classmates that it's found to cover are just those that closing would count as covered at that moment. Counting them, and putting that on the cards, is only tested.
-- Each card that a student is sent is marked as a former roommate's just when the office ended that classmate's pair with them.
-- Turning it on or off keeps the ticks and exclusions, and saving ticks changes nothing else in it.
-- Excluding a classmate takes just them off the ranking, and is never refused while both are in an open round. Ranking them, or undoing it, lifts just that exclusion. Removing someone from the ranking leaves the backup and exclusions alone.
+That a student's action changes nothing else of theirs is proved only where this list says so. For example, it's only tested that moving a classmate keeps the exclusions, and that turning on a backup keeps the ranking.
 
-About results and notices (src/results.stet, src/notices.stet, src/pairs.stet, src/roster.stet and src/rounds.stet):
-- A student's result is their own latest one, with their saved roommate's name, address and profile, and nobody else's. They're sent none if that pair was ended.
-- Ending a pair ends no other, and gives just its two students a notice. Taking a student out gives just them one. Ending it again, or taking out someone who isn't in the round, changes nothing and queues no mail.
-- A student who has such a notice is sent it. Otherwise they're at most told that they were unpaired, and only if that's their latest result.
-- An officer's roster has each student once, with their saved roommate and whether the pair was ended. The round's report has the saved count of temptations.
+**Results and notices** (src/results.stet, src/notices.stet, src/pairs.stet, src/roster.stet and src/rounds.stet)
+- A student is sent their own latest result, with their roommate's saved name, address and profile, and nobody else's. They're sent none if that pair was ended.
+- Ending a pair ends no other, and gives just its two students a notice. Taking a student out gives just them one.
+- Ending a pair again, or taking out someone who isn't in the round, changes nothing and sends no mail.
+- A student who has a notice from the office is sent it. They're told that they were unpaired only if that's their latest result.
+- An officer's roster has each student once, with their roommate and whether the pair was ended. A round's report has its saved count of temptations.
 
-About rankings, which here include their marks, backups and exclusions (src/privacy.stet), for the calls that are listed there:
-- Other people's rankings make no difference to the replies or refusals that a student gets from their queries, or from saving a profile, joining, leaving or changing their ranking. None of those changes copies a ranking into another table or a mail.
-- Only the rankings' lengths, and whose backup is on, make a difference to what an officer is told by the list of rounds, a round, its roster, editing it, taking a student out, ending a pair, changing a role, disabling someone, or a refusal to close.
-- Pressing "Keep" makes no difference to what those calls tell anyone else.
-- These compare servers that have the same published results. They say nothing of what a result itself implies, or of a call that panics or that the store's rules refuse.
+**Privacy** (src/privacy.stet). Here a ranking includes its marks, backup and exclusions.
+- Other people's rankings make no difference to what a student is told as they read the site, save a profile, join, leave or change their own ranking. None of those copies a ranking into another table or a mail.
+- Only the rankings' lengths, and whose backup is on, make a difference to what an officer is told. That's proved for reading rounds and rosters, editing a round, taking a student out, ending a pair, changing a role, disabling someone, and a refusal to close.
+- Nobody else can tell from any of those that a student pressed "Keep".
 
-The compiler checks the rest of the program, including any route that's added later. The table of rankings is private to src/state.stet, and only the store's rules and four functions in src/access.stet can look inside one. The first gives a student their own, and the next two give an officer a length, and whether a backup is on. The fourth pairs a round. Only closing may call it, and only the routes of src/closing.stet may call closing.
+These leave out what a published result implies, such as that your roommate listed you. They also leave out the mail that an officer's action sends, and any call that the store's own rules refuse.
 
-The proofs are about calls that return, and they stop at the value that an export returns. They trust Stet's store and its sign-in.
+The compiler also limits which code can read a ranking, even in a route that's added later. Only the store's rules and four functions in src/access.stet can. One gives a student their own, two give an officer its length and whether its backup is on, and the fourth pairs a round. Only closing may call the fourth, and only the routes in src/closing.stet may close a round.
 
 ## What's checked as it runs
 Each time a round closes, separate code (src/audit.stet) checks again that just its students have a result, that roommates listed each other and neither excluded the other, that no backup gave anyone a former roommate, and that the counts of temptations and of pairs from backups are right. Nothing is saved otherwise. At every change, the store checks that only staff set someone else's name.
 
 ## What's only tested
 - That other valid requests are accepted, and the counts of pairs, of the unpaired and of backups. src/routes.tests compares the server with a plain model over two rounds, and tries every pairing.
-- That each mail is sent, that an unpaired student does get their notice, and the home page's count of marks.
+- That a profile and a backup's ticks are saved as they were entered.
+- That every classmate gets a card, and that cards and rankings have the right names.
+- That taking a student out leaves everyone else in the round.
+- That each mail is sent, if the relay accepts it. One that it refuses may never be tried again, as [REVIEWS.md](REVIEWS.md) shows.
+- That an unpaired student does get their notice, and the home page's count of marks.
 - The order in which the greedy pairing and the second step take pairs.
 - That a habit with no tick is refused, and that closing is refused if the number of backups has changed.
 - That joining takes the code, and that promoting or disabling a student takes them out of the round.
