@@ -33,3 +33,26 @@ All of it was on the built server, with a mail relay of my own, and went as it s
 - Names and searches with accents, other scripts, markup, formulas and line breaks, odd addresses, the spreadsheet, and extreme dates and page numbers.
 - In Chromium: double clicks, dragging, a roster that changes under an open question, ticks from two devices, a phone's width, and clicks while the server is down.
 - Data from the release before pairs could be ended (23278d6). A data file cut short, which is refused after a clean stop, and logged after a kill.
+
+## 2027-01-08, at dfa8d3c
+I looked where the review above didn't, and found no new bug. The code is the same, so its two bugs are still open.
+
+### For the owner to decide
+I saw each of these. None breaks a rule in NOTES.md, but they could hurt a student.
+1. **A student can avoid being excluded, by staying out until just before closing.** Ann and Bo have backups on. Cy leaves, so Ann has no card for him, and a call to exclude him is refused. He rejoins and ranks her, and the round closes. Ann gets Cy, and Bo is unpaired. Nothing mails her that he's back.
+2. **A second account gets past an exclusion and an ended pair.** The office ends Ann and Bo's pair, and she excludes him in the next round. He signs up again, with "+2" added to his address, and both turn on a backup. She gets him again.
+3. **Two classmates with one name can't be told apart.** Someone joins as "Bo Chen", and copies Bo's profile. Their two cards are identical, and a ranking shows only the name. Ann adds the wrong one and gets him, and the real Bo, who ranked her, is unpaired. Only the office sees their addresses, and no screen can change a name.
+4. **Removing a classmate whose habits have changed can leave them covered.** Ann ranks Bo, who ranks her, and her backup is on with everything ticked. He changes to "Smokes daily". His row in her ranking offers only "Keep" and ×. She presses ×, and still gets him. Her backup's count goes up by one, and "Exclude" is only on his card.
+5. **Disabling a student who has dropped out leaves their roommate stuck.** Ann's home page still introduces Bo, and the next round refuses her with "You already have a roommate." The round's table and spreadsheet show an ordinary pair. "Disable Bo?" doesn't say that he has a roommate, or that the pair has to be ended too.
+6. **Only 60 password resets can be asked for at once from one network address.** The 61st student was told "There have been too many attempts." The closing mail asks a whole class to sign in, perhaps on campus Wi-Fi. It's the library's limit, of 60 an hour, and README.md's list of limits leaves it out.
+7. **A disabled admin's invitations still work.** An admin invites a second address as an admin, and is then disabled. The link still makes an admin, who can demote the one who disabled them.
+
+### What I tried
+All of it was on the built server, with a mail relay of my own, and went as it should.
+- Leaks: a student's calls took the same time, within the noise, whether 20 classmates had ranked them or none had. That's a rough test, of about 600 calls each. Live updates gave nothing away for another's id, an officer's query, or the hash of a classmate's ranking. Nor did reusing another's request key. Requests marked as from another site were refused.
+- Accounts: signing up, resetting and changing a password in Chromium, withdrawn and disabled invitations, and a session that ends under an open dialog. Another student signing in at that screen, and Back after signing out. Being promoted, demoted or disabled with a screen open. 150 students on one address, who each mistype their password twice.
+- Mail to 200 students, with a relay that's slow, is down for 90 s, greylists, or has full mailboxes among good ones. Also a shutdown while sending, and a mail setting that's missing at closing. Every mailbox that would take its mail got just one, within 6 minutes.
+- Screens: the keyboard, touch, a slow network, dragging in a list that scrolls, and a ranking of 998, where a click took about 0.1 s. A profile and a round edited from two places, due dates in four time zones, and the tables' searches. Twenty names with scripts, control characters or reversed text, in pages that the server draws.
+- Closing when the data file can't grow, which is refused, mails nobody, and works after a restart. On the release build: a second copy of the server, a linked or missing data folder, the settings for a proxy, and a student's address as ADMIN_EMAIL.
+
+I couldn't try `out/backup`, the Dockerfile or `--verify`, since this copy of Stet lacks the tools for them. I didn't try a relay with TLS or a login, or any browser but Chromium.
