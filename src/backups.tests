@@ -9,7 +9,7 @@ import ./closing { close_round }
 import ./entries { entered }
 import ./main { play }
 import ./marks { edit_profile, set_smoking }
-import ./pairs { end_pair, open_with, roommate_of }
+import ./pairs { end_pair, open_with, open_with_backups, roommate_of }
 import ./people { id_of }
 import ./profiles { sample_profile, write_profile }
 import ./rankings { Trio, classmate_id, rank, ranked_names, trio }
@@ -51,8 +51,8 @@ pub fn standings(student: TestClient) -> List<Text> {
   cards.map(card => "{card.name}: {card.standing?.name else "neither"}")
 }
 
-pub fn rejoin(officer: TestClient, student: TestClient) {
-  student.send(Server.entries.join(1, officer.send(Server.rounds.one(1)).join_code))
+pub fn rejoin(officer: TestClient, student: TestClient, number: Int = 1) {
+  student.send(Server.entries.join(number, officer.send(Server.rounds.one(number)).join_code))
 }
 
 test "a backup starts off, and covers later joiners but nobody who is ranked or has left"
@@ -262,6 +262,91 @@ test "changes from several devices add up, and leave nobody both ranked and excl
     expect statuses == [200, 200, 200]
     expect standings(ann)
       == [if ranked_names(ann) == ["bo"] { "bo: neither" } else { "bo: excluded" }, "cy: covered"]
+  })
+}
+
+// ## Exclusions in later rounds
+
+// Ann and Cy were alone in "Fall". She excluded him, and both were unpaired.
+fn after_an_exclusion() -> (TestClient, TestClient, TestClient) {
+  officer = signed_in("admin")
+  round = open_a_round(officer)
+  (ann, cy) = (entered("ann", round), entered("cy", round))
+  turn_on([ann, cy])
+  ann.send(excluding(ann, "cy"))
+  expect pairs_at_closing(officer).is_empty()
+  (officer, ann, cy)
+}
+
+test "a student doesn't get someone whom she excluded in her last round" with scenarios, test_tabs {
+  play(() => {
+    (officer, ann, cy) = after_an_exclusion()
+    _ = open_with(officer, "Spring", [ann])
+    expect coverage(ann) == "Your backup is off."
+    tab = ann.open_tab("/ranking?only=excluded")
+    expect tab.texts(css(".leavers .name")) == ["cy"] and tab.count(css("article")) == 0
+    expect tab.is_visible("Isn't in this round, and stays excluded if they join")
+
+    rejoin(officer, cy, 2)
+    turn_on([ann, cy], 2)
+    tab.reload()
+    expect tab.texts(css("article h3")) == ["cy"]
+      and tab.texts(css(".verdict .end")) == ["Excluded"]
+    expect coverage(ann) == "Your backup covers 0 classmates now."
+    expect cy.open_tab("/ranking?only=excluded").is_visible("Nobody matches that.")
+    expect coverage(cy) == "Your backup covers 1 classmate now."
+    expect pairs_at_closing(officer, 2).is_empty()
+  })
+}
+
+test "rejoining starts from the closed round's exclusions, and one that's undone by closing is gone"
+    with scenarios {
+  is_taken_out = each(false, true)
+  play(() => {
+    (officer, ann, cy) = after_an_exclusion()
+    open_with_backups(officer, "Spring", [ann, cy])
+    expect pairs_at_closing(officer, 2).is_empty()
+    open_with_backups(officer, "Summer", [ann])
+    expect pairs_at_closing(officer, 3).is_empty()
+
+    _ = open_with(officer, "Winter", [ann, cy])
+    expect standings(ann) == ["cy: excluded"]
+    undoing = Server.backups.undo_exclusion(4, id_of(officer, "cy"))
+    ann.send(undoing)
+    if is_taken_out {
+      officer.send(Server.roster.take_out(4, id_of(officer, "ann")))
+    } else {
+      ann.send(Server.entries.leave(4))
+    }
+
+    rejoin(officer, ann, 4)
+    expect standings(ann) == ["cy: excluded"]
+    ann.send(undoing)
+    rejoin(officer, ann, 4)
+    expect standings(ann) == ["cy: neither"]
+    turn_on([ann, cy], 4)
+    expect pairs_at_closing(officer, 4) == ["ann + cy"]
+
+    end_pair(officer, "ann", 4)
+    _ = open_with(officer, "Next", [ann])
+    expect ann.send(Server.backups.mine()).excluded_leavers.is_empty()
+  })
+}
+
+test "a round that a student skipped, or left before it closed, isn't her latest" with scenarios {
+  did_join = each(false, true)
+  play(() => {
+    (officer, ann, cy) = after_an_exclusion()
+    _ = open_with(officer, "Spring", [cy])
+    if did_join {
+      rejoin(officer, ann, 2)
+      ann.send(Server.backups.undo_exclusion(2, id_of(officer, "cy")))
+      ann.send(Server.entries.leave(2))
+    }
+
+    close_round(officer, 2)
+    _ = open_with(officer, "Summer", [ann, cy])
+    expect standings(ann) == ["cy: excluded"]
   })
 }
 
