@@ -52,6 +52,7 @@ data Model {
   has_backup: Bool = false,
   unticked: List<(Int, Level)> = [],
   excluded: List<Size> = [],
+  excluded_at_closing: List<Size> = [],
   has_result: Bool = false,
   roommate: Size? = none,
   first_roommate: Size? = none,
@@ -89,7 +90,8 @@ test "the server agrees with a plain model" (
       campus = Campus { officer, students, ids, round: open_with(officer, title, []) }
       opening: List<Action> = [:end_first_pair(dropout)]
       building_up = ranking_up(random_lists(seed, names.size, percent)) + backing_up(seed)
-      for action in opening + building_up + actions {
+      exclusions = if is_first { excluding_some(seed) } else { [] }
+      for action in opening + building_up + exclusions + actions {
         expect campus.accepts(action) == apply(edit models, action, title)
       }
 
@@ -104,6 +106,7 @@ test "the server agrees with a plain model" (
           roommate = if partners[at] == at { none } else { some(partners[at]) }
           models[at] = Model {
             smoking: models[at].smoking,
+            excluded_at_closing: models[at].excluded,
             has_result: true,
             roommate,
             first_roommate: if is_first { roommate } else { models[at].first_roommate },
@@ -134,11 +137,25 @@ fn backing_up(seed: Int) -> List<Action> {
   List.filled_by(names.size, student => Action.set_backup(student, rng.below(3) > 0))
 }
 
+// About half of them exclude someone, so that the second round has exclusions to start from.
+fn excluding_some(seed: Int) -> List<Action> {
+  var rng = random.new(u64.wrap(seed) +% 1), actions = List<Action>()
+  for student in 0..names.size {
+    if rng.below(2) == 0 { actions.push(:exclude(student, rng.below(names.size))) }
+  }
+
+  actions
+}
+
 // Returns whether the action should be accepted.
 fn apply(edit models: List<Model>, action: Action, title: Text) -> Bool {
   match action {
     :join(student) => {
       if models[student].roommate is not none { return false }
+      if not models[student].is_in {
+        models[student].excluded = models[student].excluded_at_closing
+      }
+
       models[student].is_in = true
       models[student].notice = none
     }
@@ -306,7 +323,10 @@ fn check_backups(campus: Campus, models: [Model], lists: [List<Size>]) {
     expect standings(student).sorted() == cards
     expect former_roommates_of(student)
       == models[at].former_roommates.filter(it => models[it].is_in).map(it => copy names[it])
-    expect student.send(Server.backups.mine()).covered == cards.count(it => it.ends_with("covered"))
+    backup = student.send(Server.backups.mine())
+    expect backup.covered == cards.count(it => it.ends_with("covered"))
+    absent = models[at].excluded.filter(it => not models[it].is_in).map(it => copy names[it])
+    expect backup.excluded_leavers.map(it => it.name).sorted() == Set.of(absent).keys().sorted()
   }
 
   expect campus.officer.send(Server.rounds.one(campus.round.number)).turnout.backups

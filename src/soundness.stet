@@ -42,6 +42,20 @@ pub spec fn Ranking.has_nobody_excluded(self) -> Bool {
   every id in @best_first { not @backup.excluded.has(id) }
 }
 
+// A student excludes just those whom their latest closed round ended with, and has chosen nothing
+// else yet.
+spec fn starts_with_last_exclusions(before: State, joined: stability.Class, student: Text) -> Bool {
+  joined.ranking_of(student).is_empty()
+    and not joined.backup_of(student).is_on
+    and joined.backup_of(student).ticks == all_ticked
+    and every other: Text {
+      joined.has_excluded(student, other) == any closed: Int {
+        results.is_latest(before, student, closed)
+          and stability.class_of(before, closed).has_excluded(student, other)
+      }
+    }
+}
+
 // Each result is from a closed round, and two roommates agree on whether their pair has ended.
 spec fn State.pairs_are_whole(self) -> Bool {
   every key: (Int, Text) {

@@ -10,6 +10,7 @@ import server/store
 import ../share/habits { Habits }
 import ../share/ticks { Ticks, all_ticked }
 import ./audit
+import ./results
 import ./roles { Role }
 import ./stability
 
@@ -351,6 +352,13 @@ pub State is saved_state.Stored {
           and before.pairs_nobody_twice()
           and before.notices_are_current() {
         after.notices_are_current()
+      }
+
+      // Whatever puts a student in a round has to bring their exclusions along.
+      proved require every key: (Int, Text) {
+        if before.entries.row(key) is none and entries.row(key) is not none {
+          starts_with_last_exclusions(before, stability.class_of(after, key.0), key.1)
+        }
       }
 
       // Whatever closes a round has to publish a right result.
