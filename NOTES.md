@@ -1,18 +1,19 @@
 # Notes
 
 ## Open questions
-- **Should former roommates be kept apart even if both rank each other?** For now they aren't, and closing can pair them again. Passing over them would break three rules below: that the first step goes by the rankings alone, that it's stable whenever they allow, and that two who listed each other are never both unpaired. One of them ranking the other is never enough. To keep them apart always, "Add" would have to refuse a former roommate, and the rankings that already have one would have to be changed.
+None.
 
 ## Rules that must always hold
 Pairing
 - A student has *listed* everyone whom they ranked, whatever their habits, or whom their backup covers. While it's on, a backup *covers* each classmate whose six answers are all ticked, who isn't a former roommate, and whom the student has neither ranked nor excluded. Habits count as they are at closing.
 - Two students are *former roommates* in every round after one whose pair of them an officer ended, whichever release it was ended on. Nothing else makes them so, and nothing clears it. A student may have several.
-- A backup never gives a student a former roommate. So the two are paired again only if both rank each other.
+- A backup never gives a student a former roommate. So the two are paired again only if both rank each other, which is allowed since both chose it.
 - Closing first pairs by the rankings alone, and then pairs those left over who have listed each other. A backup never changes a pair that the rankings alone would make.
 - Whenever the rankings alone allow a stable pairing, the published one is stable. A pairing is stable if it has no temptation, which is two students who ranked each other and would both rather be together than where they are. A student would rather have anyone they ranked than nobody, or than a roommate whom they didn't rank.
 - When they allow none, the first step is greedy for the whole round, however few students are the cause. The officer is told exactly how many temptations remain after both steps, and that the pairing is stable if there are none.
 - When a round closes, every student in it has one roommate or is listed as unpaired.
 - Roommates have both listed each other, and nobody gets a roommate whom they excluded. A student can see everyone that they've listed, and remove or exclude them, for as long as the round is open.
+- A student joins a round with just the exclusions that their latest closed round ended with, whichever release closed it. These stay as private as any others.
 - Two students who listed each other are never both left unpaired.
 - Nobody has two roommates at once.
 - A pair is ended for both or for neither, and only by an officer. That can't be undone.
@@ -38,9 +39,10 @@ Who may see and do what
 - Closing is refused if the number of students, of those who have ranked someone, or of those whose backup is on has changed since the officer looked. There's no preview of the result.
 - The greedy pairing takes the pair with the lowest sum of ranks first, and of two that tie, the more even one. Any other tie goes to the pair with the lowest account id, and then by that student's ranking. It doesn't look for the fewest temptations, or the most pairs.
 - The second step first takes pairs in which one ranked the other, best place first, counting only classmates who are still in the round. Then it takes the rest. In both groups, ties go to more shared habits, then to the pair with the lowest account id, and then to the lower other id.
-- A backup starts off, with every answer ticked. The ticks are saved together, and a habit with no tick is refused. Ticks and exclusions can be changed while it's off, and turning it off keeps them. All of it is deleted whenever the ranking is, and none carries over to a later round.
+- A backup starts off, with every answer ticked. The ticks are saved together, and a habit with no tick is refused. Ticks and exclusions can be changed while it's off, and turning it off keeps them. All of it is deleted whenever the ranking is, and only the exclusions carry over to a later round.
+- A student's latest closed round is the last one that they were still in as it closed. Leaving or being taken out discards the open round's changes to their exclusions, so rejoining starts from the closed round's again. Asking to join while they're in the round changes nothing, so anyone who joined before exclusions carried over keeps what they have.
 - Excluding a classmate takes them off the ranking, and ranking them lifts the exclusion. Undoing an exclusion doesn't put them back on the ranking, and removing someone from a ranking doesn't exclude them.
-- An exclusion outlasts the classmate's leaving and rejoining. Someone who has left can be excluded only from the ranking. They're then listed among the excluded by name alone, where it can be undone.
+- An exclusion outlasts the classmate's leaving and rejoining. Someone who has left can be excluded only from the ranking. Anyone who is excluded and isn't in the round is listed by name alone, where it can be undone. The words are the same whether they left or never joined.
 - Warnings that students won't be paired leave out those whose backup is on, even if it covers nobody.
 - A ranking has no ties and no limit on its length. Each change to it is saved at once, and it doesn't carry over to a later round.
 - A student who leaves or is taken out loses their own ranking. The others' rankings keep their name, marked as having left, and can have it removed. It counts again if they rejoin. The count that officers see still includes them, or it would show who had ranked them.

@@ -2,7 +2,7 @@
 
 A web app for a housing office, written in Stet. New students write a profile of their habits, join a round with the office's code, and privately rank the classmates that they could live with. When an officer closes the round, Irving's stable roommates algorithm pairs them. If the rankings allow no stable pairing, it pairs them greedily. Backups then pair those left over, and the officer is told how many temptations remain. Each student then sees their own roommate, and anyone who is unpaired can join the next round.
 
-A backup says: "If my ranking finds nobody, I'll live with anyone left over whose habits suit me." While it's on, it covers each classmate whose six answers the student has ticked, who isn't a former roommate, and whom they've neither ranked nor excluded. A student has *listed* everyone whom they ranked or cover. Officers see whose backup is on, and how many pairs came from backups.
+A backup says: "If my ranking finds nobody, I'll live with anyone left over whose habits suit me." While it's on, it covers each classmate whose six answers the student has ticked, who isn't a former roommate, and whom they've neither ranked nor excluded. A student has *listed* everyone whom they ranked or cover. They join each round with the exclusions that their latest closed round ended with, an empty ranking and their backup off. Officers see whose backup is on, and how many pairs came from backups.
 
 If a roommate drops out, or two can't live together, an officer can end the pair, and both may then join another round. From then on they're *former roommates*, and each sees that on the other's card. A backup never pairs them, so they get each other again only if both rank each other. A student whose pair is ended, or who is taken out of a round, is told by mail and on their home page. A ranking marks each classmate whose habits have changed since they were added or kept. A mark sends no mail, so a change just before closing can still be missed.
 
@@ -29,7 +29,8 @@ The proofs are about what the server saves and sends, and not about the screens.
 
 **Every change that the server can make** (src/state.stet)
 - Nobody writes someone else's profile, ranking, backup or exclusions, or puts them in a round.
-- A ranking is deleted, with its backup and exclusions, just when its student leaves or is taken out.
+- A student joins a round with just the exclusions that their latest closed round ended with. Their ranking is empty, and their backup is off, with everything ticked.
+- A ranking is deleted, with its backup and that round's exclusions, just when its student leaves or is taken out.
 - Only an officer opens, edits or closes a round, or takes someone else out of it. An officer or a disabled student can't join one.
 - Once a round has closed, its students, rankings and backups, and who was paired, never change. Nor do its counts of temptations and of pairs from backups.
 - Only an officer ends a pair. It ends for both students or for neither, and stays ended.
@@ -71,7 +72,7 @@ That a student's action changes nothing else of theirs is proved only where this
 
 These leave out what a published result implies, such as that your roommate listed you. They also leave out the mail that an officer's action sends, and any call that the store's own rules refuse.
 
-The compiler also limits which code can read a ranking, even in a route that's added later. Only the store's rules and four functions in src/access.stet can. One gives a student their own, two give an officer its length and whether its backup is on, and the fourth pairs a round. Only closing may call the fourth, and only the routes in src/closing.stet may close a round.
+The compiler also limits which code can read a ranking, even in a route that's added later. Only the store's rules and five functions in src/access.stet can. Two give a student their own and their last exclusions, two give an officer its length and whether its backup is on, and the fifth pairs a round. Only closing may call the fifth, and only the routes in src/closing.stet may close a round.
 
 ## What's checked as it runs
 Each time a round closes, separate code (src/audit.stet) checks again that just its students have a result, that roommates listed each other and neither excluded the other, that no backup gave anyone a former roommate, and that the counts of temptations and of pairs from backups are right. Nothing is saved otherwise. At every change, the store checks that only staff set someone else's name.

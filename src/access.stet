@@ -4,6 +4,7 @@ import calls
 import server/backend { Staff, Tx, User }
 import ../share/habits { Habits }
 import ./pairing/roommates { Applicant, Pairing }
+import ./results
 import ./roles { Role }
 import ./rounds
 import ./stability { Class, Placements }
@@ -115,6 +116,21 @@ pub fn own_ranking(db: State, viewer: Entrant) -> Ranking {
   claim before State.read_ranking(_, _, owner) { owner == viewer.id }
 
   db.read_ranking(viewer.round, viewer.id)
+}
+
+// Whom the user was excluding at the close of their latest closed round.
+pub fn own_last_exclusions(db: State, user: User) -> Set<Text> {
+  claim before State.read_backup(_, _, owner) { owner == user.id }
+  claim every other: Text {
+    result.has(other) == any closed: Int {
+      results.is_latest(db, user.id, closed)
+        and stability.class_of(db, closed).has_excluded(user.id, other)
+    }
+  }
+
+  round = last_closed_round(db, user) else return Set()
+  prove results.is_latest(db, user.id, round)
+  db.read_backup(round, user.id).excluded
 }
 
 // This counts classmates who have left too. Otherwise an officer could take one out, and see whose

@@ -92,6 +92,26 @@ test "nobody can tell what Ann has ticked, or whom she has excluded" with scenar
   })
 }
 
+test "nobody can tell that Ann has brought an exclusion into the next round" with scenarios {
+  set_time_limit(5m)
+  two_worlds.run(play, worlds => {
+    Trio { officer, ann, bo, cy } = trio()
+    use_rare_routes(officer)
+    outsiders: List<TestClient> = [copy bo, copy cy, copy officer, anonymous()]
+    _ = worlds.secretly(owner: ann, outsiders: outsiders, () => {
+      ann.post_call(excluding(ann, "bo"))
+    })
+
+    close_round(officer)
+    open_with_backups(officer, "Spring", [ann, bo, cy])
+    for student in [ann, bo] { _ = student.send(Server.backups.mine()) }
+    ann_id = id_of(officer, "ann")
+    rank(cy, ["ann"])
+    cy.send(Server.rankings.move(2, ann_id, none))
+    cy.send(Server.rankings.keep(2, ann_id, sample_profile("Hi.").habits))
+  })
+}
+
 test "Ann can't tell whether Bo ranked her or has a backup, before or after they're paired"
     with scenarios {
   set_time_limit(5m)

@@ -7,7 +7,7 @@ import ./account
 import ./stability { class_of }
 import ./state { Backup, Ranking, State }
 
-// Someone who has left the round has no card, so they're shown by name.
+// Someone who has left the round, or hasn't joined it, has no card. So they're shown by name.
 pub data Leaver { key id: Text, name: Text }
 
 // `covered` is how many classmates it covers now.

@@ -146,7 +146,7 @@ test "ticks outlast turning it off, a restart and a form that's out of date" wit
   })
 }
 
-test "a backup goes whenever the ranking does, and doesn't carry over" with scenarios {
+test "a backup goes whenever the ranking does, and only its exclusions carry over" with scenarios {
   how = each("leaves", "is taken out", "is unpaired")
   play(() => {
     Trio { officer, ann, bo, .. } = trio()
@@ -167,7 +167,7 @@ test "a backup goes whenever the ranking does, and doesn't carry over" with scen
     }
 
     expect MyBackup { ..ann.send(Server.backups.mine()), round: 1 } == fresh
-    expect standings(ann)[0] == "bo: neither"
+    expect standings(ann)[0] == if how == "is unpaired" { "bo: excluded" } else { "bo: neither" }
   })
 }
 
@@ -347,6 +347,27 @@ test "a round that a student skipped, or left before it closed, isn't her latest
     close_round(officer, 2)
     _ = open_with(officer, "Summer", [ann, cy])
     expect standings(ann) == ["cy: excluded"]
+  })
+}
+
+test "screens say that leaving or being taken out deletes only that round's changes to exclusions"
+    with scenarios, test_tabs {
+  play(() => {
+    (officer, ann, _) = after_an_exclusion()
+    _ = open_with(officer, "Spring", [ann])
+    (home, office) = (ann.open_tab("/"), officer.open_tab("/rounds/2"))
+    afterward = "start with any exclusions from your latest closed round."
+    home.click("Leave the round")
+    expect home.has_text(css("dialog"), "and so will this round's changes to your exclusions.")
+    expect home.has_text(css("dialog"), afterward)
+    home.click("Cancel")
+
+    office.click("Take out ann")
+    expect office.has_text(css("dialog"), "and so will this round's changes to their exclusions.")
+    office.click("Take out")
+    home.reload()
+    expect home.has_text(css(".alert"), "that round's changes to your exclusions.")
+    expect home.has_text(css(".alert"), afterward)
   })
 }
 

@@ -6,7 +6,8 @@ import ./backups
 import ./join_codes
 import ./marks
 import ./rounds { Details }
-import ./state { Entry, State }
+import ./stability
+import ./state { Backup, Entry, Ranking, State }
 
 // The open round as a student sees it. The counts are 0 until they've joined.
 pub data OpenRound {
@@ -45,6 +46,13 @@ fn open_round(db: State, user: User) -> OpenRound? {
 }
 
 export mutation join(user: User, edit db: State, edit tx: Tx, number: Int, code: Text) {
+  claim if succeeds and (old db).entries.row((number, user.id)) is none {
+    state.starts_with_last_exclusions(old db, stability.class_of(db, number), user.id)
+  }
+
+  // A request that arrives twice doesn't undo what the student has done since.
+  claim if (old db).entries.row((number, user.id)) is not none { identical(db, old db) }
+
   access.check_is_still_student(tx, user)
   round = rounds.still_open(db, number)
   if db.has_roommate(user.id) { fail calls.invalid("You already have a roommate.") }
@@ -60,8 +68,12 @@ export mutation join(user: User, edit db: State, edit tx: Tx, number: Int, code:
   }
 
   if not db.entries.has((number, user.id)) {
+    backup = Backup { excluded: access.own_last_exclusions(db, user) }
+    spec first = backup
     db.entries.insert((number, user.id), Entry { joined_at: tx.now })
     db.notices.remove(user.id)
+    db.save_ranking(number, user.id, Ranking { best_first: [], backup })
+    prove identical(stability.class_of(db, number).backup_of(user.id), first)
   }
 }
 

@@ -22,6 +22,7 @@ import ./state { database }
 // Nothing else can look inside a saved ranking, or its backup.
 claim never uses private_rows.read_as except [
   access.own_ranking,
+  access.own_last_exclusions,
   access.ranking_size,
   access.has_backup,
   access.pair_students,

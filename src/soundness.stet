@@ -44,7 +44,11 @@ pub spec fn Ranking.has_nobody_excluded(self) -> Bool {
 
 // A student excludes just those whom their latest closed round ended with, and has chosen nothing
 // else yet.
-spec fn starts_with_last_exclusions(before: State, joined: stability.Class, student: Text) -> Bool {
+pub spec fn starts_with_last_exclusions(
+  before: State,
+  joined: stability.Class,
+  student: Text,
+) -> Bool {
   joined.ranking_of(student).is_empty()
     and not joined.backup_of(student).is_on
     and joined.backup_of(student).ticks == all_ticked

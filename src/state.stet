@@ -62,7 +62,7 @@ pub fn Ranking.remove(edit self, classmate: Text) {
 }
 
 // Who else a student would live with, if their ranking finds nobody. `excluded` has classmates'
-// ids, and any who leave the round stay in it.
+// ids, and may have some who aren't in the round, since they've left it or were carried over.
 pub data Backup { is_on: Bool = false, ticks: Ticks = all_ticked, excluded: Set<Text> = Set() }
 
 pub fn Backup.accepts(self, classmate: Str, theirs: Habits) -> Bool {

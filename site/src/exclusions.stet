@@ -27,7 +27,7 @@ pub view ExcludedLeavers(backup: MyBackup) {
       <li>
         <div>
           <span class="name">{leaver.name}</span>
-          <small>"Has left, and stays excluded if they come back"</small>
+          <small>"Isn't in this round, and stays excluded if they join"</small>
         </div>
         <UndoExclusionButton round={backup.round} id={leaver.id} name={leaver.name}/>
       </li>

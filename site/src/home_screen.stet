@@ -56,7 +56,7 @@ view Notice(notice: MyNotice) {
         :taken_out(round_title) => {
           <strong>"The housing office took you out of “{round_title}”."</strong>
           <p>
-            "Your ranking was deleted. So were your backup and exclusions. You won't be paired unless you join a round again."
+            "Your ranking was deleted. So were your backup and that round's changes to your exclusions. You won't be paired unless you join a round again. If you do, you'll start with any exclusions from your latest closed round."
           </p>
         }
       }

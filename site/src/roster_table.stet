@@ -107,7 +107,7 @@ view TakeOutButton(number: Int, student: Row) {
     skip if running
 
     title = "Take {student.name} out of this round?"
-    detail = "They'll be mailed, and their ranking, backup and exclusions will be deleted. They can join again, unless you replace the code."
+    detail = "They'll be mailed. Their ranking and backup will be deleted, and so will this round's changes to their exclusions. They can join again, unless you replace the code."
     if await dialog.confirm(title, detail: detail, accept: "Take out", is_destructive: true) {
       await Server.roster.take_out(number, student.id)
     }

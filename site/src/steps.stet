@@ -79,7 +79,7 @@ view Membership(round: OpenRound) {
   action leave(number: Int) {
     skip if running
 
-    detail = "You won't be paired, and your ranking, backup and exclusions will be deleted. You can join again until it closes."
+    detail = "You won't be paired. Your ranking and backup will be deleted, and so will this round's changes to your exclusions. You can join again until it closes, and will start with any exclusions from your latest closed round."
     if await dialog.confirm(
       "Leave this round?",
       detail: detail,
