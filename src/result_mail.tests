@@ -1,7 +1,14 @@
-import server/scenarios { Checkpoint, checkpoint, wait }
-import ./account { joined }
+import server/scenarios { Checkpoint, checkpoint, kill, start, wait }
+import ./account { joined, signed_in }
 import ./closing { close_round, stable_trio }
-import ./main { play }
+import ./entries { entered }
+import ./main { play, play_with_relay }
+import ./pairs { end_pair }
+import ./people { id_of }
+import ./rankings { Trio, rank, trio }
+import ./relay { Refusal, Relay }
+import ./roster
+import ./rounds { open_a_round }
 
 // Waits for the queued mail, and counts those to each student that contain `words`.
 pub fn mail_counts(since: Checkpoint, names: [Str], words: Str = "") -> List<Int> {
@@ -26,5 +33,72 @@ test "everyone in the round is mailed once as it closes, paired or not" with sce
     bodies =
       ["ann", "bo", "cy"].map(name => copy since.outgoing_calls("MAIL {name}@example.com")[0].body)
     expect bodies.all(body => body == bodies[0])
+  })
+}
+
+// ## A relay that refuses mail
+
+const result_words = "result is ready"
+const ended_words = "pairing has ended"
+const taken_out_words = "been taken out"
+
+// The relay has been offered a mail for them in every hour since `from`.
+fn is_tried_hourly(name: Str, from: Moment) -> Bool {
+  times = [from] + Relay.tries(name).filter(at => at >= from) + [Clock.now()]
+  times.size > 2 and every at in 1..times.size { times[at] - times[at - 1] <= 1h }
+}
+
+test "everyone gets their mail once the relay's hourly limit has lifted"
+    with scenarios, Relay = relay.new_desk() {
+  set_time_limit(2m)
+  play_with_relay(() => {
+    officer = signed_in("admin")
+    (round, names) = (open_a_round(officer), List.filled_by(41, at => Text("s{at}")))
+    students = names.map(name => entered(name, round))
+    rank(students[0], ["s1"])
+    rank(students[1], ["s0"])
+    relay.switch_to()
+    Relay.refuse_after(10, Refusal {
+      step: :recipient,
+      reply: "550 Domain example.edu has exceeded the max emails per hour (10/10) allowed.",
+    })
+
+    close_round(officer)
+    end_pair(officer, "s0")
+    wait(1m)
+    expect names.sum(name => Relay.count(name, "")) == 10
+    kill()
+    start([])
+    wait(2h)
+    Relay.take_everything()
+    wait(1h)
+    for at, name in names {
+      expect Relay.count(name, result_words) == 1 and Relay.count(name, ended_words) == Int(at < 2)
+    }
+  })
+}
+
+test "mail to an address that's always refused is still tried days later, and holds up no other"
+    with scenarios, Relay = relay.new_desk() {
+  set_time_limit(2m)
+  is_taken_out = each(false, true)
+  play_with_relay(() => {
+    Trio { officer, .. } = trio()
+    relay.switch_to()
+    Relay.refuse_addresses("bo@", Refusal { step: :recipient, reply: "550 5.1.1 No such user" })
+    from = Clock.now()
+    if is_taken_out {
+      officer.send(Server.roster.take_out(1, id_of(officer, "bo")))
+    }
+
+    close_round(officer)
+    wait(1m)
+    expect Relay.count("ann", result_words) == 1 and Relay.count("cy", result_words) == 1
+
+    wait(48h, jumps: 300)
+    expect is_tried_hourly("bo", from)
+    Relay.take_everything()
+    wait(1h)
+    expect Relay.count("bo", if is_taken_out { taken_out_words } else { result_words }) == 1
   })
 }
