@@ -102,3 +102,100 @@ test "mail to an address that's always refused is still tried days later, and ho
     expect Relay.count("bo", if is_taken_out { taken_out_words } else { result_words }) == 1
   })
 }
+
+// Any reply that refuses, with or without a status such as 5.1.1 after its code.
+data Words { is_permanent: Bool, code: Digits, status: (Digit, Digits)? }
+
+type Digit = Int where 0 <= it <= 7
+type Digits = Int where 0 <= it <= 59
+
+fn Words.reply(self) -> Text {
+  class = if @is_permanent { 5 } else { 4 }
+  status = @status.map(((subject, detail)) => "{class}.{subject}.{detail} ") else ""
+  "{class * 100 + @code} {status}No"
+}
+
+// Drawn replies would seldom be those that a mail library reads a meaning into.
+fn refusal_of(step: relay.Step, drawn: Words) -> Refusal {
+  reply = each(
+    drawn.reply(),
+    "",
+    "421 4.7.0 Try again later",
+    "452 4.2.2 Mailbox full",
+    "530 5.7.0 Authentication required",
+    "550 5.1.1 No such user",
+    "552 5.3.4 Message too big",
+    "554 5.7.1 Rejected",
+  )
+
+  Refusal { step, reply }
+}
+
+// Bo is taken out. Ann and Cy are paired, and their pair is ended.
+fn send_every_kind(class: Trio) {
+  class.officer.send(Server.roster.take_out(1, id_of(class.officer, "bo")))
+  rank(class.ann, ["cy"])
+  rank(class.cy, ["ann"])
+  close_round(class.officer)
+  end_pair(class.officer, "ann")
+}
+
+test "however it's refused, every kind of mail is tried for three days, through restarts" (
+  step: relay.Step,
+  drawn: Words,
+) with scenarios, Relay = relay.new_desk() {
+  set_time_limit(5m)
+  refusal = refusal_of(step, drawn)
+  play_with_relay(() => {
+    class = trio()
+    relay.switch_to()
+    Relay.refuse_after(0, refusal)
+    from = Clock.now()
+    send_every_kind(class)
+    for _ in 0..3 {
+      wait(24h, jumps: 150)
+      kill()
+      start([])
+    }
+
+    // Any earlier, the relay isn't told whom the mail is for.
+    if step is :recipient | :data | :message {
+      for name in ["ann", "bo", "cy"] { expect is_tried_hourly(name, from) }
+    }
+
+    Relay.take_everything()
+    wait(1h)
+    for words in [result_words, ended_words, taken_out_words] {
+      expect ["ann", "bo", "cy"].map(name => Relay.count(name, words))
+        == if words == taken_out_words { [0, 1, 0] } else { [1, 0, 1] }
+    }
+  })
+}
+
+test "however they're refused, many mails are each tried hourly, and hold up no other" (
+  step: relay.Step,
+  drawn: Words,
+) with scenarios, Relay = relay.new_desk() {
+  set_time_limit(5m)
+  refusal = refusal_of(if step is :greeting | :sender { :recipient } else { step }, drawn)
+  backlog = 100
+  play_with_relay(() => {
+    Trio { officer, bo, .. } = trio()
+    relay.switch_to()
+    Relay.refuse_addresses("bo@", refusal)
+    (bo_id, code) = (id_of(officer, "bo"), officer.send(Server.rounds.one(1)).join_code)
+    for _ in 0..backlog {
+      officer.send(Server.roster.take_out(1, bo_id))
+      bo.send(Server.entries.join(1, code))
+    }
+
+    for name in ["ann", "cy"] {
+      officer.send(Server.roster.take_out(1, id_of(officer, name)))
+      wait(1m)
+      expect Relay.count(name, taken_out_words) == 1
+      earlier = Relay.tries("bo").size
+      wait(1h)
+      expect Relay.tries("bo").size >= earlier + backlog
+    }
+  })
+}
