@@ -53,6 +53,7 @@ Who may see and do what
 - Classmates are listed by how many habits they share with the reader, and then by name. Habits play no part in the first step of the pairing.
 - A profile can be edited at any time, even after the round has closed.
 - Everyone in a round is mailed when it closes. The mail doesn't give the result.
+- A mail about a result, an ended pair or being taken out is tried again however the relay words its refusal, at least hourly, for at least three days and across restarts. It keeps nobody else from their mail. While the relay can't be reached, or turns the server away before hearing of any mail, a few tries stand for all that's waiting.
 - When a pair is ended, both students get one mail, which names no roommate, even if one has been disabled or made an officer. Ending it again changes nothing and sends nothing, even if the two have been paired again since. Disabling a student doesn't end their pair.
 - Former roommates each see "Former roommate" on the other's card, whether or not their backup is on, and beside any rank or exclusion. It isn't an exclusion, and either can still rank or exclude the other. Before an officer ends a pair, they're told what it will mean for later rounds.
 - A student whose pair was ended may join any open round. The closed round lists the pair as "Ended", and its spreadsheet gives both the result "ended", with no roommate.

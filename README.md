@@ -82,7 +82,7 @@ Each time a round closes, separate code (src/audit.stet) checks again that just 
 - That a profile and a backup's ticks are saved as they were entered.
 - That every classmate gets a card, and that cards and rankings have the right names.
 - That taking a student out leaves everyone else in the round.
-- That each mail is sent, if the relay accepts it. One that it refuses may never be tried again, as [REVIEWS.md](REVIEWS.md) shows.
+- That each mail is sent. For results, ended pairs and being taken out, src/result_mail.tests has a relay refuse it in any words and at any step, through restarts.
 - That an unpaired student does get their notice, and the home page's count of marks.
 - The order in which the greedy pairing and the second step take pairs.
 - That a habit with no tick is refused, and that closing is refused if the number of backups has changed.
@@ -105,6 +105,8 @@ For a hosting service, run `stet release --verify --target x86_64-linux-gnu` and
 - DATA is the folder that it saves in, which has to be on a disk that lasts. After the first start, set DATA_THERE=1, so that it won't start empty if that disk is missing. Back it up with `out/backup --from FOLDER --to NEW_FOLDER`, and never with cp.
 - ADMIN_EMAIL and ADMIN_PASSWORD add an admin. Use an address that's yours, since its mail can reset the password. If no admin can sign in, a new address adds another.
 - SMTP is the mail relay's HOST:PORT, and SMTP_LOGIN is user:password@HOST if it needs a login. MAIL_FROM is the sender's address, and SITE_URL is where a mail's links lead. A mail can arrive twice if the server is killed just as it's sent.
+
+If the relay doesn't take a mail about a result, an ended pair or being taken out, it's tried again for four days, whatever the relay says and across restarts. The waits double from 30 seconds to ten minutes, and other mail goes out meanwhile. After that it's given up, and the log says so. A code to join, an invitation or a reset link is given up at once if the relay seems to refuse its address, so it has to be asked for again.
 
 Accounts have these limits:
 - 600 people can sign up at once from one network address, and then one every 6 seconds. That can hold up a large class on campus Wi-Fi.

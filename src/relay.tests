@@ -11,7 +11,16 @@ pub type Step = greeting | sender | recipient | data | message
 pub data Refusal { step: Step, reply: Text }
 
 pub shared port Relay = Desk {
-  refuse_after, refuse_addresses, take_everything, refusal_at, note_try, deliver, count, tries,
+  refuse_after,
+  refuse_addresses,
+  take_everything,
+  refusal_at,
+  note_try,
+  note_refusal,
+  deliver,
+  count,
+  tries,
+  refusal_count,
 }
 
 pub type Desk {
@@ -20,6 +29,7 @@ pub type Desk {
   bad_prefix: Text? = none,
   tried: List<(Text, Moment)> = [],
   delivered: List<(Text, Text)> = [],
+  refusals: Int = 0,
 }
 
 pub fn new_desk() -> Desk { Desk {} }
@@ -49,7 +59,10 @@ fn Desk.refusal_at(edit self, step: Step, to: Text) -> Text? {
 }
 
 fn Desk.note_try(edit self, to: Text, at: Moment) { @tried.push((to, at)) }
+fn Desk.note_refusal(edit self) { @refusals += 1 }
 fn Desk.deliver(edit self, to: Text, message: Text) { @delivered.push((to, message)) }
+
+fn Desk.refusal_count(self) -> Int { @refusals }
 
 // How many mails with these words it has taken for someone.
 fn Desk.count(self, name: Text, words: Text) -> Int {
@@ -66,7 +79,12 @@ pub fn switch_to() { start(["SMTP=127.0.0.1:2525"]) }
 
 pub fn serve() {
   listener = net.listen("127.0.0.1", 2525) catch e { panic("can't listen: {e}") }
-  tasks.workers(() => listener.next_client(), client => { converse(client) catch _ { return } })
+  tasks.workers(
+    () => listener.next_client(),
+    client => {
+      converse(client) catch _ { return }
+    },
+  )
 }
 
 fn converse(client: net.Conn) {
@@ -98,6 +116,7 @@ fn converse(client: net.Conn) {
 // Returns false if the mail was refused.
 fn answer(client: net.Conn, step: Step, to: Text, usual: Str) -> Bool {
   refusal = Relay.refusal_at(step, to)
+  if refusal is not none { Relay.note_refusal() }
   if refusal != "" { client.add("{refusal else usual}\r\n") }
   refusal is none
 }

@@ -49,6 +49,9 @@ fn wording_of(reason: Reason) -> Wording {
   }
 }
 
+// Four days from the first failure outlast a long weekend.
+const retries = jobs.Options { waits: jobs.doubling(30s, 10m), give_up: :after(96h) }
+
 // This and `send_notices` run until the server stops. account_mail.stet logs what's wrong with the
 // settings.
 pub fn send_queued() {
@@ -59,7 +62,7 @@ pub fn send_queued() {
     text: "The housing office has closed your round. Sign in to see your result:",
   }
 
-  ClosingMails {}.run_calls(database, :one_peer, job => {
+  ClosingMails {}.run_calls(database, :one_peer, options: retries, job => {
     send(mailer, site_url, job.value, wording, job.idempotency_key)
   })
 }
@@ -67,7 +70,7 @@ pub fn send_queued() {
 pub fn send_notices() {
   mailer = mail_settings.mailer() catch _ { return }
   site_url = mail_settings.site_url() catch _ { return }
-  NoticeMails {}.run_calls(database, :one_peer, job => {
+  NoticeMails {}.run_calls(database, :one_peer, options: retries, job => {
     send(mailer, site_url, job.value.address, wording_of(job.value.reason), job.idempotency_key)
   })
 }
@@ -79,7 +82,18 @@ fn send(mailer: Mailer, site_url: Href, to: Str, wording: Wording, key: Str) {
     to: [smtp.Mailbox { name: "", address }],
     subject: wording.subject,
     text: "{wording.text}\n\n{site_url}\n",
+    // It's the same at every try, so that a mailbox can hide a second copy.
+    message_id: "{key}@{mailer.sender.as_str().cut('@').1 else panic("an address has a domain")}",
   }
 
-  jobs.require_sent(mail.try_send_smtp(mailer.relay, key, message))
+  sent = mail.send(mailer.relay, message, mail.Options {})
+
+  // The library goes by a refusal's wording, to give up or to pause the whole queue. A pause is
+  // right only if the relay hadn't heard of this mail yet, as when it refuses our password. Any
+  // other failure becomes a plain one, which delays just this mail.
+  is_about_relay =
+    sent is :retry(receipt) and receipt.stage is :connect | :greeting | :hello | :tls | :sign_in
+  jobs.require_sent(mail.verdict(sent)) catch failure {
+    fail if is_about_relay { failure } else { error.other("{failure}") }
+  }
 }

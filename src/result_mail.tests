@@ -1,4 +1,4 @@
-import server/scenarios { Checkpoint, checkpoint, kill, start, wait }
+import server/scenarios { Checkpoint, TestClient, checkpoint, kill, start, wait }
 import ./account { joined, signed_in }
 import ./closing { close_round, stable_trio }
 import ./entries { entered }
@@ -33,6 +33,8 @@ test "everyone in the round is mailed once as it closes, paired or not" with sce
     bodies =
       ["ann", "bo", "cy"].map(name => copy since.outgoing_calls("MAIL {name}@example.com")[0].body)
     expect bodies.all(body => body == bodies[0])
+    ids = since.outgoing_calls("MAIL").map(sent => Text(sent.header("message-id")))
+    expect Set.of(ids).size == 3 and ids.all(id => id.ends_with("@example.com>"))
   })
 }
 
@@ -115,56 +117,43 @@ fn Words.reply(self) -> Text {
   "{class * 100 + @code} {status}No"
 }
 
-// Drawn replies would seldom be those that a mail library reads a meaning into.
-fn refusal_of(step: relay.Step, drawn: Words) -> Refusal {
-  reply = each(
-    drawn.reply(),
-    "",
-    "421 4.7.0 Try again later",
-    "452 4.2.2 Mailbox full",
-    "530 5.7.0 Authentication required",
-    "550 5.1.1 No such user",
-    "552 5.3.4 Message too big",
-    "554 5.7.1 Rejected",
-  )
+// Drawn replies would seldom be these, which a mail library reads a meaning into.
+const telling_replies: List<Text> = [
+  "",
+  "421 4.7.0 Try again later",
+  "452 4.2.2 Mailbox full",
+  "530 5.7.0 Authentication required",
+  "550 5.1.1 No such user",
+  "552 5.3.4 Message too big",
+  "554 5.7.1 Rejected",
+]
 
-  Refusal { step, reply }
-}
-
-// Bo is taken out. Ann and Cy are paired, and their pair is ended.
-fn send_every_kind(class: Trio) {
-  class.officer.send(Server.roster.take_out(1, id_of(class.officer, "bo")))
-  rank(class.ann, ["cy"])
-  rank(class.cy, ["ann"])
-  close_round(class.officer)
-  end_pair(class.officer, "ann")
-}
-
-test "however it's refused, every kind of mail is tried for three days, through restarts" (
-  step: relay.Step,
-  drawn: Words,
-) with scenarios, Relay = relay.new_desk() {
-  set_time_limit(5m)
-  refusal = refusal_of(step, drawn)
+// Bo is taken out. Ann and Cy are paired, and their pair is ended. The relay refuses all that mail
+// for three periods, each of which ends in a crash, and then takes it.
+fn check_every_kind_outlasts(refusal: Refusal, period_hours: Int) {
   play_with_relay(() => {
-    class = trio()
+    Trio { officer, ann, cy, .. } = trio()
     relay.switch_to()
     Relay.refuse_after(0, refusal)
     from = Clock.now()
-    send_every_kind(class)
+    officer.send(Server.roster.take_out(1, id_of(officer, "bo")))
+    rank(ann, ["cy"])
+    rank(cy, ["ann"])
+    close_round(officer)
+    end_pair(officer, "ann")
     for _ in 0..3 {
-      wait(24h, jumps: 150)
+      wait(1h * period_hours, jumps: 6 * period_hours)
       kill()
       start([])
     }
 
     // Any earlier, the relay isn't told whom the mail is for.
-    if step is :recipient | :data | :message {
+    if refusal.step is :recipient | :data | :message {
       for name in ["ann", "bo", "cy"] { expect is_tried_hourly(name, from) }
     }
 
     Relay.take_everything()
-    wait(1h)
+    wait(1h, jumps: 6)
     for words in [result_words, ended_words, taken_out_words] {
       expect ["ann", "bo", "cy"].map(name => Relay.count(name, words))
         == if words == taken_out_words { [0, 1, 0] } else { [1, 0, 1] }
@@ -172,23 +161,43 @@ test "however it's refused, every kind of mail is tried for three days, through 
   })
 }
 
-test "however they're refused, many mails are each tried hourly, and hold up no other" (
-  step: relay.Step,
-  drawn: Words,
-) with scenarios, Relay = relay.new_desk() {
+test "every kind of mail outlasts any refusal" (step: relay.Step, words: Words)
+    with scenarios, Relay = relay.new_desk() {
   set_time_limit(5m)
-  refusal = refusal_of(if step is :greeting | :sender { :recipient } else { step }, drawn)
-  backlog = 100
+  check_every_kind_outlasts(Refusal { step, reply: words.reply() }, 1)
+}
+
+test "every kind of mail outlasts three days of refusals" with scenarios, Relay = relay.new_desk() {
+  set_time_limit(5m)
+  check_every_kind_outlasts(
+    Refusal { step: each(relay.Step.all), reply: each(telling_replies) },
+    24,
+  )
+}
+
+const backlog = 100
+
+fn queue_notices_for_bo(officer: TestClient, bo: TestClient) {
+  (bo_id, code) = (id_of(officer, "bo"), officer.send(Server.rounds.one(1)).join_code)
+  for _ in 0..backlog {
+    officer.send(Server.roster.take_out(1, bo_id))
+    bo.send(Server.entries.join(1, code))
+  }
+}
+
+test "however they're refused, many mails are each tried hourly, and hold up no other"
+    with scenarios, Relay = relay.new_desk() {
+  set_time_limit(5m)
+  refusal = Refusal {
+    step: each(relay.Step.recipient, relay.Step.data, relay.Step.message),
+    reply: each(telling_replies),
+  }
+
   play_with_relay(() => {
     Trio { officer, bo, .. } = trio()
     relay.switch_to()
     Relay.refuse_addresses("bo@", refusal)
-    (bo_id, code) = (id_of(officer, "bo"), officer.send(Server.rounds.one(1)).join_code)
-    for _ in 0..backlog {
-      officer.send(Server.roster.take_out(1, bo_id))
-      bo.send(Server.entries.join(1, code))
-    }
-
+    queue_notices_for_bo(officer, bo)
     for name in ["ann", "cy"] {
       officer.send(Server.roster.take_out(1, id_of(officer, name)))
       wait(1m)
@@ -197,5 +206,35 @@ test "however they're refused, many mails are each tried hourly, and hold up no 
       wait(1h)
       expect Relay.tries("bo").size >= earlier + backlog
     }
+  })
+}
+
+test "a refused mail is tried for four days, and then given up"
+    with scenarios, Relay = relay.new_desk() {
+  set_time_limit(2m)
+  play_with_relay(() => {
+    Trio { officer, .. } = trio()
+    relay.switch_to()
+    Relay.refuse_addresses("bo@", Refusal { step: :recipient, reply: "550 5.1.1 No such user" })
+    (from, since) = (Clock.now(), checkpoint())
+    close_round(officer)
+    wait(100h, jumps: 600)
+    last_try = Relay.tries("bo").last() else panic("it was tried")
+    expect 95h < last_try - from < 97h and since.was_logged("gave up")
+  })
+}
+
+test "a relay that turns the server away isn't asked once for every mail"
+    with scenarios, Relay = relay.new_desk() {
+  play_with_relay(() => {
+    Trio { officer, bo, .. } = trio()
+    relay.switch_to()
+    Relay.refuse_after(0, Refusal { step: :greeting, reply: "554 Go away" })
+    queue_notices_for_bo(officer, bo)
+    wait(5m)
+    expect 0 < Relay.refusal_count() < backlog
+    Relay.take_everything()
+    wait(1h)
+    expect Relay.count("bo", taken_out_words) == backlog
   })
 }
