@@ -1,3 +1,4 @@
+import calls
 import tasks
 import test_tabs { BrowserTab, css, open_tab }
 import server/scenarios { TestClient, anonymous, checkpoint }
@@ -155,5 +156,116 @@ test "changing an officer or an invited admin, or enabling an admin, asks and wi
     choose(office, name, item)
     expect office.count(css("dialog[open]")) == 0 and first.send(Server.people.list()) != before
     expect accepts(olga)
+  })
+}
+
+const cast: List<Text> = ["admin", "max", "ned", "olga", "sam"]
+
+type Who = Size where it < 5
+
+type Action =
+  | invite(by: Who, Who, Role)
+  | accept(Who)
+  | set_role(by: Who, Who, Role)
+  | set_disabled(by: Who, Who, Bool)
+
+type Actions = List<Action> where it.size <= 12
+
+test "whatever staff do, invitations to the office go just when an admin is disabled or demoted" (
+  actions: Actions,
+  last: Role?,
+) with scenarios {
+  set_time_limit(5m)
+  play(() => {
+    // This officer is never changed, so that someone can always read the list.
+    (witness, _) = invited("witness", :officer)
+    opening: List<Action> = [
+      :invite(0, 1, :admin),
+      :accept(1),
+      :invite(1, 2, :admin),
+      :invite(0, 3, :officer),
+      :invite(1, 4, :student),
+    ]
+
+    closing: Action = if last is some(role) {
+      :set_role(0, 1, role)
+    } else {
+      :set_disabled(0, 1, true)
+    }
+
+    var links = Map<Text, Text>()
+    for action in opening + actions + [closing] {
+      before = witness.send(Server.people.list())
+      removes_admin = match action {
+        :set_role(_, who, :student | :officer) | :set_disabled(_, who, true) => before.any(
+          it => it.email == "{cast[who]}@example.com" and it.role is :admin and not it.is_invited
+        )
+        else => false
+      }
+
+      is_done = perform(action, before, edit links)
+      after = witness.send(Server.people.list())
+      for person in before {
+        is_withdrawn =
+          is_done and removes_admin and person.is_invited and person.role is not :student
+        expect after.any(it => it.id == person.id) != is_withdrawn
+        if is_withdrawn { expect not accepts(links[person.name]) }
+      }
+    }
+  })
+}
+
+// Returns false if it's refused. `links` has each person's latest.
+fn perform(action: Action, everyone: [Person], edit links: Map<Text, Text>) -> Bool {
+  match action {
+    :invite(by, who, role) => {
+      since = checkpoint()
+      if not may_send(by, Server.people.invite(cast[who], "{cast[who]}@example.com", role)) {
+        return false
+      }
+
+      links[cast[who]] = mailed_code(cast[who], since)
+      true
+    }
+    :accept(who) => accepts(links.get(cast[who]) else return false)
+    :set_role(by, who, role) => may_send(by, Server.people.set_role(id_in(everyone, who), role))
+    :set_disabled(by, who, is_disabled) =>
+      may_send(by, Server.people.set_disabled(id_in(everyone, who), is_disabled))
+  }
+}
+
+fn id_in(everyone: [Person], who: Who) -> Text {
+  everyone.first_where(it => it.email == "{cast[who]}@example.com")?.id else "nobody"
+}
+
+fn may_send(by: Who, call: calls.ExportCall<()>) -> Bool {
+  login = anonymous().post_call(Server.account.sign_in("{cast[by]}@example.com", "a-password"))
+  if login.status() != 200 { return false }
+  status = scenarios.as_user(cast[by]).with_login(login).post_call(call).status()
+  expect status < 500
+  status == 200
+}
+
+test "an invitation that races its sender's removal is refused or withdrawn" with scenarios {
+  (role, is_promotion) = (each(none, some(Role.officer), some(Role.student)), each(false, true))
+  play(() => {
+    (first, (max, max_id)) = (signed_in("admin"), invited("max", :admin))
+    _ = invite_by(max, "sam", :student)
+    removal = if role is some(lower) {
+      Server.people.set_role(max_id, lower)
+    } else {
+      Server.people.set_disabled(max_id, true)
+    }
+
+    granting = if is_promotion {
+      Server.people.set_role(id_of(max, "sam"), :admin)
+    } else {
+      Server.people.invite("ned", "ned@example.com", :admin)
+    }
+
+    racing = [first.new_call(removal), max.new_call(granting)]
+    statuses = simulate(only: [], () => tasks.map_index(2, i => racing[i].send().status()))
+    expect statuses[0] == 200 and statuses[1] is 200 | 401 | 403
+    expect first.send(Server.people.list()).all(it => not it.is_invited or it.role is :student)
   })
 }
