@@ -33,6 +33,7 @@ Who may see and do what
 - Only officers learn that the rankings allow no stable pairing. That includes an officer who was a student in that round.
 - **A housing officer** opens, edits and closes rounds, and can take a student out of an open one, or end a pair in a closed one. They see who has joined, their profiles, how many classmates each has ranked, whose backup is on, and the result. They never see a ranking, or who is tempted, beyond what those imply, and they can't take part in a round.
 - **An admin** is an officer who also gives out roles.
+- Disabling or demoting an admin leaves no invitation of theirs that can make an officer or admin.
 
 ## Other rules
 - The due date is advice. A round stays open until an officer closes it. A new due date is refused only once that day has ended in every time zone.
@@ -47,6 +48,7 @@ Who may see and do what
 - A ranking has no ties and no limit on its length. Each change to it is saved at once, and it doesn't carry over to a later round.
 - A student who leaves or is taken out loses their own ranking. The others' rankings keep their name, marked as having left, and can have it removed. It counts again if they rejoin. The count that officers see still includes them, or it would show who had ranked them.
 - Disabling a student, or making them an officer, takes them out of the open round, even if they join at the same moment.
+- Disabling or demoting an admin withdraws every unaccepted invitation to be an officer or admin, whoever sent it, and a question says so first. That includes an admin who is already disabled, but not one who is only invited. Those people can be invited again, and students' invitations stay.
 - Anyone with the join code may join, under any name, unless they have a roommate or are an officer.
 - Replacing the join code stops the old one, and leaves those who have joined. Case, spaces and dashes in a code don't matter.
 - A search looks in names, subjects and what students wrote, and ignores case, accents and the spaces around it.

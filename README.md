@@ -10,7 +10,7 @@ If a roommate drops out, or two can't live together, an officer can end the pair
     stet test     # add --scripts to try the built server too, which needs Python 3 and Chromium
     stet prove
 
-Open http://127.0.0.1:8081, sign in as that admin, and open a round. Students create their own accounts, with a code that's mailed to them, and `stet run` prints the mail. Admins invite officers on the People screen, and can demote or disable each other. The tests and `--watch` need Node 22.15 or later.
+Open http://127.0.0.1:8081, sign in as that admin, and open a round. Students create their own accounts, with a code that's mailed to them, and `stet run` prints the mail. Admins invite officers on the People screen, and can demote or disable each other, which withdraws every unaccepted invitation to be an officer or admin. The tests and `--watch` need Node 22.15 or later.
 
 [NOTES.md](NOTES.md) has the rules and the open questions. Start reading the code at src/state.stet, src/access.stet and src/pairing/matching.stet. The page is in site/.
 
@@ -87,6 +87,7 @@ Each time a round closes, separate code (src/audit.stet) checks again that just 
 - The order in which the greedy pairing and the second step take pairs.
 - That a habit with no tick is refused, and that closing is refused if the number of backups has changed.
 - That joining takes the code, and that promoting or disabling a student takes them out of the round.
+- That disabling or demoting an admin withdraws just the invitations to be an officer or admin, even one that's being sent at that moment.
 - Who may see profiles, email addresses and join codes, and that no other call shows a student someone else's roommate.
 - That other classmates can't tell who are former roommates.
 - That the data of the release before former roommates opens, and that its ended pairs count. slow/upgrade.py builds that release, so `stet test` doesn't run it.

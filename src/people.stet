@@ -8,6 +8,7 @@ import fields
 import server/backend { After, Staff, Tx }
 import server/members
 import server/password_reset
+import server/store
 import ./account
 import ./account { UserName }
 import ./account_mail
@@ -73,14 +74,27 @@ Invitation is backend.Change {
 
 // Removes someone who hasn't accepted, which ends their link and frees their address.
 export mutation withdraw(staff: Staff, edit db: State, edit tx: Tx, id: Text) {
+  remove_invitee(staff, edit db.names, edit tx, id)
+}
+
+// The helpers get just this table, so that privacy.stet can see that no ranking affects them.
+type Names = store.Table<Text, UserName>
+
+fn remove_invitee(staff: Staff, edit names: Names, edit tx: Tx, id: Str) {
   members.withdraw_invitation(edit tx, id, members.as_staff(staff), database)
-  db.names.remove(id)
+  names.remove(id)
 }
 
 export mutation set_role(staff: Staff, edit db: State, edit tx: Tx, id: Text, role: Role) {
   roles.check_at_least(staff.role, :admin)
-  members.set_role(edit tx, id, role.rank(), members.as_staff(staff), database)
+  change_role(staff, edit db.names, edit tx, id, role)
   if role is not :student { take_out_of_round(edit db, id) }
+}
+
+fn change_role(staff: Staff, edit names: Names, edit tx: Tx, id: Str, role: Role) {
+  is_demoting_admin = role is not :admin and is_accepted_admin(tx, id)
+  members.set_role(edit tx, id, role.rank(), members.as_staff(staff), database)
+  if is_demoting_admin { withdraw_office_invitations(staff, edit names, edit tx) }
 }
 
 // For someone who has left. They're signed out and can't sign in, and any result stays.
@@ -92,11 +106,28 @@ export mutation set_disabled(
   is_disabled: Bool,
 ) {
   if is_disabled {
-    members.disable(edit tx, id, members.as_staff(staff), database)
+    disable(staff, edit db.names, edit tx, id)
     take_out_of_round(edit db, id)
   } else {
     members.enable(edit tx, id, members.as_staff(staff), database)
   }
+}
+
+fn disable(staff: Staff, edit names: Names, edit tx: Tx, id: Str) {
+  members.disable(edit tx, id, members.as_staff(staff), database)
+  if is_accepted_admin(tx, id) { withdraw_office_invitations(staff, edit names, edit tx) }
+}
+
+// An admin who is only invited can't have invited anyone.
+fn is_accepted_admin(tx: Tx, id: Str) -> Bool {
+  tx.members.get(id) is some(member) and member.role >= Role.admin.rank() and not member.invited
+}
+
+// Keeps an admin who is removed from getting back in by an address of their own. It takes
+// everyone's invitations, since nothing records who sent one, or who gave it its role.
+fn withdraw_office_invitations(staff: Staff, edit names: Names, edit tx: Tx) {
+  invitees = tx.members.list().items.filter(it => it.invited and it.role >= Role.officer.rank())
+  for invitee in invitees { remove_invitee(staff, edit names, edit tx, invitee.id) }
 }
 
 // Keeps anyone from being paired with someone who is no longer a student.

@@ -269,3 +269,24 @@ test "an invitation that races its sender's removal is refused or withdrawn" wit
     expect first.send(Server.people.list()).all(it => not it.is_invited or it.role is :student)
   })
 }
+
+test "an invitation that's still on its way when its sender is disabled isn't saved"
+    with scenarios {
+  is_disabled = each(true, false)
+  play(() => {
+    (first, (max, max_id)) = (signed_in("admin"), invited("max", :admin))
+    inviting = Server.people.invite("ned", "ned@example.com", :admin)
+    (reply, _) = tasks.all(
+      () => max.with_slow_body(4s).post_call(inviting),
+      () => {
+        scenarios.wait(1s)
+        if is_disabled { first.send(Server.people.set_disabled(max_id, true)) }
+      },
+    )
+
+    // The store has a caller whose account has changed try again, which finds them signed out.
+    expect reply.status() == if is_disabled { 503 } else { 200 }
+    if is_disabled { expect max.post_call(inviting).status() == 401 }
+    expect first.send(Server.people.list()).any(it => it.is_invited) != is_disabled
+  })
+}

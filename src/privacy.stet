@@ -234,8 +234,6 @@ pub type OfficerChange =
   | update(number: Int, change: Edit<rounds.Details>)
   | take_out(number: Int, student: Text)
   | end_pair(number: Int, student: Text)
-  | set_role(id: Text, role: Role)
-  | set_disabled(id: Text, is_disabled: Bool)
 
 // Only an update has a result.
 fn OfficerChange.make(
@@ -249,8 +247,6 @@ fn OfficerChange.make(
     :update(number, change) => return rounds.update(staff, edit db, now, number, change)
     :take_out(number, student) => roster.take_out(staff, edit db, edit tx, number, student)
     :end_pair(number, student) => pairs.end(staff, edit db, edit tx, number, student)
-    :set_role(id, role) => people.set_role(staff, edit db, edit tx, id, role)
-    :set_disabled(id, is_disabled) => people.set_disabled(staff, edit db, edit tx, id, is_disabled)
   }
 
   none
@@ -276,6 +272,34 @@ pub fn officers_changes_hide_rankings(
   prove identical(db.entries, twin.entries) by { cases change }
   prove if change is :end_pair(_, _) { identical(db.placements, twin.placements) }
   prove identical(db.notices, twin.notices) by { cases change }
+  prove db.differs_only_in_rankings(twin) by { cases change }
+  prove are_alike_to_officers(db, twin) by { cases change }
+  proof_only(identical(told, twin_told) and are_alike_to_officers(db, twin))
+}
+
+pub type AccountChange = set_role(id: Text, role: Role) | set_disabled(id: Text, is_disabled: Bool)
+
+inline fn AccountChange.make(self, staff: Staff, edit db: State, edit tx: Tx) {
+  match self {
+    :set_role(id, role) => people.set_role(staff, edit db, edit tx, id, role)
+    :set_disabled(id, is_disabled) => people.set_disabled(staff, edit db, edit tx, id, is_disabled)
+  }
+}
+
+pub fn account_changes_hide_rankings(
+  edit db: State,
+  edit twin: State,
+  edit tx: Tx,
+  edit twin_tx: Tx,
+  staff: Staff,
+  change: AccountChange,
+) -> ProofOnly<Bool> fails nothing {
+  proved require are_alike_to_officers(db, twin) and identical(tx, twin_tx)
+  claim result
+
+  told = reply(() => change.make(staff, edit db, edit tx))
+  twin_told = reply(() => change.make(staff, edit twin, edit twin_tx))
+  prove identical(told, twin_told) by { cases change }
   prove db.differs_only_in_rankings(twin) by { cases change }
   prove are_alike_to_officers(db, twin) by { cases change }
   proof_only(identical(told, twin_told) and are_alike_to_officers(db, twin))

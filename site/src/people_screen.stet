@@ -59,18 +59,22 @@ view RoleCell(person: Person) {
 }
 
 view PersonMenu(person: Person, is_admin: Bool) {
-  // Undoing a change to a student's account wouldn't bring their ranking back, so this asks first.
+  // This asks first if undoing the change wouldn't undo all that it does.
   fn is_sure(question: Str) -> Bool {
-    if person.role is not :student or person.is_disabled { return true }
-    detail =
-      "If they're in the open round, they'll be taken out of it, and their ranking will be deleted."
+    detail = match person.role {
+      :student if not person.is_disabled => "If they're in the open round, they'll be taken out of it, and their ranking will be deleted."
+      :admin if not person.is_invited => "Every unaccepted invitation to be an officer or admin will be withdrawn, whoever sent it. You can invite those people again."
+      else => return true
+    }
+
     await dialog.confirm(question, detail: detail, accept: "Go ahead", is_destructive: true)
   }
 
   action set_role(role: Role) {
     skip if running
 
-    if await is_sure("Make {person.name} an {role.name}?") {
+    article = if role is :student { "a" } else { "an" }
+    if await is_sure("Make {person.name} {article} {role.name}?") {
       await Server.people.set_role(person.id, role)
     }
   }
@@ -78,7 +82,7 @@ view PersonMenu(person: Person, is_admin: Bool) {
   action set_disabled(is_disabled: Bool) {
     skip if running
 
-    if await is_sure("Disable {person.name}?") {
+    if not is_disabled or await is_sure("Disable {person.name}?") {
       await Server.people.set_disabled(person.id, is_disabled)
     }
   }
