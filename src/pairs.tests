@@ -1,9 +1,9 @@
-import test_tabs { css }
-import server/scenarios { TestClient, kill, start }
+import test_tabs { BrowserTab, css }
+import server/scenarios { TestClient, becomes_true, kill, start }
 import ./backups { Four, coverage, four, pairs_at_closing, standings, turn_on }
 import ./closing { close_round }
 import ./main { play }
-import ./people { id_of }
+import ./people { choose, id_of }
 import ./rankings { Trio, rank, trio }
 import ./rounds { Details, Summary, due_in_march }
 import ./entries
@@ -89,6 +89,59 @@ test "disabling doesn't end a pair, and ending it frees a student for a round th
     expect ann.send(joining) fails e and e.message == "You already have a roommate."
     end_pair(officer, "bo")
     ann.send(joining)
+  })
+}
+
+// ## Dropouts
+
+// The question that the People screen asks, and what it says under that. It's left unanswered.
+pub fn question_before(officer: TestClient, name: Str, item: Str) -> Text {
+  tab = officer.open_tab("/people")
+  choose(tab, name, item)
+  asked = tab.texts(css("dialog[open]")).join("")
+  tab.close()
+  asked
+}
+
+// Each row of a closed round's table, as "student + roommate". A star stands for "Disabled".
+pub fn marked_rows(tab: BrowserTab) -> List<Text> {
+  [students, roommates] = [1, 3].map(column => {
+    cell = "#paired tbody tr > :nth-child({column})"
+    (names, texts) = (tab.texts(css("{cell} .name")), tab.texts(css(cell)))
+    List.filled_by(names.size, at => {
+      if texts[at].ends_with("Disabled") { Text("{names[at]}*") } else { copy names[at] }
+    })
+  }) else panic("there are two columns")
+
+  List.filled_by(students.size, at => Text("{students[at]} + {roommates[at]}"))
+}
+
+const ann_is_stuck =
+  "Their roommate from “Fall”, ann, can't join another round until the pair is ended there."
+
+test "the office is told that a dropout's roommate is stuck until their pair is ended"
+    with scenarios, test_tabs {
+  play(() => {
+    Trio { officer, ann, .. } = after_fall()
+    joining = Server.entries.join(2, open_with(officer, "Spring", []).join_code)
+    asked = question_before(officer, "cy", "Disable")
+    expect asked.contains("Disable cy?") and not asked.contains("roommate")
+
+    (office, fall) = (officer.open_tab("/people"), officer.open_tab("/rounds/1"))
+    sheet = copy officer.get("/rounds/1/roommates.csv").body
+    expect marked_rows(fall) == ["ann + bo", "bo + ann"]
+    choose(office, "bo", "Disable")
+    expect office.is_visible("Disable bo?") and office.has_text(css("dialog"), ann_is_stuck)
+    office.click("Go ahead")
+    expect becomes_true(5s, () => marked_rows(fall) == ["ann + bo*", "bo* + ann"])
+    expect officer.get("/rounds/1/roommates.csv").body == sheet
+    expect ann.send(joining) fails e and e.message == "You already have a roommate."
+
+    fall.click("End pair for bo")
+    fall.click("End the pair")
+    ann.send(joining)
+    asked_later = question_before(officer, "ann", "Disable")
+    expect asked_later.contains("Disable ann?") and not asked_later.contains("roommate")
   })
 }
 
