@@ -145,6 +145,64 @@ test "the office is told that a dropout's roommate is stuck until their pair is 
   })
 }
 
+type History = never_joined | unpaired | paired | ended | paired_again
+
+// What Bo is shown of his own result says whom the office has to be told about.
+test "every question that would remove a student names the roommate that they have now"
+    with scenarios, test_tabs {
+  set_time_limit(2m)
+  history = each(History.all)
+  (item, is_disabled) =
+    each(("Disable", false), ("Make officer", false), ("Make admin", false), ("Make officer", true))
+  play(() => {
+    Four { officer, ann, bo, cy, .. } = four()
+    if history is :never_joined { bo.send(Server.entries.leave(1)) }
+    if history is :paired | :ended | :paired_again { turn_on([ann, bo]) }
+    close_round(officer)
+    if history is :ended | :paired_again { end_pair(officer, "bo") }
+    if history is :paired_again {
+      open_with_backups(officer, "Spring", [bo, cy])
+      close_round(officer, 2)
+    }
+
+    shown = bo.send(Server.results.mine())
+    expect (shown?.roommate is not none) == (history is :paired | :paired_again)
+    officer.send(Server.people.set_disabled(id_of(officer, "bo"), is_disabled))
+    asked = question_before(officer, "bo", item)
+    if shown is some(mine) and mine.roommate is some(roommate) {
+      expect asked.contains(
+        "“{mine.round_title}”, {roommate.name}, can't join another round until the pair is ended there."
+      )
+    } else {
+      expect not asked.contains("roommate") and asked.is_empty() == is_disabled
+    }
+  })
+}
+
+test "a closed round's table marks just those who are disabled now, on both sides"
+    with scenarios, test_tabs {
+  set_time_limit(2m)
+  is_ended = each(false, true)
+  are_disabled = [each(false, true), each(false, true), each(false, true), each(false, true)]
+  play(() => {
+    Four { officer, ann, bo, cy, di } = four()
+    turn_on([ann, bo, cy, di])
+    expect pairs_at_closing(officer) == ["ann + bo", "cy + di"]
+    if is_ended { end_pair(officer, "ann") }
+    var shown = List<Text>()
+    for at, name in ["ann", "bo", "cy", "di"] {
+      for is_disabled in [true, are_disabled[at]] {
+        officer.send(Server.people.set_disabled(id_of(officer, name), is_disabled))
+      }
+
+      shown.push(if are_disabled[at] { "{name}*" } else { name })
+    }
+
+    expect marked_rows(officer.open_tab("/rounds/1"))
+      == [(0, 1), (1, 0), (2, 3), (3, 2)].map(((one, other)) => "{shown[one]} + {shown[other]}")
+  })
+}
+
 // ## Former roommates
 
 // Backups paired Ann and Bo in "Fall", and an officer ended their pair. Cy and Di were unpaired.
