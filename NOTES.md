@@ -57,6 +57,8 @@ Who may see and do what
 - Everyone in a round is mailed when it closes. The mail doesn't give the result.
 - A mail about a result, an ended pair or being taken out is tried again however the relay words its refusal, at least hourly, for at least three days and across restarts. It keeps nobody else from their mail. While the relay can't be reached, or turns the server away before hearing of any mail, a few tries stand for all that's waiting.
 - When a pair is ended, both students get one mail, which names no roommate, even if one has been disabled or made an officer. Ending it again changes nothing and sends nothing, even if the two have been paired again since. Disabling a student doesn't end their pair.
+- Before a student who has a roommate is disabled, or made an officer or admin, a question names the roommate and the round. It says that the roommate can't join another round until the pair is ended there.
+- A closed round's table of roommates marks whoever is disabled now, as student and as roommate, even in a pair that has ended. The spreadsheet doesn't.
 - Former roommates each see "Former roommate" on the other's card, whether or not their backup is on, and beside any rank or exclusion. It isn't an exclusion, and either can still rank or exclude the other. Before an officer ends a pair, they're told what it will mean for later rounds.
 - A student whose pair was ended may join any open round. The closed round lists the pair as "Ended", and its spreadsheet gives both the result "ended", with no roommate.
 - A student gets one mail each time that they're taken out, may rejoin with the code, and isn't counted as unpaired. There's no such mail or notice for one who leaves, is disabled, is made an officer or wasn't in the round.

@@ -4,7 +4,7 @@ A web app for a housing office, written in Stet. New students write a profile of
 
 A backup says: "If my ranking finds nobody, I'll live with anyone left over whose habits suit me." While it's on, it covers each classmate whose six answers the student has ticked, who isn't a former roommate, and whom they've neither ranked nor excluded. A student has *listed* everyone whom they ranked or cover. They join each round with the exclusions that their latest closed round ended with, an empty ranking and their backup off. Officers see whose backup is on, and how many pairs came from backups.
 
-If a roommate drops out, or two can't live together, an officer can end the pair, and both may then join another round. From then on they're *former roommates*, and each sees that on the other's card. A backup never pairs them, so they get each other again only if both rank each other. A student whose pair is ended, or who is taken out of a round, is told by mail and on their home page. A ranking marks each classmate whose habits have changed since they were added or kept. A mark sends no mail, so a change just before closing can still be missed.
+If a roommate drops out, or two can't live together, an officer can end the pair, and both may then join another round. Disabling a dropout doesn't do that, so the office is told first, and the round's table marks them. From then on they're *former roommates*, and each sees that on the other's card. A backup never pairs them, so they get each other again only if both rank each other. A student whose pair is ended, or who is taken out of a round, is told by mail and on their home page. A ranking marks each classmate whose habits have changed since they were added or kept. A mark sends no mail, so a change just before closing can still be missed.
 
     ADMIN_EMAIL=you@example.com ADMIN_PASSWORD=choose-a-long-one stet run --watch
     stet test     # add --scripts to try the built server too, which needs Python 3 and Chromium
@@ -63,11 +63,12 @@ That a student's action changes nothing else of theirs is proved only where this
 - Ending a pair ends no other, and gives just its two students a notice. Taking a student out gives just them one.
 - Ending a pair again, or taking out someone who isn't in the round, changes nothing and sends no mail.
 - A student who has a notice from the office is sent it. They're told that they were unpaired only if that's their latest result.
+- An officer who asks for a student's pair is sent the roommate's name and the round's just when the student has a pair that hasn't ended. Putting those in the question before disabling, and marking who is disabled, are only tested.
 - An officer's roster has each student once, with their roommate and whether the pair was ended. A round's report has its saved count of temptations.
 
 **Privacy** (src/privacy.stet). Here a ranking includes its marks, backup and exclusions.
 - Other people's rankings make no difference to what a student is told as they read the site, save a profile, join, leave or change their own ranking. None of those copies a ranking into another table or a mail.
-- Only the rankings' lengths, and whose backup is on, make a difference to what an officer is told. That's proved for reading rounds and rosters, editing a round, taking a student out, ending a pair, changing a role, disabling someone, and a refusal to close.
+- Only the rankings' lengths, and whose backup is on, make a difference to what an officer is told. That's proved for reading rounds, rosters and a student's pair, editing a round, taking a student out, ending a pair, changing a role, disabling someone, and a refusal to close.
 - Nobody else can tell from any of those that a student pressed "Keep".
 
 These leave out what a published result implies, such as that your roommate listed you. They also leave out the mail that an officer's action sends, and any call that the store's own rules refuse.

@@ -291,7 +291,7 @@ fn ranked(student: TestClient, names: [Str]) -> Reply {
 // List what a lower role may use after `except`, so that a route that's added later is refused too.
 const only_for_admins = """
   /_calls/people/* except /_calls/people/list /_calls/people/invite /_calls/people/withdraw
-  /_calls/people/set_disabled
+  /_calls/people/set_disabled /_calls/people/disabled_ids
   """
 
 // Round 1 has closed, with a pair of roommates for each of the test's users. Round 2 is open.

@@ -1,8 +1,31 @@
 // How an officer ends a pair, as when one of the two has dropped out.
 import calls
 import server/backend { Staff, Tx }
+import ./account
 import ./notices
 import ./state { Notice, Placement, State }
+
+pub data CurrentPair { round_title: Text, roommate_name: Text }
+
+// The pair that keeps this student and their roommate from joining another round.
+export query current(_: Staff, db: State, student: Text) -> CurrentPair? {
+  claim succeeds and match result {
+    some(pair) => any number: Int {
+      db.is_still_paired(number, student)
+        and db.rounds.row(number)?.title == pair.round_title
+        and db.placements.row((number, student))?.roommate is some(id)
+        and pair.roommate_name == (db.names.row(id) else "")
+    }
+    none => every number: Int { not db.is_still_paired(number, student) }
+  }
+
+  ((number, _), placement) = try db.placements.find(it => it.paired, student)
+  roommate = placement.roommate else panic("the index has only pairs")
+  CurrentPair {
+    round_title: db.rounds.get(number)?.title else panic("a result is from a round"),
+    roommate_name: account.name_of(db, roommate),
+  }
+}
 
 // `student` is either of the two. The call names their round, so that one from an old screen can't
 // end a later pair.

@@ -53,6 +53,11 @@ export query list(staff: Staff) -> List<Person> {
   })
 }
 
+// The roster can't say who is disabled, since a query that takes the State can't read accounts.
+export query disabled_ids(_: Staff) -> List<Text> {
+  database.members().list().items.filter(member => member.disabled).map(member => member.id)
+}
+
 // Adds a member, and mails them a link. Until they've used it, inviting them again sends a new one.
 // Checking the mail settings needs a port, which a transaction can't use. So this returns `After`,
 // and Invitation's `save` is the transaction.

@@ -199,18 +199,20 @@ spec fn are_alike_to_officers(db: State, twin: State) -> Bool {
 }
 
 // The spreadsheet is made from the roster.
-pub type OfficerQuery = all_rounds | round(number: Int) | roster(number: Int)
+pub type OfficerQuery = all_rounds | round(number: Int) | roster(number: Int) | pair(student: Text)
 
 type OfficerAnswer =
   | all_rounds(List<rounds.Summary>)
   | round(rounds.Summary)
   | roster(List<roster.Row>)
+  | pair(pairs.CurrentPair?)
 
 fn OfficerQuery.ask(self, staff: Staff, db: State) -> OfficerAnswer {
   match self {
     :all_rounds => :all_rounds(rounds.list(staff, db))
     :round(number) => :round(rounds.one(staff, db, number))
     :roster(number) => :roster(roster.students(staff, db, number))
+    :pair(student) => :pair(pairs.current(staff, db, student))
   }
 }
 

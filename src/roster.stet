@@ -8,7 +8,7 @@ import ./profiles { Profile }
 import ./rounds
 import ./state { Notice, State }
 
-pub data Contact { name: Text, email: Text }
+pub data Contact { id: Text, name: Text, email: Text }
 
 pub data Row {
   key id: Text,
@@ -40,7 +40,9 @@ pub fn rows(db: State, staff: Staff, number: Int) -> List<Row> {
     is_contact(db, row.id, row.name, row.email)
       and row.is_ended == (db.placements.row((number, row.id))?.is_ended == true)
       and match db.placements.row((number, row.id))?.roommate {
-        some(id) => row.roommate is some(shown) and is_contact(db, id, shown.name, shown.email)
+        some(id) => row.roommate is some(shown)
+          and shown.id == id
+          and is_contact(db, id, shown.name, shown.email)
         none => row.roommate is none
       }
   }
@@ -57,6 +59,7 @@ pub fn rows(db: State, staff: Staff, number: Int) -> List<Row> {
       ranked: access.ranking_size(db, staff, number, id),
       has_backup: access.has_backup(db, staff, number, id),
       roommate: roommate_id.map(other => Contact {
+        id: other,
         name: account.name_of(db, other),
         email: access.student_for_office(db, staff, other).email,
       }),

@@ -4,6 +4,7 @@ import extra/data_table { DataTable }
 import widgets/dialog
 import widgets/menus
 import ../../src/account
+import ../../src/pairs { CurrentPair }
 import ../../src/people { Person }
 import ../../src/roles { Role }
 import ./layout { Field, NameTag, Shell }
@@ -59,14 +60,10 @@ view RoleCell(person: Person) {
 }
 
 view PersonMenu(person: Person, is_admin: Bool) {
-  // This asks first if undoing the change wouldn't undo all that it does.
+  // This asks first if the change does more than it says.
   fn is_sure(question: Str) -> Bool {
-    detail = match person.role {
-      :student if not person.is_disabled => "If they're in the open round, they'll be taken out of it, and their ranking will be deleted."
-      :admin if not person.is_invited => "Every unaccepted invitation to be an officer or admin will be withdrawn, whoever sent it. You can invite those people again."
-      else => return true
-    }
-
+    pair = if person.role is :student { await Server.pairs.current(person.id) } else { none }
+    detail = warning(person, pair) else return true
     await dialog.confirm(question, detail: detail, accept: "Go ahead", is_destructive: true)
   }
 
@@ -101,6 +98,18 @@ view PersonMenu(person: Person, is_admin: Bool) {
       </menus.MenuItem>
     }
   </menus.Menu>
+}
+
+fn warning(person: Person, pair: CurrentPair?) -> Text? {
+  if pair is some(CurrentPair { round_title, roommate_name }) {
+    "This doesn't end their pair. Their roommate from “{round_title}”, {roommate_name}, can't join another round until the pair is ended there."
+  } else if person.role is :student and not person.is_disabled {
+    "If they're in the open round, they'll be taken out of it, and their ranking will be deleted."
+  } else if person.role is :admin and not person.is_invited {
+    "Every unaccepted invitation to be an officer or admin will be withdrawn, whoever sent it. You can invite those people again."
+  } else {
+    none
+  }
 }
 
 view InviteDialog(is_admin: Bool, on.close) {

@@ -32,7 +32,7 @@ pub view OpenRoster(number: Int, students: List<Row>) {
   </DataTable>
 }
 
-pub view PairedRoster(number: Int, students: List<Row>) {
+pub view PairedRoster(number: Int, students: List<Row>, disabled_ids: List<Text>) {
   live columns = [
     data_table.column("name", "Student"),
     data_table.column("email", "Email"),
@@ -45,8 +45,14 @@ pub view PairedRoster(number: Int, students: List<Row>) {
   <DataTable table={@table} label="Roommates" empty="Nobody was paired.">
     view cell(student, field) {
       match field {
-        "name" => <StudentName student={student}/>
-        "roommate.name" => <NameTag name={@table.cell_text(student, field)}/>
+        "name" => <Marked is_disabled={disabled_ids.has(student.id)}>
+          <StudentName student={student}/>
+        </Marked>
+        "roommate.name" if student.roommate is some(roommate) => <Marked
+          is_disabled={disabled_ids.has(roommate.id)}
+        >
+          <NameTag name={roommate.name}/>
+        </Marked>
         "pair" => {
           if student.is_ended {
             <span class="badge warning">"Ended"</span>
@@ -83,6 +89,13 @@ pub view UnpairedRoster(students: List<Row>) {
 
 fn on_or_off(is_on: Bool) -> Text {
   if is_on { "On" } else { "Off" }
+}
+
+view Marked(is_disabled: Bool, children: view()) {
+  <span class="row">
+    children()
+    if is_disabled { <span class="badge danger">"Disabled"</span> }
+  </span>
 }
 
 // A name that opens the student's profile.

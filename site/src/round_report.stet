@@ -5,7 +5,12 @@ import ../../src/roster { Row }
 import ../../src/rounds { Report, Summary }
 import ./roster_table { PairedRoster, UnpairedRoster }
 
-pub view RoundReport(round: Summary, report: Report, students: List<Row>) {
+pub view RoundReport(
+  round: Summary,
+  report: Report,
+  students: List<Row>,
+  disabled_ids: List<Text>,
+) {
   <header>
     <hgroup>
       <h1>{round.details.title}</h1><p>"Closed on {locale.date_time(report.closed_at)}."</p>
@@ -38,6 +43,7 @@ pub view RoundReport(round: Summary, report: Report, students: List<Row>) {
     <PairedRoster
       number={round.number}
       students={students.filter(student => student.roommate is not none)}
+      disabled_ids={disabled_ids}
     />
   </section>
 }

@@ -2,6 +2,7 @@
 import calls
 import widgets/dialog
 import ../../src/closing
+import ../../src/people
 import ../../src/roster { Row }
 import ../../src/rounds { Summary }
 import ./due_date { DueDate }
@@ -13,11 +14,17 @@ import ./round_settings { EditRoundButton, JoinCode }
 view RoundScreen(number: Int) at "/rounds/{number}" in Shell {
   live round = await Server.rounds.one(number)
   live students = await Server.roster.students(number)
+  live disabled_ids = await Server.people.disabled_ids()
 
   <title>{@round.details.title}</title>
   <main class="flow">
     if @round.report is some(report) {
-      <RoundReport round={@round} report={report} students={@students}/>
+      <RoundReport
+        round={@round}
+        report={report}
+        students={@students}
+        disabled_ids={@disabled_ids}
+      />
     } else {
       <OpenRound round={@round} students={@students}/>
     }
