@@ -1,0 +1,96 @@
+// How the office's tables are laid out. These need Chromium.
+import test_tabs { BrowserTab, css }
+import server/scenarios { TestClient }
+import ./account { joined_as, signed_in }
+import ./backups { turn_on }
+import ./closing { close_round }
+import ./entries { enter }
+import ./main { play }
+import ./people { id_of }
+import ./rounds { open_a_round }
+
+const window_widths = [390, 768, 1024, 1440, 1920]
+
+// Fills a round with these students, given by name and mailbox. Their backups are on.
+fn fill_round(officer: TestClient, class: [(Text, Text)]) -> List<TestClient> {
+  round = open_a_round(officer)
+  class.map(((name, mailbox)) => {
+    student = joined_as(name, mailbox)
+    enter(student, "new", round)
+    turn_on([student])
+    student
+  })
+}
+
+// How wide each word of up to 20 letters is. It's measured as a name by itself, with room to spare.
+fn word_widths(officer: TestClient, class: [(Text, Text)]) -> Map<Text, F64> {
+  var widths = Map<Text, F64>()
+  for (name, _) in class {
+    for word in name.words() {
+      if word.char_count() > 20 or widths.has(word) { continue }
+      officer.send(Server.people.invite(word, "ruler@example.com", :student))
+      tab = officer.open_tab("/people")
+      tab.resize(1920, 800)
+      tab.type(css("input[type=search]"), "ruler@")
+      box = tab.bounding_box(css("tbody .name"))
+      expect box.height < 30.0
+      widths[word] = box.width
+      tab.close()
+    }
+  }
+
+  officer.send(Server.people.withdraw(id_of(officer, "ruler")))
+  widths
+}
+
+// A word is split only if it's wider than the box that it's in.
+fn check_layout(tab: BrowserTab, widths: Map<Text, F64>) {
+  for window in window_widths {
+    tab.resize(window, 800)
+    (names, boxes) = (tab.texts(css("tbody .name")), tab.bounding_boxes(css("tbody .name")))
+    var split = List<Text>()
+    for at, name in names {
+      for word in name.words() {
+        if widths.get(word) is some(width) and boxes[at].width < width - 0.5 {
+          split.push("{word} at {window}")
+        }
+      }
+    }
+
+    expect split == []
+
+    // Nothing is cut off either.
+    expect not tab.overflows_horizontally(css("html, tbody tr > *, tbody .row, tbody .plain"))
+    if window >= 1024 and tab.count(css("#paired tbody .name")) > 0 {
+      expect not tab.overflows_horizontally(css("#paired div:has(> table)"))
+      for button in tab.bounding_boxes(css("#paired tbody button", text: "End pair")) {
+        expect button.x + button.width <= F64(window)
+      }
+    }
+  }
+}
+
+// The scenes' addresses all end in @example.com, so these have "students." before the @.
+const ticket_class: List<(Text, Text)> = [
+  ("Alexandra Papadopoulos", "alexandra.papadopoulos.students"),
+  ("María Fernanda Rodríguez García", "maria.fernanda.rodriguez.garcia.students"),
+  ("Christopher Williams", "christopher.williams.students"),
+  ("Li Wei", "li.wei.students"),
+]
+
+test "a closed round's table keeps names whole, and “End pair” in view" with scenarios, test_tabs {
+  set_time_limit(2m)
+  play(() => {
+    officer = signed_in("admin")
+    widths = word_widths(officer, ticket_class)
+    _ = fill_round(officer, ticket_class)
+    close_round(officer)
+    tab = officer.open_tab("/rounds/1")
+    check_layout(tab, widths)
+
+    officer.send(Server.people.set_disabled(id_of(officer, ticket_class[0].1), true))
+    tab.reload()
+    expect tab.count(css("#paired .badge", text: "Disabled")) == 2
+    check_layout(tab, widths)
+  })
+}
