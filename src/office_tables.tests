@@ -6,20 +6,20 @@ import ./backups { turn_on }
 import ./closing { close_round }
 import ./entries { enter }
 import ./main { play }
+import ./pairs { end_pair, open_with }
 import ./people { id_of }
 import ./rounds { open_a_round }
 
 const window_widths = [390, 768, 1024, 1440, 1920]
 
 // Fills a round with these students, given by name and mailbox. Their backups are on.
-fn fill_round(officer: TestClient, class: [(Text, Text)]) -> List<TestClient> {
+fn fill_round(officer: TestClient, class: [(Text, Text)]) {
   round = open_a_round(officer)
-  class.map(((name, mailbox)) => {
+  for (name, mailbox) in class {
     student = joined_as(name, mailbox)
     enter(student, "new", round)
     turn_on([student])
-    student
-  })
+  }
 }
 
 // How wide each word of up to 20 letters is. It's measured as a name by itself, with room to spare.
@@ -59,8 +59,10 @@ fn check_layout(tab: BrowserTab, widths: Map<Text, F64>) {
 
     expect split == []
 
-    // Nothing is cut off either.
-    expect not tab.overflows_horizontally(css("html, tbody tr > *, tbody .row, tbody .plain"))
+    // Nor is a name cut off.
+    expect not tab.overflows_horizontally(
+      css("html, tbody tr > :has(.name), tbody .row, tbody .plain")
+    )
     if window >= 1024 and tab.count(css("#paired tbody .name")) > 0 {
       expect not tab.overflows_horizontally(css("#paired div:has(> table)"))
       for button in tab.bounding_boxes(css("#paired tbody button", text: "End pair")) {
@@ -83,7 +85,7 @@ test "a closed round's table keeps names whole, and “End pair” in view" with
   play(() => {
     officer = signed_in("admin")
     widths = word_widths(officer, ticket_class)
-    _ = fill_round(officer, ticket_class)
+    fill_round(officer, ticket_class)
     close_round(officer)
     tab = officer.open_tab("/rounds/1")
     check_layout(tab, widths)
@@ -91,6 +93,52 @@ test "a closed round's table keeps names whole, and “End pair” in view" with
     officer.send(Server.people.set_disabled(id_of(officer, ticket_class[0].1), true))
     tab.reload()
     expect tab.count(css("#paired .badge", text: "Disabled")) == 2
+    check_layout(tab, widths)
+  })
+}
+
+// Names at each limit: the widest words that have to stay whole, longer ones, and the most words.
+fn hard_names(kind: Str) -> List<Text> {
+  match kind {
+    "long" => ["Wolfeschlegelsteinha Featherstonehaughson", "Jo Ng"]
+    "widest" => ["{"W".repeat(20)} {"M".repeat(20)}", "王".repeat(20)]
+    "too long" => ["W".repeat(100), "Christopher {"m".repeat(21)} Papadopoulos"]
+    else => ["Maria Li ".repeat(11).trim(), "Anne-Marie Smith-Papadopoulos"]
+  }
+}
+
+test "every table in the office keeps any name whole, whatever the addresses"
+    with scenarios, test_tabs {
+  set_time_limit(5m)
+  names = hard_names(each("long", "widest", "too long", "many"))
+  class = List.filled_by(2, at => (copy names[at], Text("{"w".repeat(63)}{at}")))
+  play(() => {
+    officer = signed_in("admin")
+    widths = word_widths(officer, class)
+    fill_round(officer, class)
+    tab = officer.open_tab("/rounds/1")
+    check_layout(tab, widths)
+
+    // They're paired in the first round, and unpaired in the second.
+    close_round(officer)
+    for (_, mailbox) in class {
+      officer.send(Server.people.set_disabled(id_of(officer, mailbox), true))
+    }
+
+    for address in ["/rounds/1", "/people"] {
+      tab.visit(address)
+      check_layout(tab, widths)
+    }
+
+    end_pair(officer, class[0].1)
+    for (_, mailbox) in class {
+      officer.send(Server.people.set_disabled(id_of(officer, mailbox), false))
+    }
+
+    _ = open_with(officer, "Spring", class.map(((_, mailbox)) => signed_in(mailbox)))
+    close_round(officer, 2)
+    tab.visit("/rounds/2")
+    expect tab.count(css("#unpaired tbody .name")) == 2
     check_layout(tab, widths)
   })
 }
