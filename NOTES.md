@@ -60,6 +60,7 @@ Who may see and do what
 - Before a student who has a roommate is disabled, or made an officer or admin, a question names the roommate and the round. It says that the roommate can't join another round until the pair is ended there.
 - A closed round's table of roommates marks whoever is disabled now, as student and as roommate, even in a pair that has ended. The spreadsheet doesn't.
 - Former roommates each see "Former roommate" on the other's card, whether or not their backup is on, and beside any rank or exclusion. It isn't an exclusion, and either can still rank or exclude the other. Before an officer ends a pair, they're told what it will mean for later rounds.
+- In the office's tables, a name breaks only between words or after a hyphen, unless a word has over 20 letters. Addresses may wrap anywhere. From 1,024 pixels up, "End pair" is in view without scrolling sideways.
 - A student whose pair was ended may join any open round. The closed round lists the pair as "Ended", and its spreadsheet gives both the result "ended", with no roommate.
 - A student gets one mail each time that they're taken out, may rejoin with the code, and isn't counted as unpaired. There's no such mail or notice for one who leaves, is disabled, is made an officer or wasn't in the round.
 - A home page shows only the latest notice about being unpaired, ended or taken out, with its round, and none while the student is in a round. The last two go for good when the student next joins one. The first shows again if they leave, for as long as it's their latest result.

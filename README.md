@@ -10,7 +10,7 @@ If a roommate drops out, or two can't live together, an officer can end the pair
     stet test     # add --scripts to try the built server too, which needs Python 3 and Chromium
     stet prove
 
-Open http://127.0.0.1:8081, sign in as that admin, and open a round. Students create their own accounts, with a code that's mailed to them, and `stet run` prints the mail. Admins invite officers on the People screen, and can demote or disable each other, which withdraws every unaccepted invitation to be an officer or admin. The tests and `--watch` need Node 22.15 or later.
+Open http://127.0.0.1:8081, sign in as that admin, and open a round. Students create their own accounts, with a code that's mailed to them, and `stet run` prints the mail. Admins invite officers on the People screen, and can demote or disable each other, which withdraws every unaccepted invitation to be an officer or admin. The tests and `--watch` need Node 22.15 or later, and some of the tests need Chromium.
 
 [NOTES.md](NOTES.md) has the rules and the open questions. Start reading the code at src/state.stet, src/access.stet and src/pairing/matching.stet. The page is in site/.
 
@@ -93,6 +93,7 @@ Each time a round closes, separate code (src/audit.stet) checks again that just 
 - That other classmates can't tell who are former roommates.
 - That the data of the release before former roommates opens, and that its ended pairs count. slow/upgrade.py builds that release, so `stet test` doesn't run it.
 - That closing gives away no more than the result, and that the calls which src/privacy.stet leaves out give away no ranking. Timing isn't tested. Whoever runs the server can read its files.
+- That the office's tables keep names whole and "End pair" in view, at five widths in Chromium.
 - Accounts, mail, the spreadsheet and every screen, along with races, lost replies and crashes. test/large_round.py takes 500 students through the built server, and times the longest texts that one can send. test/large_backups.py checks that 2,000 with backups close within five seconds, which takes about 0.1, and again once all their pairs have been ended. It connects from 127.0.0.2 to 127.0.0.4 too, to stay within the limit on signing up.
 
 ## Stet's parts

@@ -23,7 +23,7 @@ view PeopleScreen() at "/people" in Shell {
     Role.all.map(role => data_table.FilterOption { value: role.name, label: role_label(role) })
   live columns = [
     data_table.column("name", "Name"),
-    data_table.column("email", "Email"),
+    data_table.column("email", "Email", cell_class: "address"),
     data_table.column("role", "Role", options: @role_options),
     data_table.actions_column("Actions"),
   ]

@@ -10,7 +10,7 @@ import ./profile_card { ProfileSummary }
 pub view OpenRoster(number: Int, students: List<Row>) {
   live columns = [
     data_table.column("name", "Student"),
-    data_table.column("email", "Email"),
+    data_table.column("email", "Email", cell_class: "address"),
     data_table.column("ranked", "Classmates ranked"),
     data_table.column("has_backup", "Backup"),
     data_table.actions_column("Actions"),
@@ -35,14 +35,14 @@ pub view OpenRoster(number: Int, students: List<Row>) {
 pub view PairedRoster(number: Int, students: List<Row>, disabled_ids: List<Text>) {
   live columns = [
     data_table.column("name", "Student"),
-    data_table.column("email", "Email"),
-    data_table.column("roommate.name", "Roommate"),
-    data_table.column("roommate.email", "Roommate's email"),
+    data_table.column("email", "Email", cell_class: "address"),
+    data_table.column("roommate.name", "Roommate", cell_class: "roommate"),
+    data_table.column("roommate.email", "Roommate's email", cell_class: "address"),
     data_table.column("pair", "Pair", sortable: false, has_data: false),
   ]
   live table = data_table.table(students, student => student.id, @columns, default_sort: "name")
 
-  <DataTable table={@table} label="Roommates" empty="Nobody was paired.">
+  <DataTable table={@table} label="Roommates" class="roommates" empty="Nobody was paired.">
     view cell(student, field) {
       match field {
         "name" => <Marked is_disabled={disabled_ids.has(student.id)}>
@@ -69,7 +69,7 @@ pub view PairedRoster(number: Int, students: List<Row>, disabled_ids: List<Text>
 pub view UnpairedRoster(students: List<Row>) {
   live columns = [
     data_table.column("name", "Student"),
-    data_table.column("email", "Email"),
+    data_table.column("email", "Email", cell_class: "address"),
     data_table.column("ranked", "Classmates ranked"),
     data_table.column("has_backup", "Backup"),
   ]
@@ -92,7 +92,7 @@ fn on_or_off(is_on: Bool) -> Text {
 }
 
 view Marked(is_disabled: Bool, children: view()) {
-  <span class="row">
+  <span class="marked">
     children()
     if is_disabled { <span class="badge danger">"Disabled"</span> }
   </span>
