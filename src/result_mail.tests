@@ -2,7 +2,7 @@ import server/scenarios { Checkpoint, TestClient, checkpoint, kill, start, wait 
 import ./account { joined, signed_in }
 import ./closing { close_round, stable_trio }
 import ./entries { entered }
-import ./main { play, play_with_relay }
+import ./main { play, usual_settings }
 import ./pairs { end_pair }
 import ./people { id_of }
 import ./rankings { Trio, rank, trio }
@@ -39,6 +39,11 @@ test "everyone in the round is mailed once as it closes, paired or not" with sce
 }
 
 // ## A relay that refuses mail
+
+// Like `play`, with a relay that the scene can switch to. The test has to provide `Relay`.
+fn play_with_relay(scene: fn()) {
+  scenarios.run(main.main, settings: usual_settings(), beside: relay.serve, scene)
+}
 
 const result_words = "result is ready"
 const ended_words = "pairing has ended"
