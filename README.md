@@ -91,7 +91,7 @@ Each time a round closes, separate code (src/audit.stet) checks again that just 
 - That disabling or demoting an admin withdraws just the invitations to be an officer or admin, even one that's being sent at that moment.
 - Who may see profiles, email addresses and join codes, and that no other call shows a student someone else's roommate.
 - That other classmates can't tell who are former roommates.
-- That the data of the release before former roommates opens, and that its ended pairs count. slow/upgrade.py builds that release, so `stet test` doesn't run it.
+- That the data of two earlier releases opens, and that their ended pairs and closed rounds' exclusions count. slow/upgrade.py builds those releases, so `stet test` doesn't run it.
 - That closing gives away no more than the result, and that the calls which src/privacy.stet leaves out give away no ranking. Timing isn't tested. Whoever runs the server can read its files.
 - That the office's tables keep names whole and "End pair" in view, at five widths in Chromium.
 - Accounts, mail, the spreadsheet and every screen, along with races, lost replies and crashes. test/large_round.py takes 500 students through the built server, and times the longest texts that one can send. test/large_backups.py checks that 2,000 with backups close within five seconds, which takes about 0.1, and again once all their pairs have been ended. It connects from 127.0.0.2 to 127.0.0.4 too, to stay within the limit on signing up.

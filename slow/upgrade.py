@@ -1,5 +1,5 @@
 #!/usr/bin/env python3
-"""Builds the last release that had no former roommates, and opens what it saved with this one.
+"""Builds two earlier releases, and opens what each saved with this one.
 
 After `stet build`, run it from an empty folder, with a free PORT and the built program in PROGRAM.
 """
@@ -15,17 +15,25 @@ sys.path.insert(0, str(PROJECT / "test"))
 from large_backups import close, end_every_pair, open_with
 from large_round import fill_round, with_server
 
-EARLIER_COMMIT = "b1f9eab"
+BEFORE_FORMER_ROOMMATES = "b1f9eab"
+BEFORE_CARRYING_EXCLUSIONS = "9f3391b"
 
 
-def build_earlier(folder):
+def build_earlier(commit, folder):
     subprocess.run(["git", "clone", "--quiet", "--no-checkout", PROJECT, folder], check=True)
-    subprocess.run(["git", "checkout", "--quiet", EARLIER_COMMIT], cwd=folder, check=True)
+    subprocess.run(["git", "checkout", "--quiet", commit], cwd=folder, check=True)
     subprocess.run(["stet", "build"], cwd=folder, check=True)
     return f"{folder}/tmp/main"
 
 
-def check_upgrade(earlier, current, was_closed):
+def upgrade(earlier, on_earlier, current, on_current):
+    with tempfile.TemporaryDirectory() as data:
+        for program, play in [(earlier, on_earlier), (current, on_current)]:
+            os.environ.update(PROGRAM=program, DATA=data)
+            with_server(play)
+
+
+def check_former_roommates(earlier, current, was_closed):
     """Two students' pair was ended in Fall, and they're alone in Spring."""
     officer = students = None
 
@@ -53,14 +61,39 @@ def check_upgrade(earlier, current, was_closed):
         report = officer.call("rounds/one", number=2)["report"]
         assert (report["pairs"], report["unpaired"], report["temptations"]) == (0, 2, 0)
 
-    with tempfile.TemporaryDirectory() as data:
-        for program, play in [(earlier, on_earlier), (current, on_current)]:
-            os.environ.update(PROGRAM=program, DATA=data)
-            with_server(play)
+    upgrade(earlier, on_earlier, current, on_current)
 
 
-with tempfile.TemporaryDirectory() as checkout:
-    programs = build_earlier(checkout), os.environ["PROGRAM"]
-    for was_closed in [False, True]:
-        check_upgrade(*programs, was_closed)
-print("The earlier release's data opens, and its ended pairs count.")
+def check_exclusions(earlier, current, had_joined):
+    """One student excluded the other in Fall, and they're alone in Spring."""
+    officer = students = None
+
+    def on_earlier(pool):
+        nonlocal officer, students
+        officer, students, ids = fill_round(pool, 2)
+        students["student0"].call("backups/exclude", round=1, classmate=ids["student1"])
+        assert close(officer, 1) == set()
+        if had_joined:
+            open_with(pool, officer, students, "Spring")
+
+    def on_current(pool):
+        if not had_joined:
+            open_with(pool, officer, students, "Spring")
+        [card] = students["student0"].call("classmates/browse", search="", page=1)["classmates"]
+        assert card["standing"] == ("covered" if had_joined else "excluded")
+        assert students["student1"].call("backups/mine")["covered"] == 1
+        assert len(close(officer, 2)) == (1 if had_joined else 0)
+
+    upgrade(earlier, on_earlier, current, on_current)
+
+
+current = os.environ["PROGRAM"]
+for commit, check in [
+    (BEFORE_FORMER_ROOMMATES, check_former_roommates),
+    (BEFORE_CARRYING_EXCLUSIONS, check_exclusions),
+]:
+    with tempfile.TemporaryDirectory() as checkout:
+        earlier = build_earlier(commit, checkout)
+        check(earlier, current, False)
+        check(earlier, current, True)
+print("The earlier releases' data opens, and their ended pairs and exclusions count.")
