@@ -1,7 +1,8 @@
 #!/usr/bin/env python3
 """Times the closing of 2,000 students, who each rank ten and have a backup with everything ticked.
 
-Then every pair is ended, and they all go through another round with backups alone.
+Then every pair is ended, and they all go through another round with backups alone. In a third,
+one student excludes all the others, and takes that into a fourth.
 """
 import random
 import sys
@@ -42,6 +43,19 @@ def end_every_pair(officer, ids, number, pairs):
         officer.call("pairs/end", number=number, student=ids[min(pair)])
 
 
+def check_most_exclusions(pool, officer, students, ids):
+    loner, others = students["student0"], [ids[name] for name in students if name != "student0"]
+    open_with(pool, officer, students, "Summer")
+    list(pool.map(lambda other: loner.call("backups/exclude", round=3, classmate=other), others))
+    assert not any("student0" in pair for pair in close(officer, 3))
+
+    started = time.monotonic()
+    open_with(pool, officer, {"student0": loner}, "Winter")
+    absent = loner.call("backups/mine")["excluded_leavers"]
+    assert time.monotonic() - started < 5
+    assert sorted(leaver["id"] for leaver in absent) == sorted(others)
+
+
 def play_rounds(pool):
     officer, students, ids = fill_round(pool, CLASS_SIZE)
 
@@ -69,6 +83,9 @@ def play_rounds(pool):
     # Two are left over only if they're former roommates.
     unpaired = frozenset(students).difference(*new_pairs)
     assert not unpaired or unpaired in pairs
+
+    end_every_pair(officer, ids, 2, new_pairs)
+    check_most_exclusions(pool, officer, students, ids)
 
 
 if __name__ == "__main__":
