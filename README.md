@@ -109,7 +109,7 @@ For a hosting service, run `stet release --verify --target x86_64-linux-gnu` and
 - ADMIN_EMAIL and ADMIN_PASSWORD add an admin. Use an address that's yours, since its mail can reset the password. If no admin can sign in, a new address adds another.
 - SMTP is the mail relay's HOST:PORT, and SMTP_LOGIN is user:password@HOST if it needs a login. MAIL_FROM is the sender's address, and SITE_URL is where a mail's links lead. A mail can arrive twice if the server is killed just as it's sent.
 
-If the relay doesn't take a mail about a result, an ended pair or being taken out, it's tried again for four days, whatever the relay says and across restarts. The waits double from 30 seconds to ten minutes, and other mail goes out meanwhile. After that it's given up, and the log says so. A code to join, an invitation or a reset link is given up at once if the relay seems to refuse its address, so it has to be asked for again.
+If the relay doesn't take a mail about a result, an ended pair or being taken out, it's tried again for four days, whatever the relay says and across restarts. The waits double from 30 seconds to ten minutes, and other mail goes out meanwhile. A relay that keeps refusing gets about four tries a second, which is one an hour for each of 14,000 mails. After the four days it's given up, and the log says so. A code to join, an invitation or a reset link is given up at once if the relay seems to refuse its address, so it has to be asked for again.
 
 Accounts have these limits:
 - 600 people can sign up at once from one network address, and then one every 6 seconds. That can hold up a large class on campus Wi-Fi.
