@@ -4,7 +4,7 @@ A web app for a housing office, written in Stet. New students write a profile of
 
 A backup says: "If my ranking finds nobody, I'll live with anyone left over whose habits suit me." While it's on, it covers each classmate whose six answers the student has ticked, who isn't a former roommate, and whom they've neither ranked nor excluded. A student has *listed* everyone whom they ranked or cover. They join each round with the exclusions that their latest closed round ended with, an empty ranking and their backup off. Officers see whose backup is on, and how many pairs came from backups.
 
-If a roommate drops out, or two can't live together, an officer can end the pair, and both may then join another round. Disabling a dropout doesn't do that, so the office is told first, and the round's table marks them. From then on they're *former roommates*, and each sees that on the other's card. A backup never pairs them, so they get each other again only if both rank each other. A student whose pair is ended, or who is taken out of a round, is told by mail and on their home page. A ranking marks each classmate whose habits have changed since they were added or kept. A mark sends no mail, so a change just before closing can still be missed.
+If a roommate drops out, or two can't live together, an officer can end the pair, and both may then join another round. From then on they're *former roommates*, and each sees that on the other's card. A backup never pairs them, so they get each other again only if both rank each other. Disabling a dropout doesn't end their pair, so the office is told that first, and the round's table marks them. A student whose pair is ended, or who is taken out of a round, is told by mail and on their home page. A ranking marks each classmate whose habits have changed since they were added or kept. A mark sends no mail, so a change just before closing can still be missed.
 
     ADMIN_EMAIL=you@example.com ADMIN_PASSWORD=choose-a-long-one stet run --watch
     stet test     # add --scripts to try the built server too, which needs Python 3 and Chromium
@@ -109,7 +109,7 @@ For a hosting service, run `stet release --verify --target x86_64-linux-gnu` and
 - ADMIN_EMAIL and ADMIN_PASSWORD add an admin. Use an address that's yours, since its mail can reset the password. If no admin can sign in, a new address adds another.
 - SMTP is the mail relay's HOST:PORT, and SMTP_LOGIN is user:password@HOST if it needs a login. MAIL_FROM is the sender's address, and SITE_URL is where a mail's links lead. A mail can arrive twice if the server is killed just as it's sent.
 
-If the relay doesn't take a mail about a result, an ended pair or being taken out, it's tried again for four days, whatever the relay says and across restarts. The waits double from 30 seconds to ten minutes, and other mail goes out meanwhile. A relay that keeps refusing gets about four tries a second, which is one an hour for each of 14,000 mails. After the four days it's given up, and the log says so. A code to join, an invitation or a reset link is given up at once if the relay seems to refuse its address, so it has to be asked for again.
+If the relay doesn't take a mail about a result, an ended pair or being taken out, it's tried again for four days, whatever the relay says and across restarts. The waits double from 30 seconds to ten minutes, and other mail goes out meanwhile. After that it's given up, and the log says so. A relay that keeps refusing gets about four tries a second, so the hourly try holds for up to about 14,000 waiting mails, or fewer if it's slow to refuse. A code to join, an invitation or a reset link is given up at once if the relay seems to refuse its address, so it has to be asked for again.
 
 Accounts have these limits:
 - 600 people can sign up at once from one network address, and then one every 6 seconds. That can hold up a large class on campus Wi-Fi.
