@@ -2,19 +2,19 @@ import calls { Edit }
 import server/access_test { Customer }
 import server/scenarios { Reply, TestClient, anonymous }
 import server/two_worlds
-import ./account { joined, joined_as, signed_in }
-import ./backups { excluding, no_smokers, ticking, turn_on }
+import ./backups
 import ./classmates { Standing }
-import ./closing { close_round }
-import ./entries { enter, entered }
+import ./entries
+import ./helpers {
+  Trio, classmate_id, close_round, end_pair, enter, entered, excluding, id_of, invited, joined,
+  joined_as, keeping, no_smokers, open_a_round, open_with_backups, rank, sample_profile,
+  set_smoking, signed_in, ticking, trio, turn_on, write_profile,
+}
 import ./main { play }
-import ./marks { keeping, set_smoking }
-import ./pairs { end_pair, open_with_backups }
-import ./people { id_of, invited }
-import ./profiles { sample_profile, write_profile }
-import ./rankings { Trio, classmate_id, rank, trio }
-import ./rounds { open_a_round }
+import ./people
+import ./rankings
 import ./roster
+import ./rounds
 
 // This fails if a user can see or change what's another's, or use what's only for staff. It finds
 // each export by itself, so keep it when you replace the example. If the app is meant to share

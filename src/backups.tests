@@ -3,57 +3,17 @@ import test_tabs { css }
 import server/scenarios { TestClient, checkpoint, kill, start, wait }
 import ../share/habits
 import ../share/ticks { Answers, all_ticked }
-import ./account { joined, signed_in }
-import ./classmates
-import ./closing { close_round }
-import ./entries { entered }
+import ./entries
+import ./helpers {
+  Four, Trio, classmate_id, close_round, closing_call, coverage, edit_profile, end_pair, entered,
+  excluding, four, id_of, joined, no_smokers, open_a_round, open_with, open_with_backups,
+  pairs_at_closing, published_pairs, rank, ranked_names, rejoin, roommate_of, sample_profile,
+  set_smoking, signed_in, standings, ticking, trio, turn_on, write_profile,
+}
 import ./main { play }
-import ./marks { edit_profile, set_smoking }
-import ./pairs { end_pair, open_with, open_with_backups, roommate_of }
-import ./people { id_of }
-import ./profiles { sample_profile, write_profile }
-import ./rankings { Trio, classmate_id, rank, ranked_names, trio }
+import ./rankings
 import ./roster
-import ./rounds { open_a_round }
-
-pub fn turn_on(students: [TestClient], number: Int = 1) {
-  for student in students { student.send(Server.backups.set_on(number, true)) }
-}
-
-pub const no_smokers: Ticks = Ticks {
-  ..all_ticked,
-  smoking: Answers { low: true, middle: false, high: false },
-}
-
-// The call that saves these ticks over the student's current ones.
-pub fn ticking(student: TestClient, chosen: Ticks) -> calls.ExportCall<Ticks> {
-  backup = student.send(Server.backups.mine())
-  Server.backups.set_ticks(backup.round, Edit.of(backup.ticks, chosen))
-}
-
-// What the home page and the ranking screen both say of a student's backup.
-pub fn coverage(student: TestClient) -> Text {
-  tab = student.open_tab("/")
-  at_home = tab.texts(css(".coverage"))
-  tab.click("Rank your classmates")
-  expect tab.texts(css(".coverage")) == at_home
-  tab.close()
-  at_home.join("")
-}
-
-pub fn excluding(student: TestClient, name: Str) -> calls.ExportCall<()> {
-  Server.backups.exclude(1, classmate_id(student, name))
-}
-
-// Each card's name and standing.
-pub fn standings(student: TestClient) -> List<Text> {
-  cards = student.send(Server.classmates.browse("", none, 1)).classmates
-  cards.map(card => "{card.name}: {card.standing?.name else "neither"}")
-}
-
-pub fn rejoin(officer: TestClient, student: TestClient, number: Int = 1) {
-  student.send(Server.entries.join(number, officer.send(Server.rounds.one(number)).join_code))
-}
+import ./rounds
 
 test "a backup starts off, and covers later joiners but nobody who is ranked or has left"
     with scenarios, test_tabs {
@@ -373,39 +333,6 @@ test "screens say that leaving or being taken out deletes only that round's chan
 
 // ## Closing
 
-// An open round of four, who give the middle answer to each habit. Ids rise from Ann to Di.
-pub data Four {
-  officer: TestClient,
-  ann: TestClient,
-  bo: TestClient,
-  cy: TestClient,
-  di: TestClient,
-}
-
-pub fn four() -> Four {
-  officer = signed_in("admin")
-  (round, names) = (open_a_round(officer), ["ann", "bo", "cy", "di"])
-  students = names.map(name => {
-    wait(10ms)  // An id begins with the time.
-    entered(name, round)
-  })
-
-  expect names.sorted_by(name => id_of(officer, name)) == names
-  Four { officer, ann: students[0], bo: students[1], cy: students[2], di: students[3] }
-}
-
-fn published_pairs(officer: TestClient, number: Int = 1) -> List<Text> {
-  officer.send(Server.roster.students(number)).filter_map(row => {
-    other = try row.roommate?.name
-    if row.name < other { some("{row.name} + {other}") } else { none }
-  })
-}
-
-pub fn pairs_at_closing(officer: TestClient, number: Int = 1) -> List<Text> {
-  close_round(officer, number)
-  published_pairs(officer, number)
-}
-
 test "backups pair those left over, and never change a pair that the rankings make" with scenarios {
   has_di_one = each(true, false)
   play(() => {
@@ -528,7 +455,7 @@ test "an exclusion that races the closing either counts or is refused" with scen
   play(() => {
     Trio { officer, ann, bo, .. } = trio()
     turn_on([ann, bo])
-    racing = [ann.new_call(excluding(ann, "bo")), officer.new_call(closing.closing_call(officer))]
+    racing = [ann.new_call(excluding(ann, "bo")), officer.new_call(closing_call(officer))]
     statuses = simulate(only: [], () => tasks.map_index(2, i => racing[i].send().status()))
     expect statuses == [if roommate_of(ann) == "bo" { 400 } else { 200 }, 200]
   })
@@ -618,11 +545,11 @@ test "closing is refused if the number of backups has changed, but not for ticks
     with scenarios {
   play(() => {
     Trio { officer, ann, .. } = trio()
-    first_look = closing.closing_call(officer)
+    first_look = closing_call(officer)
     turn_on([ann])
     expect officer.send(first_look) fails e and e.message.contains("since you looked")
 
-    second_look = closing.closing_call(officer)
+    second_look = closing_call(officer)
     no_owls = Ticks { ..all_ticked, sleep: Answers { low: true, middle: true, high: false } }
     _ = ann.send(ticking(ann, no_owls))
     ann.send(excluding(ann, "bo"))

@@ -1,12 +1,9 @@
 import test_tabs { css }
 import server/scenarios { wait }
 import ../share/habits { Habits }
-import ./account { signed_in }
-import ./entries { entered }
+import ./helpers { Trio, entered, open_a_round, sample_profile, signed_in, trio, write_profile }
 import ./main { play }
-import ./profiles { sample_profile, write_profile }
-import ./rankings { Trio, trio }
-import ./rounds { open_a_round }
+import ./rounds
 
 test "classmates are shown with what they share, the most alike first" with scenarios, test_tabs {
   play(() => {

@@ -1,43 +1,24 @@
 import tasks
 import test_tabs { css }
 import server/scenarios { TestClient, kill, start }
-import ./account { signed_in }
-import ./entries { entered }
-import ./main { play }
-import ./rankings { Trio, classmate_id, rank, trio }
-import ./roster
-import ./rounds { due_in_march, open_a_round }
 import ./classmates
-
-pub fn closing_call(officer: TestClient, number: Int = 1) -> calls.ExportCall<()> {
-  Server.closing.close(number, Seen.of(officer.send(Server.rounds.one(number)).turnout))
+import ./entries
+import ./helpers {
+  Trio, classmate_id, close_round, closing_call, due_in_march, entered, open_a_round, published,
+  rank, ranked_names, signed_in, stable_trio, trio,
 }
-
-pub fn close_round(officer: TestClient, number: Int = 1) {
-  officer.send(closing_call(officer, number))
-}
-
-// Ann and Cy like each other best, and Bo would live with either.
-pub fn stable_trio() -> Trio {
-  class = trio()
-  rank(class.ann, ["cy", "bo"])
-  rank(class.bo, ["ann", "cy"])
-  rank(class.cy, ["ann", "bo"])
-  class
-}
+import ./main { play }
+import ./rankings
+import ./roster
+import ./rounds
 
 // Each likes the next one best, so whoever is left out tempts one of the other two.
-pub fn unstable_trio() -> Trio {
+fn unstable_trio() -> Trio {
   class = trio()
   rank(class.ann, ["bo", "cy"])
   rank(class.bo, ["cy", "ann"])
   rank(class.cy, ["ann", "bo"])
   class
-}
-
-fn published(officer: TestClient, number: Int = 1) -> List<Text> {
-  rows = officer.send(Server.roster.students(number))
-  rows.map(row => "{row.name}: {row.roommate?.name else "nobody"}").sorted()
 }
 
 fn temptations(officer: TestClient) -> Size? {
@@ -83,7 +64,7 @@ test "nobody is paired with someone who didn't list them, or who has left" with 
     Trio { officer, ann, bo, cy } = stable_trio()
     bo.send(Server.rankings.remove(1, classmate_id(bo, "ann")))
     cy.send(Server.entries.leave(1))
-    expect rankings.ranked_names(ann) == ["cy (left)", "bo"]
+    expect ranked_names(ann) == ["cy (left)", "bo"]
     close_round(officer)
     expect published(officer) == ["ann: nobody", "bo: nobody"] and temptations(officer) == 0
   })

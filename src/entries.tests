@@ -1,22 +1,8 @@
 import test_tabs { css }
 import server/scenarios { TestClient }
-import ../share/habits { Level }
-import ./account { joined, signed_in }
+import ./helpers { entered, joined, open_a_round, sample_profile, signed_in, write_profile }
 import ./main { play }
-import ./profiles { sample_profile, write_profile }
-import ./rounds { Summary, open_a_round }
-
-// Returns a new student who has written a profile and joined the round.
-pub fn entered(name: Str, round: Summary, level: Level = :middle) -> TestClient {
-  student = joined(name)
-  enter(student, name, round, level: level)
-  student
-}
-
-pub fn enter(student: TestClient, name: Str, round: Summary, level: Level = :middle) {
-  write_profile(student, sample_profile("I'm {name}.", level))
-  student.send(Server.entries.join(round.number, round.join_code))
-}
+import ./rounds
 
 test "a student is led from their profile into the round, and can leave it"
     with scenarios, test_tabs {

@@ -3,24 +3,14 @@ import tasks
 import test_tabs { css }
 import server/scenarios { TestClient, checkpoint, kill, start, wait }
 import ../share/habits { Level }
-import ./closing { close_round }
-import ./main { play }
-import ./pairs { roommate_of }
-import ./profiles { Profile, write_profile }
-import ./rankings { Trio, classmate_id, rank, trio }
-import ./result_mail { mail_counts }
 import ./entries
+import ./helpers {
+  Trio, classmate_id, close_round, edit_profile, keeping, mail_counts, rank, ranked_names,
+  roommate_of, set_smoking, trio,
+}
+import ./main { play }
+import ./rankings
 import ./rounds
-
-pub fn edit_profile(student: TestClient, change: fn(edit Profile)) {
-  var profile = student.send(Server.profiles.mine()) else panic("they've written a profile")
-  change(edit profile)
-  write_profile(student, profile)
-}
-
-pub fn set_smoking(student: TestClient, level: Level) {
-  edit_profile(student, profile => { profile.habits.smoking = level })
-}
 
 // Ann has listed Bo, who never smokes.
 fn with_bo_listed() -> Trio {
@@ -117,13 +107,6 @@ test "a mark outlasts a move, a second add and a restart, but not a removal"
 
 // ## Keeping
 
-// The call that "Keep" would make now, for this place in a student's ranking.
-pub fn keeping(student: TestClient, place: Int = 0) -> calls.ExportCall<()> {
-  ranking = student.send(Server.rankings.mine())
-  choice = ranking.classmates[place]
-  Server.rankings.keep(ranking.round, choice.id, choice.mark?.current else panic("it's marked"))
-}
-
 test "keeping clears a mark, and later changes are compared with what was kept"
     with scenarios, test_tabs {
   play(() => {
@@ -163,6 +146,6 @@ test "keeping on one device doesn't bring back someone who is removed on another
     racing = [ann.new_call(keep), ann.new_call(Server.rankings.remove(1, classmate_id(ann, "bo")))]
     _ = simulate(only: [], () => tasks.map_index(2, i => racing[i].send().status()))
     expect ann.send(keep) fails e and e.message.contains("changed somewhere else")
-    expect rankings.ranked_names(ann).is_empty()
+    expect ranked_names(ann).is_empty()
   })
 }

@@ -1,16 +1,16 @@
 import tasks
 import test_tabs { css }
 import server/scenarios { TestClient, checkpoint, kill, start }
-import ./closing { close_round }
-import ./entries { entered }
+import ./entries
+import ./helpers {
+  Trio, after_fall, close_round, end_pair, entered, id_of, joined, mail_counts, open_with, rank,
+  roommate_of, signed_in, trio,
+}
 import ./main { play }
-import ./pairs { after_fall, end_pair, open_with, roommate_of }
-import ./people { id_of }
-import ./rankings { Trio, rank, trio }
-import ./result_mail { mail_counts }
+import ./pairs
+import ./people
 import ./roster
 import ./rounds
-import ./account
 
 // The heading of each notice on a student's home page.
 fn notices_of(student: TestClient) -> List<Text> {
@@ -173,7 +173,7 @@ test "there's no mail or notice for someone who left, was disabled or promoted, 
     with scenarios {
   play(() => {
     Trio { officer, ann, .. } = trio()
-    _ = account.joined("di")
+    _ = joined("di")
     (since, names) = (checkpoint(), ["ann", "bo", "cy", "di"])
     ann.send(Server.entries.leave(1))
     for is_disabled in [true, false] {
@@ -184,7 +184,7 @@ test "there's no mail or notice for someone who left, was disabled or promoted, 
     officer.send(Server.roster.take_out(1, "nobody"))
     for name in names {
       officer.send(Server.roster.take_out(1, id_of(officer, name)))
-      expect account.signed_in(name).send(Server.notices.mine()) is none
+      expect signed_in(name).send(Server.notices.mine()) is none
     }
 
     expect mail_counts(since, names) == [0, 0, 0, 0]

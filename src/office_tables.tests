@@ -1,14 +1,11 @@
 // How the office's tables are laid out. These need Chromium.
 import test_tabs { BrowserTab, css }
 import server/scenarios { TestClient }
-import ./account { joined_as, signed_in }
-import ./backups { turn_on }
-import ./closing { close_round }
-import ./entries { enter }
+import ./helpers {
+  close_round, end_pair, enter, id_of, joined_as, open_a_round, open_with, signed_in, turn_on,
+}
 import ./main { play }
-import ./pairs { end_pair, open_with }
-import ./people { id_of }
-import ./rounds { open_a_round }
+import ./people
 
 const window_widths = [390, 768, 1024, 1440, 1920]
 

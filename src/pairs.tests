@@ -1,39 +1,15 @@
 import test_tabs { BrowserTab, css }
 import server/scenarios { TestClient, becomes_true, kill, start }
-import ./backups { Four, coverage, four, pairs_at_closing, standings, turn_on }
-import ./closing { close_round }
-import ./main { play }
-import ./people { choose, id_of }
-import ./rankings { Trio, rank, trio }
-import ./rounds { Details, Summary, due_in_march }
+import ./backups
 import ./entries
+import ./helpers {
+  Four, Trio, after_fall, choose, close_round, coverage, end_pair, four, id_of, open_with,
+  open_with_backups, pairs_at_closing, rank, roommate_of, standings, turn_on,
+}
+import ./main { play }
+import ./people
 import ./results
-import ./classmates
-
-// "Fall" has closed. Ann and Bo are roommates, and Cy is unpaired.
-pub fn after_fall() -> Trio {
-  class = trio()
-  rank(class.ann, ["bo"])
-  rank(class.bo, ["ann"])
-  close_round(class.officer)
-  class
-}
-
-pub fn end_pair(officer: TestClient, name: Str, number: Int = 1) {
-  officer.send(Server.pairs.end(number, id_of(officer, name)))
-}
-
-// Opens a round, which these students join.
-pub fn open_with(officer: TestClient, title: rounds.Title, students: [TestClient]) -> Summary {
-  number = officer.send(Server.rounds.open(Details { ..due_in_march(15), title }))
-  round = officer.send(Server.rounds.one(number))
-  for student in students { student.send(Server.entries.join(number, round.join_code)) }
-  round
-}
-
-pub fn roommate_of(student: TestClient) -> Text? {
-  student.send(Server.results.mine())?.roommate?.name
-}
+import ./rounds
 
 test "an officer confirms and ends a pair, and the round keeps its counts and its verdict"
     with scenarios, test_tabs {
@@ -95,7 +71,7 @@ test "disabling doesn't end a pair, and ending it frees a student for a round th
 // ## Dropouts
 
 // The question that the People screen asks, and what it says under that. It's left unanswered.
-pub fn question_before(officer: TestClient, name: Str, item: Str) -> Text {
+fn question_before(officer: TestClient, name: Str, item: Str) -> Text {
   tab = officer.open_tab("/people")
   choose(tab, name, item)
   asked = tab.texts(css("dialog[open]")).join("")
@@ -104,7 +80,7 @@ pub fn question_before(officer: TestClient, name: Str, item: Str) -> Text {
 }
 
 // Each row of a closed round's table, as "student + roommate". A star stands for "Disabled".
-pub fn marked_rows(tab: BrowserTab) -> List<Text> {
+fn marked_rows(tab: BrowserTab) -> List<Text> {
   [students, roommates] = [1, 3].map(column => {
     cell = "#paired tbody tr > :nth-child({column})"
     (names, texts) = (tab.texts(css("{cell} .name")), tab.texts(css(cell)))
@@ -206,22 +182,12 @@ test "a closed round's table marks just those who are disabled now, on both side
 // ## Former roommates
 
 // Backups paired Ann and Bo in "Fall", and an officer ended their pair. Cy and Di were unpaired.
-pub fn after_an_ended_pair() -> Four {
+fn after_an_ended_pair() -> Four {
   class = four()
   turn_on([class.ann, class.bo])
   expect pairs_at_closing(class.officer) == ["ann + bo"]
   end_pair(class.officer, "ann")
   class
-}
-
-// Opens a round, in which these students turn their backups on.
-pub fn open_with_backups(officer: TestClient, title: rounds.Title, students: [TestClient]) {
-  turn_on(students, open_with(officer, title, students).number)
-}
-
-pub fn former_roommates_of(student: TestClient) -> List<Text> {
-  cards = student.send(Server.classmates.browse("", none, 1)).classmates
-  cards.filter(card => card.is_former_roommate).map(card => card.name)
 }
 
 // The names on the cards that say "Former roommate".

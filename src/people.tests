@@ -2,24 +2,12 @@ import calls
 import tasks
 import test_tabs { BrowserTab, css, open_tab }
 import server/scenarios { TestClient, anonymous, checkpoint }
-import ./account { mailed_code, signed_in }
+import ./account
+import ./helpers { accepts, choose, id_of, invite_by, invited, mailed_code, signed_in }
 import ./main { play }
 import ./people
 import ./reset
 import ./roles { Role }
-
-// Returns someone whom the admin has invited, and their account's id.
-pub fn invited(name: Str, role: Role = :student) -> (TestClient, Text) {
-  (admin, since) = (signed_in("admin"), checkpoint())
-  admin.send(Server.people.invite(name, "{name}@example.com", role))
-  anonymous().send(Server.reset.set_password(mailed_code(name, since), "a-password"))
-  (signed_in(name), id_of(admin, name))
-}
-
-pub fn id_of(staff: TestClient, name: Str) -> Text {
-  everyone = staff.send(Server.people.list())
-  copy (everyone.first_where(it => it.email == "{name}@example.com") else panic("not listed")).id
-}
 
 test "an admin invites someone as an officer, demotes them, and disables them"
     with scenarios, test_tabs {
@@ -87,22 +75,6 @@ test "an admin is left, even if two remove each other at once" with scenarios {
 }
 
 // ## Invitations, when an admin is disabled or demoted
-
-// Returns the code in the link that they're mailed.
-fn invite_by(staff: TestClient, name: Str, role: Role) -> Text {
-  since = checkpoint()
-  staff.send(Server.people.invite(name, "{name}@example.com", role))
-  mailed_code(name, since)
-}
-
-fn accepts(code: Str) -> Bool {
-  anonymous().post_call(Server.reset.set_password(code, "a-password")).status() == 200
-}
-
-pub fn choose(office: BrowserTab, name: Str, item: Str) {
-  office.click("Change {name}@example.com")
-  office.click(item)
-}
 
 const withdrawal_warning = "Every unaccepted invitation to be an officer or admin will be withdrawn"
 

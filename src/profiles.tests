@@ -1,27 +1,8 @@
 import test_tabs { css, open_tab }
 import server/scenarios { TestClient, anonymous }
 import ../share/habits { Habits, Level }
-import ./account { join_by_form, joined, signed_in }
+import ./helpers { join_by_form, joined, sample_profile, signed_in, write_profile }
 import ./main { play }
-
-// A profile that gives the same level for every habit.
-pub fn sample_profile(about: Str, level: Level = :middle) -> Profile {
-  habits = Habits {
-    sleep: level,
-    tidiness: level,
-    noise: level,
-    guests: level,
-    warmth: level,
-    smoking: level,
-  }
-
-  Profile { subject: "History", about, habits }
-}
-
-pub fn write_profile(student: TestClient, profile: Profile) {
-  saved = student.send(Server.profiles.mine())
-  _ = student.send(Server.profiles.save(Edit.of(saved, some(profile))))
-}
 
 test "a new student writes a profile, and has to answer every question" with scenarios, test_tabs {
   play(() => {

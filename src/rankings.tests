@@ -1,45 +1,12 @@
 import tasks
 import test_tabs { css }
 import server/scenarios { TestClient, anonymous, kill, start, wait }
-import ./account { joined, signed_in }
-import ./closing { close_round }
-import ./entries { entered }
-import ./main { play }
-import ./rounds { open_a_round }
-import ./results
 import ./classmates
-
-// An open round with three students in it.
-pub data Trio { officer: TestClient, ann: TestClient, bo: TestClient, cy: TestClient }
-
-pub fn trio() -> Trio {
-  officer = signed_in("admin")
-  round = open_a_round(officer)
-  Trio {
-    officer,
-    ann: entered("ann", round),
-    bo: entered("bo", round),
-    cy: entered("cy", round, :high),
-  }
-}
-
-pub fn classmate_id(student: TestClient, name: Str) -> Text {
-  copy student.send(Server.classmates.browse("I'm {name}.", none, 1)).classmates[0].id
-}
-
-// Adds these classmates to the end of a student's ranking.
-pub fn rank(student: TestClient, names: [Str]) {
-  round = student.send(Server.rankings.mine()).round
-  for name in names {
-    student.send(Server.rankings.add(round, classmate_id(student, name)))
-  }
-}
-
-pub fn ranked_names(student: TestClient) -> List<Text> {
-  student.send(Server.rankings.mine()).classmates.map(classmate => {
-    if classmate.has_left { "{classmate.name} (left)" } else { classmate.name }
-  })
-}
+import ./entries
+import ./helpers { Trio, classmate_id, close_round, joined, rank, ranked_names, trio }
+import ./main { play }
+import ./results
+import ./rounds
 
 test "a ranking is added to, reordered and cut, and lasts through a crash" with scenarios {
   play(() => {

@@ -1,22 +1,13 @@
 import server/scenarios { Checkpoint, TestClient, checkpoint, kill, start, wait }
-import ./account { joined, signed_in }
-import ./closing { close_round, stable_trio }
-import ./entries { entered }
+import ./entries
+import ./helpers {
+  Trio, close_round, end_pair, entered, id_of, joined, open_a_round, rank, signed_in, stable_trio,
+  trio,
+}
 import ./main { play, usual_settings }
-import ./pairs { end_pair }
-import ./people { id_of }
-import ./rankings { Trio, rank, trio }
 import ./relay { Refusal, Relay }
 import ./roster
-import ./rounds { open_a_round }
-
-// Waits for the queued mail, and counts those to each student that contain `words`.
-pub fn mail_counts(since: Checkpoint, names: [Str], words: Str = "") -> List<Int> {
-  wait(1m)
-  names.map(
-    name => since.outgoing_calls("MAIL {name}@example.com").count(sent => sent.body.contains(words))
-  )
-}
+import ./rounds
 
 test "everyone in the round is mailed once as it closes, paired or not" with scenarios {
   play(() => {

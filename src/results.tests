@@ -1,12 +1,10 @@
 import test_tabs { css }
 import server/scenarios { becomes_true }
-import ./account { joined }
-import ./closing { close_round, stable_trio }
-import ./entries { entered }
+import ./helpers {
+  Trio, close_round, entered, joined, open_a_round, rank, sample_profile, stable_trio,
+  write_profile,
+}
 import ./main { play }
-import ./profiles { sample_profile, write_profile }
-import ./rankings { Trio, rank }
-import ./rounds { open_a_round }
 
 test "a student meets their roommate as soon as the round closes" with scenarios, test_tabs {
   play(() => {

@@ -1,13 +1,13 @@
 import tasks
 import test_tabs { css }
 import server/scenarios
-import ./account { joined, signed_in }
+import ./entries
+import ./helpers {
+  Trio, classmate_id, id_of, joined, open_a_round, rank, ranked_names, sample_profile, signed_in,
+  trio, write_profile,
+}
 import ./main { play }
 import ./people
-import ./profiles { sample_profile, write_profile }
-import ./rankings { Trio, classmate_id, rank, ranked_names, trio }
-import ./rounds { open_a_round }
-import ./entries
 
 test "an officer sees who has ranked, reads a profile, and takes someone out"
     with scenarios, test_tabs {
@@ -51,7 +51,7 @@ test "joining at the same moment doesn't keep such a student in the round" with 
   play(() => {
     (officer, ann) = (signed_in("admin"), joined("ann"))
     write_profile(ann, sample_profile("I bake."))
-    ann_id = people.id_of(officer, "ann")
+    ann_id = id_of(officer, "ann")
     racing = [
       ann.new_call(Server.entries.join(1, open_a_round(officer).join_code)),
       officer.new_call(

@@ -1,16 +1,7 @@
 import test_tabs { css }
 import server/scenarios { TestClient, day, move_clock }
-import ./account { joined, signed_in }
+import ./helpers { due_in_march, joined, open_a_round, signed_in }
 import ./main { play }
-
-// Scenes start on March 1.
-pub fn due_in_march(day_of_month: Int) -> Details {
-  Details { title: "Fall", due: time.Date.of(2027, 3, day_of_month) else panic("no such day") }
-}
-
-pub fn open_a_round(officer: TestClient) -> Summary {
-  officer.send(Server.rounds.one(officer.send(Server.rounds.open(due_in_march(15)))))
-}
 
 test "an officer opens a round, but not for a date that has passed" with scenarios, test_tabs {
   play(() => {

@@ -4,18 +4,17 @@ import random
 import server/scenarios { TestClient, kill, start, wait }
 import ../share/habits { Habits, Level }
 import ../share/ticks { Answers, Ticks, all_ticked }
-import ./account { joined, signed_in }
-import ./backups { standings }
-import ./closing { close_round }
+import ./backups
+import ./helpers {
+  close_round, id_of, joined, open_with, ranked_names, sample_profile, set_smoking, signed_in,
+  standings, write_profile,
+}
 import ./main { play }
-import ./marks { set_smoking }
 import ./notices { MyNotice }
-import ./pairs { former_roommates_of, open_with }
 import ./pairing/leftovers { Person, covers_by_hand, second_step_by_hand }
 import ./pairing/matching
 import ./pairing/preferences { all_pairings, count_by_hand, preferences_of, random_lists }
-import ./people { id_of }
-import ./profiles { sample_profile, write_profile }
+import ./pairs
 import ./rounds { Summary, Title }
 
 const names: List<Text> = ["ann", "bo", "cy", "di", "ed", "flo"]
@@ -274,7 +273,7 @@ fn Campus.accepts(self, action: Action) -> Bool {
 fn check_rankings(campus: Campus, models: [Model]) -> List<List<Size>> {
   for at, student in campus.students {
     if models[at].is_in {
-      expect rankings.ranked_names(student) == models[at].ranking.map(other => {
+      expect ranked_names(student) == models[at].ranking.map(other => {
         if models[other].is_in { copy names[other] } else { "{names[other]} (left)" }
       })
 
@@ -331,6 +330,11 @@ fn check_backups(campus: Campus, models: [Model], lists: [List<Size>]) {
 
   expect campus.officer.send(Server.rounds.one(campus.round.number)).turnout.backups
     == models.count(model => model.has_backup)
+}
+
+fn former_roommates_of(student: TestClient) -> List<Text> {
+  cards = student.send(Server.classmates.browse("", none, 1)).classmates
+  cards.filter(card => card.is_former_roommate).map(card => card.name)
 }
 
 // Returns everyone's partner, as the officer is shown them.

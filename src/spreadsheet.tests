@@ -1,8 +1,6 @@
 import server/scenarios { anonymous }
-import ./closing { close_round, stable_trio }
+import ./helpers { Trio, close_round, sample_profile, stable_trio }
 import ./main { play }
-import ./profiles { sample_profile }
-import ./rankings { Trio }
 
 test "officers, and nobody else, can download a closed round" with scenarios {
   play(() => {

@@ -1,8 +1,7 @@
 // These tests break each rule in `State.rules` on purpose. The mutations never do, so nothing else
 // would notice if a rule were weakened or removed. The same works for a rule that you add.
 
-import ./profiles { sample_profile }
-import ./rounds { due_in_march }
+import ./helpers { due_in_march, sample_profile }
 
 const officer = Role.officer.rank()
 

@@ -1,4 +1,4 @@
-import /src/profiles { sample_profile }
+import /src/helpers { sample_profile }
 import /src/state { Backup }
 import ./preferences { ClassSize, all_pairings, count_by_hand, random_lists }
 

@@ -1,0 +1,342 @@
+// The steps that scenes share. A helper that only one file needs stays in that file.
+//
+// `Server.FILE.NAME(…)` makes the call that the page would. A client's `send` sends it and returns
+// the result, or fails as it would on the page. `post_call` returns the whole reply.
+import calls { Edit, Seen }
+import test_tabs { BrowserTab, css }
+import time
+import server/scenarios {
+  Checkpoint, Reply, TestClient, anonymous, as_user, becomes_true, checkpoint, last_as_reply, wait,
+}
+import ../share/habits { Habits, Level }
+import ../share/joining { anyone_may_join }
+import ../share/ticks { Answers, Ticks, all_ticked }
+import ./account
+import ./backups
+import ./classmates
+import ./closing
+import ./entries
+import ./pairs
+import ./people
+import ./profiles { Profile }
+import ./rankings
+import ./reset
+import ./results
+import ./roles { Role }
+import ./roster
+import ./rounds { Details, Summary }
+
+// ## Accounts
+
+pub fn joined(name: Str) -> TestClient {
+  if not anyone_may_join { return invited(name).0 }
+  joined_as(name, name)
+}
+
+// `mailbox` is the part of their address before the @.
+pub fn joined_as(name: Str, mailbox: Str) -> TestClient {
+  since = checkpoint()
+  _ = post_join(name, mailbox, none)
+  as_user(name).with_login(post_join(name, mailbox, mailed_code(mailbox, since)))
+}
+
+pub fn post_join(name: Str, mailbox: Str, code: Text?) -> Reply {
+  anonymous().post_call(Server.account.join(name, "{mailbox}@example.com", "a-password", code))
+}
+
+// Returns the code in the newest mail to them, which starts with that or with a link that ends in
+// it.
+pub fn mailed_code(name: Str, since: Checkpoint) -> Text {
+  to_them: Text = "MAIL {name.lower_ascii()}@example.com"
+  expect becomes_true(20s, () => not since.outgoing_calls(to_them).is_empty())
+  line = copy last_as_reply(since.outgoing_calls(to_them)).body.lines()[0]
+  Text(line.cut('#').1 else line)
+}
+
+// The settings in `play` add an admin, who is `signed_in("admin")`.
+pub fn signed_in(name: Str) -> TestClient {
+  signing_in = Server.account.sign_in("{name}@example.com", "a-password")
+  as_user(name).with_login(anonymous().post_call(signing_in))
+}
+
+pub fn join_by_form(tab: BrowserTab, name: Str) {
+  if not anyone_may_join {
+    _ = invited(name)
+    return sign_in_by_form(tab, name, "a-password")
+  }
+
+  tab.click("Create an account")
+  tab.type("Email", "{name}@example.com")
+  tab.type("Name", name)
+  tab.type("Password", "a-password")
+  since = checkpoint()
+  tab.click("Join")
+  tab.type("Code", mailed_code(name, since))
+  tab.click("Join")
+}
+
+pub fn sign_in_by_form(tab: BrowserTab, name: Str, password: Str) {
+  tab.type("Email", "{name}@example.com")
+  tab.type("Password", password)
+  tab.click("Sign in")
+}
+
+// Returns someone whom the admin has invited, and their account's id.
+pub fn invited(name: Str, role: Role = :student) -> (TestClient, Text) {
+  (admin, since) = (signed_in("admin"), checkpoint())
+  admin.send(Server.people.invite(name, "{name}@example.com", role))
+  anonymous().send(Server.reset.set_password(mailed_code(name, since), "a-password"))
+  (signed_in(name), id_of(admin, name))
+}
+
+// Returns the code in the link that they're mailed.
+pub fn invite_by(staff: TestClient, name: Str, role: Role) -> Text {
+  since = checkpoint()
+  staff.send(Server.people.invite(name, "{name}@example.com", role))
+  mailed_code(name, since)
+}
+
+pub fn accepts(code: Str) -> Bool {
+  anonymous().post_call(Server.reset.set_password(code, "a-password")).status() == 200
+}
+
+pub fn id_of(staff: TestClient, name: Str) -> Text {
+  everyone = staff.send(Server.people.list())
+  copy (everyone.first_where(it => it.email == "{name}@example.com") else panic("not listed")).id
+}
+
+pub fn choose(office: BrowserTab, name: Str, item: Str) {
+  office.click("Change {name}@example.com")
+  office.click(item)
+}
+
+// ## Profiles
+
+// A profile that gives the same level for every habit.
+pub fn sample_profile(about: Str, level: Level = :middle) -> Profile {
+  habits = Habits {
+    sleep: level,
+    tidiness: level,
+    noise: level,
+    guests: level,
+    warmth: level,
+    smoking: level,
+  }
+
+  Profile { subject: "History", about, habits }
+}
+
+pub fn write_profile(student: TestClient, profile: Profile) {
+  saved = student.send(Server.profiles.mine())
+  _ = student.send(Server.profiles.save(Edit.of(saved, some(profile))))
+}
+
+pub fn edit_profile(student: TestClient, change: fn(edit Profile)) {
+  var profile = student.send(Server.profiles.mine()) else panic("they've written a profile")
+  change(edit profile)
+  write_profile(student, profile)
+}
+
+pub fn set_smoking(student: TestClient, level: Level) {
+  edit_profile(student, profile => { profile.habits.smoking = level })
+}
+
+// ## Opening and joining a round
+
+// Scenes start on March 1.
+pub fn due_in_march(day_of_month: Int) -> Details {
+  Details { title: "Fall", due: time.Date.of(2027, 3, day_of_month) else panic("no such day") }
+}
+
+pub fn open_a_round(officer: TestClient) -> Summary {
+  officer.send(Server.rounds.one(officer.send(Server.rounds.open(due_in_march(15)))))
+}
+
+// Opens a round, which these students join.
+pub fn open_with(officer: TestClient, title: rounds.Title, students: [TestClient]) -> Summary {
+  number = officer.send(Server.rounds.open(Details { ..due_in_march(15), title }))
+  round = officer.send(Server.rounds.one(number))
+  for student in students { student.send(Server.entries.join(number, round.join_code)) }
+  round
+}
+
+// Opens a round, in which these students turn their backups on.
+pub fn open_with_backups(officer: TestClient, title: rounds.Title, students: [TestClient]) {
+  turn_on(students, open_with(officer, title, students).number)
+}
+
+// Returns a new student who has written a profile and joined the round.
+pub fn entered(name: Str, round: Summary, level: Level = :middle) -> TestClient {
+  student = joined(name)
+  enter(student, name, round, level: level)
+  student
+}
+
+pub fn enter(student: TestClient, name: Str, round: Summary, level: Level = :middle) {
+  write_profile(student, sample_profile("I'm {name}.", level))
+  student.send(Server.entries.join(round.number, round.join_code))
+}
+
+pub fn rejoin(officer: TestClient, student: TestClient, number: Int = 1) {
+  student.send(Server.entries.join(number, officer.send(Server.rounds.one(number)).join_code))
+}
+
+// ## Rankings and backups
+
+pub fn classmate_id(student: TestClient, name: Str) -> Text {
+  copy student.send(Server.classmates.browse("I'm {name}.", none, 1)).classmates[0].id
+}
+
+// Adds these classmates to the end of a student's ranking.
+pub fn rank(student: TestClient, names: [Str]) {
+  round = student.send(Server.rankings.mine()).round
+  for name in names {
+    student.send(Server.rankings.add(round, classmate_id(student, name)))
+  }
+}
+
+pub fn ranked_names(student: TestClient) -> List<Text> {
+  student.send(Server.rankings.mine()).classmates.map(classmate => {
+    if classmate.has_left { "{classmate.name} (left)" } else { classmate.name }
+  })
+}
+
+// The call that "Keep" would make now, for this place in a student's ranking.
+pub fn keeping(student: TestClient, place: Int = 0) -> calls.ExportCall<()> {
+  ranking = student.send(Server.rankings.mine())
+  choice = ranking.classmates[place]
+  Server.rankings.keep(ranking.round, choice.id, choice.mark?.current else panic("it's marked"))
+}
+
+pub fn turn_on(students: [TestClient], number: Int = 1) {
+  for student in students { student.send(Server.backups.set_on(number, true)) }
+}
+
+pub const no_smokers: Ticks = Ticks {
+  ..all_ticked,
+  smoking: Answers { low: true, middle: false, high: false },
+}
+
+// The call that saves these ticks over the student's current ones.
+pub fn ticking(student: TestClient, chosen: Ticks) -> calls.ExportCall<Ticks> {
+  backup = student.send(Server.backups.mine())
+  Server.backups.set_ticks(backup.round, Edit.of(backup.ticks, chosen))
+}
+
+pub fn excluding(student: TestClient, name: Str) -> calls.ExportCall<()> {
+  Server.backups.exclude(1, classmate_id(student, name))
+}
+
+// What the home page and the ranking screen both say of a student's backup.
+pub fn coverage(student: TestClient) -> Text {
+  tab = student.open_tab("/")
+  at_home = tab.texts(css(".coverage"))
+  tab.click("Rank your classmates")
+  expect tab.texts(css(".coverage")) == at_home
+  tab.close()
+  at_home.join("")
+}
+
+// Each card's name and standing.
+pub fn standings(student: TestClient) -> List<Text> {
+  cards = student.send(Server.classmates.browse("", none, 1)).classmates
+  cards.map(card => "{card.name}: {card.standing?.name else "neither"}")
+}
+
+// ## Closing, and afterward
+
+pub fn closing_call(officer: TestClient, number: Int = 1) -> calls.ExportCall<()> {
+  Server.closing.close(number, Seen.of(officer.send(Server.rounds.one(number)).turnout))
+}
+
+pub fn close_round(officer: TestClient, number: Int = 1) {
+  officer.send(closing_call(officer, number))
+}
+
+pub fn published(officer: TestClient, number: Int = 1) -> List<Text> {
+  rows = officer.send(Server.roster.students(number))
+  rows.map(row => "{row.name}: {row.roommate?.name else "nobody"}").sorted()
+}
+
+pub fn published_pairs(officer: TestClient, number: Int = 1) -> List<Text> {
+  officer.send(Server.roster.students(number)).filter_map(row => {
+    other = try row.roommate?.name
+    if row.name < other { some("{row.name} + {other}") } else { none }
+  })
+}
+
+pub fn pairs_at_closing(officer: TestClient, number: Int = 1) -> List<Text> {
+  close_round(officer, number)
+  published_pairs(officer, number)
+}
+
+pub fn roommate_of(student: TestClient) -> Text? {
+  student.send(Server.results.mine())?.roommate?.name
+}
+
+pub fn end_pair(officer: TestClient, name: Str, number: Int = 1) {
+  officer.send(Server.pairs.end(number, id_of(officer, name)))
+}
+
+// Waits for the queued mail, and counts those to each student that contain `words`.
+pub fn mail_counts(since: Checkpoint, names: [Str], words: Str = "") -> List<Int> {
+  wait(1m)
+  names.map(
+    name => since.outgoing_calls("MAIL {name}@example.com").count(sent => sent.body.contains(words))
+  )
+}
+
+// ## Classes to start from
+
+// An open round with three students in it.
+pub data Trio { officer: TestClient, ann: TestClient, bo: TestClient, cy: TestClient }
+
+pub fn trio() -> Trio {
+  officer = signed_in("admin")
+  round = open_a_round(officer)
+  Trio {
+    officer,
+    ann: entered("ann", round),
+    bo: entered("bo", round),
+    cy: entered("cy", round, :high),
+  }
+}
+
+// An open round of four, who give the middle answer to each habit. Ids rise from Ann to Di.
+pub data Four {
+  officer: TestClient,
+  ann: TestClient,
+  bo: TestClient,
+  cy: TestClient,
+  di: TestClient,
+}
+
+pub fn four() -> Four {
+  officer = signed_in("admin")
+  (round, names) = (open_a_round(officer), ["ann", "bo", "cy", "di"])
+  students = names.map(name => {
+    wait(10ms)  // An id begins with the time.
+    entered(name, round)
+  })
+
+  expect names.sorted_by(name => id_of(officer, name)) == names
+  Four { officer, ann: students[0], bo: students[1], cy: students[2], di: students[3] }
+}
+
+// Ann and Cy like each other best, and Bo would live with either.
+pub fn stable_trio() -> Trio {
+  class = trio()
+  rank(class.ann, ["cy", "bo"])
+  rank(class.bo, ["ann", "cy"])
+  rank(class.cy, ["ann", "bo"])
+  class
+}
+
+// "Fall" has closed. Ann and Bo are roommates, and Cy is unpaired.
+pub fn after_fall() -> Trio {
+  class = trio()
+  rank(class.ann, ["bo"])
+  rank(class.bo, ["ann"])
+  close_round(class.officer)
+  class
+}
