@@ -38,7 +38,7 @@ test "each route keeps users apart" with scenarios {
 test "only staff can tell what a member's email address is" with scenarios {
   set_time_limit(5m)
   two_worlds.run(play, worlds => {
-    (admin, (bo, _)) = (signed_in("admin"), invited("bo"))
+    (admin, bo) = (signed_in("admin"), invited("bo"))
     _ = worlds.secretly_either(
       owner: admin,
       outsiders: [bo, anonymous()],
@@ -189,7 +189,7 @@ test "after a round, a student sees nothing of anyone but their own roommate" wi
     })
 
     close_round(officer)
-    _ = open_a_round(officer)
+    open_a_round(officer)
   })
 }
 
@@ -275,7 +275,7 @@ test "classmates can't tell that Ann and Bo are former roommates" with scenarios
 fn use_rare_routes(officer: TestClient) {
   round = officer.send(Server.rounds.one(1))
   _ = officer.send(Server.rounds.update(1, Edit.of(round.details, round.details)))
-  (leaver, _) = invited("flo")
+  leaver = invited("flo")
   enter(leaver, "flo", round)
   _ = leaver.send(ticking(leaver, no_smokers))
   leaver.send(Server.entries.leave(1))
@@ -306,7 +306,7 @@ fn play_in_a_round(scene: fn()) {
     }
 
     close_round(admin)
-    _ = open_a_round(admin)
+    open_a_round(admin)
     scene()
   })
 }
@@ -332,8 +332,8 @@ fn set_up_users(name: Str) -> Customer {
   user.send(Server.backups.exclude(round.number, classmate_id(user, "foe-{name}")))
   foe.send(Server.entries.leave(round.number))
   expect signed_out.post("/_calls/sign_out", "").status() == 204
-  ((clerk, _), (leaver, leaver_id)) =
-    (invited("clerk-{name}", :officer), invited("left-{name}", :officer))
+  (clerk, leaver) = (invited("clerk-{name}", :officer), invited("left-{name}", :officer))
+  leaver_id = id_of(admin, "left-{name}")
   Customer {
     people: [signed_in("paired-{name}"), user],
     staff: [copy admin, copy clerk],  // They may see every user's data.

@@ -6,9 +6,9 @@ import ../share/ticks { Answers, all_ticked }
 import ./entries
 import ./helpers {
   Four, Trio, classmate_id, close_round, closing_call, coverage, edit_profile, end_pair, entered,
-  excluding, four, id_of, joined, no_smokers, open_a_round, open_with, open_with_backups,
-  pairs_at_closing, published_pairs, rank, ranked_names, rejoin, roommate_of, sample_profile,
-  set_smoking, signed_in, standings, ticking, trio, turn_on, write_profile,
+  excluding, four, id_of, joined, no_smokers, open_a_round, open_with_backups, pairs_at_closing,
+  published_pairs, rank, ranked_names, rejoin, roommate_of, sample_profile, set_smoking, signed_in,
+  standings, ticking, trio, turn_on, write_profile,
 }
 import ./main { play }
 import ./rankings
@@ -121,7 +121,7 @@ test "a backup goes whenever the ranking does, and only its exclusions carry ove
     }
 
     if how == "is unpaired" {
-      _ = open_with(officer, "Late", [ann, bo])
+      open_a_round(officer, "Late", [ann, bo])
     } else {
       rejoin(officer, ann)
     }
@@ -241,7 +241,7 @@ fn after_an_exclusion() -> (TestClient, TestClient, TestClient) {
 test "a student doesn't get someone whom she excluded in her last round" with scenarios, test_tabs {
   play(() => {
     (officer, ann, cy) = after_an_exclusion()
-    _ = open_with(officer, "Spring", [ann])
+    open_a_round(officer, "Spring", [ann])
     expect coverage(ann) == "Your backup is off."
     tab = ann.open_tab("/ranking?only=excluded")
     expect tab.texts(css(".leavers .name")) == ["cy"] and tab.count(css("article")) == 0
@@ -269,7 +269,7 @@ test "rejoining starts from the closed round's exclusions, and one that's undone
     open_with_backups(officer, "Summer", [ann])
     expect pairs_at_closing(officer, 3).is_empty()
 
-    _ = open_with(officer, "Winter", [ann, cy])
+    open_a_round(officer, "Winter", [ann, cy])
     expect standings(ann) == ["cy: excluded"]
     undoing = Server.backups.undo_exclusion(4, id_of(officer, "cy"))
     ann.send(undoing)
@@ -288,7 +288,7 @@ test "rejoining starts from the closed round's exclusions, and one that's undone
     expect pairs_at_closing(officer, 4) == ["ann + cy"]
 
     end_pair(officer, "ann", 4)
-    _ = open_with(officer, "Next", [ann])
+    open_a_round(officer, "Next", [ann])
     expect ann.send(Server.backups.mine()).excluded_leavers.is_empty()
   })
 }
@@ -297,7 +297,7 @@ test "a round that a student skipped, or left before it closed, isn't her latest
   did_join = each(false, true)
   play(() => {
     (officer, ann, cy) = after_an_exclusion()
-    _ = open_with(officer, "Spring", [cy])
+    open_a_round(officer, "Spring", [cy])
     if did_join {
       rejoin(officer, ann, 2)
       ann.send(Server.backups.undo_exclusion(2, id_of(officer, "cy")))
@@ -305,7 +305,7 @@ test "a round that a student skipped, or left before it closed, isn't her latest
     }
 
     close_round(officer, 2)
-    _ = open_with(officer, "Summer", [ann, cy])
+    open_a_round(officer, "Summer", [ann, cy])
     expect standings(ann) == ["cy: excluded"]
   })
 }
@@ -314,7 +314,7 @@ test "screens say that leaving or being taken out deletes only that round's chan
     with scenarios, test_tabs {
   play(() => {
     (officer, ann, _) = after_an_exclusion()
-    _ = open_with(officer, "Spring", [ann])
+    open_a_round(officer, "Spring", [ann])
     (home, office) = (ann.open_tab("/"), officer.open_tab("/rounds/2"))
     afterward = "start with any exclusions from your latest closed round."
     home.click("Leave the round")

@@ -17,19 +17,19 @@ import ./classmates
 import ./closing
 import ./entries
 import ./pairs
-import ./people
+import ./people { Person }
 import ./profiles { Profile }
 import ./rankings
 import ./reset
 import ./results
 import ./roles { Role }
 import ./roster
-import ./rounds { Details, Summary }
+import ./rounds { Details, Summary, Title }
 
 // ## Accounts
 
 pub fn joined(name: Str) -> TestClient {
-  if not anyone_may_join { return invited(name).0 }
+  if not anyone_may_join { return invited(name) }
   joined_as(name, name)
 }
 
@@ -81,14 +81,6 @@ pub fn sign_in_by_form(tab: BrowserTab, name: Str, password: Str) {
   tab.click("Sign in")
 }
 
-// Returns someone whom the admin has invited, and their account's id.
-pub fn invited(name: Str, role: Role = :student) -> (TestClient, Text) {
-  (admin, since) = (signed_in("admin"), checkpoint())
-  admin.send(Server.people.invite(name, "{name}@example.com", role))
-  anonymous().send(Server.reset.set_password(mailed_code(name, since), "a-password"))
-  (signed_in(name), id_of(admin, name))
-}
-
 // Returns the code in the link that they're mailed.
 pub fn invite_by(staff: TestClient, name: Str, role: Role) -> Text {
   since = checkpoint()
@@ -96,13 +88,22 @@ pub fn invite_by(staff: TestClient, name: Str, role: Role) -> Text {
   mailed_code(name, since)
 }
 
+// Returns someone who has accepted the admin's invitation.
+pub fn invited(name: Str, role: Role = :student) -> TestClient {
+  expect accepts(invite_by(signed_in("admin"), name, role))
+  signed_in(name)
+}
+
 pub fn accepts(code: Str) -> Bool {
   anonymous().post_call(Server.reset.set_password(code, "a-password")).status() == 200
 }
 
+pub fn find_account(staff: TestClient, name: Str) -> Person? {
+  staff.send(Server.people.list()).first_where(it => it.email == "{name}@example.com")
+}
+
 pub fn id_of(staff: TestClient, name: Str) -> Text {
-  everyone = staff.send(Server.people.list())
-  copy (everyone.first_where(it => it.email == "{name}@example.com") else panic("not listed")).id
+  find_account(staff, name)?.id else panic("they have no account")
 }
 
 pub fn choose(office: BrowserTab, name: Str, item: Str) {
@@ -148,12 +149,12 @@ pub fn due_in_march(day_of_month: Int) -> Details {
   Details { title: "Fall", due: time.Date.of(2027, 3, day_of_month) else panic("no such day") }
 }
 
-pub fn open_a_round(officer: TestClient) -> Summary {
-  officer.send(Server.rounds.one(officer.send(Server.rounds.open(due_in_march(15)))))
-}
-
 // Opens a round, which these students join.
-pub fn open_with(officer: TestClient, title: rounds.Title, students: [TestClient]) -> Summary {
+pub fn open_a_round(
+  officer: TestClient,
+  title: Title = "Fall",
+  students: [TestClient] = [],
+) -> ignorable Summary {
   number = officer.send(Server.rounds.open(Details { ..due_in_march(15), title }))
   round = officer.send(Server.rounds.one(number))
   for student in students { student.send(Server.entries.join(number, round.join_code)) }
@@ -161,8 +162,8 @@ pub fn open_with(officer: TestClient, title: rounds.Title, students: [TestClient
 }
 
 // Opens a round, in which these students turn their backups on.
-pub fn open_with_backups(officer: TestClient, title: rounds.Title, students: [TestClient]) {
-  turn_on(students, open_with(officer, title, students).number)
+pub fn open_with_backups(officer: TestClient, title: Title, students: [TestClient]) {
+  turn_on(students, open_a_round(officer, title, students).number)
 }
 
 // Returns a new student who has written a profile and joined the round.

@@ -5,12 +5,11 @@ import server/scenarios { TestClient, checkpoint, kill, start, wait }
 import ../share/habits { Level }
 import ./entries
 import ./helpers {
-  Trio, classmate_id, close_round, edit_profile, keeping, mail_counts, rank, ranked_names,
+  Trio, classmate_id, close_round, edit_profile, keeping, mail_counts, rank, ranked_names, rejoin,
   roommate_of, set_smoking, trio,
 }
 import ./main { play }
 import ./rankings
-import ./rounds
 
 // Ann has listed Bo, who never smokes.
 fn with_bo_listed() -> Trio {
@@ -82,7 +81,7 @@ test "someone who has left shows only that, until they rejoin" with scenarios, t
     expect ann.open_tab("/ranking").texts(css(".ranking .badge")) == ["Has left"]
     expect shown_to(ann).is_empty() and ann.send(Server.rankings.mine()).classmates[0].mark is none
 
-    bo.send(Server.entries.join(1, officer.send(Server.rounds.one(1)).join_code))
+    rejoin(officer, bo)
     expect shown_to(ann) == [one_mark, "Was “Early to bed”, now “Night owl”"]
   })
 }

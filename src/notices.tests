@@ -3,8 +3,8 @@ import test_tabs { css }
 import server/scenarios { TestClient, checkpoint, kill, start }
 import ./entries
 import ./helpers {
-  Trio, after_fall, close_round, end_pair, entered, id_of, joined, mail_counts, open_with, rank,
-  roommate_of, signed_in, trio,
+  Trio, after_fall, close_round, end_pair, entered, id_of, joined, mail_counts, open_a_round, rank,
+  rejoin, roommate_of, signed_in, trio,
 }
 import ./main { play }
 import ./pairs
@@ -49,11 +49,11 @@ test "one of an ended pair gets a new roommate, and the other keeps the notice, 
   play(() => {
     Trio { officer, ann, bo, cy } = after_fall()
     end_pair(officer, "ann")
-    _ = open_with(officer, "Late", [copy ann, copy cy])
+    open_a_round(officer, "Late", [copy ann, copy cy])
     rank(ann, ["cy"])
     rank(cy, ["ann"])
     close_round(officer, 2)
-    joining = Server.entries.join(3, open_with(officer, "Last", []).join_code)
+    joining = Server.entries.join(3, open_a_round(officer, "Last").join_code)
     if each(false, true) {
       kill()
       start([])
@@ -69,7 +69,7 @@ test "an old screen doesn't end a pair that was made again, or send any mail" wi
   play(() => {
     Trio { officer, ann, bo, .. } = after_fall()
     end_pair(officer, "ann")
-    _ = open_with(officer, "Late", [copy ann, copy bo])
+    open_a_round(officer, "Late", [copy ann, copy bo])
     rank(ann, ["bo"])
     rank(bo, ["ann"])
     close_round(officer, 2)
@@ -87,7 +87,7 @@ test "an ended pair's notice outlasts a wrong code, and doesn't come back on lea
   play(() => {
     Trio { officer, ann, .. } = after_fall()
     end_pair(officer, "ann")
-    late = open_with(officer, "Late", [])
+    late = open_a_round(officer, "Late")
     expect ann.send(Server.entries.join(2, "wrong")) fails e and e.kind is :invalid
     expect notices_of(ann) == [ended_in_fall]
     ann.send(Server.entries.join(2, late.join_code))
@@ -102,7 +102,7 @@ test "two officers end a pair as one of its students joins a round" with scenari
     Trio { officer, ann, .. } = after_fall()
     since = checkpoint()
     racing = [
-      ann.new_call(Server.entries.join(2, open_with(officer, "Late", []).join_code)),
+      ann.new_call(Server.entries.join(2, open_a_round(officer, "Late").join_code)),
       officer.new_call(Server.pairs.end(1, id_of(officer, "ann"))),
       officer.new_call(Server.pairs.end(1, id_of(officer, "bo"))),
     ]
@@ -134,7 +134,7 @@ test "a student who is taken out twice gets one mail, and just that notice until
     with scenarios, test_tabs {
   play(() => {
     Trio { officer, cy, .. } = after_fall()
-    di = entered("di", open_with(officer, "Late", [copy cy]))
+    di = entered("di", open_a_round(officer, "Late", [copy cy]))
     scenarios.wait(1m)
     since = checkpoint()
     for _ in 0..2 {
@@ -151,7 +151,7 @@ test "a student who is taken out twice gets one mail, and just that notice until
     expect notices_of(cy) == [taken_out] and mail_counts(since, ["cy", "di"]) == [1, 0]
     expect officer.send(Server.rounds.one(2)).report?.unpaired == 0
 
-    _ = open_with(officer, "Last", [copy cy])
+    open_a_round(officer, "Last", [copy cy])
     expect notices_of(cy).is_empty()
   })
 }
@@ -161,7 +161,7 @@ test "a student who is taken out may rejoin, and is told if it happens again" wi
     Trio { officer, cy, .. } = trio()
     (since, taking_out) = (checkpoint(), Server.roster.take_out(1, id_of(officer, "cy")))
     officer.send(taking_out)
-    cy.send(Server.entries.join(1, officer.send(Server.rounds.one(1)).join_code))
+    rejoin(officer, cy)
     expect cy.send(Server.notices.mine()) is none
     officer.send(taking_out)
     expect cy.send(Server.notices.mine()) == MyNotice.taken_out("Fall")

@@ -2,7 +2,7 @@
 import test_tabs { BrowserTab, css }
 import server/scenarios { TestClient }
 import ./helpers {
-  close_round, end_pair, enter, id_of, joined_as, open_a_round, open_with, signed_in, turn_on,
+  close_round, end_pair, enter, id_of, joined_as, open_a_round, signed_in, turn_on,
 }
 import ./main { play }
 import ./people
@@ -132,7 +132,7 @@ test "every table in the office keeps any name whole, whatever the addresses"
       officer.send(Server.people.set_disabled(id_of(officer, mailbox), false))
     }
 
-    _ = open_with(officer, "Spring", class.map(((_, mailbox)) => signed_in(mailbox)))
+    open_a_round(officer, "Spring", class.map(((_, mailbox)) => signed_in(mailbox)))
     close_round(officer, 2)
     tab.visit("/rounds/2")
     expect tab.count(css("#unpaired tbody .name")) == 2

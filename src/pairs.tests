@@ -3,8 +3,8 @@ import server/scenarios { TestClient, becomes_true, kill, start }
 import ./backups
 import ./entries
 import ./helpers {
-  Four, Trio, after_fall, choose, close_round, coverage, end_pair, four, id_of, open_with,
-  open_with_backups, pairs_at_closing, rank, roommate_of, standings, turn_on,
+  Four, Trio, after_fall, choose, close_round, coverage, end_pair, four, id_of, open_a_round,
+  open_with_backups, pairs_at_closing, rank, rejoin, roommate_of, standings, turn_on,
 }
 import ./main { play }
 import ./people
@@ -45,7 +45,7 @@ test "only an officer can end a pair, and only one that a closed round made" wit
   play(() => {
     Trio { officer, ann, cy, .. } = after_fall()
     expect ann.send(Server.pairs.end(1, id_of(officer, "ann"))) fails e and e.kind is :forbidden
-    _ = open_with(officer, "Late", [cy])
+    open_a_round(officer, "Late", [cy])
     for (name, number) in [("cy", 1), ("admin", 1), ("cy", 2), ("ann", 2), ("ann", 3)] {
       expect end_pair(officer, name, number) fails e
         and e.message == "That student wasn't paired in this round."
@@ -59,7 +59,7 @@ test "disabling doesn't end a pair, and ending it frees a student for a round th
     with scenarios {
   play(() => {
     Trio { officer, ann, .. } = after_fall()
-    joining = Server.entries.join(2, open_with(officer, "Late", []).join_code)
+    joining = Server.entries.join(2, open_a_round(officer, "Late").join_code)
     officer.send(Server.people.set_disabled(id_of(officer, "bo"), true))
     expect roommate_of(ann) == "bo"
     expect ann.send(joining) fails e and e.message == "You already have a roommate."
@@ -99,7 +99,7 @@ test "the office is told that a dropout's roommate is stuck until their pair is 
     with scenarios, test_tabs {
   play(() => {
     Trio { officer, ann, .. } = after_fall()
-    joining = Server.entries.join(2, open_with(officer, "Spring", []).join_code)
+    joining = Server.entries.join(2, open_a_round(officer, "Spring").join_code)
     asked = question_before(officer, "cy", "Disable")
     expect asked.contains("Disable cy?") and not asked.contains("roommate")
 
@@ -272,7 +272,7 @@ test "it isn't an exclusion, and outlasts rejoining and undoing one" with scenar
     open_with_backups(officer, "Spring", [ann, bo])
     ann.send(Server.entries.leave(2))
     expect bo.send(Server.backups.mine()).excluded_leavers.is_empty()
-    ann.send(Server.entries.join(2, officer.send(Server.rounds.one(2)).join_code))
+    rejoin(officer, ann, 2)
     turn_on([ann], 2)
     tab = ann.open_tab("/ranking?only=excluded")
     expect tab.is_visible("Nobody matches that.")
@@ -290,7 +290,7 @@ test "it isn't an exclusion, and outlasts rejoining and undoing one" with scenar
 test "a card says so with the backup off, and beside a rank" with scenarios, test_tabs {
   play(() => {
     Four { officer, ann, bo, .. } = after_an_ended_pair()
-    _ = open_with(officer, "Spring", [ann, bo])
+    open_a_round(officer, "Spring", [ann, bo])
     tab = ann.open_tab("/ranking")
     tab.click("Add bo")
     expect tab.is_visible("Your #1") and tab.is_visible("Former roommate")

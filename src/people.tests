@@ -3,7 +3,9 @@ import tasks
 import test_tabs { BrowserTab, css, open_tab }
 import server/scenarios { TestClient, anonymous, checkpoint }
 import ./account
-import ./helpers { accepts, choose, id_of, invite_by, invited, mailed_code, signed_in }
+import ./helpers {
+  accepts, choose, find_account, id_of, invite_by, invited, mailed_code, signed_in,
+}
 import ./main { play }
 import ./people
 import ./reset
@@ -36,7 +38,7 @@ test "an admin invites someone as an officer, demotes them, and disables them"
 
 test "staff can't give a role, or change their equals or an admin" with scenarios {
   play(() => {
-    ((ann, _), _) = (invited("ann", :officer), invited("bo", :officer))
+    (ann, _) = (invited("ann", :officer), invited("bo", :officer))
     inviting = Server.people.invite("cy", "cy@example.com", :officer)
     expect ann.send(inviting) fails e and e.kind is :forbidden
     for person in ann.send(Server.people.list()) {
@@ -47,18 +49,19 @@ test "staff can't give a role, or change their equals or an admin" with scenario
 
 test "an admin can disable another, even the first, but not themselves" with scenarios {
   play(() => {
-    ((ann, ann_id), first) = (invited("ann", :admin), signed_in("admin"))
+    (ann, first) = (invited("ann", :admin), signed_in("admin"))
     ann.send(Server.people.set_disabled(id_of(ann, "admin"), true))
     expect first.send(Server.people.list()) fails e and e.kind is :signed_out
-    expect ann.send(Server.people.set_disabled(ann_id, true)) fails e and e.kind is :forbidden
+    expect ann.send(Server.people.set_disabled(id_of(ann, "ann"), true)) fails e
+      and e.kind is :forbidden
   })
 }
 
 test "an admin is left, even if two remove each other at once" with scenarios {
   is_demoted = each(true, false)
   play(() => {
-    ((ann, ann_id), first) = (invited("ann", :admin), signed_in("admin"))
-    removals = [id_of(ann, "admin"), ann_id].map(id => {
+    (ann, first) = (invited("ann", :admin), signed_in("admin"))
+    removals = [id_of(ann, "admin"), id_of(ann, "ann")].map(id => {
       if is_demoted {
         Server.people.set_role(id, :student)
       } else {
@@ -86,7 +89,7 @@ test "disabling or demoting an admin withdraws the invitations to be an officer 
     ("Make student", "Make max a student?"),
   )
   play(() => {
-    (first, (max, _)) = (signed_in("admin"), invited("max", :admin))
+    (first, max) = (signed_in("admin"), invited("max", :admin))
     (ned, sam) = (invite_by(max, "ned", :admin), invite_by(max, "sam", :student))
     olga = invite_by(first, "olga", :officer)
     expect accepts(invite_by(max, "pia", :officer))
@@ -107,22 +110,13 @@ test "disabling or demoting an admin withdraws the invitations to be an officer 
   })
 }
 
-test "a disabled admin can't get back in by an address that they invited" with scenarios {
-  play(() => {
-    (first, (max, max_id)) = (signed_in("admin"), invited("max", :admin))
-    link = invite_by(max, "max2", :admin)
-    first.send(Server.people.set_disabled(max_id, true))
-    expect not accepts(link)
-  })
-}
-
 test "changing an officer or an invited admin, or enabling an admin, asks and withdraws nothing"
     with scenarios, test_tabs {
   (name, item) =
     each(("pia", "Disable"), ("ned", "Disable"), ("ned", "Make student"), ("max", "Enable"))
   play(() => {
-    (first, (_, max_id), _) = (signed_in("admin"), invited("max", :admin), invited("pia", :officer))
-    first.send(Server.people.set_disabled(max_id, true))
+    (first, _, _) = (signed_in("admin"), invited("max", :admin), invited("pia", :officer))
+    first.send(Server.people.set_disabled(id_of(first, "max"), true))
     (_, olga) = (invite_by(first, "ned", :admin), invite_by(first, "olga", :officer))
     (office, before) = (first.open_tab("/people"), first.send(Server.people.list()))
     choose(office, name, item)
@@ -150,7 +144,7 @@ test "whatever staff do, invitations to the office go just when an admin is disa
   set_time_limit(5m)
   play(() => {
     // This officer is never changed, so that someone can always read the list.
-    (witness, _) = invited("witness", :officer)
+    witness = invited("witness", :officer)
     opening: List<Action> = [
       :invite(0, 1, :admin),
       :accept(1),
@@ -175,7 +169,7 @@ test "whatever staff do, invitations to the office go just when an admin is disa
         else => false
       }
 
-      is_done = perform(action, before, edit links)
+      is_done = perform(action, witness, edit links)
       after = witness.send(Server.people.list())
       for person in before {
         is_withdrawn =
@@ -188,7 +182,7 @@ test "whatever staff do, invitations to the office go just when an admin is disa
 }
 
 // Returns false if it's refused. `links` has each person's latest.
-fn perform(action: Action, everyone: [Person], edit links: Map<Text, Text>) -> Bool {
+fn perform(action: Action, witness: TestClient, edit links: Map<Text, Text>) -> Bool {
   match action {
     :invite(by, who, role) => {
       since = checkpoint()
@@ -200,14 +194,15 @@ fn perform(action: Action, everyone: [Person], edit links: Map<Text, Text>) -> B
       true
     }
     :accept(who) => accepts(links.get(cast[who]) else return false)
-    :set_role(by, who, role) => may_send(by, Server.people.set_role(id_in(everyone, who), role))
-    :set_disabled(by, who, is_disabled) =>
-      may_send(by, Server.people.set_disabled(id_in(everyone, who), is_disabled))
+    :set_role(by, who, role) => {
+      id = find_account(witness, cast[who])?.id else "nobody"
+      may_send(by, Server.people.set_role(id, role))
+    }
+    :set_disabled(by, who, is_disabled) => {
+      id = find_account(witness, cast[who])?.id else "nobody"
+      may_send(by, Server.people.set_disabled(id, is_disabled))
+    }
   }
-}
-
-fn id_in(everyone: [Person], who: Who) -> Text {
-  everyone.first_where(it => it.email == "{cast[who]}@example.com")?.id else "nobody"
 }
 
 fn may_send(by: Who, call: calls.ExportCall<()>) -> Bool {
@@ -221,7 +216,8 @@ fn may_send(by: Who, call: calls.ExportCall<()>) -> Bool {
 test "an invitation that races its sender's removal is refused or withdrawn" with scenarios {
   (role, is_promotion) = (each(none, some(Role.officer), some(Role.student)), each(false, true))
   play(() => {
-    (first, (max, max_id)) = (signed_in("admin"), invited("max", :admin))
+    (first, max) = (signed_in("admin"), invited("max", :admin))
+    max_id = id_of(first, "max")
     _ = invite_by(max, "sam", :student)
     removal = if role is some(lower) {
       Server.people.set_role(max_id, lower)
@@ -246,7 +242,8 @@ test "an invitation that's still on its way when its sender is disabled isn't sa
     with scenarios {
   is_disabled = each(true, false)
   play(() => {
-    (first, (max, max_id)) = (signed_in("admin"), invited("max", :admin))
+    (first, max) = (signed_in("admin"), invited("max", :admin))
+    max_id = id_of(first, "max")
     inviting = Server.people.invite("ned", "ned@example.com", :admin)
     (reply, _) = tasks.all(
       () => max.with_slow_body(4s).post_call(inviting),

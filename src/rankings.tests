@@ -3,10 +3,9 @@ import test_tabs { css }
 import server/scenarios { TestClient, anonymous, kill, start, wait }
 import ./classmates
 import ./entries
-import ./helpers { Trio, classmate_id, close_round, joined, rank, ranked_names, trio }
+import ./helpers { Trio, classmate_id, close_round, joined, rank, ranked_names, rejoin, trio }
 import ./main { play }
 import ./results
-import ./rounds
 
 test "a ranking is added to, reordered and cut, and lasts through a crash" with scenarios {
   play(() => {
@@ -58,7 +57,7 @@ test "someone who leaves loses their ranking, but not their place in the others'
     bo.send(Server.entries.leave(1))
     expect ranked_names(ann) == ["bo (left)", "cy"]
       and ann.send(Server.entries.progress()).round?.ranked == 1
-    bo.send(Server.entries.join(1, officer.send(Server.rounds.one(1)).join_code))
+    rejoin(officer, bo)
     expect ranked_names(ann) == ["bo", "cy"] and ranked_names(bo).is_empty()
   })
 }
@@ -101,7 +100,7 @@ test "a student can take off a classmate who has left, and isn't paired with the
     tab.click("Remove bo")
     expect tab.has_text(css("aside"), "With an empty ranking and no backup, you won't be paired.")
 
-    bo.send(Server.entries.join(1, officer.send(Server.rounds.one(1)).join_code))
+    rejoin(officer, bo)
     rank(bo, ["ann"])
     close_round(officer)
     expect ann.send(Server.results.mine()) is some(hers) and hers.roommate is none

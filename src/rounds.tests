@@ -53,7 +53,7 @@ test "only officers run rounds, and one at a time" with scenarios {
   play(() => {
     (officer, ann) = (signed_in("admin"), joined("ann"))
     expect open_a_round(ann) fails e and e.kind is :forbidden
-    _ = open_a_round(officer)
+    open_a_round(officer)
     expect open_a_round(officer) fails e and e.message.contains("already open")
     expect ann.send(Server.rounds.one(1)) fails e and e.kind is :forbidden
     expect officer.send(Server.rounds.one(2)) fails e and e.message == "There's no such round."

@@ -6,7 +6,7 @@ import ../share/habits { Habits, Level }
 import ../share/ticks { Answers, Ticks, all_ticked }
 import ./backups
 import ./helpers {
-  close_round, id_of, joined, open_with, ranked_names, sample_profile, set_smoking, signed_in,
+  close_round, id_of, joined, open_a_round, ranked_names, sample_profile, set_smoking, signed_in,
   standings, write_profile,
 }
 import ./main { play }
@@ -86,7 +86,7 @@ test "the server agrees with a plain model" (
       (false, second_percent, copy second),
     ] {
       title: Title = if is_first { "Fall" } else { "Late" }
-      campus = Campus { officer, students, ids, round: open_with(officer, title, []) }
+      campus = Campus { officer, students, ids, round: open_a_round(officer, title) }
       opening: List<Action> = [:end_first_pair(dropout)]
       building_up = ranking_up(random_lists(seed, names.size, percent)) + backing_up(seed)
       exclusions = if is_first { excluding_some(seed) } else { [] }
