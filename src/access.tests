@@ -51,8 +51,8 @@ test "only staff can tell what a member's email address is" with scenarios {
 test "nobody can tell whether or where Ann ranked them" with scenarios {
   set_time_limit(5m)
   two_worlds.run(play, worlds => {
-    Trio { officer, ann, bo, cy } = trio()
-    _ = entered("di", officer.send(Server.rounds.one(1)))
+    Trio { officer, round, ann, bo, cy } = trio()
+    _ = entered("di", round)
     use_rare_routes(officer)
     _ = worlds.secretly_either(
       owner: ann,
@@ -66,7 +66,7 @@ test "nobody can tell whether or where Ann ranked them" with scenarios {
 test "nobody can tell whether Ann has a mark on Bo, or has kept him" with scenarios {
   set_time_limit(5m)
   two_worlds.run(play, worlds => {
-    Trio { officer, ann, bo, cy } = trio()
+    Trio { officer, ann, bo, cy, .. } = trio()
     for student in [copy ann, copy cy] { rank(student, ["bo"]) }
     set_smoking(bo, :high)
     use_rare_routes(officer)
@@ -95,7 +95,7 @@ test "nobody can tell what Ann has ticked, or whom she has excluded" with scenar
 test "nobody can tell that Ann has brought an exclusion into the next round" with scenarios {
   set_time_limit(5m)
   two_worlds.run(play, worlds => {
-    Trio { officer, ann, bo, cy } = trio()
+    Trio { officer, ann, bo, cy, .. } = trio()
     use_rare_routes(officer)
     outsiders: List<TestClient> = [copy bo, copy cy, copy officer, anonymous()]
     _ = worlds.secretly(owner: ann, outsiders: outsiders, () => {
@@ -117,7 +117,7 @@ test "Ann can't tell whether Bo ranked her or has a backup, before or after they
   set_time_limit(5m)
   is_closed = each(false, true)
   two_worlds.run(play, worlds => {
-    Trio { officer, ann, bo, cy } = trio()
+    Trio { officer, ann, bo, cy, .. } = trio()
     rank(ann, ["bo"])
     use_rare_routes(officer)
     _ = worlds.secretly_either(
@@ -135,8 +135,8 @@ test "Ann can't tell whether Bo ranked her or has a backup, before or after they
 test "once the round has closed, students can tell no more than their own result" with scenarios {
   set_time_limit(5m)
   two_worlds.run(play, worlds => {
-    Trio { officer, ann, bo, cy } = trio()
-    _ = entered("di", officer.send(Server.rounds.one(1)))
+    Trio { officer, round, ann, bo, cy } = trio()
+    _ = entered("di", round)
     rank(ann, ["bo", "cy"])
     rank(cy, ["di", "ann", "bo"])
     use_rare_routes(officer)
@@ -174,8 +174,7 @@ test "once the round has closed, officers can tell no more than the result" with
 test "after a round, a student sees nothing of anyone but their own roommate" with scenarios {
   set_time_limit(5m)
   two_worlds.run(play, worlds => {
-    Trio { officer, ann, bo, cy } = trio()
-    round = officer.send(Server.rounds.one(1))
+    Trio { officer, round, ann, bo, cy } = trio()
     (di, ed) = (entered("di", round), entered("ed", round))
     rank(ann, ["di", "bo", "cy"])
     rank(di, ["ann"])
@@ -247,7 +246,7 @@ test "classmates can't tell whether Cy left or was taken out" with scenarios {
 test "classmates can't tell that Ann and Bo are former roommates" with scenarios {
   set_time_limit(5m)
   two_worlds.run(play, worlds => {
-    Trio { officer, ann, bo, cy } = trio()
+    Trio { officer, ann, bo, cy, .. } = trio()
     use_rare_routes(officer)
     _ = worlds.secretly_either(
       owner: officer,

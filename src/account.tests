@@ -2,7 +2,7 @@ import test_tabs { BrowserTab, open_tab }
 import server/scenarios {
   Checkpoint, Reply, TestClient, anonymous, as_user, becomes_true, checkpoint, last_as_reply,
 }
-import ./helpers { joined, mailed_code, post_join, sign_in_by_form }
+import ./helpers { id_of, joined, mailed_code, post_join, sign_in_by_form, signed_in }
 import ./main { play }
 
 test "signing in takes the right password, which its owner can change" with scenarios, test_tabs {
@@ -46,5 +46,15 @@ test "it takes a mailed code or the password to tell that an address has an acco
 
     expect refusals[0] == refusals[1]
     expect post_join("bo", "bo", mailed_code("bo", since)).contains("already has an account")
+  })
+}
+
+// The scenes in which the pairing breaks a tie rely on this.
+test "ids rise in the order that people join" with scenarios {
+  play(() => {
+    names = ["ann", "bo", "cy", "di"]
+    for name in names { _ = joined(name) }
+    admin = signed_in("admin")
+    expect names.sorted_by(name => id_of(admin, name)) == names
   })
 }

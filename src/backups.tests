@@ -5,9 +5,9 @@ import ../share/habits
 import ../share/ticks { Answers, all_ticked }
 import ./entries
 import ./helpers {
-  Four, Trio, classmate_id, close_round, closing_call, coverage, edit_profile, end_pair, entered,
-  excluding, four, id_of, joined, no_smokers, open_a_round, open_with_backups, pairs_at_closing,
-  published_pairs, rank, ranked_names, rejoin, roommate_of, sample_profile, set_smoking, signed_in,
+  Trio, classmate_id, close_round, closing_call, coverage, edit_profile, end_pair, entered,
+  excluding, id_of, joined, no_smokers, open_a_round, open_with_backups, published, rank,
+  ranked_names, rejoin, result_at_closing, roommate_of, sample_profile, set_smoking, signed_in,
   standings, ticking, trio, turn_on, write_profile,
 }
 import ./main { play }
@@ -18,10 +18,10 @@ import ./rounds
 test "a backup starts off, and covers later joiners but nobody who is ranked or has left"
     with scenarios, test_tabs {
   play(() => {
-    Trio { officer, ann, cy, .. } = trio()
+    Trio { round, ann, cy, .. } = trio()
     expect coverage(ann) == "Your backup is off."
     ann.open_tab("/ranking").click("Backup")
-    _ = entered("di", officer.send(Server.rounds.one(1)))
+    _ = entered("di", round)
     expect coverage(ann) == "Your backup covers 3 classmates now."
     rank(ann, ["bo"])
     cy.send(Server.entries.leave(1))
@@ -41,8 +41,8 @@ test "a student with a backup isn't warned that they won't be paired" with scena
 test "each box stands for its own answer" with scenarios, test_tabs {
   set_time_limit(2m)
   play(() => {
-    Trio { officer, ann, .. } = trio()
-    _ = entered("di", officer.send(Server.rounds.one(1)), :low)
+    Trio { round, ann, .. } = trio()
+    _ = entered("di", round, :low)
     turn_on([ann])
     tab = ann.open_tab("/ranking")
     for at, habit in habits.Habit.all {
@@ -148,8 +148,8 @@ test "only those in the round have a backup" with scenarios {
 test "cards show who is covered or excluded, and either can be listed alone"
     with scenarios, test_tabs {
   play(() => {
-    Trio { officer, ann, .. } = trio()
-    _ = entered("di", officer.send(Server.rounds.one(1)))
+    Trio { round, ann, .. } = trio()
+    _ = entered("di", round)
     rank(ann, ["bo", "di"])
     tab = ann.open_tab("/ranking")
     tab.type("Show", "covered")
@@ -234,7 +234,7 @@ fn after_an_exclusion() -> (TestClient, TestClient, TestClient) {
   (ann, cy) = (entered("ann", round), entered("cy", round))
   turn_on([ann, cy])
   ann.send(excluding(ann, "cy"))
-  expect pairs_at_closing(officer).is_empty()
+  expect result_at_closing(officer) == ["ann alone", "cy alone"]
   (officer, ann, cy)
 }
 
@@ -255,7 +255,7 @@ test "a student doesn't get someone whom she excluded in her last round" with sc
     expect coverage(ann) == "Your backup covers 0 classmates now."
     expect cy.open_tab("/ranking?only=excluded").is_visible("Nobody matches that.")
     expect coverage(cy) == "Your backup covers 1 classmate now."
-    expect pairs_at_closing(officer, 2).is_empty()
+    expect result_at_closing(officer, 2) == ["ann alone", "cy alone"]
   })
 }
 
@@ -265,9 +265,9 @@ test "rejoining starts from the closed round's exclusions, and one that's undone
   play(() => {
     (officer, ann, cy) = after_an_exclusion()
     open_with_backups(officer, "Spring", [ann, cy])
-    expect pairs_at_closing(officer, 2).is_empty()
+    expect result_at_closing(officer, 2) == ["ann alone", "cy alone"]
     open_with_backups(officer, "Summer", [ann])
-    expect pairs_at_closing(officer, 3).is_empty()
+    expect result_at_closing(officer, 3) == ["ann alone"]
 
     open_a_round(officer, "Winter", [ann, cy])
     expect standings(ann) == ["cy: excluded"]
@@ -285,7 +285,7 @@ test "rejoining starts from the closed round's exclusions, and one that's undone
     rejoin(officer, ann, 4)
     expect standings(ann) == ["cy: neither"]
     turn_on([ann, cy], 4)
-    expect pairs_at_closing(officer, 4) == ["ann + cy"]
+    expect result_at_closing(officer, 4) == ["ann + cy"]
 
     end_pair(officer, "ann", 4)
     open_a_round(officer, "Next", [ann])
@@ -336,13 +336,14 @@ test "screens say that leaving or being taken out deletes only that round's chan
 test "backups pair those left over, and never change a pair that the rankings make" with scenarios {
   has_di_one = each(true, false)
   play(() => {
-    Four { officer, ann, bo, cy, di } = four()
+    Trio { officer, round, ann, bo, cy } = trio(cy: :middle)
+    di = entered("di", round)
     rank(ann, ["cy", "bo"])
     rank(bo, ["ann"])
     turn_on([cy])
     if has_di_one { turn_on([di]) }
-    expect pairs_at_closing(officer).join(", ")
-      == if has_di_one { "ann + bo, cy + di" } else { "ann + bo" }
+    expect result_at_closing(officer).join(", ")
+      == if has_di_one { "ann + bo, cy + di" } else { "ann + bo, cy alone, di alone" }
     report = officer.send(Server.rounds.one(1)).report
     expect report?.temptations == 0 and report?.backup_pairs == Int(has_di_one)
     expect report?.pairs == 1 + Int(has_di_one)
@@ -375,7 +376,8 @@ test "habits count as they are at closing, unless the classmate is ranked"
     kill()
     start([])
     is_paired = story != "he changes"
-    expect published_pairs(officer).join("") == if is_paired { "ann + bo" } else { "" }
+    expect published(officer).join(", ")
+      == if is_paired { "ann + bo" } else { "ann alone, bo alone" }
     expect officer.send(Server.rounds.one(1)).report?.backup_pairs == Int(is_paired)
   })
 }
@@ -383,28 +385,34 @@ test "habits count as they are at closing, unless the classmate is ranked"
 test "a better place beats shared habits, and counts only those still in the round" with scenarios {
   has_di_left = each(false, true)
   play(() => {
-    Four { officer, ann, bo, cy, di } = four()
+    Trio { officer, round, ann, bo, cy } = trio(cy: :middle)
+    di = entered("di", round)
     write_profile(bo, sample_profile("I'm bo.", :high))
     turn_on([cy])
     rank(ann, ["di", "cy"])
     rank(bo, ["cy"])
     if has_di_left { di.send(Server.entries.leave(1)) }
-    expect pairs_at_closing(officer) == [if has_di_left { "ann + cy" } else { "bo + cy" }]
+    expect result_at_closing(officer).join(", ")
+      == if has_di_left { "ann + cy, bo alone" } else { "ann alone, bo + cy, di alone" }
   })
 }
 
 test "a ranking goes first, then shared habits, and then the lowest ids" with scenarios {
-  (is_night_owl, ranks_cy, pair) =
-    each((true, false, "bo + cy"), (true, true, "ann + cy"), (false, false, "ann + bo"))
+  (is_night_owl, ranks_cy, expected) = each(
+    (true, false, "ann alone, bo + cy, di alone"),
+    (true, true, "ann + cy, bo alone, di alone"),
+    (false, false, "ann + bo, cy alone, di alone"),
+  )
   play(() => {
-    Four { officer, ann, bo, cy, .. } = four()
+    Trio { officer, round, ann, bo, cy } = trio(cy: :middle)
+    _ = entered("di", round)
     turn_on([ann, bo, cy])
     if is_night_owl {
       edit_profile(ann, profile => { profile.habits.sleep = :high })
     }
 
     if ranks_cy { rank(ann, ["cy"]) }
-    expect pairs_at_closing(officer) == [pair]
+    expect result_at_closing(officer).join(", ") == expected
   })
 }
 
@@ -430,23 +438,25 @@ test "an exclusion keeps two apart through a rejoining, and a removal doesn't" w
     rank(bo, ["ann"])
     for is_on in [false, true] { ann.send(Server.backups.set_on(1, is_on)) }
     expect standings(ann)[0] == if is_excluded { "bo: excluded" } else { "bo: covered" }
-    expect pairs_at_closing(officer).join("") == if is_excluded { "" } else { "ann + bo" }
+    expect result_at_closing(officer).join(", ")
+      == if is_excluded { "ann alone, bo alone, cy alone" } else { "ann + bo, cy alone" }
   })
 }
 
 test "temptations are counted after both steps" with scenarios {
-  (has_di_one, cys_ranking, pairs, temptations) = each(
-    (false, ["di", "ann", "bo"], "ann + bo", 1),
+  (has_di_one, cys_ranking, expected, temptations) = each(
+    (false, ["di", "ann", "bo"], "ann + bo, cy alone, di alone", 1),
     (true, ["di", "ann", "bo"], "ann + bo, cy + di", 0),
     (true, ["ann", "bo", "di"], "ann + bo, cy + di", 1),
   )
   play(() => {
-    Four { officer, ann, bo, cy, di } = four()
+    Trio { officer, round, ann, bo, cy } = trio(cy: :middle)
+    di = entered("di", round)
     rank(ann, ["bo", "cy"])
     rank(bo, ["cy", "ann"])
     rank(cy, cys_ranking)
     if has_di_one { turn_on([di]) }
-    expect pairs_at_closing(officer).join(", ") == pairs
+    expect result_at_closing(officer).join(", ") == expected
     expect officer.send(Server.rounds.one(1)).report?.temptations == temptations
   })
 }
@@ -522,8 +532,9 @@ test "roommates with nothing in common aren't told that they chose each other"
 test "an officer sees whose backup is on, isn't warned of them, and is told how many pairs they made"
     with scenarios, test_tabs {
   play(() => {
-    Four { officer, ann, bo, cy, di } = four()
-    _ = entered("ed", officer.send(Server.rounds.one(1)))
+    Trio { officer, round, ann, bo, cy } = trio(cy: :middle)
+    di = entered("di", round)
+    _ = entered("ed", round)
     rank(ann, ["cy", "bo"])
     rank(bo, ["ann"])
     turn_on([ann, cy, di])

@@ -3,11 +3,10 @@ import server/scenarios { wait }
 import ../share/habits { Habits }
 import ./helpers { Trio, entered, open_a_round, sample_profile, signed_in, trio, write_profile }
 import ./main { play }
-import ./rounds
 
 test "classmates are shown with what they share, the most alike first" with scenarios, test_tabs {
   play(() => {
-    Trio { officer, ann, .. } = trio()
+    Trio { round, ann, .. } = trio()
     habits = Habits {
       sleep: :high,
       tidiness: :middle,
@@ -17,7 +16,7 @@ test "classmates are shown with what they share, the most alike first" with scen
       smoking: :low,
     }
 
-    di = entered("di", officer.send(Server.rounds.one(1)))
+    di = entered("di", round)
     write_profile(di, Profile { subject: "Geology", about: "I climb.", habits })
 
     tab = ann.open_tab("/ranking")

@@ -31,21 +31,20 @@ test "the stable pairing is published, and lasts through a restart" with scenari
     close_round(officer)
     kill()
     start([])
-    expect published(officer) == ["ann: cy", "bo: nobody", "cy: ann"] and temptations(officer) == 0
+    expect published(officer) == ["ann + cy", "bo alone"] and temptations(officer) == 0
   })
 }
 
 // Greed would put Ann with Bo, though she and Cy would both rather be together.
 test "the stable pairing is published, even where the greedy one differs" with scenarios {
   play(() => {
-    Trio { officer, ann, bo, cy } = trio()
-    round = officer.send(Server.rounds.one(1))
+    Trio { officer, round, ann, bo, cy } = trio()
     _ = (entered("di", round), entered("ed", round))
     rank(ann, ["cy", "bo"])
     rank(bo, ["ann"])
     rank(cy, ["di", "ed", "ann"])
     close_round(officer)
-    expect published(officer) == ["ann: cy", "bo: nobody", "cy: ann", "di: nobody", "ed: nobody"]
+    expect published(officer) == ["ann + cy", "bo alone", "di alone", "ed alone"]
     expect temptations(officer) == 0
   })
 }
@@ -54,19 +53,19 @@ test "with no stable pairing, the officer is told how many temptations remain" w
   play(() => {
     Trio { officer, .. } = unstable_trio()
     close_round(officer)
-    expect published(officer).count(line => line.ends_with("nobody")) == 1
+    expect published(officer).count(line => line.ends_with("alone")) == 1
     expect temptations(officer) == 1
   })
 }
 
 test "nobody is paired with someone who didn't list them, or who has left" with scenarios {
   play(() => {
-    Trio { officer, ann, bo, cy } = stable_trio()
+    Trio { officer, ann, bo, cy, .. } = stable_trio()
     bo.send(Server.rankings.remove(1, classmate_id(bo, "ann")))
     cy.send(Server.entries.leave(1))
     expect ranked_names(ann) == ["cy (left)", "bo"]
     close_round(officer)
-    expect published(officer) == ["ann: nobody", "bo: nobody"] and temptations(officer) == 0
+    expect published(officer) == ["ann alone", "bo alone"] and temptations(officer) == 0
   })
 }
 
@@ -115,8 +114,8 @@ test "a later round takes the unpaired and latecomers, but nobody who has a room
     rank(entered("di", second), ["bo"])
     rank(bo, ["di"])
     close_round(officer, 2)
-    expect published(officer, 2) == ["bo: di", "di: bo"]
-    expect published(officer, 1) == ["ann: cy", "bo: nobody", "cy: ann"]
+    expect published(officer, 2) == ["bo + di"]
+    expect published(officer, 1) == ["ann + cy", "bo alone"]
   })
 }
 
@@ -131,7 +130,7 @@ test "a change that races two officers' closing either counts or is refused" wit
     ]
     worked = simulate(only: [], () => tasks.map_index(3, i => racing[i].send().status() == 200))
     expect worked[1] != worked[2]
-    expect published(officer)[0] == if worked[0] { "ann: bo" } else { "ann: cy" }
+    expect published(officer)[0] == if worked[0] { "ann + bo" } else { "ann + cy" }
   })
 }
 
@@ -142,7 +141,7 @@ test "a round closes once and whole, even if the server crashes or its disk fail
     (same_call, closing) = (officer.with_header("idempotency-key", "close"), closing_call(officer))
     _ = simulate(() => same_call.post_call(closing))
     same_call.send(closing)
-    expect published(officer) == ["ann: cy", "bo: nobody", "cy: ann"]
+    expect published(officer) == ["ann + cy", "bo alone"]
   })
 }
 
@@ -151,8 +150,8 @@ test "a round closes once and whole, even if the server crashes or its disk fail
 test "an officer is warned, closes the round, and reads the stable result"
     with scenarios, test_tabs {
   play(() => {
-    Trio { officer, .. } = stable_trio()
-    _ = entered("di", officer.send(Server.rounds.one(1)))
+    Trio { officer, round, .. } = stable_trio()
+    _ = entered("di", round)
     tab = officer.open_tab("/rounds/1")
     tab.click("Close the round")
     expect tab.has_text(
@@ -178,8 +177,7 @@ test "an officer is warned, closes the round, and reads the stable result"
 test "the page says plainly that no stable pairing exists" with scenarios, test_tabs {
   play(() => {
     // A second ring of three leaves a second temptation.
-    Trio { officer, .. } = unstable_trio()
-    round = officer.send(Server.rounds.one(1))
+    Trio { officer, round, .. } = unstable_trio()
     (di, ed, flo, _) =
       (entered("di", round), entered("ed", round), entered("flo", round), entered("gus", round))
     rank(di, ["ed", "flo"])

@@ -35,6 +35,7 @@ pub fn joined(name: Str) -> TestClient {
 
 // `mailbox` is the part of their address before the @.
 pub fn joined_as(name: Str, mailbox: Str) -> TestClient {
+  wait(10ms)  // An id begins with the time, so this makes ids rise in the order that people join.
   since = checkpoint()
   _ = post_join(name, mailbox, none)
   as_user(name).with_login(post_join(name, mailbox, mailed_code(mailbox, since)))
@@ -254,21 +255,20 @@ pub fn close_round(officer: TestClient, number: Int = 1) {
   officer.send(closing_call(officer, number))
 }
 
+// A closed round's result in the order of the names, as in ["ann + cy", "bo alone"].
 pub fn published(officer: TestClient, number: Int = 1) -> List<Text> {
   rows = officer.send(Server.roster.students(number))
-  rows.map(row => "{row.name}: {row.roommate?.name else "nobody"}").sorted()
-}
-
-pub fn published_pairs(officer: TestClient, number: Int = 1) -> List<Text> {
-  officer.send(Server.roster.students(number)).filter_map(row => {
-    other = try row.roommate?.name
-    if row.name < other { some("{row.name} + {other}") } else { none }
+  rows.sorted_by(row => row.name[..]).filter_map(row => {
+    roommate = row.roommate?.name else return "{row.name} alone"
+    expect roommate != row.name
+    expect rows.count(other => other.name == roommate and other.roommate?.name == row.name) == 1
+    if row.name < roommate { some("{row.name} + {roommate}") } else { none }
   })
 }
 
-pub fn pairs_at_closing(officer: TestClient, number: Int = 1) -> List<Text> {
+pub fn result_at_closing(officer: TestClient, number: Int = 1) -> List<Text> {
   close_round(officer, number)
-  published_pairs(officer, number)
+  published(officer, number)
 }
 
 pub fn roommate_of(student: TestClient) -> Text? {
@@ -289,39 +289,27 @@ pub fn mail_counts(since: Checkpoint, names: [Str], words: Str = "") -> List<Int
 
 // ## Classes to start from
 
-// An open round with three students in it.
-pub data Trio { officer: TestClient, ann: TestClient, bo: TestClient, cy: TestClient }
+// An open round with three students in it. A scene that needs a fourth adds them with `entered`.
+pub data Trio {
+  officer: TestClient,
+  round: Summary,
+  ann: TestClient,
+  bo: TestClient,
+  cy: TestClient,
+}
 
-pub fn trio() -> Trio {
+// Ann and Bo give the middle answer to each habit. Cy has none in common with them, unless `cy` is
+// `:middle` too.
+pub fn trio(cy: Level = :high) -> Trio {
   officer = signed_in("admin")
   round = open_a_round(officer)
   Trio {
     officer,
+    round,
     ann: entered("ann", round),
     bo: entered("bo", round),
-    cy: entered("cy", round, :high),
+    cy: entered("cy", round, cy),
   }
-}
-
-// An open round of four, who give the middle answer to each habit. Ids rise from Ann to Di.
-pub data Four {
-  officer: TestClient,
-  ann: TestClient,
-  bo: TestClient,
-  cy: TestClient,
-  di: TestClient,
-}
-
-pub fn four() -> Four {
-  officer = signed_in("admin")
-  (round, names) = (open_a_round(officer), ["ann", "bo", "cy", "di"])
-  students = names.map(name => {
-    wait(10ms)  // An id begins with the time.
-    entered(name, round)
-  })
-
-  expect names.sorted_by(name => id_of(officer, name)) == names
-  Four { officer, ann: students[0], bo: students[1], cy: students[2], di: students[3] }
 }
 
 // Ann and Cy like each other best, and Bo would live with either.

@@ -25,7 +25,7 @@ const ended_in_fall = "The housing office ended your pairing in “Fall”."
 test "a pair that's ended twice gets one mail each, and a notice in place of the roommate"
     with scenarios, test_tabs {
   play(() => {
-    Trio { officer, ann, bo, cy } = after_fall()
+    Trio { officer, ann, bo, cy, .. } = after_fall()
     scenarios.wait(1m)
     since = checkpoint()
     end_pair(officer, "ann")
@@ -47,7 +47,7 @@ test "a pair that's ended twice gets one mail each, and a notice in place of the
 test "one of an ended pair gets a new roommate, and the other keeps the notice, through a restart"
     with scenarios, test_tabs {
   play(() => {
-    Trio { officer, ann, bo, cy } = after_fall()
+    Trio { officer, ann, bo, cy, .. } = after_fall()
     end_pair(officer, "ann")
     open_a_round(officer, "Late", [copy ann, copy cy])
     rank(ann, ["cy"])

@@ -70,7 +70,7 @@ fn check_layout(tab: BrowserTab, widths: Map<Text, F64>) {
 }
 
 // The scenes' addresses all end in @example.com, so these have "students." before the @.
-const ticket_class: List<(Text, Text)> = [
+const realistic_class: List<(Text, Text)> = [
   ("Alexandra Papadopoulos", "alexandra.papadopoulos.students"),
   ("María Fernanda Rodríguez García", "maria.fernanda.rodriguez.garcia.students"),
   ("Christopher Williams", "christopher.williams.students"),
@@ -81,13 +81,13 @@ test "a closed round's table keeps names whole, and “End pair” in view" with
   set_time_limit(2m)
   play(() => {
     officer = signed_in("admin")
-    widths = word_widths(officer, ticket_class)
-    fill_round(officer, ticket_class)
+    widths = word_widths(officer, realistic_class)
+    fill_round(officer, realistic_class)
     close_round(officer)
     tab = officer.open_tab("/rounds/1")
     check_layout(tab, widths)
 
-    officer.send(Server.people.set_disabled(id_of(officer, ticket_class[0].1), true))
+    officer.send(Server.people.set_disabled(id_of(officer, realistic_class[0].1), true))
     tab.reload()
     expect tab.count(css("#paired .badge", text: "Disabled")) == 2
     check_layout(tab, widths)

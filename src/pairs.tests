@@ -3,8 +3,9 @@ import server/scenarios { TestClient, becomes_true, kill, start }
 import ./backups
 import ./entries
 import ./helpers {
-  Four, Trio, after_fall, choose, close_round, coverage, end_pair, four, id_of, open_a_round,
-  open_with_backups, pairs_at_closing, rank, rejoin, roommate_of, standings, turn_on,
+  Trio, after_fall, choose, close_round, coverage, end_pair, entered, id_of, open_a_round,
+  open_with_backups, rank, rejoin, result_at_closing, roommate_of, signed_in, standings, trio,
+  turn_on,
 }
 import ./main { play }
 import ./people
@@ -131,7 +132,8 @@ test "every question that would remove a student names the roommate that they ha
   (item, is_disabled) =
     each(("Disable", false), ("Make officer", false), ("Make admin", false), ("Make officer", true))
   play(() => {
-    Four { officer, ann, bo, cy, .. } = four()
+    Trio { officer, round, ann, bo, cy } = trio(cy: :middle)
+    _ = entered("di", round)
     if history is :never_joined { bo.send(Server.entries.leave(1)) }
     if history is :paired | :ended | :paired_again { turn_on([ann, bo]) }
     close_round(officer)
@@ -161,9 +163,10 @@ test "a closed round's table marks just those who are disabled now, on both side
   is_ended = each(false, true)
   are_disabled = [each(false, true), each(false, true), each(false, true), each(false, true)]
   play(() => {
-    Four { officer, ann, bo, cy, di } = four()
+    Trio { officer, round, ann, bo, cy } = trio(cy: :middle)
+    di = entered("di", round)
     turn_on([ann, bo, cy, di])
-    expect pairs_at_closing(officer) == ["ann + bo", "cy + di"]
+    expect result_at_closing(officer) == ["ann + bo", "cy + di"]
     if is_ended { end_pair(officer, "ann") }
     var shown = List<Text>()
     for at, name in ["ann", "bo", "cy", "di"] {
@@ -182,10 +185,11 @@ test "a closed round's table marks just those who are disabled now, on both side
 // ## Former roommates
 
 // Backups paired Ann and Bo in "Fall", and an officer ended their pair. Cy and Di were unpaired.
-fn after_an_ended_pair() -> Four {
-  class = four()
+fn after_an_ended_pair() -> Trio {
+  class = trio(cy: :middle)
+  _ = entered("di", class.round)
   turn_on([class.ann, class.bo])
-  expect pairs_at_closing(class.officer) == ["ann + bo"]
+  expect result_at_closing(class.officer) == ["ann + bo", "cy alone", "di alone"]
   end_pair(class.officer, "ann")
   class
 }
@@ -211,26 +215,28 @@ fn counts(officer: TestClient, number: Int) -> (Int, Int, Int, Int) {
 test "former roommates who are alone in a round cover nobody, and are unpaired"
     with scenarios, test_tabs {
   play(() => {
-    Four { officer, ann, bo, .. } = after_an_ended_pair()
+    Trio { officer, ann, bo, .. } = after_an_ended_pair()
     open_with_backups(officer, "Spring", [ann, bo])
     for student in [ann, bo] {
       expect coverage(student) == "Your backup covers 0 classmates now."
     }
 
     expect labeled_cards(ann) == ["bo"] and labeled_cards(bo) == ["ann"]
-    expect pairs_at_closing(officer, 2).is_empty() and counts(officer, 2) == (0, 0, 2, 0)
+    expect result_at_closing(officer, 2) == ["ann alone", "bo alone"]
+      and counts(officer, 2) == (0, 0, 2, 0)
     expect officer.open_tab("/rounds/2").is_visible("This pairing is stable.")
   })
 }
 
 test "former roommates each get someone else, in every later round" with scenarios, test_tabs {
   play(() => {
-    Four { officer, ann, bo, cy, di } = after_an_ended_pair()
+    Trio { officer, ann, bo, cy, .. } = after_an_ended_pair()
+    di = signed_in("di")
     open_with_backups(officer, "Spring", [ann, bo, cy, di])
     expect coverage(ann) == "Your backup covers 2 classmates now."
     expect coverage(cy) == "Your backup covers 3 classmates now."
     expect labeled_cards(ann) == ["bo"] and labeled_cards(cy).is_empty()
-    expect pairs_at_closing(officer, 2) == ["ann + cy", "bo + di"]
+    expect result_at_closing(officer, 2) == ["ann + cy", "bo + di"]
     expect counts(officer, 2) == (2, 2, 0, 0)
 
     for name in ["cy", "bo"] { end_pair(officer, name, 2) }
@@ -239,24 +245,25 @@ test "former roommates each get someone else, in every later round" with scenari
     open_with_backups(officer, "Summer", [ann, bo, cy, di])
     expect labeled_cards(ann) == ["bo", "cy"]
     expect ann.open_tab("/ranking?only=covered").texts(css("article h3")) == ["di"]
-    expect pairs_at_closing(officer, 3) == ["ann + di", "bo + cy"]
+    expect result_at_closing(officer, 3) == ["ann + di", "bo + cy"]
     expect counts(officer, 1) == (1, 1, 2, 0) and counts(officer, 2) == (2, 2, 0, 0)
   })
 }
 
 test "a backup still covers someone else who ranks its student" with scenarios {
   play(() => {
-    Four { officer, ann, bo, cy, di } = after_an_ended_pair()
+    Trio { officer, ann, bo, cy, .. } = after_an_ended_pair()
+    di = signed_in("di")
     open_with_backups(officer, "Spring", [ann, bo, cy, di])
     rank(cy, ["bo"])
-    expect pairs_at_closing(officer, 2) == ["ann + di", "bo + cy"]
+    expect result_at_closing(officer, 2) == ["ann + di", "bo + cy"]
   })
 }
 
 test "former roommates are paired again only if both rank each other" with scenarios {
   (does_ann_rank, does_bo_rank) = each((true, false), (false, true), (true, true))
   play(() => {
-    Four { officer, ann, bo, .. } = after_an_ended_pair()
+    Trio { officer, ann, bo, .. } = after_an_ended_pair()
     open_with_backups(officer, "Spring", [ann, bo])
     if does_ann_rank { rank(ann, ["bo"]) }
     if does_bo_rank { rank(bo, ["ann"]) }
@@ -268,7 +275,7 @@ test "former roommates are paired again only if both rank each other" with scena
 
 test "it isn't an exclusion, and outlasts rejoining and undoing one" with scenarios, test_tabs {
   play(() => {
-    Four { officer, ann, bo, .. } = after_an_ended_pair()
+    Trio { officer, ann, bo, .. } = after_an_ended_pair()
     open_with_backups(officer, "Spring", [ann, bo])
     ann.send(Server.entries.leave(2))
     expect bo.send(Server.backups.mine()).excluded_leavers.is_empty()
@@ -283,13 +290,13 @@ test "it isn't an exclusion, and outlasts rejoining and undoing one" with scenar
     tab.click("Undo exclusion of bo")
     expect tab.is_visible("Former roommate")
     expect coverage(ann) == "Your backup covers 0 classmates now."
-    expect pairs_at_closing(officer, 2).is_empty()
+    expect result_at_closing(officer, 2) == ["ann alone", "bo alone"]
   })
 }
 
 test "a card says so with the backup off, and beside a rank" with scenarios, test_tabs {
   play(() => {
-    Four { officer, ann, bo, .. } = after_an_ended_pair()
+    Trio { officer, ann, bo, .. } = after_an_ended_pair()
     open_a_round(officer, "Spring", [ann, bo])
     tab = ann.open_tab("/ranking")
     tab.click("Add bo")
@@ -300,11 +307,12 @@ test "a card says so with the backup off, and beside a rank" with scenarios, tes
 
 test "two who were only unpaired together aren't former roommates" with scenarios, test_tabs {
   play(() => {
-    Four { officer, ann, bo, .. } = four()
-    expect pairs_at_closing(officer).is_empty()
+    Trio { officer, round, ann, bo, .. } = trio(cy: :middle)
+    _ = entered("di", round)
+    expect result_at_closing(officer) == ["ann alone", "bo alone", "cy alone", "di alone"]
     open_with_backups(officer, "Spring", [ann, bo])
     expect standings(ann) == ["bo: covered"] and standings(bo) == ["ann: covered"]
     expect labeled_cards(ann).is_empty() and labeled_cards(bo).is_empty()
-    expect pairs_at_closing(officer, 2) == ["ann + bo"]
+    expect result_at_closing(officer, 2) == ["ann + bo"]
   })
 }

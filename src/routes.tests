@@ -73,11 +73,7 @@ test "the server agrees with a plain model" (
   (first_percent, second_percent) = each((55, 100), (15, 100), (15, 0))
   play(() => {
     officer = signed_in("admin")
-    students = names.map(name => {
-      wait(10ms)  // so that their ids rise
-      joined(name)
-    })
-
+    students = names.map(name => joined(name))
     for at, student in students { write_profile(student, sample_profile("I'm {names[at]}.")) }
     ids = names.map(name => id_of(officer, name))
     var models = List.filled(names.size, Model {})
