@@ -1,11 +1,13 @@
 import tasks
 import test_tabs { css }
 import server/scenarios { TestClient, kill, start }
+import ../share/ticks { Answers, Ticks, all_ticked }
+import ./backups
 import ./classmates
 import ./entries
 import ./helpers {
-  Trio, classmate_id, close_round, closing_call, due_in_march, entered, open_a_round, published,
-  rank, ranked_names, signed_in, stable_trio, trio,
+  Trio, classmate_id, close_round, closing_call, due_in_march, entered, excluding, open_a_round,
+  published, rank, ranked_names, signed_in, stable_trio, ticking, trio, turn_on,
 }
 import ./main { play }
 import ./rankings
@@ -76,6 +78,30 @@ test "only an officer who has seen the current turnout can close a round" with s
     expect ann.send(closing) fails e and e.kind is :forbidden
     rank(ann, ["bo"])
     expect officer.send(closing) fails e and e.message.contains("since you looked")
+  })
+}
+
+test "closing is refused if the number of backups has changed, but not for ticks or exclusions"
+    with scenarios {
+  play(() => {
+    Trio { officer, ann, .. } = trio()
+    first_look = closing_call(officer)
+    turn_on([ann])
+    expect officer.send(first_look) fails e and e.message.contains("since you looked")
+
+    second_look = closing_call(officer)
+    no_owls = Ticks { ..all_ticked, sleep: Answers { low: true, middle: true, high: false } }
+    _ = ann.send(ticking(ann, no_owls))
+    ann.send(excluding(ann, "bo"))
+    too_late = [
+      ann.new_call(Server.backups.set_on(1, false)),
+      ann.new_call(ticking(ann, all_ticked)),
+      ann.new_call(excluding(ann, "cy")),
+      ann.new_call(Server.backups.undo_exclusion(1, classmate_id(ann, "bo"))),
+    ]
+
+    officer.send(second_look)
+    for call in too_late { expect call.send().contains("This round has closed") }
   })
 }
 

@@ -3,8 +3,8 @@ import test_tabs { css }
 import server/scenarios
 import ./entries
 import ./helpers {
-  Trio, classmate_id, id_of, joined, open_a_round, rank, ranked_names, sample_profile, signed_in,
-  trio, write_profile,
+  Trio, classmate_id, entered, id_of, joined, open_a_round, rank, ranked_names, sample_profile,
+  signed_in, trio, turn_on, write_profile,
 }
 import ./main { play }
 import ./people
@@ -32,6 +32,29 @@ test "an officer sees who has ranked, reads a profile, and takes someone out"
 
     // If Ann's count went down, the officer would learn that she had listed Cy.
     expect tab.texts(css("tbody tr > :nth-child(3)")) == ["2", "1"]
+  })
+}
+
+test "an officer sees whose backup is on, isn't warned of them, and is told how many pairs they made"
+    with scenarios, test_tabs {
+  play(() => {
+    Trio { officer, round, ann, bo, cy } = trio(cy: :middle)
+    di = entered("di", round)
+    _ = entered("ed", round)
+    rank(ann, ["cy", "bo"])
+    rank(bo, ["ann"])
+    turn_on([ann, cy, di])
+    tab = officer.open_tab("/rounds/1")
+    expect tab.texts(css(".stats dd")) == ["5", "2", "3", "3"]
+    expect tab.texts(css("tbody tr > :nth-child(4)")) == ["On", "Off", "On", "On", "Off"]
+    expect tab.count(css("tbody .warning")) == 1
+
+    tab.click("Close the round")
+    expect tab.has_text(css("dialog"), "1 student hasn't ranked anyone or turned on a backup")
+    tab.click("Close and pair")
+    expect tab.is_visible("This pairing is stable.")
+    expect tab.texts(css(".stats dd")) == ["5", "2", "1", "1", "0"]
+    expect not tab.has_text(css("#paired"), "Backup")
   })
 }
 
