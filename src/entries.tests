@@ -1,5 +1,5 @@
 import test_tabs { css }
-import server/scenarios { TestClient }
+import server/scenarios
 import ./helpers { entered, joined, open_a_round, sample_profile, signed_in, write_profile }
 import ./main { play }
 import ./rounds

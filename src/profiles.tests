@@ -1,6 +1,6 @@
 import test_tabs { css, open_tab }
-import server/scenarios { TestClient, anonymous }
-import ../share/habits { Habits, Level }
+import server/scenarios { anonymous }
+import ../share/habits { Habits }
 import ./helpers { join_by_form, joined, sample_profile, signed_in, write_profile }
 import ./main { play }
 

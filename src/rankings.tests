@@ -1,6 +1,6 @@
 import tasks
 import test_tabs { css }
-import server/scenarios { TestClient, anonymous, kill, start, wait }
+import server/scenarios { anonymous, kill, start, wait }
 import ./classmates
 import ./entries
 import ./helpers { Trio, classmate_id, close_round, joined, rank, ranked_names, rejoin, trio }

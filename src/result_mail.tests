@@ -1,4 +1,4 @@
-import server/scenarios { Checkpoint, TestClient, checkpoint, kill, start, wait }
+import server/scenarios { TestClient, checkpoint, kill, start, wait }
 import ./entries
 import ./helpers {
   Trio, close_round, end_pair, entered, id_of, joined, open_a_round, rank, signed_in, stable_trio,

@@ -1,5 +1,5 @@
 import test_tabs { css }
-import server/scenarios { TestClient, day, move_clock }
+import server/scenarios { day, move_clock }
 import ./helpers { due_in_march, joined, open_a_round, signed_in }
 import ./main { play }
 

@@ -1,7 +1,7 @@
 // Takes generated classes through two rounds, on the server and in a plain model of NOTES.md.
 import calls
 import random
-import server/scenarios { TestClient, kill, start, wait }
+import server/scenarios { TestClient, kill, start }
 import ../share/habits { Habits, Level }
 import ../share/ticks { Answers, Ticks, all_ticked }
 import ./backups
