@@ -4,8 +4,8 @@ import server/scenarios { TestClient, kill, start }
 import ./backups
 import ./entries
 import ./helpers {
-  Trio, close_round, coverage, end_pair, entered, open_a_round, open_with_backups, rank, rejoin,
-  result_at_closing, signed_in, standings, trio, turn_on,
+  Trio, close_round, coverage, end_pair, entered, excluding, id_of, open_a_round, open_with_backups,
+  rank, rejoin, result_at_closing, signed_in, standings, trio, turn_on,
 }
 import ./main { play }
 import ./rounds
@@ -140,5 +140,47 @@ test "two who were only unpaired together aren't former roommates" with scenario
     expect standings(ann) == ["bo: covered"] and standings(bo) == ["ann: covered"]
     expect labeled_cards(ann).is_empty() and labeled_cards(bo).is_empty()
     expect result_at_closing(officer, 2) == ["ann + bo"]
+  })
+}
+
+// In "Fall", Ann excluded Cy, and backups paired her with Bo until an officer ended that. All three
+// are now in "Spring", with their backups on.
+fn after_an_exclusion_and_an_ended_pair() -> Trio {
+  class = trio(cy: :middle)
+  class.ann.send(excluding(class.ann, "cy"))
+  turn_on([class.ann, class.bo])
+  expect result_at_closing(class.officer) == ["ann + bo", "cy alone"]
+  end_pair(class.officer, "ann")
+  open_with_backups(class.officer, "Spring", [class.ann, class.bo, class.cy])
+  class
+}
+
+test "a backup covers neither a former roommate nor someone who is still excluded"
+    with scenarios, test_tabs {
+  play(() => {
+    Trio { officer, ann, bo, cy, .. } = after_an_exclusion_and_an_ended_pair()
+    expect labeled_cards(ann) == ["bo"]
+    tab = ann.open_tab("/ranking?only=excluded")
+    expect tab.texts(css("article h3")) == ["cy"]
+      and tab.texts(css(".verdict .end")) == ["Excluded"]
+    expect coverage(ann) == "Your backup covers 0 classmates now."
+    expect coverage(bo) == "Your backup covers 1 classmate now."
+    expect coverage(cy) == "Your backup covers 2 classmates now."
+    expect result_at_closing(officer, 2) == ["ann alone", "bo + cy"]
+    expect counts(officer, 2) == (1, 1, 1, 0)
+  })
+}
+
+test "once an exclusion of someone who isn't in the round is undone, it can't be made again"
+    with scenarios {
+  play(() => {
+    Trio { officer, ann, .. } = after_an_exclusion_and_an_ended_pair()
+    close_round(officer, 2)
+    open_a_round(officer, "Summer", [ann])
+    excluding_cy = Server.backups.exclude(3, id_of(officer, "cy"))
+    expect ann.send(Server.backups.mine()).excluded_leavers.map(it => it.name) == ["cy"]
+    ann.send(Server.backups.undo_exclusion(3, id_of(officer, "cy")))
+    expect ann.send(excluding_cy) fails e
+      and e.message == "That classmate isn't in this round anymore."
   })
 }

@@ -1,10 +1,11 @@
 import calls
 import tasks
 import test_tabs { css, open_tab }
-import server/scenarios { TestClient, anonymous, checkpoint }
+import server/scenarios { TestClient, anonymous, becomes_true, checkpoint }
 import ./account
 import ./helpers {
-  accepts, choose, find_account, id_of, invite_by, invited, mailed_code, signed_in,
+  Trio, accepts, choose, find_account, id_of, invite_by, invited, joined, mailed_code, rank,
+  signed_in, trio,
 }
 import ./main { play }
 import ./people
@@ -36,6 +37,22 @@ test "an admin invites someone as an officer, demotes them, and disables them"
   })
 }
 
+test "a student who is disabled as she ranks is shown the form to sign in, and nothing private"
+    with scenarios, test_tabs {
+  play(() => {
+    Trio { officer, ann, .. } = trio()
+    rank(ann, ["bo"])
+    tab = ann.open_tab("/ranking")
+    private = ["Your #1", "Remove bo", "I'm bo.", "I'm cy."]
+    expect private.all(it => tab.is_visible(it))
+
+    officer.send(Server.people.set_disabled(id_of(officer, "ann"), true))
+    expect becomes_true(1m, () => tab.is_visible("Your session has ended."))
+    expect ["Email", "Password", "Sign in"].all(it => tab.is_visible(it))
+    expect not private.any(it => tab.is_visible(it))
+  })
+}
+
 test "staff can't give a role, or change their equals or an admin" with scenarios {
   play(() => {
     (ann, _) = (invited("ann", :officer), invited("bo", :officer))
@@ -44,6 +61,25 @@ test "staff can't give a role, or change their equals or an admin" with scenario
     for person in ann.send(Server.people.list()) {
       expect ann.send(Server.people.set_disabled(person.id, true)) fails e and e.kind is :forbidden
     }
+  })
+}
+
+test "an officer withdraws a student's invitation, but not an officer's, or an account"
+    with scenarios, test_tabs {
+  play(() => {
+    pia = invited("pia", :officer)
+    sams_link = invite_by(pia, "sam", :student)
+    olgas_link = invite_by(signed_in("admin"), "olga", :officer)
+    office = pia.open_tab("/people")
+    choose(office, "sam", "Withdraw invitation")
+    expect office.texts(css("tbody .name")) == ["Admin", "olga", "pia"]
+    expect not accepts(sams_link)
+    sam = joined("sam")
+
+    expect pia.send(Server.people.withdraw(id_of(pia, "olga"))) fails e and e.kind is :forbidden
+    expect accepts(olgas_link)
+    expect pia.send(Server.people.withdraw(id_of(pia, "sam"))) fails e and e.code == "in_use"
+    expect sam.send(Server.account.my_name()) == "sam"
   })
 }
 

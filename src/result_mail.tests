@@ -1,8 +1,10 @@
-import server/scenarios { TestClient, checkpoint, kill, start, wait }
+import server/scenarios {
+  Checkpoint, TestClient, checkpoint, kill, send_sigterm, start, start_build, wait,
+}
 import ./entries
 import ./helpers {
-  Trio, close_round, end_pair, entered, id_of, joined, open_a_round, rank, signed_in, stable_trio,
-  trio,
+  Trio, close_round, end_pair, entered, id_of, joined, open_a_round, post_join, rank,
+  result_at_closing, signed_in, stable_trio, trio, turn_on,
 }
 import ./main { play, usual_settings }
 import ./relay { Refusal, Relay }
@@ -26,6 +28,54 @@ test "everyone in the round is mailed once as it closes, paired or not" with sce
     expect bodies.all(body => body == bodies[0])
     ids = since.outgoing_calls("MAIL").map(sent => Text(sent.header("message-id")))
     expect Set.of(ids).size == 3 and ids.all(id => id.ends_with("@example.com>"))
+  })
+}
+
+// Bo is taken out. Backups pair Ann and Cy, and their pair is ended.
+fn cause_every_kind_of_mail(class: Trio) {
+  Trio { officer, ann, cy, .. } = class
+  officer.send(Server.roster.take_out(1, id_of(officer, "bo")))
+  turn_on([ann, cy])
+  expect result_at_closing(officer) == ["ann + cy"]
+  end_pair(officer, "ann")
+}
+
+// Each mail that a student has had, as its subject and then its body.
+fn mail_to(name: Str, since: Checkpoint) -> List<Text> {
+  sent = since.outgoing_calls("MAIL {name}@example.com")
+  sent.map(it => Text("{it.header("subject")}\n{it.body}")).sorted()
+}
+
+// Since then, the relay has taken the five mails of `cause_every_kind_of_mail`, and no others.
+fn check_every_kind_came(since: Checkpoint) {
+  link = "\n\nhttps://app.example\n"
+  for name in ["ann", "cy"] {
+    expect mail_to(name, since) == [
+      "Your roommate pairing has ended\nThe housing office has ended your pairing, and you may join another round. Sign in to see more:{link}",
+      "Your roommate result is ready\nThe housing office has closed your round. Sign in to see your result:{link}",
+    ]
+  }
+
+  expect mail_to("bo", since) == [
+    "You've been taken out of your roommate round\nThe housing office has taken you out of your round, and your ranking was deleted. You won't be paired unless you join again. Sign in to see more:{link}",
+  ]
+  expect since.outgoing_calls("MAIL").size == 5
+}
+
+test "with no sender's address nobody can sign up, and the office's mail waits for one"
+    with scenarios {
+  play(() => {
+    class = trio(cy: :middle)
+    start(["MAIL_FROM="])
+    since = checkpoint()
+    expect post_join("di", "di", none).contains("This site can't send email yet.")
+    cause_every_kind_of_mail(class)
+    wait(1h)
+    expect since.outgoing_calls("MAIL").is_empty()
+
+    start(["MAIL_FROM=app@example.com"])
+    wait(1m)
+    check_every_kind_came(since)
   })
 }
 
@@ -101,6 +151,24 @@ test "mail to an address that's always refused is still tried days later, and ho
   })
 }
 
+// Both builds have this code. slow/upgrade.py does the same from an earlier release.
+test "mail that's waiting at a deploy goes out once" with scenarios, Relay = relay.new_desk() {
+  play_with_relay(() => {
+    class = trio(cy: :middle)
+    relay.switch_to()
+    Relay.refuse_after(0, Refusal { step: :recipient, reply: "550 5.1.1 No such user" })
+    cause_every_kind_of_mail(class)
+    wait(1m)
+    expect Relay.refusal_count() >= 5
+
+    send_sigterm()
+    since = checkpoint()
+    start_build(1, ["SMTP={scenarios.mail_relay_address("smtp")}"])
+    wait(1h)
+    check_every_kind_came(since)
+  })
+}
+
 // Any reply that refuses, with or without a status such as 5.1.1 after its code.
 data Words { is_permanent: Bool, code: Digits, status: (Digit, Digits)? }
 
@@ -124,19 +192,15 @@ const telling_replies: List<Text> = [
   "554 5.7.1 Rejected",
 ]
 
-// Bo is taken out. Ann and Cy are paired, and their pair is ended. The relay refuses all that mail
-// for three periods, each of which ends in a crash, and then takes it.
+// The relay refuses all the mail for three periods, each of which ends in a crash, and then takes
+// it.
 fn check_every_kind_outlasts(refusal: Refusal, period_hours: Int) {
   play_with_relay(() => {
-    Trio { officer, ann, cy, .. } = trio()
+    class = trio()
     relay.switch_to()
     Relay.refuse_after(0, refusal)
     from = Clock.now()
-    officer.send(Server.roster.take_out(1, id_of(officer, "bo")))
-    rank(ann, ["cy"])
-    rank(cy, ["ann"])
-    close_round(officer)
-    end_pair(officer, "ann")
+    cause_every_kind_of_mail(class)
     for _ in 0..3 {
       wait(1h * period_hours, jumps: 6 * period_hours)
       kill()

@@ -1,8 +1,8 @@
 import test_tabs { css }
 import server/scenarios { becomes_true }
 import ./helpers {
-  Trio, close_round, entered, joined, open_a_round, rank, sample_profile, stable_trio,
-  write_profile,
+  Trio, close_round, edit_profile, entered, joined, open_a_round, rank, sample_profile, stable_trio,
+  trio, turn_on, write_profile,
 }
 import ./main { play }
 
@@ -23,6 +23,23 @@ test "a student meets their roommate as soon as the round closes" with scenarios
       == ["You: Bed by midnight. Them: Night owl.", "You: Weekend guests. Them: Rarely hosts."]
     expect cy.open_tab("/").is_visible("Your roommate is ann")
     expect joined("mal").send(Server.results.mine()) is none
+  })
+}
+
+test "roommates who gave the same answers are told so, and an empty subject isn't shown"
+    with scenarios, test_tabs {
+  play(() => {
+    Trio { officer, ann, bo, .. } = trio()
+    edit_profile(bo, profile => { profile.subject = "" })
+    turn_on([ann, bo])
+    close_round(officer)
+
+    hers = ann.open_tab("/")
+    expect hers.texts(css("#in-common small"))
+      == ["Sleep", "Tidiness", "Noise", "Guests", "Temperature", "Smoking"]
+    expect hers.is_visible("You gave all the same answers.")
+    expect not hers.has_text(css("main"), "Studying")
+    expect bo.open_tab("/").is_visible("Studying History")
   })
 }
 

@@ -1,5 +1,8 @@
 import server/scenarios { anonymous }
-import ./helpers { Trio, close_round, sample_profile, stable_trio }
+import ./helpers {
+  Trio, close_round, enter, joined_as, open_a_round, sample_profile, signed_in, stable_trio,
+  turn_on,
+}
 import ./main { play }
 
 test "officers, and nobody else, can download a closed round" with scenarios {
@@ -14,6 +17,24 @@ test "officers, and nobody else, can download a closed round" with scenarios {
       `"cy","cy@example.com","paired","ann","ann@example.com"`,
     ]
     expect ann.get(address).status() == 403 and anonymous().get(address).status() == 401
+  })
+}
+
+test "a name keeps its commas and quotes" with scenarios {
+  play(() => {
+    officer = signed_in("admin")
+    round = open_a_round(officer)
+    students = [joined_as(`Lee, Ann "Annie"`, "ann"), joined_as("Bo", "bo")]
+    for student in students { enter(student, "new", round) }
+    turn_on(students)
+    close_round(officer)
+    sheet = copy officer.get("/rounds/1/roommates.csv").body
+    expect sheet.starts_with("\u{feff}")
+    expect sheet.lines() == [
+      "Student,Email,Result,Roommate,Roommate's email",
+      `"Bo","bo@example.com","paired","Lee, Ann ""Annie""","ann@example.com"`,
+      `"Lee, Ann ""Annie""","ann@example.com","paired","Bo","bo@example.com"`,
+    ]
   })
 }
 
