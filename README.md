@@ -94,7 +94,7 @@ Each time a round closes, separate code (src/audit.stet) checks again that just 
 - That the data of two earlier releases opens, and that their ended pairs and closed rounds' exclusions count. slow/upgrade.py builds those releases, so `stet test` doesn't run it.
 - That closing gives away no more than the result, and that the calls which src/privacy.stet leaves out give away no ranking. Timing isn't tested. Whoever runs the server can read its files.
 - That the office's tables keep names whole and "End pair" in view, at five widths in Chromium.
-- Accounts, mail, the spreadsheet and every screen, along with races, lost replies and crashes. test/large_round.py takes 500 students through the built server, and times the longest texts that one can send. test/large_backups.py checks that 2,000 with backups close within five seconds, which takes about 0.1, and again once all their pairs have been ended. One of them then takes 1,999 exclusions into another round. It connects from 127.0.0.2 to 127.0.0.4 too, to stay within the limit on signing up.
+- Accounts, mail, the spreadsheet and every screen, along with races, lost replies and crashes. test/large_round.py takes 500 students through the built server, and times the longest texts that one can send. test/large_rounds_in_a_row.py checks that 2,000 with backups close within five seconds, which takes about 0.1, and again once all their pairs have been ended. One of them then takes 1,999 exclusions into another round. It connects from 127.0.0.2 to 127.0.0.4 too, to stay within the limit on signing up.
 
 ## Stet's parts
 The page uses the starter's look, data_table, sortable, dialog, menus, toasts, avatar and icons. Classmates are cards, and not a data table, because people read them as prose, though they use its pagination. The ranking sits beside them, and not in tabs, so that both are in view. A backup's ticks are plain checkboxes in a dialog, and not combobox's MultiSelect, so that all three answers to each habit are in view.

@@ -12,8 +12,7 @@ from pathlib import Path
 PROJECT = Path(__file__).resolve().parent.parent
 sys.dont_write_bytecode = True
 sys.path.insert(0, str(PROJECT / "test"))
-from large_backups import close, end_every_pair, open_with
-from large_round import fill_round, with_server
+from harness import close_round, end_every_pair, fill_round, open_round, with_server
 
 BEFORE_FORMER_ROOMMATES = "b1f9eab"
 BEFORE_CARRYING_EXCLUSIONS = "9f3391b"
@@ -42,11 +41,11 @@ def check_former_roommates(earlier, current, was_closed):
         officer, students, ids = fill_round(pool, 2)
         for student in students.values():
             student.call("backups/set_on", round=1, is_on=True)
-        end_every_pair(officer, ids, 1, close(officer, 1))
-        open_with(pool, officer, students, "Spring")
+        end_every_pair(officer, ids, 1, close_round(officer, 1))
+        open_round(pool, officer, students, "Spring", with_backups=True)
         assert students["student0"].call("backups/mine")["covered"] == 1
         if was_closed:
-            close(officer, 2)
+            close_round(officer, 2)
 
     def on_current(_pool):
         if was_closed:
@@ -57,7 +56,7 @@ def check_former_roommates(earlier, current, was_closed):
             assert student.call("backups/mine")["covered"] == 0
             [card] = student.call("classmates/browse", search="", page=1)["classmates"]
             assert card["is_former_roommate"]
-        assert close(officer, 2) == set()
+        assert close_round(officer, 2) == set()
         report = officer.call("rounds/one", number=2)["report"]
         assert (report["pairs"], report["unpaired"], report["temptations"]) == (0, 2, 0)
 
@@ -72,17 +71,17 @@ def check_exclusions(earlier, current, had_joined):
         nonlocal officer, students
         officer, students, ids = fill_round(pool, 2)
         students["student0"].call("backups/exclude", round=1, classmate=ids["student1"])
-        assert close(officer, 1) == set()
+        assert close_round(officer, 1) == set()
         if had_joined:
-            open_with(pool, officer, students, "Spring")
+            open_round(pool, officer, students, "Spring", with_backups=True)
 
     def on_current(pool):
         if not had_joined:
-            open_with(pool, officer, students, "Spring")
+            open_round(pool, officer, students, "Spring", with_backups=True)
         [card] = students["student0"].call("classmates/browse", search="", page=1)["classmates"]
         assert card["standing"] == ("covered" if had_joined else "excluded")
         assert students["student1"].call("backups/mine")["covered"] == 1
-        assert len(close(officer, 2)) == (1 if had_joined else 0)
+        assert len(close_round(officer, 2)) == (1 if had_joined else 0)
 
     upgrade(earlier, on_earlier, current, on_current)
 

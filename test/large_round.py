@@ -1,78 +1,15 @@
 #!/usr/bin/env python3
 """Takes a large class through a round on the built server, and checks what each student is told."""
-import http.client
-import itertools
-import json
-import os
 import random
-import re
-import subprocess
-import threading
-import time
+import sys
 import timeit
-from concurrent.futures import ThreadPoolExecutor
+
+sys.dont_write_bytecode = True
+from harness import HABITS, PROFILE, close_round, fill_round, with_server
 
 CLASS_SIZE = 500
 FRIENDSHIPS = 4000
-PASSWORD = "a-password"
-HABITS = ["sleep", "tidiness", "noise", "guests", "warmth", "smoking"]
-PROFILE = {"subject": "", "about": "Hello.", "habits": dict.fromkeys(HABITS, "middle")}
 LONGEST_TEXT = "é" * 990_000  # A request's body may be up to 2 MB.
-MAILBOX = threading.Lock()
-CLIENT_NUMBERS = itertools.count()
-CLIENTS_PER_ADDRESS = 550  # Only 600 can sign up at once from one address.
-
-
-class Client:
-    def __init__(self):
-        self.cookie = ""
-        batch = next(CLIENT_NUMBERS) // CLIENTS_PER_ADDRESS
-        self.source = (f"127.0.0.{1 + batch}", 0) if batch else None
-
-    def call(self, export, /, **arguments):
-        return self.post(export, arguments, 200)
-
-    def post(self, export, arguments, expected_status):
-        connection = http.client.HTTPConnection(
-            "127.0.0.1", os.environ["PORT"], timeout=60, source_address=self.source
-        )
-        headers = {"content-type": "application/json", "cookie": self.cookie}
-        sent = json.dumps(arguments, ensure_ascii=False).encode()
-        connection.request("POST", f"/_calls/{export}", sent, headers)
-        reply = connection.getresponse()
-        body = reply.read()
-        connection.close()
-        assert reply.status == expected_status, (export, reply.status, body)
-        self.cookie = reply.getheader("set-cookie", self.cookie).split(";")[0]
-        return json.loads(body)
-
-
-def wait_for_log(pattern, start=0):
-    deadline = time.monotonic() + 60
-    while time.monotonic() < deadline:
-        with open("server.log", "rb") as log:
-            log.seek(start)
-            if found := re.search(pattern, log.read().decode(errors="replace")):
-                return found
-        time.sleep(0.005)
-    raise TimeoutError(pattern)
-
-
-def ask_for_code(student, account):
-    """The cores' lines get mixed in the log, so only one student waits for a code at a time."""
-    with MAILBOX:
-        start = os.path.getsize("server.log")
-        student.call("account/join", **account)
-        return wait_for_log(r"mail: +(\w{4}-\w{4}-\w{4})\n", start)[1]
-
-
-def enter(name, join_code):
-    student = Client()
-    account = {"name": name, "email": f"{name}@example.com", "password": PASSWORD}
-    student.call("account/join", **account, code=ask_for_code(student, account))
-    student.call("profiles/save", change={"was": None, "now": PROFILE})
-    student.call("entries/join", number=1, code=join_code)
-    return student
 
 
 def make_rankings(names):
@@ -134,17 +71,6 @@ def check_ending_every_pair(officer, students, ids, roommates):
     assert officer.call("rounds/one", number=1) == summary
 
 
-def fill_round(pool, size):
-    officer = Client()
-    officer.call("account/sign_in", email="admin@example.com", password=PASSWORD)
-    officer.call("rounds/open", details={"title": "Fall", "due": "2999-01-01"})
-    join_code = officer.call("rounds/one", number=1)["join_code"]
-    names = [f"student{number}" for number in range(size)]
-    students = dict(zip(names, pool.map(lambda name: enter(name, join_code), names)))
-    ids = {row["name"]: row["id"] for row in officer.call("roster/students", number=1)}
-    return officer, students, ids
-
-
 def play_round(pool):
     officer, students, ids = fill_round(pool, CLASS_SIZE)
     names = list(students)
@@ -157,10 +83,9 @@ def play_round(pool):
     list(pool.map(rank, names))
     check_long_texts(students[names[0]])
     check_marks(pool, students, rankings)
-    started = time.monotonic()
-    officer.call("closing/close", number=1, seen=officer.call("rounds/one", number=1)["turnout"])
+    close_round(officer, 1)
     report = officer.call("rounds/one", number=1)["report"]
-    print(f"closed in {time.monotonic() - started:.2f} s: {report}")
+    print(report)
 
     results = {name: student.call("results/mine") for name, student in students.items()}
     roommates = {name: result.get("roommate", {}).get("name") for name, result in results.items()}
@@ -172,20 +97,4 @@ def play_round(pool):
     check_ending_every_pair(officer, students, ids, roommates)
 
 
-def with_server(play):
-    settings = {"SMTP": "log", "ADMIN_EMAIL": "admin@example.com", "ADMIN_PASSWORD": PASSWORD}
-    with open("server.log", "w") as log:
-        server = subprocess.Popen(
-            [os.environ["PROGRAM"]], env=os.environ | settings, stdout=log, stderr=log
-        )
-    try:
-        wait_for_log("ready")
-        with ThreadPoolExecutor(8) as pool:
-            play(pool)
-    finally:
-        server.kill()
-        server.wait()
-
-
-if __name__ == "__main__":
-    with_server(play_round)
+with_server(play_round)
