@@ -1,12 +1,16 @@
 #!/usr/bin/env python3
-"""Builds two earlier releases, and opens what each saved with this one.
+"""Builds three earlier releases, and opens what each saved with this one.
 
 After `stet build`, run it from an empty folder, with a free PORT and the built program in PROGRAM.
 """
+import email
 import os
+import socketserver
 import subprocess
 import sys
 import tempfile
+import threading
+import time
 from pathlib import Path
 
 PROJECT = Path(__file__).resolve().parent.parent
@@ -16,6 +20,7 @@ from harness import close_round, end_every_pair, fill_round, open_round, with_se
 
 BEFORE_FORMER_ROOMMATES = "b1f9eab"
 BEFORE_CARRYING_EXCLUSIONS = "9f3391b"
+BEFORE_ONE_MAIL_SENDER = "d778604"
 
 
 def build_earlier(commit, folder):
@@ -86,6 +91,80 @@ def check_exclusions(earlier, current, had_joined):
     upgrade(earlier, on_earlier, current, on_current)
 
 
+class Relay(socketserver.StreamRequestHandler):
+    """Refuses every recipient while `is_refusing`, and otherwise keeps each mail's subject."""
+
+    is_refusing, refusals, taken = True, [], []
+
+    def reply(self, line):
+        self.wfile.write(f"{line}\r\n".encode())
+
+    def handle(self):
+        self.reply("220 Hello")
+        for line in self.rfile:
+            if line.startswith(b"RCPT TO:<"):
+                name = line.decode().split("<")[1].split("@")[0]
+                if Relay.is_refusing:
+                    Relay.refusals.append(name)
+                    self.reply("550 5.1.1 No such user")
+                    continue
+            elif line == b"DATA\r\n":
+                self.reply("354 Go on")
+                message = email.message_from_bytes(b"".join(iter(self.rfile.readline, b".\r\n")))
+                Relay.taken.append((name, message["subject"]))
+            self.reply("250 OK")
+
+
+def wait_until(is_done):
+    deadline = time.monotonic() + 120
+    while not is_done():
+        assert time.monotonic() < deadline
+        time.sleep(0.1)
+
+
+def check_waiting_mail(earlier, current):
+    """The relay refuses every kind of mail from the earlier release, and takes it from this one."""
+    officer = ids = None
+
+    def sign_everyone_up(pool):
+        nonlocal officer, ids
+        officer, students, ids = fill_round(pool, 3)
+        for student in students.values():
+            student.call("backups/set_on", round=1, is_on=True)
+
+    def on_earlier(_pool):
+        officer.call("roster/take_out", number=1, student=ids["student1"])
+        end_every_pair(officer, ids, 1, close_round(officer, 1))
+        wait_until(lambda: len(Relay.refusals) >= 5)
+
+    def on_current(_pool):
+        wait_until(lambda: len(Relay.taken) >= 5)
+        time.sleep(5)  # so that a sixth would be seen
+
+    relay = socketserver.ThreadingTCPServer(("127.0.0.1", 0), Relay)
+    threading.Thread(target=relay.serve_forever, daemon=True).start()
+    mail_settings = {
+        "SMTP": f"127.0.0.1:{relay.server_address[1]}",
+        "MAIL_FROM": "app@example.com",
+        "SITE_URL": f"http://127.0.0.1:{os.environ['PORT']}",
+    }
+    with tempfile.TemporaryDirectory() as data:
+        os.environ.update(PROGRAM=earlier, DATA=data)
+        with_server(sign_everyone_up)  # This reads their codes from the log.
+        with_server(on_earlier, mail_settings)
+        Relay.is_refusing = False
+        os.environ.update(PROGRAM=current)
+        with_server(on_current, mail_settings)
+
+    assert sorted(Relay.taken) == [
+        ("student0", "Your roommate pairing has ended"),
+        ("student0", "Your roommate result is ready"),
+        ("student1", "You've been taken out of your roommate round"),
+        ("student2", "Your roommate pairing has ended"),
+        ("student2", "Your roommate result is ready"),
+    ]
+
+
 current = os.environ["PROGRAM"]
 for commit, check in [
     (BEFORE_FORMER_ROOMMATES, check_former_roommates),
@@ -95,4 +174,6 @@ for commit, check in [
         earlier = build_earlier(commit, checkout)
         check(earlier, current, False)
         check(earlier, current, True)
-print("The earlier releases' data opens, and their ended pairs and exclusions count.")
+with tempfile.TemporaryDirectory() as checkout:
+    check_waiting_mail(build_earlier(BEFORE_ONE_MAIL_SENDER, checkout), current)
+print("The earlier releases' data opens, with their ended pairs, exclusions and waiting mail.")

@@ -63,8 +63,8 @@ def ask_for_code(student, account):
         return wait_for_log(r"mail: +(\w{4}-\w{4}-\w{4})\n", start)[1]
 
 
-def with_server(play):
-    settings = {"SMTP": "log", "ADMIN_EMAIL": "admin@example.com", "ADMIN_PASSWORD": PASSWORD}
+def with_server(play, mail_settings={"SMTP": "log"}):
+    settings = {"ADMIN_EMAIL": "admin@example.com", "ADMIN_PASSWORD": PASSWORD} | mail_settings
     with open("server.log", "w") as log:
         server = subprocess.Popen(
             [os.environ["PROGRAM"]], env=os.environ | settings, stdout=log, stderr=log
