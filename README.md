@@ -83,7 +83,7 @@ Each time a round closes, separate code (src/audit.stet) checks again that just 
 - That a profile and a backup's ticks are saved as they were entered.
 - That every classmate gets a card, and that cards and rankings have the right names.
 - That taking a student out leaves everyone else in the round.
-- That each mail is sent. For results, ended pairs and being taken out, src/result_mail.tests has a relay refuse it in any words and at any step, through restarts.
+- That each mail is sent. For results, ended pairs and being taken out, src/student_mail.tests has a relay refuse it in any words and at any step, through restarts.
 - That an unpaired student does get their notice, and the home page's count of marks.
 - The order in which the greedy pairing and the second step take pairs.
 - That a habit with no tick is refused, and that closing is refused if the number of backups has changed.

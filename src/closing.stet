@@ -3,7 +3,7 @@ import calls { Seen }
 import server/backend { Staff, Tx }
 import ./access
 import ./pairing/roommates
-import ./result_mail
+import ./student_mail
 import ./rounds { Turnout }
 import ./stability
 import ./state { Outcome, Placement, Round, State }
@@ -55,7 +55,10 @@ export mutation close(staff: Staff, edit db: State, edit tx: Tx, number: Int, se
   }
 
   db.rounds.put(number, Round { ..round, outcome })
-  result_mail.queue(edit tx, students.map(id => access.student_for_office(db, staff, id).email))
+  student_mail.queue_results(
+    edit tx,
+    students.map(id => access.student_for_office(db, staff, id).email),
+  )
 }
 
 pub fn closable(db: State, staff: Staff, number: Int, seen: Seen<Turnout>) -> Round {

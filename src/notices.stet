@@ -1,7 +1,7 @@
 // How a student is told that they've been left without a roommate.
 import server/backend { Staff, Tx, User }
 import ./access
-import ./result_mail
+import ./student_mail
 import ./results
 import ./state { Notice, State }
 
@@ -12,7 +12,7 @@ pub type MyNotice = unpaired(Text) | pair_ended(Text) | taken_out(Text)
 pub fn give(edit db: State, edit tx: Tx, staff: Staff, student: Text, notice: Notice) {
   db.notices.put(student, notice)
   address = access.student_for_office(db, staff, student).email
-  result_mail.queue_notice(edit tx, address, notice.reason)
+  student_mail.queue_notice(edit tx, address, notice.reason)
 }
 
 export query mine(user: User, db: State) -> MyNotice? {

@@ -13,7 +13,7 @@ import ./people
 import ./profiles
 import ./rankings
 import ./reset
-import ./result_mail
+import ./student_mail
 import ./results
 import ./roster
 import ./rounds
@@ -47,8 +47,7 @@ pub fn add(edit router: backend.Router) {
   backend.add_sign_out(edit router, database)
   router.background(() => account_mail.send_codes(database))
   router.background(() => account_mail.send_links(database))
-  router.background(() => result_mail.send_queued())
-  router.background(() => result_mail.send_notices())
+  student_mail.add_senders(edit router)
 }
 
 // Says who sent each request.

@@ -298,3 +298,7 @@ test "a relay that turns the server away isn't asked once for every mail"
     expect Relay.count("bo", taken_out_words) == backlog
   })
 }
+
+test "the queues keep the names that earlier releases saved their mail under" {
+  expect ResultMails.name == "result_notices" and NoticeMails.name == "office_notices"
+}
