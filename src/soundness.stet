@@ -4,6 +4,19 @@
 // One student's bad row could otherwise keep a round from ever closing.
 part of state
 
+// Some of these facts are kept only if others held too.
+spec fn rows_stay_sound(before: State, after: State) -> Bool {
+  had_sound_rounds = before.has_one_open_round_at_most() and before.entries_are_whole()
+  had_sound_pairs = had_sound_rounds and before.pairs_are_whole() and before.pairs_nobody_twice()
+  (if before.has_one_open_round_at_most() { after.has_one_open_round_at_most() })
+    and (if before.entries_are_whole() { after.entries_are_whole() })
+    and (if before.rankings_are_well_formed() { after.rankings_are_well_formed() })
+    and (if before.ranks_nobody_excluded() { after.ranks_nobody_excluded() })
+    and (if before.pairs_are_whole() { after.pairs_are_whole() })
+    and (if had_sound_rounds and before.pairs_nobody_twice() { after.pairs_nobody_twice() })
+    and (if had_sound_pairs and before.notices_are_current() { after.notices_are_current() })
+}
+
 spec fn State.has_one_open_round_at_most(self) -> Bool {
   every number: Int {
     if @rounds.row(number) is some(round) {
@@ -40,24 +53,6 @@ spec fn State.ranks_nobody_excluded(self) -> Bool {
 
 pub spec fn Ranking.has_nobody_excluded(self) -> Bool {
   every id in @best_first { not @backup.excluded.has(id) }
-}
-
-// A student excludes just those whom their latest closed round ended with, and has chosen nothing
-// else yet.
-pub spec fn starts_with_last_exclusions(
-  before: State,
-  joined: stability.Class,
-  student: Text,
-) -> Bool {
-  joined.ranking_of(student).is_empty()
-    and not joined.backup_of(student).is_on
-    and joined.backup_of(student).ticks == all_ticked
-    and every other: Text {
-      joined.has_excluded(student, other) == any closed: Int {
-        results.is_latest(before, student, closed)
-          and stability.class_of(before, closed).has_excluded(student, other)
-      }
-    }
 }
 
 // Each result is from a closed round, and two roommates agree on whether their pair has ended.

@@ -1,11 +1,12 @@
-// What the server saves, and the rules that it follows. Rows are held in memory, and each change is
-// synced to a log on disk before the reply is sent.
+// What the server saves. Rows are held in memory, and each change is synced to a log on disk before
+// the reply is sent. `State.rules`, at the end, says what every change has to pass.
+part rules
 part soundness
 
 import time
 import server/members
 import server/private_rows { Private }
-import server/saved_state
+import server/saved_state { Tx }
 import server/store
 import ../share/habits { Habits }
 import ../share/ticks { Ticks, all_ticked }
@@ -235,173 +236,39 @@ pub State is saved_state.Stored {
   staff_role = Role.officer.rank()  // The lowest rank for an export that takes `Staff`.
 
   // This runs after every change, whichever mutation, job or sign-up made it. If a rule is broken,
-  // nothing is saved. Those with a `proved require` are also proved for every change.
-  fn rules(before: State, after: State, edit tx: saved_state.Tx) {
-    // A new table won't compile until it's listed here. Give it a rule, or write `name: _`.
-    State { names, students, rounds, notices, entries, rankings, placements } = after
-    is_officer = tx.role >= Role.officer.rank()
+  // nothing is saved. The rules themselves are in rules.stet, soundness.stet and audit.stet.
+  fn rules(before: State, after: State, edit tx: Tx) {
+    // A new table won't compile until it's listed here. Give it a rule too.
+    State { names: _, students: _, rounds, notices: _, entries: _, rankings: _, placements: _ } =
+      after
 
-    only_own_name = names.all_changes(before.names, (member_id, _, _) => member_id == tx.user_id)
-    tx.guard_rule("only staff can set someone else's name", only_own_name or is_officer)
+    // These are only checked.
+    names_are_set_by_owner_or_staff(before, after, edit tx)
+    only_newest_round_is_open(before, after, edit tx)
 
-    only_own_profile = students.all_changes(before.students, (id, _, _) => id == tx.user_id)
-    kept_profiles = tx.keeps_rule("a student writes only their own profile", only_own_profile)
-    proved require kept_profiles
-
-    only_officers = rounds.all_changes(before.rounds, (_, _, _) => is_officer)
-    kept_officers = tx.keeps_rule("only an officer opens, edits or closes a round", only_officers)
-    proved require kept_officers
-
-    stays_closed = rounds.all_old_rows(before.rounds, round => round.outcome is none)
-    kept_closed = tx.keeps_rule("a closed round never changes", stays_closed)
-    proved require kept_closed
-
-    one_at_a_time = rounds.all_changes(before.rounds, (number, _, _) => {
-      number == rounds.size() and not after.is_open(number - 1)
-    })
-
-    tx.guard_rule("only the newest round can be open", one_at_a_time)
-
-    own_entry = entries.all_changes(before.entries, ((_, student), _, entry) => {
-      student == tx.user_id or (is_officer and entry is none)
-    })
-
-    kept_entries =
-      tx.keeps_rule("students enter themselves, and an officer can only take them out", own_entry)
-    proved require kept_entries
-
-    // `tx.role` is from when the request came in, so this reads the account too.
-    is_barred = is_officer
-      or (tx.members.get(tx.user_id) is some(member)
-        and (member.disabled or member.role >= Role.officer.rank()))
-    only_students =
-      entries.all_changes(before.entries, (_, _, entry) => entry is none or not is_barred)
-    kept_out = tx.keeps_rule("an officer or a disabled student can't join a round", only_students)
-    proved require kept_out
-
-    own_ranking = rankings.all_changes(before.rankings, (key, _, ranking) => match ranking {
-      some(saved) => key.1 == tx.user_id and saved.owner == tx.user_id and entries.has(key)
-      none => not entries.has(key)
-    })
-
-    kept_rankings =
-      tx.keeps_rule("while a student is in a round, only they change their ranking", own_ranking)
-    proved require kept_rankings
-
-    goes_too = entries.all_changes(
-      before.entries,
-      (key, _, entry) => entry is not none or not rankings.has(key),
-    )
-    kept_none = tx.keeps_rule("a student who leaves or is taken out loses their ranking", goes_too)
-    proved require kept_none
-
-    while_open = entries.all_changes(before.entries, ((number, _), _, _) => after.is_open(number))
-      and rankings.all_changes(before.rankings, ((number, _), _, _) => after.is_open(number))
-    kept_frozen = tx.keeps_rule("a closed round's students and rankings never change", while_open)
-    proved require kept_frozen
-
-    only_at_closing = placements.all_changes(before.placements, ((number, _), earlier, later) => {
-      (before.is_open(number) and not after.is_open(number))
-        or (earlier is some(kept) and later == Placement { ..kept, is_ended: true })
-    })
-
-    kept_results = tx.keeps_rule(
-      "a result is written as its round closes, and can then only be ended",
-      only_at_closing,
-    )
-    proved require kept_results
-
-    ends_for_both = placements.all_changes(before.placements, ((number, student), _, later) => {
-      later?.is_ended != true
-        or (is_officer
-          and later?.roommate is some(other)
-          and placements.get((number, other)) == Placement { roommate: student, is_ended: true })
-    })
-
-    kept_pairs = tx.keeps_rule("only an officer ends a pair, and for both of them", ends_for_both)
-    proved require kept_pairs
-
-    until_joining = notices.all_changes(before.notices, (student, _, notice) => {
-      has_joined = student == tx.user_id and entries.size() > before.entries.size()
-      if notice is none { has_joined } else { is_officer }
-    })
-      and entries.all_changes(before.entries, ((_, student), _, entry) => {
-        entry is none or not notices.has(student)
-      })
-
-    kept_notices =
-      tx.keeps_rule("a notice is from an officer, and lasts until its student joins", until_joining)
-    proved require kept_notices
+    // These are checked, and proved too.
+    profiles_are_written_by_owner(before, after, edit tx)
+    rounds_are_run_by_officers(before, after, edit tx)
+    closed_rounds_never_change(before, after, edit tx)
+    students_enter_themselves(before, after, edit tx)
+    only_students_join(before, after, edit tx)
+    rankings_are_changed_by_owner(before, after, edit tx)
+    rankings_go_with_entries(before, after, edit tx)
+    closed_classes_never_change(before, after, edit tx)
+    results_are_only_ended(before, after, edit tx)
+    pairs_end_for_both(before, after, edit tx)
+    notices_last_until_joining(before, after, edit tx)
 
     // These are only proved, and never run. Only tests can skip a proof.
     if not tx.skips_proof {
-      proved require if before.has_one_open_round_at_most() { after.has_one_open_round_at_most() }
-      proved require if before.entries_are_whole() { after.entries_are_whole() }
-      proved require if before.rankings_are_well_formed() { after.rankings_are_well_formed() }
-      proved require if before.ranks_nobody_excluded() { after.ranks_nobody_excluded() }
-      proved require if before.pairs_are_whole() { after.pairs_are_whole() }
-      proved require if before.has_one_open_round_at_most()
-          and before.entries_are_whole()
-          and before.pairs_nobody_twice() {
-        after.pairs_nobody_twice()
-      }
-
-      proved require if before.has_one_open_round_at_most()
-          and before.entries_are_whole()
-          and before.pairs_are_whole()
-          and before.pairs_nobody_twice()
-          and before.notices_are_current() {
-        after.notices_are_current()
-      }
-
-      // Whatever puts a student in a round has to bring their exclusions along.
-      proved require every key: (Int, Text) {
-        if before.entries.row(key) is none and entries.row(key) is not none {
-          starts_with_last_exclusions(before, stability.class_of(after, key.0), key.1)
-        }
-      }
-
-      // Whatever closes a round has to publish a right result.
-      proved require every number: Int {
-        if before.rounds.row(number)?.outcome is none
-            and rounds.row(number)?.outcome is some(outcome) {
-          stability.class_of(after, number).is_right_result(placements, outcome.temptations)
-        }
-      }
+      proved require rows_stay_sound(before, after)
+      proved require joiners_bring_exclusions(before, after)
+      proved require closing_publishes_right_result(before, after)
     }
 
+    // As a round closes, separate code checks its result again.
     if before.open_round() is some(number) and rounds.get(number)?.outcome is some(outcome) {
-      after.audit_result(number, outcome, edit tx)
+      audit.check_result(after, number, outcome, edit tx)
     }
   }
-}
-
-fn State.audit_result(self, number: Int, outcome: Outcome, edit tx: saved_state.Tx) {
-  var cases = Map<Text, audit.Case>()
-  for row in @placements.all().under(number) {
-    (_, student) = row.key()
-    Ranking { best_first, backup, .. } = @read_ranking(number, student)
-    cases[student] = audit.Case {
-      best_first,
-      backup,
-      former_roommates: @former_roommates(number, student),
-      habits: @students.get(student)?.profile.habits
-        else panic("everyone in a round has a profile"),
-      roommate: row.value().roommate,
-    }
-  }
-
-  tx.guard_rule("every student has a roommate or is unpaired", cases.keys() == @students_in(number))
-  tx.guard_rule(
-    "roommates have each other, and listed each other",
-    audit.roommates_are_mutual(cases),
-  )
-  tx.guard_rule(
-    "the count of temptations is right",
-    audit.count_temptations(cases) == outcome.temptations,
-  )
-  tx.guard_rule(
-    "the count of pairs from backups is right",
-    audit.count_backup_pairs(cases) == outcome.backup_pairs,
-  )
 }
