@@ -8,15 +8,16 @@ import ./stability { class_of }
 import ./state { Backup, Ranking, State }
 
 // Someone who has left the round, or hasn't joined it, has no card. So they're shown by name.
-pub data Leaver { key id: Text, name: Text }
+pub data Absentee { key id: Text, name: Text }
 
-// `covered` is how many classmates it covers now.
+// `covered` is how many classmates it covers now. `excluded_leavers` also has those who never
+// joined, and keeps its name because that's part of the reply.
 pub data MyBackup {
   round: Int,
   is_on: Bool,
   ticks: Ticks,
   covered: Size,
-  excluded_leavers: List<Leaver>,
+  excluded_leavers: List<Absentee>,
 }
 
 // The backup that a round's result is proved against.
@@ -34,13 +35,13 @@ pub spec fn differ_only_at(classmate: Text, earlier: Backup, later: Backup) -> B
 export query mine(user: User, db: State) -> MyBackup {
   viewer = access.viewer(db, user)
   ranking = access.own_ranking(db, viewer)
-  leavers = ranking.backup.excluded.keys().filter(id => not db.entries.has((viewer.round, id)))
+  absent = ranking.backup.excluded.keys().filter(id => not db.entries.has((viewer.round, id)))
   MyBackup {
     round: viewer.round,
     is_on: ranking.backup.is_on,
     ticks: ranking.backup.ticks,
     covered: covered(db, viewer, ranking).size,
-    excluded_leavers: leavers.map(id => Leaver { id, name: account.name_of(db, id) }),
+    excluded_leavers: absent.map(id => Absentee { id, name: account.name_of(db, id) }),
   }
 }
 

@@ -10,8 +10,8 @@ import ./helpers {
 import ./main { play }
 import ./rankings
 
-// Ann has listed Bo, who never smokes.
-fn with_bo_listed() -> Trio {
+// Ann has ranked Bo, who never smokes.
+fn with_bo_ranked() -> Trio {
   class = trio()
   set_smoking(class.bo, :low)
   rank(class.ann, ["bo"])
@@ -33,7 +33,7 @@ const one_mark = "1 classmate on your ranking has changed their habits."
 test "a mark compares with when each student added the classmate, and sends no mail"
     with scenarios, test_tabs {
   play(() => {
-    Trio { ann, bo, cy, .. } = with_bo_listed()
+    Trio { ann, bo, cy, .. } = with_bo_ranked()
     since = checkpoint()
     set_smoking(bo, :high)
     rank(cy, ["bo"])
@@ -50,7 +50,7 @@ test "a mark compares with when each student added the classmate, and sends no m
 test "each habit that differs is shown, each classmate counts once, and nothing else counts"
     with scenarios, test_tabs {
   play(() => {
-    Trio { ann, bo, cy, .. } = with_bo_listed()
+    Trio { ann, bo, cy, .. } = with_bo_ranked()
     rank(ann, ["cy"])
     edit_profile(cy, profile => { (profile.subject, profile.about) = ("Law", "I sing.") })
     set_smoking(ann, :high)
@@ -88,7 +88,7 @@ test "someone who has left shows only that, until they rejoin" with scenarios, t
 test "a mark outlasts a move, a second add and a restart, but not a removal"
     with scenarios, test_tabs {
   play(() => {
-    Trio { ann, bo, .. } = with_bo_listed()
+    Trio { ann, bo, .. } = with_bo_ranked()
     set_smoking(bo, :high)
     rank(ann, ["cy", "bo"])
     ann.send(Server.rankings.move(1, classmate_id(ann, "bo"), none))
@@ -108,7 +108,7 @@ test "a mark outlasts a move, a second add and a restart, but not a removal"
 test "keeping clears a mark, and later changes are compared with what was kept"
     with scenarios, test_tabs {
   play(() => {
-    Trio { ann, bo, .. } = with_bo_listed()
+    Trio { ann, bo, .. } = with_bo_ranked()
     set_smoking(bo, :middle)
     ann.open_tab("/ranking").click("Keep bo")
     expect shown_to(ann).is_empty()
@@ -120,7 +120,7 @@ test "keeping clears a mark, and later changes are compared with what was kept"
 test "a change just before Keep arrives stays marked, and doesn't affect the pairing"
     with scenarios, test_tabs {
   play(() => {
-    Trio { officer, ann, bo, .. } = with_bo_listed()
+    Trio { officer, ann, bo, .. } = with_bo_ranked()
     rank(bo, ["ann"])
     set_smoking(bo, :middle)
     tab = ann.open_tab("/ranking")
@@ -138,7 +138,7 @@ test "a change just before Keep arrives stays marked, and doesn't affect the pai
 
 test "keeping on one device doesn't bring back someone who is removed on another" with scenarios {
   play(() => {
-    Trio { ann, bo, .. } = with_bo_listed()
+    Trio { ann, bo, .. } = with_bo_ranked()
     set_smoking(bo, :high)
     keep = keeping(ann)
     racing = [ann.new_call(keep), ann.new_call(Server.rankings.remove(1, classmate_id(ann, "bo")))]

@@ -216,7 +216,7 @@ fn OfficerQuery.ask(self, staff: Staff, db: State) -> OfficerAnswer {
   }
 }
 
-pub fn officers_see_only_lengths(
+pub fn officers_queries_hide_rankings(
   db: State,
   twin: State,
   staff: Staff,

@@ -25,8 +25,8 @@ spec fn saved(db: State, round: Int, student: Text) -> List<Text> {
 }
 
 export query mine(user: User, db: State) -> MyRanking {
-  // A student is shown all of their saved ranking, so they can't be paired with anyone who isn't on
-  // their screen.
+  // A student is sent all of their saved ranking. So unless their backup is on, they can't be
+  // paired with anyone who isn't on it.
   claim if succeeds {
     result.classmates.map(classmate => classmate.id) == saved(db, result.round, user.id)
   }

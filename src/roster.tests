@@ -30,7 +30,7 @@ test "an officer sees who has ranked, reads a profile, and takes someone out"
     expect tab.texts(css(".stats dd")) == ["2", "2", "0", "0"]
       and ranked_names(ann) == ["cy (left)", "bo"]
 
-    // If Ann's count went down, the officer would learn that she had listed Cy.
+    // If Ann's count went down, the officer would learn that she had ranked Cy.
     expect tab.texts(css("tbody tr > :nth-child(3)")) == ["2", "1"]
   })
 }

@@ -34,7 +34,7 @@ spec fn State.entries_are_whole(self) -> Bool {
   }
 }
 
-// Nobody lists themselves, or anyone twice.
+// Nobody ranks themselves, or anyone twice.
 spec fn State.rankings_are_well_formed(self) -> Bool {
   every key: (Int, Text) {
     ranking = stability.class_of(self, key.0).ranking_of(key.1)

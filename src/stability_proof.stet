@@ -15,9 +15,9 @@ pub spec fn Class.has_roll(self, ids: [Text]) -> Bool {
 spec fn Class.is_numbered_as(self, ids: [Text], wishes: Preferences) -> Bool {
   @has_roll(ids) and wishes.size() == ids.size and every student in 0..ids.size {
     every one in 0..ids.size {
-      wishes.has_listed(student, one) == @ranking_of(ids[student]).has(ids[one])
+      wishes.has_ranked(student, one) == @ranking_of(ids[student]).has(ids[one])
         and every other in 0..ids.size {
-          if wishes.has_listed(student, one) and wishes.has_listed(student, other) {
+          if wishes.has_ranked(student, one) and wishes.has_ranked(student, other) {
             (wishes.rank(student, one) < wishes.rank(student, other))
               == would_rather(@ranking_of(ids[student]), ids[one], ids[other])
           }
@@ -250,7 +250,7 @@ proof fn numbering_keeps_order(
 
   prove every student in 0..ids.size {
     every one in 0..ids.size {
-      wishes.has_listed(student, one) == class.ranking_of(ids[student]).has(ids[one])
+      wishes.has_ranked(student, one) == class.ranking_of(ids[student]).has(ids[one])
     }
   } by {
     same_place(ids, rankings, wishes, student, one)
@@ -259,7 +259,7 @@ proof fn numbering_keeps_order(
   prove every student in 0..ids.size {
     every one in 0..ids.size {
       every other in 0..ids.size {
-        if wishes.has_listed(student, one) and wishes.has_listed(student, other) {
+        if wishes.has_ranked(student, one) and wishes.has_ranked(student, other) {
           (wishes.rank(student, one) < wishes.rank(student, other))
             == would_rather(class.ranking_of(ids[student]), ids[one], ids[other])
         }

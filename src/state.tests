@@ -21,8 +21,8 @@ fn set_ranking(edit current: State, number: Int, student: Str, best_first: List<
   current.rankings.put((number, student), Private(student, Ranking { best_first }))
 }
 
-// Round 1 has closed, with only Ann in it. Round 2 is open, and there Ann has listed Bo and Cy, and
-// Bo has listed Ann.
+// Round 1 has closed, with only Ann in it. Round 2 is open, and there Ann has ranked Bo and Cy, and
+// Bo has ranked Ann.
 fn sample_state() -> State {
   var sample = State {}
   sample.rounds.put(1, sample_round(is_closed: true))

@@ -57,7 +57,7 @@ def check_most_exclusions(pool, officer, students, ids):
     open_round(pool, officer, {"student0": loner}, "Winter", with_backups=True)
     absent = loner.call("backups/mine")["excluded_leavers"]
     assert time.monotonic() - started < 5
-    assert sorted(leaver["id"] for leaver in absent) == sorted(others)
+    assert sorted(absentee["id"] for absentee in absent) == sorted(others)
 
 
 def play_rounds(pool):

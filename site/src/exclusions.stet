@@ -21,15 +21,16 @@ pub view UndoExclusionButton(round: Int, id: Text, name: Str) {
   </button>
 }
 
-pub view ExcludedLeavers(backup: MyBackup) {
+// Those who are excluded and have no card, since they've left the round or never joined it.
+pub view ExcludedAbsentees(backup: MyBackup) {
   <ul class="list leavers">
-    for leaver in backup.excluded_leavers {
+    for absentee in backup.excluded_leavers {
       <li>
         <div>
-          <span class="name">{leaver.name}</span>
+          <span class="name">{absentee.name}</span>
           <small>"Isn't in this round, and stays excluded if they join"</small>
         </div>
-        <UndoExclusionButton round={backup.round} id={leaver.id} name={leaver.name}/>
+        <UndoExclusionButton round={backup.round} id={absentee.id} name={absentee.name}/>
       </li>
     }
   </ul>

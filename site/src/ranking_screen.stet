@@ -7,7 +7,7 @@ import ../../src/classmates { Classmate, Standing }
 import ../../src/rankings { MyRanking }
 import ./backup_card { BackupCard }
 import ./due_date { DueDate }
-import ./exclusions { ExcludeButton, ExcludedLeavers, UndoExclusionButton }
+import ./exclusions { ExcludeButton, ExcludedAbsentees, UndoExclusionButton }
 import ./layout { Shell }
 import ./profile_card { ProfileSummary }
 import ./ranking_list { RankingList }
@@ -62,7 +62,7 @@ view RankingScreen(
           <p class="muted end" role="status">{@found.total.with_noun("classmate", "classmates")}</p>
         </div>
         if @only == Standing.excluded.name and not @backup.excluded_leavers.is_empty() {
-          <ExcludedLeavers backup={@backup}/>
+          <ExcludedAbsentees backup={@backup}/>
         } else if @found.total == 0 {
           <p class="empty">
             if @search.is_empty() and @same.is_empty() and @only.is_empty() {

@@ -20,6 +20,7 @@ fn Applicant.habits_shared_with(self, other: Applicant) -> Int {
   Habit.all.count(habit => @habits.level(habit) == other.habits.level(habit))
 }
 
+// `one` has ranked `other`, or has a backup that covers them.
 pub spec fn has_listed(
   wishes: Preferences,
   applicants: [Applicant],
@@ -28,7 +29,7 @@ pub spec fn has_listed(
 ) -> Bool {
   require applicants.size == wishes.size() and one < wishes.size() and other < wishes.size()
 
-  wishes.has_listed(one, other) or applicants[one].accepts(applicants[other])
+  wishes.has_ranked(one, other) or applicants[one].accepts(applicants[other])
 }
 
 // Everyone has one roommate or is unpaired, and roommates have both listed each other.

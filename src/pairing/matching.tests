@@ -8,7 +8,7 @@ test "a stable pairing is chosen, even where the greedy one differs" {
 }
 
 test "without a stable pairing, the keenest pair goes first" {
-  // Students 0, 1 and 2 chase each other, and 0 has also put 3, who lists nobody, at the top.
+  // Students 0, 1 and 2 chase each other, and 0 has also put 3, who ranks nobody, at the top.
   found = find(preferences_of([[3, 1, 2], [2, 0], [0, 1], []]))
   expect found.partners == [0, 2, 1, 3]
   expect found.tempted.size == 1 and found.tempted.has((0, 2))

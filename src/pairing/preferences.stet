@@ -25,7 +25,7 @@ fn are_well_formed(lists: [List<Size>]) -> Bool {
 
 pub fn Preferences.size(self) -> Size { @lists.size }
 
-pub fn Preferences.has_listed(self, student: Size, other: Size) -> Bool {
+pub fn Preferences.has_ranked(self, student: Size, other: Size) -> Bool {
   require student < @size()
 
   @lists[student].has(other)
@@ -34,10 +34,10 @@ pub fn Preferences.has_listed(self, student: Size, other: Size) -> Bool {
 pub fn Preferences.are_mutual(self, one: Size, other: Size) -> Bool {
   require one < @size() and other < @size()
 
-  @has_listed(one, other) and @has_listed(other, one)
+  @has_ranked(one, other) and @has_ranked(other, one)
 }
 
-// Each two students who have listed each other, with the lower number first.
+// Each two students who have ranked each other, with the lower number first.
 pub fn Preferences.mutual_pairs(self) -> List<(Size, Size)> {
   claim every pair in result { pair.0 < pair.1 < @size() and @are_mutual(pair.0, pair.1) }
   claim every other in 0..@size() {
@@ -54,7 +54,7 @@ pub fn Preferences.mutual_pairs(self) -> List<(Size, Size)> {
       }
     }
 
-    others = list.filter(other => one < other and @has_listed(other, one))
+    others = list.filter(other => one < other and @has_ranked(other, one))
     pairs.append(others.map(other => (Size(one), other)))
   }
 
@@ -62,10 +62,10 @@ pub fn Preferences.mutual_pairs(self) -> List<(Size, Size)> {
 }
 
 // Where `student` puts `other`, from 0 for their first choice. Being unpaired comes after everyone
-// that they listed, and before anyone that they didn't.
+// that they ranked, and before anyone that they didn't.
 pub fn Preferences.rank(self, student: Size, other: Size) -> Int {
   require student < @size()
-  claim result >= 0 and (result < @lists[student].size) == @has_listed(student, other)
+  claim result >= 0 and (result < @lists[student].size) == @has_ranked(student, other)
   claim if result <= @lists[student].size { (@lists[student].get(result) else student) == other }
 
   list = @lists[student]
@@ -81,12 +81,12 @@ pub fn Preferences.choice(self, student: Size, rank: Int) -> Size {
   @lists[student].get(rank) else student
 }
 
-// Everyone has one roommate or is unpaired, and roommates have both listed each other.
+// Everyone has one roommate or is unpaired, and roommates have both ranked each other.
 pub fn Preferences.is_pairing(self, partners: [Size]) -> Bool {
   partners.size == @size() and every student, partner in partners {
     partner < @size()
       and partners[partner] == student
-      and (partner == student or @has_listed(student, partner))
+      and (partner == student or @has_ranked(student, partner))
   }
 }
 
@@ -104,7 +104,7 @@ pub fn Preferences.is_stable(self, partners: [Size]) -> Bool {
   }
 }
 
-// No two students who have listed each other are both unpaired.
+// No two students who have ranked each other are both unpaired.
 pub spec fn Preferences.wastes_no_pair(self, partners: [Size]) -> Bool {
   require partners.size == @size()
 

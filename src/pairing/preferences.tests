@@ -7,7 +7,7 @@ pub fn preferences_of(lists: List<List<Size>>) -> Preferences {
   Preferences.of(lists) else panic("those lists aren't well formed")
 }
 
-// Each student lists about `percent` of the others, in a random order.
+// Each student ranks about `percent` of the others, in a random order.
 pub fn random_lists(seed: Int, size: Int, percent: Int) -> List<List<Size>> {
   var rng = random.new(u64.wrap(seed)), lists = List<List<Size>>()
   for student in 0..size {
@@ -40,7 +40,7 @@ pub fn count_by_hand(lists: [List<Size>], partners: [Size]) -> Int {
   count
 }
 
-// Every way to pair up students who have listed each other.
+// Every way to pair up students who have ranked each other.
 pub fn all_pairings(lists: [List<Size>]) -> List<List<Size>> {
   var pairings: List<List<Size>> = [List.filled_by(lists.size, student => Size(student))]
   for a in 0..lists.size {
@@ -62,7 +62,7 @@ test "a list can't have its owner, a stranger, or someone twice" {
   expect Preferences.of([[1, 1], []]) is none
 }
 
-test "a pairing has only roommates who have each other, and who listed each other" {
+test "a pairing has only roommates who have each other, and who ranked each other" {
   wishes = preferences_of([[1, 2], [0], []])
   expect wishes.is_pairing([1, 0, 2]) and wishes.is_pairing([0, 1, 2])
   expect not wishes.is_pairing([2, 1, 0])
