@@ -17,8 +17,7 @@ import ./roster
 import ./rounds
 
 // This fails if a user can see or change what's another's, or use what's only for staff. It finds
-// each export by itself, so keep it when you replace the example. If the app is meant to share
-// something, list that here.
+// each export by itself, and lets off only what's listed here as shared.
 test "each route keeps users apart" with scenarios {
   set_time_limit(5m)
   access_test.run(play_in_a_round, set_up_users, [
@@ -32,9 +31,8 @@ test "each route keeps users apart" with scenarios {
   ])
 }
 
-// The test above lets a `:shared` route send anything. This one plays a scene twice, changing only
-// a secret, and fails if any route then sends an outsider something different. Copy it for each
-// thing that your app hides, such as a private title or a bid.
+// The test above lets a `:shared` route send anything. Each test below plays a scene twice,
+// changing only a secret, and fails if any route then sends an outsider something different.
 test "only staff can tell what a member's email address is" with scenarios {
   set_time_limit(5m)
   two_worlds.run(play, worlds => {
@@ -287,7 +285,7 @@ fn ranked(student: TestClient, names: [Str]) -> Reply {
   student.post_call(Server.rankings.mine())
 }
 
-// List what a lower role may use after `except`, so that a route that's added later is refused too.
+// What an officer may use comes after `except`, so a route that's added later is refused too.
 const only_for_admins = """
   /_calls/people/* except /_calls/people/list /_calls/people/invite /_calls/people/withdraw
   /_calls/people/set_disabled /_calls/people/disabled_ids
@@ -310,8 +308,8 @@ fn play_in_a_round(scene: fn()) {
   })
 }
 
-// This is called for each of two users, on one server. If the test can't make an export work, it
-// prints a line to add here, and a release waits for that.
+// This is called for each of two users, on one server. It shows the test a working call to each
+// export whose arguments it can't make up.
 fn set_up_users(name: Str) -> Customer {
   (signed_out, admin) = (joined("old-{name}"), signed_in("admin"))
   round = admin.send(Server.rounds.one(2))

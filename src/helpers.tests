@@ -9,7 +9,6 @@ import server/scenarios {
   Checkpoint, Reply, TestClient, anonymous, as_user, becomes_true, checkpoint, last_as_reply, wait,
 }
 import ../share/habits { Habits, Level }
-import ../share/joining { anyone_may_join }
 import ../share/ticks { Answers, Ticks, all_ticked }
 import ./account
 import ./backups
@@ -28,10 +27,7 @@ import ./rounds { Details, Summary, Title }
 
 // ## Accounts
 
-pub fn joined(name: Str) -> TestClient {
-  if not anyone_may_join { return invited(name) }
-  joined_as(name, name)
-}
+pub fn joined(name: Str) -> TestClient { joined_as(name, name) }
 
 // `mailbox` is the part of their address before the @.
 pub fn joined_as(name: Str, mailbox: Str) -> TestClient {
@@ -61,11 +57,6 @@ pub fn signed_in(name: Str) -> TestClient {
 }
 
 pub fn join_by_form(tab: BrowserTab, name: Str) {
-  if not anyone_may_join {
-    _ = invited(name)
-    return sign_in_by_form(tab, name, "a-password")
-  }
-
   tab.click("Create an account")
   tab.type("Email", "{name}@example.com")
   tab.type("Name", name)
