@@ -25,15 +25,8 @@ h1, h2, h3 { overflow-wrap: anywhere }
 /* A table's column is then as wide as its longest word, up to a width that any 20 letters fit in. */
 .name-tag .name { font-weight: 500; white-space: normal; overflow-wrap: break-word; word-break: keep-all; min-width: 0; max-width: 20em }
 
-/* Addresses give way instead, and so do these headings, so that a row's buttons stay in view. */
-td.address, .roommates th button { white-space: normal; overflow-wrap: anywhere }
-.roommates th button { height: auto; text-align: start }
-
-/* On a phone, a long name doesn't fit beside its card's label, so it goes under it. */
-@media (max-width: 30rem) {
-  .roommates td.roommate { padding-inline-start: 0 }
-  .roommates td.roommate::before { display: block; float: none; margin-inline: 0 }
-}
+/* Addresses give way instead, in every table, so that a row's buttons stay in view. */
+td.address { white-space: normal; overflow-wrap: anywhere }
 
 .about { white-space: pre-line; overflow-wrap: anywhere }
 

@@ -1,41 +1,48 @@
 // The students in a round.
 import icons { Icon }
-import extra/data_table { DataTable }
+import extra/data_table { Column, DataTable }
 import widgets/dialog
 import ../../src/pairs
 import ../../src/roster { Contact, Row }
 import ./layout { NameTag }
 import ./profile_card { ProfileSummary }
 
+fn contact_columns() -> List<Column> {
+  [data_table.column("name", "Student"), data_table.column("email", "Email", cell_class: "address")]
+}
+
+fn ranking_columns() -> List<Column> {
+  [data_table.column("ranked", "Classmates ranked"), data_table.column("has_backup", "Backup")]
+}
+
+// Each table draws its own special cells, and leaves the rest to this.
+view UsualCell(table: data_table.table<Row>, student: Row, field: Str) {
+  match field {
+    "name" => <StudentName student={student}/>
+    "has_backup" => if student.has_backup { "On" } else { "Off" }
+    else => "{table.cell_text(student, field)}"
+  }
+}
+
 pub view OpenRoster(number: Int, students: List<Row>) {
-  live columns = [
-    data_table.column("name", "Student"),
-    data_table.column("email", "Email", cell_class: "address"),
-    data_table.column("ranked", "Classmates ranked"),
-    data_table.column("has_backup", "Backup"),
-    data_table.actions_column("Actions"),
-  ]
+  live columns = contact_columns() + ranking_columns() + [data_table.actions_column("Actions")]
   live table = data_table.table(students, student => student.id, @columns, default_sort: "name")
 
   <DataTable table={@table} label="Students" empty="Nobody has joined yet.">
     view cell(student, field) {
       match field {
-        "name" => <StudentName student={student}/>
         "ranked" if student.ranked == 0 => {
           <span class="badge" class.warning={not student.has_backup}>"None yet"</span>
         }
-        "has_backup" => "{on_or_off(student.has_backup)}"
         "actions" => <TakeOutButton number={number} student={student}/>
-        else => "{@table.cell_text(student, field)}"
+        else => <UsualCell table={@table} student={student} field={field}/>
       }
     }
   </DataTable>
 }
 
 pub view PairedRoster(number: Int, students: List<Row>, disabled_ids: List<Text>) {
-  live columns = [
-    data_table.column("name", "Student"),
-    data_table.column("email", "Email", cell_class: "address"),
+  live columns = contact_columns() + [
     data_table.column("roommate.name", "Roommate", cell_class: "roommate"),
     data_table.column("roommate.email", "Roommate's email", cell_class: "address"),
     data_table.column("pair", "Pair", sortable: false, has_data: false),
@@ -60,35 +67,22 @@ pub view PairedRoster(number: Int, students: List<Row>, disabled_ids: List<Text>
             <EndPairButton number={number} student={student} roommate={roommate}/>
           }
         }
-        else => "{@table.cell_text(student, field)}"
+        else => <UsualCell table={@table} student={student} field={field}/>
       }
     }
   </DataTable>
 }
 
 pub view UnpairedRoster(students: List<Row>) {
-  live columns = [
-    data_table.column("name", "Student"),
-    data_table.column("email", "Email", cell_class: "address"),
-    data_table.column("ranked", "Classmates ranked"),
-    data_table.column("has_backup", "Backup"),
-  ]
+  live columns = contact_columns() + ranking_columns()
   live table = data_table.table(students, student => student.id, @columns, default_sort: "name")
 
   <data_table.Table table={@table} label="Unpaired students">
     view cell(student, field) {
-      match field {
-        "name" => <StudentName student={student}/>
-        "has_backup" => "{on_or_off(student.has_backup)}"
-        else => "{@table.cell_text(student, field)}"
-      }
+      <UsualCell table={@table} student={student} field={field}/>
     }
   </data_table.Table>
   <data_table.Footer table={@table} label="Pages of unpaired students"/>
-}
-
-fn on_or_off(is_on: Bool) -> Text {
-  if is_on { "On" } else { "Off" }
 }
 
 view Marked(is_disabled: Bool, children: view()) {
