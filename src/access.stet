@@ -7,7 +7,7 @@ import ./pairing/roommates { Applicant, Pairing }
 import ./results
 import ./roles { Role }
 import ./rounds
-import ./stability { Class, Placements }
+import ./stability
 import ./state { Notice, Profile, Ranking, State, Student }
 
 pub fn check_is_student(user: User) { check_student_rank(user.role) }
@@ -129,6 +129,8 @@ pub fn own_last_exclusions(db: State, user: User) -> Set<Text> {
   }
 
   round = last_closed_round(db, user) else return Set()
+
+  // This shows the prover which round the claim's `any` stands for.
   prove results.is_latest(db, user.id, round)
   db.read_backup(round, user.id).excluded
 }
@@ -152,12 +154,9 @@ pub fn pair_students(db: State, _: Staff, round: Int, ids: [Text]) -> Pairing {
   spec class = stability.class_of(db, round)
   proved require class.has_roll(ids)
   claim result.roommates.size == ids.size
-  claim every placements: Placements {
-    if class.is_saved_as(ids, result, placements) and class.has_history_of(placements) {
-      Class { ..class, history: placements }.is_right_result(placements, result.temptations)
-    }
-  }
+  claim class.is_right_once_saved(ids, result)
 
+  // A backup never changes a pair that the rankings alone would make.
   claim every saved: List<List<Text>> {
     if class.is_read_as(ids, saved) and roommates.by_rankings_alone(ids, saved) returns alone {
       result.keeps(alone)
@@ -173,25 +172,9 @@ pub fn pair_students(db: State, _: Staff, round: Int, ids: [Text]) -> Pairing {
   })
 
   pairing = roommates.pair(applicants, rankings)
-  prove identical(roommates.ids_of(applicants)[..], ids)
-  prove every saved: List<List<Text>> {
-    if class.is_read_as(ids, saved) { identical(saved, rankings) }
-  }
 
-  prove class.has_applicants(ids, applicants)
-  prove every placements: Placements {
-    if class.is_saved_as(ids, pairing, placements) and class.has_history_of(placements) {
-      Class { ..class, history: placements }.is_right_result(placements, pairing.temptations)
-    }
-  } by {
-    stability.saving_is_right(
-      Class { ..class, history: placements },
-      ids,
-      applicants,
-      rankings,
-      pairing,
-    )
-  }
+  // `pair` is proved right for these lists, and the lemma carries that over to the saved rows.
+  proof stability.saving_is_right(class, ids, applicants, rankings, pairing)
 
   pairing
 }

@@ -72,6 +72,8 @@ export query browse(
   // The search may be very long, so it's folded just once.
   folded_search = text_search.fold(unicode.trim(search))
   found.retain(classmate => is_match(classmate, folded_search, must_share))
+
+  // The prover is slow to follow the cards through a sort, so each sort has the fact just above it.
   prove every card in found { card.is_former_roommate == former_roommates.has(card.id) }
   text_order.sort_by(edit found, classmate => classmate.name)
   prove every card in found { card.is_former_roommate == former_roommates.has(card.id) }
@@ -80,7 +82,6 @@ export query browse(
   page_count = max(1, found.size.ceil_div(page_size))
   shown = page.clamp(1, page_count)
   classmates = found[(shown - 1) * page_size..min(shown * page_size, found.size)]
-  prove every card in classmates { card.is_former_roommate == former_roommates.has(card.id) }
   Found { classmates, total: found.size, page: shown, page_count }
 }
 

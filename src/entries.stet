@@ -69,11 +69,14 @@ export mutation join(user: User, edit db: State, edit tx: Tx, number: Int, code:
 
   if not db.entries.has((number, user.id)) {
     backup = Backup { excluded: access.own_last_exclusions(db, user) }
-    spec first = backup
     db.entries.insert((number, user.id), Entry { joined_at: tx.now })
     db.notices.remove(user.id)
+
+    // Saving moves `backup`, so the proof keeps a copy. Its step says that the saved row reads back
+    // as that, which the prover is otherwise slow to find.
+    spec first_backup = backup
     db.save_ranking(number, user.id, Ranking { best_first: [], backup })
-    prove identical(stability.class_of(db, number).backup_of(user.id), first)
+    prove identical(stability.class_of(db, number).backup_of(user.id), first_backup)
   }
 }
 

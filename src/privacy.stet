@@ -88,8 +88,8 @@ pub fn queries_hide_others_rankings(
 
   told = reply(() => query.ask(user, db))
   twin_told = reply(() => query.ask(user, twin))
-  prove if query is :progress { identical(told, twin_told) }
-  prove if query is :backup { identical(told, twin_told) }
+
+  // The prover needs the queries one at a time. Browsing is the longest, and needs its own step.
   prove if query is :browse(_, _, _, _) { identical(told, twin_told) }
   prove identical(told, twin_told) by { cases query }
   proof_only(identical(told, twin_told))
@@ -145,6 +145,8 @@ pub fn changes_hide_others_rankings(
 
   told = reply(() => change.make(user, edit db, edit tx))
   twin_told = reply(() => change.make(user, edit twin, edit twin_tx))
+
+  // The prover doesn't manage the replies and the servers at once, so this settles the replies.
   prove identical(told, twin_told)
   proof_only(identical(told, twin_told) and are_alike_to(user.id, db, twin))
 }
@@ -227,8 +229,9 @@ pub fn officers_queries_hide_rankings(
 
   told = reply(() => query.ask(staff, db))
   twin_told = reply(() => query.ask(staff, twin))
+
+  // This query goes through every round, and isn't proved unless it has a step to itself.
   prove if query is :all_rounds { identical(told, twin_told) }
-  prove identical(told, twin_told) by { cases query }
   proof_only(identical(told, twin_told))
 }
 
@@ -268,8 +271,9 @@ pub fn officers_changes_hide_rankings(
 
   told = reply(() => change.make(staff, edit db, edit tx, now))
   twin_told = reply(() => change.make(staff, edit twin, edit twin_tx, now))
-  prove if change is :take_out(_, _) { identical(told, twin_told) }
-  prove if change is :end_pair(_, _) { identical(told, twin_told) }
+
+  // The prover gets stuck unless it takes the changes one at a time. These go from the replies to
+  // each table that a change writes, and then to the whole server.
   prove identical(told, twin_told) by { cases change }
   prove identical(db.entries, twin.entries) by { cases change }
   prove if change is :end_pair(_, _) { identical(db.placements, twin.placements) }
@@ -279,9 +283,11 @@ pub fn officers_changes_hide_rankings(
   proof_only(identical(told, twin_told) and are_alike_to_officers(db, twin))
 }
 
+// These are officers' changes too, with the same claim. They're apart because they go through the
+// store's accounts, and the prover gives up on all five at once.
 pub type AccountChange = set_role(id: Text, role: Role) | set_disabled(id: Text, is_disabled: Bool)
 
-inline fn AccountChange.make(self, staff: Staff, edit db: State, edit tx: Tx) {
+fn AccountChange.make(self, staff: Staff, edit db: State, edit tx: Tx) {
   match self {
     :set_role(id, role) => people.set_role(staff, edit db, edit tx, id, role)
     :set_disabled(id, is_disabled) => people.set_disabled(staff, edit db, edit tx, id, is_disabled)
@@ -301,9 +307,6 @@ pub fn account_changes_hide_rankings(
 
   told = reply(() => change.make(staff, edit db, edit tx))
   twin_told = reply(() => change.make(staff, edit twin, edit twin_tx))
-  prove identical(told, twin_told) by { cases change }
-  prove db.differs_only_in_rankings(twin) by { cases change }
-  prove are_alike_to_officers(db, twin) by { cases change }
   proof_only(identical(told, twin_told) and are_alike_to_officers(db, twin))
 }
 

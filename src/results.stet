@@ -26,6 +26,8 @@ export query mine(user: User, db: State) -> MyResult? {
   }
 
   number = try access.last_closed_round(db, user)
+
+  // This shows the prover which round the claim's `any` stands for.
   prove is_latest(db, user.id, number)
   if access.own_pair_is_ended(db, user, number) { return none }
   MyResult {

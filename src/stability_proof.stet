@@ -1,4 +1,6 @@
 // Carries what pairing/ proves about numbered students over to the saved rows. None of this runs.
+//
+// Each lemma's steps build its claim a piece at a time, which the prover can't find for itself.
 part of stability
 
 import ./pairing/leftovers { Applicant }
@@ -45,11 +47,6 @@ spec fn Class.lists_as(self, ids: [Text], wishes: Preferences, applicants: [Appl
         or leftovers.has_listed(wishes, applicants, one, other) == @has_listed(ids[one], ids[other])
     }
   }
-}
-
-proof fn same_lists(class: Class, ids: [Text], wishes: Preferences, applicants: [Applicant]) {
-  require class.is_numbered_as(ids, wishes) and class.has_applicants(ids, applicants)
-  claim class.lists_as(ids, wishes, applicants)
 }
 
 // `placements` and `partners` give everyone the same roommate.
@@ -192,7 +189,6 @@ proof fn carries_over(
   require class.has_applicants(ids, applicants) and found.is_final_for(wishes, applicants)
   claim class.is_right_result(placements, found.tempted.size)
 
-  same_lists(class, ids, wishes, applicants)
   same_full_pairing(class, ids, wishes, applicants, placements, found.partners)
   same_count(class, ids, wishes, applicants, placements, found)
   prove (found.tempted.size == 0) == class.tempts_nobody(placements)
@@ -272,6 +268,15 @@ proof fn numbering_keeps_order(
   }
 }
 
+// Any table that has this pairing, and leaves the earlier rounds as they were, is a right result.
+pub spec fn Class.is_right_once_saved(self, ids: [Text], pairing: Pairing) -> Bool {
+  every placements: Placements {
+    if @is_saved_as(ids, pairing, placements) and @has_history_of(placements) {
+      Class { ..self, history: placements }.is_right_result(placements, pairing.temptations)
+    }
+  }
+}
+
 // Saving what `roommates.pair` returns gives a right result.
 pub proof fn saving_is_right(
   class: Class,
@@ -282,11 +287,7 @@ pub proof fn saving_is_right(
 ) {
   require class.is_read_as(ids, rankings) and class.has_applicants(ids, applicants)
   require pairing.is_right_for(ids, applicants, rankings)
-  claim every placements: Placements {
-    if class.is_saved_as(ids, pairing, placements) {
-      class.is_right_result(placements, pairing.temptations)
-    }
-  }
+  claim class.is_right_once_saved(ids, pairing)
 
   prove every wishes: Preferences {
     every found: Matching {
@@ -294,13 +295,14 @@ pub proof fn saving_is_right(
         if roommates.are_numbered(ids, rankings, wishes)
             and found.is_final_for(wishes, applicants)
             and pairing.names(ids, found)
-            and class.is_saved_as(ids, pairing, placements) {
-          class.is_right_result(placements, pairing.temptations)
+            and class.is_saved_as(ids, pairing, placements)
+            and class.has_history_of(placements) {
+          Class { ..class, history: placements }.is_right_result(placements, pairing.temptations)
         }
       }
     }
   } by {
-    numbering_keeps_order(class, ids, rankings, wishes)
-    carries_over(class, ids, wishes, applicants, placements, found)
+    numbering_keeps_order(Class { ..class, history: placements }, ids, rankings, wishes)
+    carries_over(Class { ..class, history: placements }, ids, wishes, applicants, placements, found)
   }
 }

@@ -140,6 +140,8 @@ pub fn State.former_roommates(self, number: Int, student: Str) -> Set<Text> {
   }
 
   earlier = @placements.all_with_key(it => it.ended, student).keys().filter(key => key.0 < number)
+
+  // The claim is about rows, so these say that the index gives just the ended pairs' keys.
   prove every key in earlier {
     key.0 < number and key.1 == student and @placements.row(key)?.is_ended == true
   }

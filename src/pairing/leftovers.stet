@@ -106,13 +106,7 @@ fn offers(wishes: Preferences, applicants: [Applicant], first: [Size]) -> List<O
 
   var found = List<Offer>()
   for one, list in wishes.lists {
-    invariant every done in 0..one {
-      every other in wishes.lists[done] { is_offered(applicants, first, found, done, other) }
-    }
-
     for place, other in list {
-      invariant every done in list[..place] { is_offered(applicants, first, found, one, done) }
-
       if are_free(first, one, other) and applicants[other].accepts(applicants[one]) {
         shared = applicants[one].habits_shared_with(applicants[other])
         found.push(Offer { place, shared, low: min(one, other), high: max(one, other) })
@@ -173,13 +167,8 @@ fn pair_alike(applicants: [Applicant], shared: Int, edit partners: List<Size>) {
   claim has_taken(applicants, shared, partners, applicants.size)
 
   for low, one in applicants {
-    invariant keeps_pairs(old partners, partners)
-    invariant has_taken(applicants, shared, partners, low)
-
     if partners[low] != low or not one.backup.is_on { continue }
-    spec earlier = partners
     for high in low + 1..applicants.size {
-      invariant identical(partners, earlier)
       invariant every passed in low + 1..high {
         not is_waiting(applicants, shared, partners, low, passed)
       }
